@@ -1,0 +1,78 @@
+// The insurer's bills, as they were written.
+import csv
+import time { YearMonth }
+import ./money { Amount }
+import ./sheet { BadInput }
+
+// A charge, or if it's negative, a credit. Who and what it's for is kept as text, since a line
+// that can't be identified still has to be counted.
+pub data Line {
+  file: Text,
+  number: Int,
+  invoice: Text,
+  bill_month: YearMonth,
+  employee: Text,
+  name: Text,
+  plan: Text,
+  tier: Text,
+  coverage_month: Text,
+  amount: Amount,
+}
+
+pub type Bills { pub readonly lines: List<Line> = [], files_by_invoice: Map<Text, Text> = Map() }
+
+data Cells {
+  invoice: Invoice,
+  bill_month: YearMonth,
+  employee: Text,
+  name: Text = "",
+  plan: Text,
+  tier: Text = "",
+  coverage_month: Text,
+  amount: Text,
+}
+
+Cells is csv.Csv
+
+type Invoice = Text where not it.is_empty(), "can't be blank"
+
+pub fn Bills.new() -> Bills { Bills {} }
+
+// Adds a file's lines. An invoice that an earlier file had is refused, because counting it again
+// would make everyone on it look overbilled.
+pub fn Bills.add_file(edit self, file: Str, text: Str) {
+  lines = read_lines(file, text)
+  for line in lines {
+    if @files_by_invoice.get(line.invoice) is some(earlier) {
+      fail sheet.bad_line(line.number, "invoice {line.invoice} was already read from {earlier}")
+    }
+  }
+
+  for line in lines { @files_by_invoice[line.invoice] = file }
+  @lines.append(lines)
+}
+
+fn read_lines(file: Str, text: Str) -> List<Line> {
+  var lines = List<Line>()
+  for row in take sheet.rows<Cells>(text, ["name", "tier"]) {
+    Cells { invoice, bill_month, employee, name, plan, tier, coverage_month, amount } = row.cells
+    lines.push(Line {
+      file,
+      number: row.line,
+      invoice,
+      bill_month,
+      employee,
+      name,
+      plan,
+      tier,
+      coverage_month,
+      amount: money.parse(amount) else fail sheet.bad_line(
+        row.line,
+        "the amount \"{amount}\" isn't dollars and cents, of at most a billion dollars",
+      ),
+    })
+  }
+
+  if lines.is_empty() { fail BadInput { message: "the bill has no lines" } }
+  lines
+}

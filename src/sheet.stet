@@ -1,0 +1,41 @@
+// Reads the rows of a CSV file that a person or a spreadsheet wrote.
+import csv
+
+// What's wrong with an input file. The message doesn't name the file.
+pub data BadInput { message: Text }
+
+pub data Row<T> { line: Int, cells: T }
+
+pub fn bad_line(line: Int, message: Str) -> BadInput {
+  BadInput { message: "line {line}: {message}" }
+}
+
+// Columns are found by name, in any order and case. Those in `optional` may be left out.
+pub fn rows<T: csv.Csv + Owned>(text: Str, optional: [Str]) -> List<Row<T>> {
+  decode<T>(text, optional) catch e {
+    match e {
+      BadInput(bad) => fail bad
+      csv.ParseError(error) => fail BadInput { message: "{error}" }
+      csv.RecordError(error) => fail BadInput { message: "{error}" }
+    }
+  }
+}
+
+fn decode<T: csv.Csv + Owned>(text: Str, optional: [Str]) -> List<Row<T>> {
+  var reader = csv.named_reader(text, ',')
+  reader.rename_columns(name => name.trim().lower_ascii().replace(" ", "_"))
+  for name in csv.column_names<T>() {
+    if not reader.names.has(name) and not optional.has(name) {
+      fail BadInput { message: "the column \"{name}\" is missing" }
+    }
+  }
+
+  options = csv.RecordOptions { allow_missing: optional, trim_cells: true }
+  var found = List<Row<T>>()
+  while reader.next() {
+    if reader.row.all(cell => cell.is_blank()) { continue }
+    found.push(Row { line: reader.line, cells: reader.decode<T>(options) })
+  }
+
+  found
+}
