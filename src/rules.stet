@@ -1,0 +1,125 @@
+// The insurer's rules: when coverage starts and ends, what it costs, and how long a credit lasts.
+import json { Json }
+import time { Date, YearMonth }
+import ./money { Usd }
+import ./sheet { BadInput }
+import ./tier { Tier }
+
+pub data Rules {
+  waiting_days: Count,
+  starts: Starts,
+  ends: EndRule,
+  partial_months: PartialMonths,
+  child_age_limit: Age?,
+  lookback: Lookback,
+  lookback_from: MonthEdge,
+  rates: List<Rates>,
+}
+
+pub data Starts { hire: StartRule, spouse: StartRule, child: StartRule }
+pub type StartRule = same_day | first_of_month_on_or_after | first_of_next_month
+pub type EndRule = same_day | end_of_month
+pub type PartialMonths = daily | whole_month | cutoff_day(time.Day)
+pub type Lookback = days(Count) | months(Count)
+pub type MonthEdge = month_start | month_end
+
+// A plan's monthly premiums, from a month until its next rates begin.
+pub data Rates {
+  plan: PlanName,
+  from: YearMonth,
+  employee: Premium,
+  employee_spouse: Premium,
+  employee_child: Premium?,  // Only some plans price one child differently from several.
+  employee_children: Premium,
+  family: Premium,
+}
+
+pub type Premium = Usd where 0 <= it <= 1_000_000_000
+
+pub type PlanName = Text
+  where not it.is_empty() and it == it.trim(), "can't be blank, or have spaces around it"
+
+pub type Count = Int where it >= 0
+pub type Age = Int where 1 <= it <= 9999  // No date is more years away than this.
+
+Rules is Json
+
+pub fn parse(text: Str) -> Rules {
+  rules = json.decode_strict<Rules>(text) catch e { fail BadInput { message: "{e}" } }
+  var seen = Set<(Text, YearMonth)>()
+  for rates in rules.rates {
+    if not seen.add((rates.plan, rates.from)) {
+      fail BadInput { message: "{rates.plan} has two sets of rates from {rates.from}" }
+    }
+  }
+
+  rules
+}
+
+pub fn Rules.plans(self) -> Set<Text> { Set.of(@rates.map(rates => Text(rates.plan))) }
+
+pub fn Rules.rates_for(self, plan: Str, month: YearMonth) -> read Rates? {
+  var latest: Int? = none
+  for at, rates in @rates {
+    if rates.plan != plan or rates.from > month { continue }
+    if latest is some(best) and @rates[best].from > rates.from { continue }
+    latest = at
+  }
+
+  @rates[try latest]
+}
+
+pub fn Rates.of_tier(self, tier: Tier) -> Premium {
+  match tier {
+    :employee => @employee
+    :employee_spouse => @employee_spouse
+    :employee_child => @employee_child else @employee_children
+    :employee_children => @employee_children
+    :family => @family
+  }
+}
+
+// Each of the dates below is none if it would be after the year 9999.
+
+pub fn StartRule.first_day(self, eligible: Date) -> Date? {
+  if self is :same_day or (self is :first_of_month_on_or_after and eligible.day == 1) {
+    return eligible
+  }
+
+  eligible.with_day(1).plus_months(1)
+}
+
+pub fn Rules.first_day_after_hire(self, hired: Date) -> Date? {
+  @starts.hire.first_day(try hired.plus_days(@waiting_days))
+}
+
+pub fn EndRule.last_day(self, left: Date) -> Date {
+  match self {
+    :same_day => left
+    :end_of_month => left.with_day(31)
+  }
+}
+
+// The last day on which a child is young enough to be covered, or none if there's no limit.
+pub fn Rules.last_day_as_child(self, born: Date) -> Date? {
+  birthday = try born.plus_months(12 * try @child_age_limit)
+  match @ends {
+    :same_day => birthday.plus_days(-1)
+    :end_of_month => birthday.with_day(31)
+  }
+}
+
+// The last day on which the insurer accepts a request for a credit for this coverage month.
+pub fn Rules.deadline(self, month: YearMonth) -> Date? {
+  match @lookback {
+    :days(days) => @lookback_from.of(month).plus_days(days)
+    :months(months) => @lookback_from.of(try month.plus_months(months))
+  }
+}
+
+fn MonthEdge.of(self, month: YearMonth) -> Date {
+  match self {
+    :month_start => month.first_day()
+    :month_end => month.last_day()
+  }
+}

@@ -1,0 +1,32 @@
+// Inputs that several modules' tests share.
+import time { Date, YearMonth }
+import ./rules { Rules }
+
+pub const rules_json = """
+  \{
+    "waiting_days": 30,
+    "starts": \{
+      "hire": "first_of_month_on_or_after", "spouse": "first_of_next_month", "child": "same_day"
+    },
+    "ends": "end_of_month",
+    "partial_months": "daily",
+    "child_age_limit": 26,
+    "lookback": \{ "days": 60 },
+    "lookback_from": "month_end",
+    "rates": [
+      \{ "plan": "PPO", "from": "2026-07", "employee": 550, "employee_spouse": 1100,
+        "employee_child": 770, "employee_children": 990, "family": 1650 },
+      \{ "plan": "PPO", "from": "2025-01", "employee": 500, "employee_spouse": 1000,
+        "employee_children": 900, "family": 1500 },
+      \{ "plan": "Dental", "from": "2025-01", "employee": 30, "employee_spouse": 60,
+        "employee_children": 70, "family": 100 }
+    ]
+  }
+  """
+
+pub fn sample_rules() -> Rules {
+  rules.parse(rules_json) catch e { panic("{e.message}") }
+}
+
+pub fn day(text: Str) -> Date { Date.parse(text) else panic("not a date") }
+pub fn month(text: Str) -> YearMonth { YearMonth.parse(text) else panic("not a month") }
