@@ -30,3 +30,7 @@ pub fn sample_rules() -> Rules {
 
 pub fn day(text: Str) -> Date { Date.parse(text) else panic("not a date") }
 pub fn month(text: Str) -> YearMonth { YearMonth.parse(text) else panic("not a month") }
+
+pub fn history_csv(rows: [Str]) -> Text {
+  "id,recorded,effective,employee,name,change,plan,dependent,born,replaces\n{rows.join("\n")}\n"
+}
