@@ -1,6 +1,7 @@
 // The employer's enrollment history: a list of changes, some of which replace earlier ones.
 import csv
 import time { Date }
+import ./rules { Rules }
 import ./sheet { bad_line }
 
 pub type Kind =
@@ -31,6 +32,12 @@ Change is csv.Csv { kind as "change" }
 pub type EmployeeId = Text where not it.is_empty(), "can't be blank"
 pub type Entry = sheet.Row<Change>
 
+pub fn Change.is_end(self) -> Bool { @kind is :terminate | :drop_dependent }
+
+pub fn Change.who(self) -> Str {
+  if @dependent.is_empty() { @employee } else { @dependent }
+}
+
 pub data Employee {
   // Each name that the history has used for them, with the most recent last.
   names: List<Text> = [],
@@ -39,10 +46,10 @@ pub data Employee {
 }
 
 // Returns the employees by their ids.
-pub fn parse(text: Str, plans: Set<Text>) -> Map<Text, Employee> {
+pub fn parse(text: Str, rules: Rules) -> Map<Text, Employee> {
   var entries = sheet.rows<Change>(text, ["id", "name", "dependent", "born", "replaces"])
   for entry in entries {
-    if fault_in(entry.cells, plans) is some(fault) { fail bad_line(entry.line, fault) }
+    if fault_in(entry.cells, rules) is some(fault) { fail bad_line(entry.line, fault) }
   }
 
   entries.sort_by(entry => entry.cells.recorded)
@@ -61,14 +68,14 @@ pub fn parse(text: Str, plans: Set<Text>) -> Map<Text, Employee> {
   employees
 }
 
-fn fault_in(change: Change, plans: Set<Text>) -> Text? {
+fn fault_in(change: Change, rules: Rules) -> Text? {
   if change.kind is :void {
     return if change.replaces.is_empty() { "void needs the id that it replaces" } else { none }
   }
 
   if change.plan.is_empty() {
     if change.kind is :hire | :enroll { return "{change.kind.name} needs a plan" }
-  } else if not plans.has(change.plan) {
+  } else if not rules.has_plan(change.plan) {
     return "the rules have no plan called \"{change.plan}\""
   }
 
@@ -79,6 +86,10 @@ fn fault_in(change: Change, plans: Set<Text>) -> Text? {
 
   if not is_about_employee and change.dependent.is_empty() {
     return "{change.kind.name} needs a dependent"
+  }
+
+  if change.kind is :add_child and change.born is none and rules.child_age_limit is not none {
+    return "add_child needs a date under \"born\", since the rules have an age limit"
   }
 
   none

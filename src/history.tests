@@ -2,7 +2,7 @@ import ./samples { history_csv, sample_rules }
 
 // The lines of E1's changes that still stand, in order.
 fn standing(rows: [Str]) -> List<Int> {
-  parse(history_csv(rows), sample_rules().plans())["E1"].changes.map(entry => entry.line)
+  parse(history_csv(rows), sample_rules())["E1"].changes.map(entry => entry.line)
 }
 
 fn refusal(rows: [Str]) -> Text {
@@ -42,6 +42,7 @@ test "a change that lacks what it needs is refused" {
   expect refusal([row + "hire,,,,"]) == "line 2: hire needs a plan"
   expect refusal([row + "hire,HMO,,,"]) == "line 2: the rules have no plan called \"HMO\""
   expect refusal([row + "add_spouse,,,,"]) == "line 2: add_spouse needs a dependent"
+  expect refusal([row + "add_child,,Kit,,"]).contains("needs a date under \"born\"")
   expect refusal([row + "void,,,,"]) == "line 2: void needs the id that it replaces"
   expect refusal([row + "terminate,,Sam,,"]).contains("can't name a dependent")
   expect refusal([row + "fired,,,,"]).contains("line 2")

@@ -58,6 +58,8 @@ pub fn parse(text: Str) -> Rules {
 
 pub fn Rules.plans(self) -> Set<Text> { Set.of(@rates.map(rates => Text(rates.plan))) }
 
+pub fn Rules.has_plan(self, plan: Str) -> Bool { @rates.any(rates => rates.plan == plan) }
+
 pub fn Rules.rates_for(self, plan: Str, month: YearMonth) -> read Rates? {
   var latest: Int? = none
   for at, rates in @rates {

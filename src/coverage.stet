@@ -1,0 +1,143 @@
+// Works out who should have been covered on each day, from the changes that still stand.
+import time { Date, YearMonth }
+import unicode
+import ./history { Change, Entry }
+import ./rules { Rules }
+import ./sheet { bad_line }
+import ./tier { Tier, tier_for }
+
+pub type Role = employee | spouse | child
+
+// One person's time on a plan. Spans may overlap, as when someone renews.
+pub data Span {
+  role: Role,
+  person: Text,  // A dependent's name in the form that's compared, or blank for the employee.
+  first: Date?,  // This is none if the coverage never began.
+  last: Date?,
+  opened_by: Change,
+  closed_by: Change? = none,
+}
+
+// One employee's family on one plan.
+pub data Coverage { spans: List<Span> = [] }
+
+pub fn Span.covers(self, day: Date) -> Bool {
+  @first is some(first) and first <= day and not (@last is some(last) and last < day)
+}
+
+// Dependents are only covered while the employee is.
+pub fn Coverage.tier_on(self, day: Date) -> Tier? {
+  var is_covered = false, has_spouse = false, children = List<Str>()
+  for span in @spans {
+    if not span.covers(day) { continue }
+    match span.role {
+      :employee => is_covered = true
+      :spouse => has_spouse = true
+      :child => _ = children.push_unique(span.person)
+    }
+  }
+
+  if is_covered { tier_for(has_spouse, children.size) } else { none }
+}
+
+pub fn Coverage.tiers_by_day(self, month: YearMonth) -> List<Tier?> {
+  month.first_day().through(month.last_day()).map(day => @tier_on(day))
+}
+
+// Returns an employee's coverage on each plan. A history that contradicts itself is refused, since
+// a guess at what it meant could turn into a false claim.
+pub fn by_plan(changes: [Entry], rules: Rules) -> Map<Text, Coverage> {
+  var plans = Map<Text, Coverage>(), used_lines = Set<Int>()
+  for plan in rules.plans() {
+    own = changes.filter(entry => entry.cells.plan == plan or entry.cells.plan.is_empty())
+    var coverage = Coverage {}
+    for entry in own {
+      if entry.cells.is_end() {
+        if coverage.close(entry.cells, rules) { used_lines.add(entry.line) }
+      } else {
+        coverage.open(entry, span_from(entry.cells, own, rules))
+      }
+    }
+
+    plans[plan] = coverage
+  }
+
+  for entry in changes {
+    if entry.cells.is_end() and not used_lines.has(entry.line) {
+      fail bad_line(
+        entry.line,
+        "{entry.cells.who()} isn't enrolled on {entry.cells.effective}. {how_to_correct}",
+      )
+    }
+  }
+
+  plans
+}
+
+const how_to_correct = "To correct another row, put its id under \"replaces\""
+
+fn span_from(change: Change, plan_changes: [Entry], rules: Rules) -> Span {
+  role: Role = match change.kind {
+    :hire | :enroll => :employee
+    :add_spouse => :spouse
+    :add_child | :add_disabled_child => :child
+    :terminate | :drop_dependent | :void => panic("this change starts nothing")
+  }
+
+  // Dependents who are signed up along with the employee don't wait any longer than they do.
+  is_with_employee = plan_changes.any(other => {
+    other.cells.kind is :hire | :enroll and other.cells.effective == change.effective
+  })
+
+  first: Date? = match role {
+    _ if change.kind is :hire => rules.first_day_after_hire(change.effective)
+    :spouse if not is_with_employee => rules.starts.spouse.first_day(change.effective)
+    :child if not is_with_employee => rules.starts.child.first_day(change.effective)
+    else => change.effective
+  }
+
+  var last: Date? = none
+  if change.kind is :add_child and change.born is some(born) {
+    last = rules.last_day_as_child(born)
+  }
+
+  Span { role, person: unicode.name_key(change.dependent), first, last, opened_by: change }
+}
+
+fn Coverage.open(edit self, entry: Entry, take span: Span) {
+  change = entry.cells
+  for other in @spans {
+    if other.person != span.person or other.closed_by is not none { continue }
+    if change.kind is :hire {
+      fail bad_line(entry.line, "{change.who()} is already enrolled. {how_to_correct}")
+    }
+
+    if other.role != span.role or births_differ(other.opened_by, change) {
+      fail bad_line(entry.line, "{change.employee} has another dependent called {change.dependent}")
+    }
+  }
+
+  @spans.push(span)
+}
+
+fn births_differ(a: Change, b: Change) -> Bool {
+  a.born is not none and b.born is not none and a.born != b.born
+}
+
+// Returns false if the person had nothing to end.
+fn Coverage.close(edit self, change: Change, rules: Rules) -> Bool {
+  person = unicode.name_key(change.dependent)
+  last = rules.ends.last_day(change.effective)
+  var closed_any = false
+  for edit span in @spans {
+    if span.person != person or span.closed_by is not none { continue }
+
+    // Someone who leaves before their coverage begins doesn't get the rest of that month.
+    if span.first is some(first) and change.effective < first { span.first = none }
+    if not (span.last is some(aged_out) and aged_out < last) { span.last = last }
+    span.closed_by = change
+    closed_any = true
+  }
+
+  closed_any
+}

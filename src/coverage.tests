@@ -1,0 +1,80 @@
+import ./history
+import ./samples { day, history_csv, sample_rules }
+
+// Each row is "effective,change,plan,dependent,born", and is recorded on the day it takes effect.
+fn plans_after(rows: [Str], rules: Rules = sample_rules()) -> Map<Text, Coverage> {
+  lines = rows.map(row => ",{row[..10]},{row[..10]},E1,Ann,{row[11..]},")
+  by_plan(history.parse(history_csv(lines.map(line => line[..])), rules)["E1"].changes, rules)
+}
+
+fn Coverage.on(self, date: Str) -> Text { Text(@tier_on(day(date))?.name else "none") }
+
+fn refusal(rows: [Str]) -> Text {
+  _ = plans_after(rows) catch e { return e.message }
+  "accepted"
+}
+
+const enrolled = "2026-01-01,enroll,PPO,,"
+
+test "the tier follows a marriage, births, a divorce and a termination" {
+  ppo = plans_after([
+    enrolled,
+    "2026-02-10,add_spouse,,Sam,",
+    "2026-04-20,add_child,,Kit,2026-04-20",
+    "2026-06-05,drop_dependent,,SAM,",
+    "2026-08-01,add_child,,Lou,2020-01-01",
+    "2026-09-02,terminate,,,",
+  ])["PPO"]
+  expect (ppo.on("2025-12-31"), ppo.on("2026-01-01")) == ("none", "employee")
+  expect (ppo.on("2026-02-28"), ppo.on("2026-03-01")) == ("employee", "employee_spouse")
+  expect (ppo.on("2026-04-19"), ppo.on("2026-04-20")) == ("employee_spouse", "family")
+  expect (ppo.on("2026-06-30"), ppo.on("2026-07-01")) == ("family", "employee_child")
+  expect (ppo.on("2026-09-30"), ppo.on("2026-10-01")) == ("employee_children", "none")
+}
+
+test "a change that names a plan leaves the others alone" {
+  plans = plans_after([
+    enrolled,
+    "2026-01-01,enroll,Dental,,",
+    "2026-01-01,add_spouse,Dental,Sam,",
+    "2026-01-31,terminate,PPO,,",
+  ])
+  expect (plans["PPO"].on("2026-01-01"), plans["PPO"].on("2026-02-01")) == ("employee", "none")
+  expect plans["Dental"].on(each("2026-01-01", "2026-02-01")) == "employee_spouse"
+}
+
+test "someone who leaves during the waiting period is never covered" {
+  var rules = sample_rules()
+  rules.starts.hire = :same_day
+  ppo = plans_after(["2026-01-10,hire,PPO,,", "2026-02-08,terminate,,,"], rules)["PPO"]
+  expect ppo.tiers_by_day(samples.month("2026-02")).all(tier => tier is none)
+}
+
+test "a rehire waits again, and keeps their dependents" {
+  ppo = plans_after([
+    enrolled,
+    "2026-01-01,add_spouse,,Sam,",
+    "2026-01-31,terminate,,,",
+    "2026-03-10,hire,PPO,,",
+    "9999-12-31,terminate,,,",
+  ])["PPO"]
+  expect (ppo.on("2026-04-30"), ppo.on("2026-05-01")) == ("none", "employee_spouse")
+}
+
+test "a child ages out unless disabled, and a renewal doesn't count them twice" {
+  child = "2026-01-01,add_child,,Kit,2000-03-09"
+  ppo = plans_after([enrolled, child, child, "2026-08-01,drop_dependent,,Kit,"])["PPO"]
+  expect (ppo.on("2026-03-31"), ppo.on("2026-04-01")) == ("employee_child", "employee")
+  disabled = plans_after([enrolled, child, "2026-02-01,add_disabled_child,,Kit,"])["PPO"]
+  expect disabled.on("2026-04-01") == "employee_child"
+}
+
+test "a history that contradicts itself is refused" {
+  expect refusal([enrolled, "2026-01-31,terminate,,,", "2026-03-31,terminate,,,"])
+    .starts_with("line 4: E1 isn't enrolled on 2026-03-31.")
+  expect refusal([enrolled, "2026-01-31,drop_dependent,,Sam,"])
+    .starts_with("line 3: Sam isn't enrolled")
+  expect refusal([enrolled, "2026-01-31,hire,PPO,,"]).starts_with("line 3: E1 is already enrolled")
+  expect refusal(["2026-01-01,add_spouse,,Sam,", "2026-01-02,add_child,,Sam,2026-01-02"])
+    == "line 3: E1 has another dependent called Sam"
+}
