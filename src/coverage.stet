@@ -1,6 +1,5 @@
 // Works out who should have been covered on each day, from the changes that still stand.
 import time { Date, YearMonth }
-import unicode
 import ./history { Change, Entry }
 import ./rules { Rules }
 import ./sheet { bad_line }
@@ -11,7 +10,7 @@ pub type Role = employee | spouse | child
 // One person's time on a plan. Spans may overlap, as when someone renews.
 pub data Span {
   role: Role,
-  person: Text,  // A dependent's name in the form that's compared, or blank for the employee.
+  person: Text,
   first: Date?,  // This is none if the coverage never began.
   last: Date?,
   opened_by: Change,
@@ -19,7 +18,10 @@ pub data Span {
 }
 
 // One employee's family on one plan.
-pub data Coverage { spans: List<Span> = [] }
+pub data Coverage { spans: List<Span> = [], overruled: List<Overruled> = [] }
+
+// The history's lines for an enrollment that was ignored, and for the end that overruled it.
+pub data Overruled { line: Int, by_line: Int }
 
 pub fn Span.covers(self, day: Date) -> Bool {
   @first is some(first) and first <= day and not (@last is some(last) and last < day)
@@ -49,13 +51,17 @@ pub fn Coverage.tiers_by_day(self, month: YearMonth) -> List<Tier?> {
 pub fn by_plan(changes: [Entry], rules: Rules) -> Map<Text, Coverage> {
   var plans = Map<Text, Coverage>(), used_lines = Set<Int>()
   for plan in rules.plans() {
-    own = changes.filter(entry => entry.cells.plan == plan or entry.cells.plan.is_empty())
+    own = changes.filter(entry => entry.change.applies_to(plan))
     var coverage = Coverage {}
     for entry in own {
-      if entry.cells.is_end() {
-        if coverage.close(entry.cells, rules) { used_lines.add(entry.line) }
+      if entry.change.is_end() {
+        if coverage.close(entry.change, rules) { used_lines.add(entry.line) }
+      } else if not coverage.is_open(entry.change)
+          and overruling_end(entry, plan, changes) is some(end) {
+        coverage.overruled.push(Overruled { line: entry.line, by_line: end.line })
+        used_lines.add(end.line)
       } else {
-        coverage.open(entry, span_from(entry.cells, own, rules))
+        coverage.open(entry, span_from(entry.change, own, rules))
       }
     }
 
@@ -63,10 +69,10 @@ pub fn by_plan(changes: [Entry], rules: Rules) -> Map<Text, Coverage> {
   }
 
   for entry in changes {
-    if entry.cells.is_end() and not used_lines.has(entry.line) {
+    if entry.change.is_end() and not used_lines.has(entry.line) {
       fail bad_line(
         entry.line,
-        "{entry.cells.who()} isn't enrolled on {entry.cells.effective}. {how_to_correct}",
+        "{entry.change.who()} isn't enrolled on {entry.change.effective}. {how_to_correct}",
       )
     }
   }
@@ -75,6 +81,26 @@ pub fn by_plan(changes: [Entry], rules: Rules) -> Map<Text, Coverage> {
 }
 
 const how_to_correct = "To correct another row, put its id under \"replaces\""
+
+// A renewal is often on file before anyone knows that the person is leaving. Returns an end that
+// was recorded after this enrollment but took effect before it, unless a rehire came between them.
+fn overruling_end(start: Entry, plan: Str, changes: [Entry]) -> read Entry? {
+  if start.change.kind is :hire { return none }
+  for other in reverse changes {
+    change = other.change
+    if change.effective > start.change.effective { continue }
+    if change.kind is :hire and start.change.kind is :enroll { return none }
+    if change.is_end()
+        and change.applies_to(plan)
+        and change.person() == start.change.person()
+        and change.effective < start.change.effective
+        and other.known_since > start.change.recorded {
+      return other
+    }
+  }
+
+  none
+}
 
 fn span_from(change: Change, plan_changes: [Entry], rules: Rules) -> Span {
   role: Role = match change.kind {
@@ -86,7 +112,7 @@ fn span_from(change: Change, plan_changes: [Entry], rules: Rules) -> Span {
 
   // Dependents who are signed up along with the employee don't wait any longer than they do.
   is_with_employee = plan_changes.any(other => {
-    other.cells.kind is :hire | :enroll and other.cells.effective == change.effective
+    other.change.kind is :hire | :enroll and other.change.effective == change.effective
   })
 
   first: Date? = match role {
@@ -101,13 +127,20 @@ fn span_from(change: Change, plan_changes: [Entry], rules: Rules) -> Span {
     last = rules.last_day_as_child(born)
   }
 
-  Span { role, person: unicode.name_key(change.dependent), first, last, opened_by: change }
+  Span { role, person: change.person(), first, last, opened_by: change }
+}
+
+fn Span.is_open_for(self, person: Str) -> Bool { @person == person and @closed_by is none }
+
+fn Coverage.is_open(self, change: Change) -> Bool {
+  person = change.person()
+  @spans.any(span => span.is_open_for(person))
 }
 
 fn Coverage.open(edit self, entry: Entry, take span: Span) {
-  change = entry.cells
+  change = entry.change
   for other in @spans {
-    if other.person != span.person or other.closed_by is not none { continue }
+    if not other.is_open_for(span.person) { continue }
     if change.kind is :hire {
       fail bad_line(entry.line, "{change.who()} is already enrolled. {how_to_correct}")
     }
@@ -126,11 +159,11 @@ fn births_differ(a: Change, b: Change) -> Bool {
 
 // Returns false if the person had nothing to end.
 fn Coverage.close(edit self, change: Change, rules: Rules) -> Bool {
-  person = unicode.name_key(change.dependent)
+  person = change.person()
   last = rules.ends.last_day(change.effective)
   var closed_any = false
   for edit span in @spans {
-    if span.person != person or span.closed_by is not none { continue }
+    if not span.is_open_for(person) { continue }
 
     // Someone who leaves before their coverage begins doesn't get the rest of that month.
     if span.first is some(first) and change.effective < first { span.first = none }

@@ -78,3 +78,36 @@ test "a history that contradicts itself is refused" {
   expect refusal(["2026-01-01,add_spouse,,Sam,", "2026-01-02,add_child,,Sam,2026-01-02"])
     == "line 3: E1 has another dependent called Sam"
 }
+
+fn ppo_after(rows: [Str]) -> Coverage {
+  rules = sample_rules()
+  by_plan(history.parse(history_csv(rows), rules)["E1"].changes, rules)["PPO"]
+}
+
+const joined = ",2025-01-01,2025-01-01,E1,,enroll,PPO,,,"
+const renewed = ",2025-11-15,2026-01-01,E1,,enroll,PPO,,,"
+const left_late = ",2026-02-10,2025-09-30,E1,,terminate,,,,"
+
+test "a backdated termination overrules a renewal that was already on file" {
+  ppo = ppo_after([joined, renewed, left_late])
+  expect ppo.on("2026-01-01") == "none"
+  expect ppo.overruled == [Overruled { line: 3, by_line: 4 }]
+  expect ppo_after([renewed, left_late]).on("2026-01-01") == "none"
+}
+
+test "a backdated divorce overrules the spouse's renewal alone" {
+  expect ppo_after([
+    joined,
+    ",2025-01-01,2025-01-01,E1,,add_spouse,,Sam,,",
+    renewed,
+    ",2025-11-15,2026-01-01,E1,,add_spouse,,Sam,,",
+    ",2026-02-10,2025-09-30,E1,,drop_dependent,,Sam,,",
+  ]).on("2026-01-01") == "employee"
+}
+
+test "a return stands if it's a rehire, or if the termination was known when it was recorded" {
+  rehired = ",2025-11-01,2025-11-01,E1,,hire,Dental,,,"
+  expect ppo_after([joined, rehired, renewed, left_late]).on("2026-01-01") == "employee"
+  left = "7,2025-09-01,2025-08-31,E1,,terminate,,,,"
+  expect ppo_after([joined, left, renewed, left_late + "7"]).on("2026-01-01") == "employee"
+}

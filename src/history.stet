@@ -1,6 +1,7 @@
 // The employer's enrollment history: a list of changes, some of which replace earlier ones.
 import csv
 import time { Date }
+import unicode
 import ./rules { Rules }
 import ./sheet { bad_line }
 
@@ -30,9 +31,20 @@ pub data Change {
 Change is csv.Csv { kind as "change" }
 
 pub type EmployeeId = Text where not it.is_empty(), "can't be blank"
-pub type Entry = sheet.Row<Change>
+
+pub data Entry {
+  line: Int,
+  change: Change,
+  // When the event was first recorded, which is earlier if this entry only corrects its details.
+  known_since: Date,
+}
 
 pub fn Change.is_end(self) -> Bool { @kind is :terminate | :drop_dependent }
+
+pub fn Change.applies_to(self, plan: Str) -> Bool { @plan == plan or @plan.is_empty() }
+
+// Identifies a member of the family. It's blank for the employee.
+pub fn Change.person(self) -> Text { unicode.name_key(@dependent) }
 
 pub fn Change.who(self) -> Str {
   if @dependent.is_empty() { @employee } else { @dependent }
@@ -47,24 +59,24 @@ pub data Employee {
 
 // Returns the employees by their ids.
 pub fn parse(text: Str, rules: Rules) -> Map<Text, Employee> {
-  var entries = sheet.rows<Change>(text, ["id", "name", "dependent", "born", "replaces"])
-  for entry in entries {
-    if fault_in(entry.cells, rules) is some(fault) { fail bad_line(entry.line, fault) }
+  var rows = sheet.rows<Change>(text, ["id", "name", "dependent", "born", "replaces"])
+  for row in rows {
+    if fault_in(row.cells, rules) is some(fault) { fail bad_line(row.line, fault) }
   }
 
-  entries.sort_by(entry => entry.cells.recorded)
-  replaced = replaced_ids(entries)
+  rows.sort_by(row => row.cells.recorded)
+  (entries, replaced) = link_replacements(rows)
 
   var employees = Map<Text, Employee>()
   for entry in entries {
-    change = entry.cells
+    change = entry.change
     edit employee = employees.get_or_insert(change.employee, Employee {})
     if not change.name.is_empty() { employee.names.push(change.name) }
     if change.kind != :void and not replaced.has(change.id) { employee.changes.push(entry) }
   }
 
   // The sort is stable, so one day's changes stay in the order that they were recorded.
-  for _, edit employee in employees { employee.changes.sort_by(entry => entry.cells.effective) }
+  for _, edit employee in employees { employee.changes.sort_by(entry => entry.change.effective) }
   employees
 }
 
@@ -80,11 +92,11 @@ fn fault_in(change: Change, rules: Rules) -> Text? {
   }
 
   is_about_employee = change.kind is :hire | :enroll | :terminate
-  if is_about_employee and not change.dependent.is_empty() {
+  if is_about_employee and not change.person().is_empty() {
     return "{change.kind.name} is about the employee, so it can't name a dependent"
   }
 
-  if not is_about_employee and change.dependent.is_empty() {
+  if not is_about_employee and change.person().is_empty() {
     return "{change.kind.name} needs a dependent"
   }
 
@@ -95,24 +107,29 @@ fn fault_in(change: Change, rules: Rules) -> Text? {
   none
 }
 
-// Returns the ids of the changes that have been replaced. The entries are in recorded order.
-fn replaced_ids(entries: [Entry]) -> Set<Text> {
-  var owners = Map<Text, Text>(), replaced = Set<Text>()
-  for entry in entries {
-    Change { id, employee, replaces, .. } = entry.cells
+// Returns the entries, and the ids of those that were replaced. The rows are in recorded order.
+fn link_replacements(rows: [sheet.Row<Change>]) -> (List<Entry>, Set<Text>) {
+  var entries = List<Entry>(), places = Map<Text, Int>(), replaced = Set<Text>()
+  for row in rows {
+    Change { id, recorded, employee, kind, replaces, .. } = row.cells
+    var known_since = recorded
     if not replaces.is_empty() {
-      if owners.get(replaces) != employee {
-        fail bad_line(entry.line, "{employee} has no earlier change with the id {replaces}")
+      if not (places.get(replaces) is some(at) and entries[at].change.employee == employee) {
+        fail bad_line(row.line, "{employee} has no earlier change with the id {replaces}")
       }
 
       if not replaced.add(replaces) {
-        fail bad_line(entry.line, "change {replaces} has already been replaced")
+        fail bad_line(row.line, "change {replaces} has already been replaced")
       }
+
+      earlier = entries[places[replaces]]
+      if earlier.change.kind == kind { known_since = earlier.known_since }
     }
 
-    if owners.has(id) { fail bad_line(entry.line, "the id {id} is used twice") }
-    if not id.is_empty() { owners[id] = employee }
+    if places.has(id) { fail bad_line(row.line, "the id {id} is used twice") }
+    if not id.is_empty() { places[id] = entries.size }
+    entries.push(Entry { line: row.line, change: row.cells, known_since })
   }
 
-  replaced
+  (entries, replaced)
 }
