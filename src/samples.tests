@@ -1,5 +1,6 @@
 // Inputs that several modules' tests share.
 import time { Date, YearMonth }
+import ./bills { Bills, Line }
 import ./rules { Rules }
 
 pub const rules_json = """
@@ -33,4 +34,14 @@ pub fn month(text: Str) -> YearMonth { YearMonth.parse(text) else panic("not a m
 
 pub fn history_csv(rows: [Str]) -> Text {
   "id,recorded,effective,employee,name,change,plan,dependent,born,replaces\n{rows.join("\n")}\n"
+}
+
+pub fn bill_csv(rows: [Str]) -> Text {
+  "invoice,bill_month,employee,name,plan,tier,coverage_month,amount\n{rows.join("\n")}\n"
+}
+
+pub fn bill_lines(rows: [Str]) -> List<Line> {
+  var bills = Bills.new()
+  bills.add_file("bill.csv", bill_csv(rows))
+  bills.lines
 }

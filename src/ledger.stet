@@ -1,0 +1,76 @@
+// Nets every charge and correction against the person, plan and month that it concerns.
+import time { YearMonth }
+import ./bills { Line }
+import ./money { Usd }
+
+pub data Key { employee: Text, plan: Text, month: YearMonth }
+
+pub table Reason   | message: Str {
+  nobody_named     | "no employee is named"
+  unknown_employee | "not in the history"
+  shared_name      | "several employees have this name"
+  unknown_plan     | "the plan isn't in the rules"
+  no_month         | "no single coverage month"
+}
+
+// A line that's unidentified may still be known to be a certain employee's.
+pub type Target = account(Key) | unidentified(reason: Reason, employee: Text?)
+
+pub data Posting { line: Line, target: Target }
+
+// `postings` has the positions of the postings that make up `billed`.
+pub data Account { billed: Usd = 0, postings: List<Int> = [] }
+
+pub data Ledger { accounts: Map<Key, Account> = Map(), unidentified: List<Posting> = [] }
+
+// All that was charged for this person, plan and month, less all that was credited, on any bill.
+pub spec fn cents_billed(postings: [Posting], key: Key) -> Int {
+  postings.sum(p => if p.target is :account(own) and own == key { p.line.amount.units } else { 0 })
+}
+
+pub spec fn cents_in(postings: [Posting]) -> Int { postings.sum(p => p.line.amount.units) }
+
+// Each key in `covered` gets an account even if it's on no bill.
+pub fn net(postings: [Posting], covered: [Key]) -> Ledger {
+  // No cent is lost or counted twice.
+  claim result.cents() == cents_in(postings)
+
+  // Each account has all of its own lines, and no others.
+  claim every key: Key { result.cents_for(key) == cents_billed(postings, key) }
+  claim result.unidentified == postings.filter(p => p.target is :unidentified(_, _))
+  claim every key in covered { result.accounts.has(key) }
+
+  var ledger = Ledger {}
+  for at, posting in postings {
+    invariant ledger.cents() == cents_in(postings[..at])
+    invariant every key: Key { ledger.cents_for(key) == cents_billed(postings[..at], key) }
+    invariant ledger.unidentified == postings[..at].filter(p => p.target is :unidentified(_, _))
+
+    match posting.target {
+      :account(key) => {
+        edit account = ledger.accounts.get_or_insert(key, Account {})
+        account.billed += posting.line.amount
+        account.postings.push(at)
+      }
+      :unidentified(_, _) => ledger.unidentified.push(posting)
+    }
+  }
+
+  for at, key in covered {
+    invariant ledger.cents() == cents_in(postings)
+    invariant every other: Key { ledger.cents_for(other) == cents_billed(postings, other) }
+    invariant every done in covered[..at] { ledger.accounts.has(done) }
+
+    if not ledger.accounts.has(key) { ledger.accounts[key] = Account {} }
+  }
+
+  ledger
+}
+
+pub spec fn Ledger.cents(self) -> Int {
+  @accounts.values().sum(account => account.billed.units) + cents_in(@unidentified)
+}
+
+pub spec fn Ledger.cents_for(self, key: Key) -> Int {
+  if @accounts.get(key) is some(account) { account.billed.units } else { 0 }
+}
