@@ -52,6 +52,8 @@ pub fn Bills.add_file(edit self, file: Str, text: Str) {
   @lines.append(lines)
 }
 
+pub fn Bills.months(self) -> Set<YearMonth> { Set.of(@lines.map(line => line.bill_month)) }
+
 fn read_lines(file: Str, text: Str) -> List<Line> {
   var lines = List<Line>()
   for row in take sheet.rows<Cells>(text, ["name", "tier"]) {

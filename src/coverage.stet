@@ -1,6 +1,6 @@
 // Works out who should have been covered on each day, from the changes that still stand.
 import time { Date, YearMonth }
-import ./history { Change, Entry }
+import ./history { Change, Employee, Entry }
 import ./rules { Rules }
 import ./sheet { bad_line }
 import ./tier { Tier, tier_for }
@@ -46,9 +46,18 @@ pub fn Coverage.tiers_by_day(self, month: YearMonth) -> List<Tier?> {
   month.first_day().through(month.last_day()).map(day => @tier_on(day))
 }
 
+// Everyone's coverage, by employee and then by plan.
+pub type Roster = Map<Text, Map<Text, Coverage>>
+
+pub fn roster(employees: Map<Text, Employee>, rules: Rules) -> Roster {
+  var all = Roster()
+  for id, employee in employees { all[id] = by_plan(employee.changes, rules) }
+  all
+}
+
 // Returns an employee's coverage on each plan. A history that contradicts itself is refused, since
 // a guess at what it meant could turn into a false claim.
-pub fn by_plan(changes: [Entry], rules: Rules) -> Map<Text, Coverage> {
+fn by_plan(changes: [Entry], rules: Rules) -> Map<Text, Coverage> {
   var plans = Map<Text, Coverage>(), used_lines = Set<Int>()
   for plan in rules.plans() {
     own = changes.filter(entry => entry.change.applies_to(plan))

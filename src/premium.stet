@@ -1,13 +1,41 @@
 // What a month should cost, given the tier on each of its days.
+import time { YearMonth }
+import ./coverage { Roster }
+import ./ledger { Key }
 import ./money { Usd }
-import ./rules { PartialMonths, Premium, Rates }
+import ./rules { PartialMonths, Premium, Rates, Rules }
+import ./sheet { BadInput }
 import ./tier { Tier }
 
 // The tier on each day of one month, or none on a day without coverage.
-pub type Days = List<Tier?> where 28 <= it.size <= 31
+type Days = List<Tier?> where 28 <= it.size <= 31
+
+pub data Due { amount: Premium, tiers: Text }
+
+// Returns what's due for each employee, plan and month that has a day of coverage.
+pub fn dues(roster: Roster, months: Set<YearMonth>, rules: Rules) -> Map<Key, Due> {
+  var found = Map<Key, Due>()
+  for employee, plans in roster {
+    for plan, coverage in plans {
+      for month in months {
+        days = coverage.tiers_by_day(month)
+        if days.all(tier => tier is none) { continue }
+        rates = rules.rates_for(plan, month)
+          else fail BadInput { message: "{plan} has no rates for {month}" }
+        charged = charged_days(days, rules.partial_months, rates)
+        found[Key { employee, plan, month }] = Due {
+          amount: price(charged, rates),
+          tiers: describe(charged),
+        }
+      }
+    }
+  }
+
+  found
+}
 
 // Returns the tier that each day is charged at, under the rule for partial months.
-pub fn charged_days(days: Days, rule: PartialMonths, rates: Rates) -> Days {
+fn charged_days(days: Days, rule: PartialMonths, rates: Rates) -> Days {
   match rule {
     :daily => days
     :cutoff_day(cutoff) => List.filled(days.size, days[min(cutoff, days.size) - 1])
@@ -16,7 +44,7 @@ pub fn charged_days(days: Days, rule: PartialMonths, rates: Rates) -> Days {
 }
 
 // Each day costs its share of its tier's monthly rate. Only the total is rounded.
-pub fn price(days: Days, rates: Rates) -> Premium {
+fn price(days: Days, rates: Rates) -> Premium {
   total = days.sum(tier => monthly_rate(tier, rates))
   total.div(days.size, :half_up)
 }
@@ -30,7 +58,7 @@ fn dearest(days: [Tier?], rates: Rates) -> Tier? {
 }
 
 // Says what's charged for, as in "family", or "family 10/31 + employee 21/31".
-pub fn describe(days: Days) -> Text {
+fn describe(days: Days) -> Text {
   var counts = Map<Tier, Int>()
   for tier in days {
     if tier is some(held) { counts.increment(held) }
