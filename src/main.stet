@@ -2,34 +2,64 @@
 import cli
 import io
 import system
+import time { Date }
+import zone
 import ./bills { Bills }
-import ./money
+import ./check
+import ./coverage
+import ./history
+import ./report
+import ./rules
 import ./sheet { BadInput }
 
 // Compares an insurer's monthly bills with an employer's enrollment history.
 data Options {
-  bills: Files,  // the insurer's bills (CSV)
+  bills: Files,            // the insurer's bills (CSV)
+  history: cli.File,       // the enrollment history (CSV)
+  rules: cli.File,         // the insurer's rates and rules (JSON)
+  today: Date?,            // count deadlines from this day, and not from the real one
+  soon: rules.Count = 30,  // a credit with at most this many days left is about to expire
 }
 
-Options is cli.Cli { bills as "BILL" }
+Options is cli.Cli {
+  bills as "BILL", today as "--today DATE", soon as "--soon DAYS"
+}
 
 type Files = List<cli.File> where it.size > 0, "is required"
 
 // Passes the file's text to `parse`, and adds the file's name to any complaint.
 fn read_file<T: Owned>(file: cli.File, parse: fn(Str) -> T fails BadInput) -> T {
   text = io.read_text(file.path()) catch e { fail BadInput { message: e.unquoted() } }
-  parse(text) catch e { fail BadInput { message: "{file.text()}: {e.message}" } }
+  parse(text) catch e { fail in_file(file, e) }
 }
 
-fn check(options: Options) -> Text {
+fn in_file(file: cli.File, fault: BadInput) -> BadInput {
+  BadInput { message: "{file.text()}: {fault.message}" }
+}
+
+fn local_date() -> Date {
+  here = zone.local(system.time_zone()) catch e { fail BadInput { message: "{e}. Try --today" } }
+  here.to_local(Clock.now()).date
+}
+
+fn run(options: Options) -> Text {
+  plan_rules = read_file(options.rules, text => rules.parse(text))
+  employees = read_file(options.history, text => history.parse(text, plan_rules))
+  roster = coverage.roster(employees, plan_rules) catch e { fail in_file(options.history, e) }
   var bills = Bills.new()
   for file in options.bills { read_file(file, text => bills.add_file(file.text(), text)) }
-  "Billed {money.show(bills.lines.sum(line => line.amount))}\n"
+
+  today = options.today else local_date()
+  checked = check.run(bills, employees, roster, plan_rules, today) catch e {
+    fail in_file(options.rules, e)
+  }
+
+  report.text(checked, options.soon)
 }
 
 fn main() -> u8 {
   options = cli.read<Options>("billcheck") catch e { return cli.report(e) }
-  output = check(options) catch e {
+  output = run(options) catch e {
     return io.report(2, "billcheck: {system.unquoted_line(e.message)}")
   }
 

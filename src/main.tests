@@ -1,31 +1,60 @@
-// These tests run the real main on a simulated machine.
-import server/scenarios { CommandResult, run_command }
+// These tests run the real main on a simulated machine, which has the files in example/.
+import server/scenarios { CommandResult, run_command, write_file }
 
-const bill = """
-  invoice,bill_month,employee,plan,coverage_month,amount
-  1,2026-01,E1,PPO,2026-01,1500.00
-  1,2026-01,E1,PPO,2025-12,(250.00)
-  """
+const example: [(Str, [u8])] = embed "../example/"
+const inputs = "--rules rules.json --history history.csv --today 2027-01-06"
+const all_bills = "bill-2026-10.csv bill-2026-11.csv bill-2026-12.csv"
 
 fn with_tool(scene: fn()) {
-  scenarios.run(main, autostart: false, files: [("jan.csv", bill)], scene)
+  scenarios.run(main, autostart: false, () => {
+    for (name, contents) in example { write_file(name, contents) }
+    scene()
+  })
+}
+
+fn text_of(name: Str) -> Text {
+  scenarios.read_file(name) else panic("the example has this file")
 }
 
 fn refused(message: Str) -> CommandResult {
   CommandResult { exit_code: 2, stderr: "billcheck: {message}\n" }
 }
 
-test "the bills are added up" with scenarios {
+test "the example gives its report" with scenarios {
   with_tool(() => {
-    expect run_command("jan.csv") == CommandResult { stdout: "Billed 1,250.00\n" }
+    expect run_command("{inputs} {all_bills}") == CommandResult { stdout: text_of("report.txt") }
+  })
+}
+
+test "--soon says which credits are about to expire" with scenarios {
+  with_tool(() => {
+    expect run_command("{inputs} {all_bills} --soon 23").stdout.contains("about to expire\n---")
+    expect not run_command("{inputs} {all_bills} --soon 22").stdout.contains("about to expire\n---")
+  })
+}
+
+test "a bill that's left out is pointed out" with scenarios {
+  with_tool(() => {
+    expect run_command("{inputs} bill-2026-10.csv bill-2026-12.csv").stdout
+      .contains("Warning: no bill for 2026-11.")
+    expect run_command("{inputs} bill-2026-11.csv").stdout
+      .contains("2026-10  E4 Di Roy  PPO   -600.00  2026-12-30\n")
   })
 }
 
 test "bad input is refused, with the file's name" with scenarios {
   with_tool(() => {
-    expect run_command("x") == refused("x: no such file or folder")
-    expect run_command("jan.csv jan.csv")
-      == refused("jan.csv: line 2: invoice 1 was already read from jan.csv")
-    expect run_command("").exit_code == 2
+    expect run_command("{inputs} x") == refused("x: no such file or folder")
+    expect run_command("{inputs} bill-2026-10.csv bill-2026-10.csv")
+      == refused("bill-2026-10.csv: line 2: invoice 4410 was already read from bill-2026-10.csv")
+    expect run_command(inputs).exit_code == 2
+
+    write_file("rules.json", text_of("rules.json").replace("2026-01", "2026-11"))
+    expect run_command("{inputs} {all_bills}")
+      == refused("rules.json: PPO has no rates for 2026-10")
+
+    write_file("history.csv", text_of("history.csv").replace(",,,,9", ",,,,"))
+    expect run_command("{inputs} {all_bills}").stderr
+      .starts_with("billcheck: history.csv: line 10: E1 isn't enrolled on 2026-11-30.")
   })
 }

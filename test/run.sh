@@ -1,7 +1,16 @@
 #!/bin/sh
-# Runs the built program, $PROGRAM, in an empty folder.
+# Runs the built program, $PROGRAM, on the example, with the real clock and the real files.
 set -e
 
-printf 'invoice,bill_month,employee,plan,coverage_month,amount\n1,2026-01,E1,PPO,2026-01,5\n' > bill
-"$PROGRAM" bill > out
-grep -q 'Billed 5.00' out
+cd "$(dirname "$0")/../example"
+check() { "$PROGRAM" --rules rules.json --history history.csv "$@" bill-*.csv; }
+
+check --today 2027-01-06 | diff report.txt -
+
+# These zones are 26 hours apart, so their dates always differ. Midnight may pass during a run.
+for zone in AAA-14 BBB+12; do
+  export TZ=$zone
+  before=$(date +%F)
+  heading=$(check | sed -n 1p)
+  echo "$heading" | grep -q -e "as of $before" -e "as of $(date +%F)"
+done

@@ -1,0 +1,47 @@
+// The whole check, from the inputs that were read to all that a report needs.
+import time { Date, YearMonth }
+import ./audit { Audit, Finding, Terms }
+import ./bills { Bills }
+import ./coverage { Roster }
+import ./history { Employee }
+import ./identify
+import ./ledger { Posting }
+import ./premium
+import ./rules { Rules }
+
+pub data Check {
+  terms: Terms,
+  employees: Map<Text, Employee>,
+  roster: Roster,
+  postings: List<Posting>,
+  audit: Audit,
+}
+
+// This fails if the rules have no rates for a month in which someone is covered.
+pub fn run(
+  bills: Bills,
+  take employees: Map<Text, Employee>,
+  take roster: Roster,
+  take rules: Rules,
+  today: Date,
+) -> Check {
+  months = bills.months()
+  terms = Terms { dues: premium.dues(roster, months, rules), months, rules, today }
+  postings = identify.postings(bills.lines, employees, terms.rules)
+  Check { audit: audit.run(postings, terms), terms, employees, roster, postings }
+}
+
+pub fn Check.name_of(self, employee: Str) -> Str { @employees[employee].names.last() else "" }
+
+// By month, which also puts the soonest deadline first.
+pub fn Check.findings_where(self, is_wanted: fn(Finding) -> Bool) -> List<Finding> {
+  @audit.findings.filter(is_wanted)
+    .sorted_by(f => (f.key.month, f.key.employee[..], f.key.plan[..]))
+}
+
+// The months from the first bill to the last.
+pub fn Check.period(self) -> List<YearMonth> {
+  months = @terms.months.keys()
+  first = months.min() else panic("there's a bill")
+  first.through(months.max() else panic("there's a bill"))
+}
