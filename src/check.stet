@@ -2,7 +2,7 @@
 import time { Date, YearMonth }
 import ./audit { Audit, Finding, Terms }
 import ./bills { Bills }
-import ./coverage { Roster }
+import ./coverage { Overruled, Roster }
 import ./history { Employee }
 import ./identify
 import ./ledger { Posting }
@@ -44,4 +44,20 @@ pub fn Check.period(self) -> List<YearMonth> {
   months = @terms.months.keys()
   first = months.min() else panic("there's a bill")
   first.through(months.max() else panic("there's a bill"))
+}
+
+// An unidentified line of theirs may be the correction that settles one of their findings.
+pub fn Check.employees_with_unidentified(self) -> Set<Text> {
+  Set.of(@audit.unidentified.filter_map(posting => {
+    if posting.target is :unidentified(_, employee) { employee } else { none }
+  }))
+}
+
+pub fn Check.overruled(self) -> List<Overruled> {
+  var found = Set<Overruled>()
+  for _, plans in @roster {
+    for _, coverage in plans { found.extend(coverage.overruled) }
+  }
+
+  found.keys().sorted_by(overruled => overruled.line)
 }

@@ -13,6 +13,7 @@ pub data Span {
   person: Text,
   first: Date?,  // This is none if the coverage never began.
   last: Date?,
+  ages_out: Bool,  // Whether `last` comes from the age limit.
   opened_by: Change,
   closed_by: Change? = none,
 }
@@ -136,7 +137,7 @@ fn span_from(change: Change, plan_changes: [Entry], rules: Rules) -> Span {
     last = rules.last_day_as_child(born)
   }
 
-  Span { role, person: change.person(), first, last, opened_by: change }
+  Span { role, person: change.person(), first, last, ages_out: last is not none, opened_by: change }
 }
 
 fn Span.is_open_for(self, person: Str) -> Bool { @person == person and @closed_by is none }
@@ -176,7 +177,8 @@ fn Coverage.close(edit self, change: Change, rules: Rules) -> Bool {
 
     // Someone who leaves before their coverage begins doesn't get the rest of that month.
     if span.first is some(first) and change.effective < first { span.first = none }
-    if not (span.last is some(aged_out) and aged_out < last) { span.last = last }
+    span.ages_out = span.last is some(age_limit) and age_limit < last
+    if not span.ages_out { span.last = last }
     span.closed_by = change
     closed_any = true
   }

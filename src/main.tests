@@ -58,3 +58,27 @@ test "bad input is refused, with the file's name" with scenarios {
       .starts_with("billcheck: history.csv: line 10: E1 isn't enrolled on 2026-11-30.")
   })
 }
+
+test "a claim is flagged if an unidentified line may have settled it" with scenarios {
+  with_tool(() => {
+    write_file("bill-2026-12.csv", text_of("bill-2026-12.csv") + "4412,2026-12,E1,,PPO,,,-1200\n")
+    expect run_command("{inputs} {all_bills}").stdout.count("has an unidentified line") == 2
+  })
+}
+
+test "an enrollment that's overruled is pointed out" with scenarios {
+  with_tool(() => {
+    write_file("history.csv", text_of("history.csv") + ",2026-11-01,2026-12-01,E1,,enroll,PPO,,,\n")
+    expect run_command("{inputs} {all_bills}").stdout
+      .contains("Warning: line 13 of the history is ignored, as line 12 was recorded later")
+  })
+}
+
+test "a bill can't send escapes to the terminal" with scenarios {
+  with_tool(() => {
+    hostile = "\"9\u{1b}\n\",2026-12,E1,,PPO,\u{1b},2026-12,1\n9,2026-12,\u{1b},,PPO,,\u{1b},1\n"
+    write_file("bill-2026-12.csv", text_of("bill-2026-12.csv") + hostile)
+    result = run_command("{inputs} {all_bills}")
+    expect result.exit_code == 0 and not result.stdout.contains("\u{1b}")
+  })
+}

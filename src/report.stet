@@ -1,9 +1,11 @@
 // The report that people read.
+import printf
 import time { Date, YearMonth }
 import unicode { Align }
-import ./audit { Finding, Status }
+import ./audit { Finding }
 import ./check { Check }
-import ./money { Usd, show }
+import ./explain
+import ./money { show }
 
 table Section | title: Str {
   expiring    | "Credits about to expire"
@@ -61,6 +63,13 @@ fn heading(check: Check) -> Text {
     )
   }
 
+  for overruled in check.overruled() {
+    heading.add(
+      "Warning: line {overruled.line} of the history is ignored, as line {overruled.by_line} was "
+        + "recorded later and ends that coverage first. If it stands, record it again.\n"
+    )
+  }
+
   heading
 }
 
@@ -84,8 +93,26 @@ fn findings_table(section: Section, findings: [Finding], check: Check) -> Text {
   }
 
   alignments: List<Align> = [:left, :left, :left, :right, :right, :right, :right, :right]
-  titled(section.title, unicode.format_table(rows, alignments))
+  aligned = unicode.format_table(rows, alignments)
+  lines = aligned.lines()
+  in_doubt = check.employees_with_unidentified()
+  var body = "{lines[0]}\n"
+  for at, finding in findings {
+    body.add("{lines[at + 1]}\n")
+    if section is not :settled | :unchecked {
+      body.add(note("Proper tier: {finding.tiers} ({explain.enrollment(finding, check)})"))
+    }
+
+    body.add(note("Billed: {explain.billing(finding, check)}"))
+    if in_doubt.has(finding.key.employee) {
+      body.add(note("Warning: this employee has an unidentified line, which may change this."))
+    }
+  }
+
+  titled(section.title, body)
 }
+
+fn note(text: Str) -> Text { "         {printf.replace_control_chars(text)}\n" }
 
 fn extra_headings(section: Section) -> List<Text> {
   match section {

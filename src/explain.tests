@@ -1,0 +1,31 @@
+import ./history
+import ./samples { history_csv, month, sample_rules }
+
+fn cause(rows: [Str], when: Str) -> Text {
+  rules = sample_rules()
+  roster = coverage.roster(history.parse(history_csv(rows), rules), rules)
+  latest_change(roster["E1"]["PPO"], month(when))
+}
+
+const hired = ",2026-01-12,2026-01-10,E1,,hire,PPO,,,"
+
+test "each month is explained by the latest change that affects it" {
+  rows: List<Str> = [
+    hired,
+    ",2026-04-02,2026-04-02,E1,,add_child,,Kit,2000-05-09,",
+    ",2026-11-01,2026-08-10,E1,,terminate,,,,",
+    ",2026-11-01,2026-10-10,E1,,drop_dependent,,Kit,,",
+  ]
+
+  expect cause(rows, "2025-12") == "not enrolled by then"
+  expect cause(rows, "2026-02") == "not covered until 2026-03-01"
+  expect cause(rows, "2026-03") == "covered from 2026-03-01, recorded 2026-01-12"
+  expect cause(rows, "2026-05") == "Kit covered from 2026-04-02, recorded 2026-04-02"
+  expect cause(rows, each("2026-06", "2026-08")) == "Kit over the age limit from 2026-06-01"
+  expect cause(rows, each("2026-09", "2026-12")) == "terminated 2026-08-10, recorded 2026-11-01"
+}
+
+test "leaving during the waiting period is explained" {
+  expect cause([hired, ",2026-02-05,2026-02-03,E1,,terminate,,,,"], each("2026-02", "2026-03"))
+    == "terminated 2026-02-03, recorded 2026-02-05"
+}
