@@ -19,6 +19,8 @@ pub data Line {
   amount: Amount,
 }
 
+pub fn Line.place(self) -> Text { "{@file}:{@number}" }
+
 pub type Bills { pub readonly lines: List<Line> = [], files_by_invoice: Map<Text, Text> = Map() }
 
 data Cells {

@@ -1,7 +1,7 @@
 // The whole check, from the inputs that were read to all that a report needs.
 import time { Date, YearMonth }
 import ./audit { Audit, Finding, Terms }
-import ./bills { Bills }
+import ./bills { Bills, Line }
 import ./coverage { Overruled, Roster }
 import ./history { Employee }
 import ./identify
@@ -32,6 +32,11 @@ pub fn run(
 }
 
 pub fn Check.name_of(self, employee: Str) -> Str { @employees[employee].names.last() else "" }
+
+// Even an unidentified line may turn out to be worth claiming, so its deadline matters.
+pub fn Check.deadline_of(self, line: Line) -> Date? {
+  @terms.rules.deadline(try YearMonth.parse(line.coverage_month))
+}
 
 // By month, which also puts the soonest deadline first.
 pub fn Check.findings_where(self, is_wanted: fn(Finding) -> Bool) -> List<Finding> {

@@ -3,20 +3,48 @@ import time { Date, YearMonth }
 import ./audit { Finding }
 import ./check { Check }
 import ./coverage { Coverage, Span }
+import ./ledger { Posting }
 import ./money { show }
 
 // Something that changed a family's coverage, and the first day on which it mattered.
 type Milestone { from: Date, text: Text }
 
-// Lists the lines that were netted, as in "600.00 as EE on invoice 7; -600.00 on invoice 8".
+// Says what could make the findings wrong.
+pub fn warnings(check: Check) -> List<Text> {
+  var found = List<Text>()
+  gaps = check.period().filter(month => not check.terms.months.has(month)).map(month => "{month}")
+  if not gaps.is_empty() {
+    found.push("no bill for {gaps.join(", ")}. Its corrections may settle these claims.")
+  }
+
+  if check.audit.unidentified.any(posting => posting.line.amount < 0) {
+    found.push("an unidentified credit may already have settled some of these claims.")
+  }
+
+  for overruled in check.overruled() {
+    found.push(
+      "line {overruled.line} of the history is ignored, as line {overruled.by_line} was "
+        + "recorded later and ends that coverage first. If it stands, record it again."
+    )
+  }
+
+  found
+}
+
+pub fn why_unidentified(posting: Posting) -> Str {
+  :unidentified(reason, _) = posting.target else panic("this line was identified")
+  reason.message
+}
+
+// Lists the lines that were netted, as in "invoice 7, 600.00 as EE; invoice 8, -600.00".
 pub fn billing(finding: Finding, check: Check) -> Text {
-  if finding.account.postings.is_empty() { return "on no invoice" }
+  if finding.account.postings.is_empty() { return "no invoice" }
   lines = finding.account.postings.map(at => check.postings[at].line)
   lines
     .sorted_by(line => line.bill_month)
     .map(line => {
       tier: Text = if line.tier.is_empty() { "" } else { " as {line.tier}" }
-      "{show(line.amount)}{tier} on invoice {line.invoice}"
+      "invoice {line.invoice}, {show(line.amount)}{tier}"
     })
     .join("; ")
 }

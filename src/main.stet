@@ -7,6 +7,8 @@ import zone
 import ./bills { Bills }
 import ./check
 import ./coverage
+import ./explain
+import ./export
 import ./history
 import ./report
 import ./rules
@@ -19,6 +21,7 @@ data Options {
   rules: cli.File,         // the insurer's rates and rules (JSON)
   today: Date?,            // count deadlines from this day, and not from the real one
   soon: rules.Count = 30,  // a credit with at most this many days left is about to expire
+  csv: Bool,               // print every person and month as CSV, in place of the report
 }
 
 Options is cli.Cli {
@@ -54,7 +57,9 @@ fn run(options: Options) -> Text {
     fail in_file(options.rules, e)
   }
 
-  report.text(checked, options.soon)
+  if not options.csv { return report.text(checked, options.soon) }
+  for warning in explain.warnings(checked) { io.print_error("billcheck: warning: {warning}") }
+  export.text(checked)
 }
 
 fn main() -> u8 {

@@ -1,4 +1,5 @@
 // These tests run the real main on a simulated machine, which has the files in example/.
+import csv
 import server/scenarios { CommandResult, run_command, write_file }
 
 const example: [(Str, [u8])] = embed "../example/"
@@ -80,5 +81,22 @@ test "a bill can't send escapes to the terminal" with scenarios {
     write_file("bill-2026-12.csv", text_of("bill-2026-12.csv") + hostile)
     result = run_command("{inputs} {all_bills}")
     expect result.exit_code == 0 and not result.stdout.contains("\u{1b}")
+  })
+}
+
+test "--csv has every month and unidentified line, and warns on standard error" with scenarios {
+  with_tool(() => {
+    write_file("bill-2026-11.csv", text_of("bill-2026-11.csv") + "4411,2026-11,,=1+1,,,,-25\n")
+    result = run_command("{inputs} bill-2026-11.csv --csv")
+    rows = csv.rows(result.stdout, ',').map(cells => cells.join(","))
+    expect rows.size == 6
+    expect rows[1].starts_with("unchecked,2026-10,E4,Di Roy,PPO,,-600.00,,,2026-12-30,")
+    expect rows[2]
+      == "recoverable,2026-11,E1,Ann Lee,PPO,none,600.00,0.00,600.00,2027-01-29,"
+        + "invoice 4411, 600.00 as EE,terminated 2026-09-18, recorded 2026-12-15"
+    expect rows[4].starts_with("correct,2026-11,E3,Cy Fox,PPO,employee_child,1100.00,1100.00,0.00,")
+    expect rows[5] == "unidentified,,,'=1+1,,,-25.00,,,,bill-2026-11.csv:6,not in the history"
+    expect result.stderr
+      == "billcheck: warning: an unidentified credit may already have settled some of these claims.\n"
   })
 }

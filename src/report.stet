@@ -1,6 +1,6 @@
 // The report that people read.
 import printf
-import time { Date, YearMonth }
+import time { Date }
 import unicode { Align }
 import ./audit { Finding }
 import ./check { Check }
@@ -55,22 +55,8 @@ fn days_left(finding: Finding, today: Date) -> Int? {
 
 fn heading(check: Check) -> Text {
   period = check.period()
-  var heading = "Bills for {period[0]} to {period[period.size - 1]}, as of {check.terms.today}\n"
-  gaps = period.filter(month => not check.terms.months.has(month)).map(month => "{month}")
-  if not gaps.is_empty() {
-    heading.add(
-      "Warning: no bill for {gaps.join(", ")}. Its corrections may settle these claims.\n"
-    )
-  }
-
-  for overruled in check.overruled() {
-    heading.add(
-      "Warning: line {overruled.line} of the history is ignored, as line {overruled.by_line} was "
-        + "recorded later and ends that coverage first. If it stands, record it again.\n"
-    )
-  }
-
-  heading
+  title = "Bills for {period[0]} to {period[period.size - 1]}, as of {check.terms.today}\n"
+  title + explain.warnings(check).map(warning => "Warning: {warning}\n").join("")
 }
 
 fn totals(check: Check) -> Text {
@@ -103,7 +89,7 @@ fn findings_table(section: Section, findings: [Finding], check: Check) -> Text {
       body.add(note("Proper tier: {finding.tiers} ({explain.enrollment(finding, check)})"))
     }
 
-    body.add(note("Billed: {explain.billing(finding, check)}"))
+    body.add(note("Billed on: {explain.billing(finding, check)}"))
     if in_doubt.has(finding.key.employee) {
       body.add(note("Warning: this employee has an unidentified line, which may change this."))
     }
@@ -137,26 +123,18 @@ fn extra_cells(section: Section, finding: Finding, today: Date) -> List<Text> {
   }
 }
 
-// The deadline is shown because a charge for a stranger may turn out to be worth claiming.
 fn unidentified_table(check: Check) -> Text {
   var rows: List<List<Text>> = [["Line", "Month", "Employee", "Plan", "Amount", "Deadline", "Why"]]
   for posting in check.audit.unidentified {
     line = posting.line
-    :unidentified(reason, _) =
-      posting.target else panic("the ledger kept it for being unidentified")
-    var deadline: Date? = none
-    if YearMonth.parse(line.coverage_month) is some(month) {
-      deadline = check.terms.rules.deadline(month)
-    }
-
     rows.push([
-      "{line.file}:{line.number}",
+      line.place(),
       line.coverage_month,
       "{line.employee} {line.name}".trim(),
       line.plan,
       show(line.amount),
-      or_blank(deadline),
-      reason.message,
+      or_blank(check.deadline_of(line)),
+      explain.why_unidentified(posting),
     ])
   }
 
