@@ -36,6 +36,11 @@ pub fn dues(roster: Roster, months: Set<YearMonth>, rules: Rules) -> Map<Key, Du
 
 // Returns the tier that each day is charged at, under the rule for partial months.
 fn charged_days(days: Days, rule: PartialMonths, rates: Rates) -> Days {
+  // No rule charges for a tier that wasn't held that month, or changes a month without changes.
+  claim result.size == days.size
+  claim every tier in result { tier is none or days.has(tier) }
+  claim if days.all(tier => tier == days[0]) { result.all(tier => tier == days[0]) }
+
   match rule {
     :daily => days
     :cutoff_day(cutoff) => List.filled(days.size, days[min(cutoff, days.size) - 1])
@@ -45,6 +50,13 @@ fn charged_days(days: Days, rule: PartialMonths, rates: Rates) -> Days {
 
 // Each day costs its share of its tier's monthly rate. Only the total is rounded.
 fn price(days: Days, rates: Rates) -> Premium {
+  // The price is within half a cent of the exact one.
+  spec exact = days.sum(tier => monthly_rate(tier, rates).units)
+  claim -days.size < 2 * (result.units * days.size - exact) <= days.size
+
+  // A month at one tier costs exactly its rate, and a month without coverage costs nothing.
+  claim if days.all(tier => tier == days[0]) { result == monthly_rate(days[0], rates) }
+
   total = days.sum(tier => monthly_rate(tier, rates))
   total.div(days.size, :half_up)
 }

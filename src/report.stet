@@ -37,6 +37,10 @@ pub fn text(check: Check, soon: Int) -> Text {
 const amounts: [Align; 2] = [:left, :right]
 
 fn section_of(finding: Finding, today: Date, soon: Int) -> Section? {
+  claim (result is some(:expiring | :recoverable)) == (finding.status is :recoverable)
+  claim (result == :expired) == (finding.status is :expired)
+  claim (result == :missing) == (finding.status is :missing)
+
   match finding.status {
     :recoverable if days_left(finding, today) is some(days) and days <= soon => :expiring
     :recoverable => :recoverable
