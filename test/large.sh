@@ -1,0 +1,47 @@
+#!/bin/sh
+# A large employer: 10,000 employees on two plans, and two years of bills (about 500,000 lines).
+# Every tenth employee left in June 2026, was billed to December, and was credited for July alone.
+set -e
+
+cat > rules.json <<'END'
+{
+  "waiting_days": 0,
+  "starts": { "hire": "same_day", "spouse": "same_day", "child": "same_day" },
+  "ends": "end_of_month", "partial_months": "daily",
+  "lookback": { "months": 2 }, "lookback_from": "month_end",
+  "rates": [
+    { "plan": "A", "from": "2025-01",
+      "employee": 50, "employee_spouse": 100, "employee_children": 90, "family": 150 },
+    { "plan": "B", "from": "2025-01",
+      "employee": 50, "employee_spouse": 100, "employee_children": 90, "family": 150 }
+  ]
+}
+END
+
+awk 'BEGIN {
+  print "recorded,effective,employee,change,plan,dependent" > "history.csv"
+  print "invoice,bill_month,employee,plan,coverage_month,amount" > "bills.csv"
+  for (e = 0; e < 10000; e++) {
+    start = "2025-01-01,2025-01-01,E" e
+    print start ",hire,A,\n" start ",hire,B,\n" start ",add_spouse,,Sam" > "history.csv"
+    for (m = 0; m < 24; m++) {
+      month = sprintf("%d-%02d", 2025 + int(m / 12), m % 12 + 1)
+      for (p = 0; p < 2; p++) print m "," month ",E" e "," (p ? "A" : "B") "," month ",100" > "bills.csv"
+    }
+    if (e % 10 == 0) {
+      print "2026-12-01,2026-06-15,E" e ",terminate,," > "history.csv"
+      print "23,2026-12,E" e ",A,2026-07,-100\n23,2026-12,E" e ",B,2026-07,-100" > "bills.csv"
+    }
+  }
+}'
+
+check() { "$PROGRAM" --rules rules.json --history history.csv --today 2027-01-06 "$@" bills.csv; }
+
+check > report
+grep -q '^Total billed  *47,800,000.00$' report
+grep -q '^Credits about to expire  *200,000.00$' report
+grep -q '^Other recoverable credits  *200,000.00$' report
+grep -q '^Credits beyond the lookback limit  *600,000.00$' report
+
+check --csv > all.csv
+test "$(wc -l < all.csv)" -eq 480001
