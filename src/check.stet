@@ -44,12 +44,7 @@ pub fn Check.findings_where(self, is_wanted: fn(Finding) -> Bool) -> List<Findin
     .sorted_by(f => (f.key.month, f.key.employee[..], f.key.plan[..]))
 }
 
-// The months from the first bill to the last.
-pub fn Check.period(self) -> List<YearMonth> {
-  months = @terms.months.keys()
-  first = months.min() else panic("there's a bill")
-  first.through(months.max() else panic("there's a bill"))
-}
+pub fn Check.bill_months(self) -> List<YearMonth> { @terms.months.keys().sorted() }
 
 // An unidentified line of theirs may be the correction that settles one of their findings.
 pub fn Check.employees_with_unidentified(self) -> Set<Text> {

@@ -12,9 +12,12 @@ type Milestone { from: Date, text: Text }
 // Says what could make the findings wrong.
 pub fn warnings(check: Check) -> List<Text> {
   var found = List<Text>()
-  gaps = check.period().filter(month => not check.terms.months.has(month)).map(month => "{month}")
-  if not gaps.is_empty() {
-    found.push("no bill for {gaps.join(", ")}. Its corrections may settle these claims.")
+  months = check.bill_months()
+  for at in 1..months.size {
+    if months[at - 1].months_until(months[at]) == 1 { continue }
+    found.push(
+      "no bill between {months[at - 1]} and {months[at]}. Its corrections may settle these claims."
+    )
   }
 
   if check.audit.unidentified.any(posting => posting.line.amount < 0) {

@@ -68,7 +68,9 @@ fn main() -> u8 {
     return io.report(2, "billcheck: {system.unquoted_line(e.message)}")
   }
 
-  io.write_stdout(output) catch e { return io.report(3, "billcheck: output was lost: {e}") }
+  io.with_stdout(add => add(output)) catch e {
+    return io.report(3, "billcheck: output was lost: {e}")
+  }
 
   0
 }

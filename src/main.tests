@@ -1,6 +1,6 @@
 // These tests run the real main on a simulated machine, which has the files in example/.
 import csv
-import server/scenarios { CommandResult, run_command, write_file }
+import server/scenarios { CommandResult, run_command, start_command, write_file }
 
 const example: [(Str, [u8])] = embed "../example/"
 const inputs = "--rules rules.json --history history.csv --today 2027-01-06"
@@ -37,7 +37,7 @@ test "--soon says which credits are about to expire" with scenarios {
 test "a bill that's left out is pointed out" with scenarios {
   with_tool(() => {
     expect run_command("{inputs} bill-2026-10.csv bill-2026-12.csv").stdout
-      .contains("Warning: no bill for 2026-11.")
+      .contains("Warning: no bill between 2026-10 and 2026-12.")
     expect run_command("{inputs} bill-2026-11.csv").stdout
       .contains("2026-10  E4 Di Roy  PPO   -600.00  2026-12-30\n")
   })
@@ -98,5 +98,13 @@ test "--csv has every month and unidentified line, and warns on standard error" 
     expect rows[5] == "unidentified,,,'=1+1,,,-25.00,,,,bill-2026-11.csv:6,not in the history"
     expect result.stderr
       == "billcheck: warning: an unidentified credit may already have settled some of these claims.\n"
+  })
+}
+
+test "a reader that goes away ends the tool with 141" with scenarios {
+  with_tool(() => {
+    process = start_command("{inputs} {all_bills}")
+    process.close_output()
+    expect process.wait_for_exit(1m) == 141
   })
 }

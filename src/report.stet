@@ -58,8 +58,8 @@ fn days_left(finding: Finding, today: Date) -> Int? {
 }
 
 fn heading(check: Check) -> Text {
-  period = check.period()
-  title = "Bills for {period[0]} to {period[period.size - 1]}, as of {check.terms.today}\n"
+  months = check.bill_months()
+  title = "Bills for {months[0]} to {months[months.size - 1]}, as of {check.terms.today}\n"
   title + explain.warnings(check).map(warning => "Warning: {warning}\n").join("")
 }
 
