@@ -8,6 +8,10 @@
   so the line is listed as unidentified and isn't claimed.
 - How is one correction for several months shared among them? It isn't guessed at: it's listed as
   unidentified until the user splits it into a line for each month.
+- If an end is backdated to before a renewal that was already on file, does the renewal stand? It's
+  ignored, with a warning, unless a `hire` comes between them. A renewal that was recorded after
+  the end was first known stands.
+- Do dependents come back with a rehire? They do, as they stay on file until they're dropped.
 
 ## Rules that must always hold
 1. Every cent I was billed is assigned to exactly one person and coverage month, or is listed as
@@ -17,4 +21,30 @@
    is off the claim list.
 4. A credit is shown as recoverable up to and including its deadline, and apart from those after it.
 5. The proper tier and premium follow what really happened, however late it was recorded.
-6. Someone who should be covered and isn't being billed is always listed.
+6. Someone whose premium was due and who wasn't billed is always listed.
+
+## Other rules
+- Only months whose own bill was given are judged. Lines for any other month are still assigned,
+  and are listed as not checked, with their deadline.
+- Each plan and each month is judged apart. Being billed on the wrong plan shows as a credit on one
+  and as missing on the other, and an undercharge is never set against a credit.
+- A dependent who's left off a bill shows as the employee being underbilled. A wrong tier at the
+  right price isn't reported, and nor is someone unbilled whose premium is zero.
+- Ids and plans have to match exactly. Names ignore case, "LEE, ANN" matches "Ann Lee", and any name
+  that the history has used for an employee counts. An id wins over a name.
+- A blank or unreadable coverage month makes a line unidentified. An unreadable amount or bill month
+  stops the run, as does a bill file with no lines, or a covered month with no rates.
+- An amount or a premium is at most a billion dollars, in whole cents.
+- A contradictory history stops the run: an end for someone who isn't enrolled, a `hire` of someone
+  who is, or two dependents of one employee with the same name. Repeating `enroll` or an `add_`
+  is a renewal.
+- Changes with the same effective date apply in the order that they were recorded, and then in the
+  file's order.
+- A dependent added with the same effective date as a `hire` or `enroll` starts with the employee.
+- Someone who leaves before their coverage begins is never covered.
+- A prorated month is rounded once, with half a cent going up.
+- A cutoff day beyond a month's end means its last day. A birthday on 29 February falls on the 28th
+  in other years.
+- A deadline isn't moved for weekends or holidays. One after the year 9999 is left blank, and its
+  credit is recoverable.
+- `--today` only moves the deadlines' countdown. It hides no bill or change that's dated later.
