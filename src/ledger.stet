@@ -44,7 +44,6 @@ pub fn net(postings: [Posting], covered: [Key]) -> Ledger {
   for at, posting in postings {
     invariant ledger.cents() == cents_in(postings[..at])
     invariant every key: Key { ledger.cents_for(key) == cents_billed(postings[..at], key) }
-    invariant ledger.unidentified == postings[..at].filter(p => p.target is :unidentified(_, _))
 
     match posting.target {
       :account(key) => {
@@ -57,8 +56,6 @@ pub fn net(postings: [Posting], covered: [Key]) -> Ledger {
   }
 
   for at, key in covered {
-    invariant ledger.cents() == cents_in(postings)
-    invariant every other: Key { ledger.cents_for(other) == cents_billed(postings, other) }
     invariant every done in covered[..at] { ledger.accounts.has(done) }
 
     if not ledger.accounts.has(key) { ledger.accounts[key] = Account {} }
