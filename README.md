@@ -70,8 +70,8 @@ See [example/rules.json](example/rules.json). Only `child_age_limit` and `employ
 ## What's proved, and what's only tested
 Proved, for any bill lines once they've been read and matched to people:
 - Every cent is in exactly one finding for an employee, plan and month, or is unidentified.
-- A line counts against the coverage month that it names. A finding's billed amount is the sum of
-  all the lines for it, on whichever bills they came.
+- A matched line counts against the coverage month that it names. A finding's billed amount is the
+  sum of all the lines for it, on whichever bills they came.
 - A credit is exactly what was billed less what was due, and is never more than was billed. A month
   whose corrections bring it to what was due isn't claimed.
 - A credit is recoverable up to and including its deadline, and expired after that.
@@ -81,8 +81,9 @@ Proved, for any bill lines once they've been read and matched to people:
   full month at one tier costs exactly its rate.
 
 Only tested: reading the files, matching lines to people, working out who was covered on each day
-and so what was due, the deadlines' dates, and the printed report and CSV. These have example
-tests, and the CSV is compared with a separate day-by-day model on generated histories and bills.
+and at which rate, and so what was due, the deadlines' dates, and the printed report and CSV. These
+have example tests, and the CSV is compared with a separate day-by-day model on generated histories
+and bills.
 Half a million bill lines take about 2 seconds and 700 MB.
 
 Checked at run time: totals never overflow silently.

@@ -8,9 +8,18 @@ import ./rules { Rules }
 
 type Directory { ids: Set<Text> = Set(), ids_by_name: Map<Text, List<Text>> = Map() }
 
+// A line counts against the id, plan and coverage month that it names, and not its bill's month.
+spec fn is_as_written(line: Line, target: Target) -> Bool {
+  :account(key) = target else return true
+  key.plan == line.plan
+    and YearMonth.parse(line.coverage_month) == key.month
+    and (line.employee.is_empty() or key.employee == line.employee)
+}
+
 pub fn postings(lines: [Line], employees: Map<Text, Employee>, rules: Rules) -> List<Posting> {
   claim result.size == lines.size
   claim every at, posting in result { posting.line == lines[at] }
+  claim every posting in result { is_as_written(posting.line, posting.target) }
 
   var directory = Directory {}
   for id, employee in employees {
@@ -24,12 +33,7 @@ pub fn postings(lines: [Line], employees: Map<Text, Employee>, rules: Rules) -> 
 }
 
 fn target_of(line: Line, directory: Directory, rules: Rules) -> Target {
-  // A line counts against the plan and the coverage month that it names, and not its bill's month.
-  claim if result is :account(key) {
-    key.plan == line.plan and YearMonth.parse(line.coverage_month) == key.month
-  }
-
-  claim if result is :account(key) { line.employee.is_empty() or key.employee == line.employee }
+  claim is_as_written(line, result)
 
   employee = directory.employee_of(line) catch reason { return :unidentified(reason, none) }
   if not rules.has_plan(line.plan) { return :unidentified(:unknown_plan, employee) }
