@@ -41,7 +41,7 @@ spec fn Terms.cents_due(self, key: Key) -> Int {
 // Whether a finding has the right status, for a month in which this much was billed in all.
 spec fn is_judged_rightly(finding: Finding, billed: Int, terms: Terms) -> Bool {
   due = terms.cents_due(finding.key)
-  in_time = if finding.deadline is some(last) { terms.today <= last } else { true }
+  in_time = terms.rules.is_in_time(finding.key.month, terms.today)
   has_bill = terms.months.has(finding.key.month)
   finding.account.billed.units == billed and finding.due.units == due and match finding.status {
     :recoverable => has_bill and billed > due and in_time
@@ -50,6 +50,14 @@ spec fn is_judged_rightly(finding: Finding, billed: Int, terms: Terms) -> Bool {
     :underbilled => has_bill and billed < due and not (billed <= 0 < due)
     :settled | :correct => has_bill and billed == due
     :unchecked => not has_bill
+  }
+}
+
+// Whether the insurer accepts a request on every day up to the finding's deadline, and on no other.
+spec fn has_right_deadline(finding: Finding, rules: Rules) -> Bool {
+  every day: Date {
+    rules.is_in_time(finding.key.month, day)
+      == if finding.deadline is some(last) { day <= last } else { true }
   }
 }
 
@@ -64,6 +72,7 @@ pub fn run(postings: [Posting], terms: Terms) -> Audit {
 
   // Each month is judged on all of its lines, whichever bills they came on.
   claim every f in result.findings { is_judged_rightly(f, cents_billed(postings, f.key), terms) }
+  claim every f in result.findings { has_right_deadline(f, terms.rules) }
 
   // Nothing that was billed or was due is overlooked.
   claim every key: Key {
@@ -87,6 +96,7 @@ pub fn run(postings: [Posting], terms: Terms) -> Audit {
 
 fn judge(key: Key, account: Account, postings: [Posting], terms: Terms) -> Finding {
   claim result.key == key and is_judged_rightly(result, account.billed.units, terms)
+  claim has_right_deadline(result, terms.rules)
 
   due = terms.dues.get(key) else Due { amount: 0, tiers: "none" }
   deadline = terms.rules.deadline(key.month)

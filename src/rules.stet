@@ -111,8 +111,24 @@ pub fn Rules.last_day_as_child(self, born: Date) -> Date? {
   }
 }
 
+// Whether the insurer accepts a request on this day for a credit for this coverage month. It looks
+// back from the request, and shares no code with `deadline`, which counts forward from the month.
+pub spec fn Rules.is_in_time(self, month: YearMonth, day: Date) -> Bool {
+  months_late = month.months_until(day.year_month())
+  match (@lookback, @lookback_from) {
+    (:days(limit), :month_start) => time.epoch_day(day) - time.epoch_day(month.first_day()) <= limit
+    (:days(limit), :month_end) => time.epoch_day(day) - time.epoch_day(month.last_day()) <= limit
+    (:months(limit), :month_start) => months_late < limit or (months_late == limit and day.day == 1)
+    (:months(limit), :month_end) => months_late <= limit
+  }
+}
+
 // The last day on which the insurer accepts a request for a credit for this coverage month.
 pub fn Rules.deadline(self, month: YearMonth) -> Date? {
+  claim every day: Date {
+    @is_in_time(month, day) == if result is some(last) { day <= last } else { true }
+  }
+
   match @lookback {
     :days(days) => @lookback_from.of(month).plus_days(days)
     :months(months) => @lookback_from.of(try month.plus_months(months))

@@ -55,3 +55,12 @@ test "a deadline counts days or months from either end of the coverage month" {
   rules.lookback = :days(60)
   expect rules.deadline(month("2026-01")) == day("2026-03-02")
 }
+
+test "a deadline is right for no lookback, a leap year and a lookback beyond the year 9999" {
+  var rules = sample_rules()
+  rules.lookback = each(:days(0), :months(0))
+  expect rules.deadline(month("2028-02")) == day("2028-02-29")
+  expect rules.deadline(month("9999-12")) == day("9999-12-31")
+  rules.lookback = each(:days(Int.max_value()), :months(Int.max_value()))
+  expect rules.deadline(month("2026-01")) is none
+}
