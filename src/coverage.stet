@@ -28,10 +28,60 @@ pub fn Span.covers(self, day: Date) -> Bool {
   @first is some(first) and first <= day and not (@last is some(last) and last < day)
 }
 
+spec fn Coverage.covers_any(self, role: Role, day: Date) -> Bool {
+  any span in @spans { span.role == role and span.covers(day) }
+}
+
+// A child who has renewed has two spans, but is still one child.
+spec fn Coverage.covers_two_children(self, day: Date) -> Bool {
+  any a in @spans {
+    any b in @spans {
+      a.role is :child
+        and b.role is :child
+        and a.covers(day)
+        and b.covers(day)
+        and a.person != b.person
+    }
+  }
+}
+
 // Dependents are only covered while the employee is.
+spec fn Coverage.proper_tier(self, day: Date) -> Tier? {
+  if not @covers_any(:employee, day) { return none }
+  match (@covers_any(:spouse, day), @covers_any(:child, day)) {
+    (false, false) => :employee
+    (true, false) => :employee_spouse
+    (false, true) => if @covers_two_children(day) { :employee_children } else { :employee_child }
+    (true, true) => :family
+  }
+}
+
+pub spec fn Coverage.proper_tiers(self, month: YearMonth) -> [Tier?] {
+  range_list(0, time.month_length(month.year, month.month))
+    .map(at => @proper_tier(month.first_day().with_day(at + 1)))
+}
+
 pub fn Coverage.tier_on(self, day: Date) -> Tier? {
+  claim result == @proper_tier(day)
+
   var is_covered = false, has_spouse = false, children = List<Str>()
-  for span in @spans {
+  for at, span in @spans {
+    invariant is_covered == @spans[..at].any(done => done.role is :employee and done.covers(day))
+    invariant has_spouse == @spans[..at].any(done => done.role is :spouse and done.covers(day))
+    invariant every i, a in children {
+      every j, b in children { i == j or a != b }
+    }
+
+    invariant every child in children {
+      any done in @spans[..at] {
+        done.role is :child and done.covers(day) and done.person == child
+      }
+    }
+
+    invariant every done in @spans[..at] {
+      if done.role is :child and done.covers(day) { children.has(done.person) }
+    }
+
     if not span.covers(day) { continue }
     match span.role {
       :employee => is_covered = true
@@ -44,6 +94,8 @@ pub fn Coverage.tier_on(self, day: Date) -> Tier? {
 }
 
 pub fn Coverage.tiers_by_day(self, month: YearMonth) -> List<Tier?> {
+  claim result == @proper_tiers(month)
+
   month.first_day().through(month.last_day()).map(day => @tier_on(day))
 }
 

@@ -61,6 +61,14 @@ pub fn Rules.plans(self) -> Set<Text> { Set.of(@rates.map(rates => Text(rates.pl
 pub fn Rules.has_plan(self, plan: Str) -> Bool { @rates.any(rates => rates.plan == plan) }
 
 pub fn Rules.rates_for(self, plan: Str, month: YearMonth) -> read Rates? {
+  // They're the plan's latest rates that have begun, if any have.
+  claim (result is not none) == @rates.any(rates => rates.plan == plan and rates.from <= month)
+  claim if result is some(found) {
+    @rates.has(found) and found.plan == plan and found.from <= month and every other in @rates {
+      other.plan != plan or other.from <= found.from or other.from > month
+    }
+  }
+
   var latest: Int? = none
   for at, rates in @rates {
     if rates.plan != plan or rates.from > month { continue }
