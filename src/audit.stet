@@ -38,12 +38,18 @@ spec fn Terms.cents_due(self, key: Key) -> Int {
   if @dues.get(key) is some(due) { due.amount.units } else { 0 }
 }
 
-// Whether a finding has the right status, for a month in which this much was billed in all.
+// Whether a finding is right, for a month in which this much was billed in all.
 spec fn is_judged_rightly(finding: Finding, billed: Int, terms: Terms) -> Bool {
-  due = terms.cents_due(finding.key)
-  in_time = terms.rules.is_in_time(finding.key.month, terms.today)
-  has_bill = terms.months.has(finding.key.month)
-  finding.account.billed.units == billed and finding.due.units == due and match finding.status {
+  finding.account.billed.units == billed
+    and finding.due.units == terms.cents_due(finding.key)
+    and has_right_status(finding, terms.months.has(finding.key.month), terms.rules, terms.today)
+}
+
+pub spec fn has_right_status(finding: Finding, has_bill: Bool, rules: Rules, today: Date) -> Bool {
+  billed = finding.account.billed.units
+  due = finding.due.units
+  in_time = rules.is_in_time(finding.key.month, today)
+  match finding.status {
     :recoverable => has_bill and billed > due and in_time
     :expired => has_bill and billed > due and not in_time
     :missing => has_bill and billed <= 0 < due
@@ -54,7 +60,7 @@ spec fn is_judged_rightly(finding: Finding, billed: Int, terms: Terms) -> Bool {
 }
 
 // Whether the insurer accepts a request on every day up to the finding's deadline, and on no other.
-spec fn has_right_deadline(finding: Finding, rules: Rules) -> Bool {
+pub spec fn has_right_deadline(finding: Finding, rules: Rules) -> Bool {
   every day: Date {
     rules.is_in_time(finding.key.month, day)
       == if finding.deadline is some(last) { day <= last } else { true }

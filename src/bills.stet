@@ -43,6 +43,9 @@ pub fn Bills.new() -> Bills { Bills {} }
 // Adds a file's lines. An invoice that an earlier file had is refused, because counting it again
 // would make everyone on it look overbilled.
 pub fn Bills.add_file(edit self, file: Str, text: Str) {
+  // The file's lines are added once, and those of earlier files are kept.
+  claim @lines == if succeeds { old @lines + read_lines(file, text) } else { old @lines }
+
   lines = read_lines(file, text)
   for line in lines {
     if @files_by_invoice.get(line.invoice) is some(earlier) {
@@ -54,7 +57,16 @@ pub fn Bills.add_file(edit self, file: Str, text: Str) {
   @lines.append(lines)
 }
 
-pub fn Bills.months(self) -> Set<YearMonth> { Set.of(@lines.map(line => line.bill_month)) }
+// Whether this month's own bill was given.
+pub spec fn Bills.has_bill_for(self, month: YearMonth) -> Bool {
+  any line in @lines { line.bill_month == month }
+}
+
+pub fn Bills.months(self) -> Set<YearMonth> {
+  claim every month: YearMonth { result.has(month) == @has_bill_for(month) }
+
+  Set.of(@lines.map(line => line.bill_month))
+}
 
 fn read_lines(file: Str, text: Str) -> List<Line> {
   var lines = List<Line>()

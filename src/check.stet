@@ -4,20 +4,38 @@ import ./audit { Audit, Finding, Terms }
 import ./bills { Bills, Line }
 import ./coverage { Overruled, Roster }
 import ./history { Employee }
-import ./identify
-import ./ledger { Posting }
+import ./identify { concerns }
+import ./ledger { Key, Posting, cents_billed, cents_in }
 import ./premium
 import ./rules { Rules }
 
-pub data Check {
-  terms: Terms,
+// Only `run` makes one, so its claims hold of whatever is reported.
+pub type Check {
+  pub readonly terms: Terms,
   employees: Map<Text, Employee>,
-  roster: Roster,
-  postings: List<Posting>,
-  audit: Audit,
+  pub readonly roster: Roster,
+  pub readonly postings: List<Posting>,
+  pub readonly audit: Audit,
+}
+  claim @audit.findings.sum(f => f.account.billed.units) + cents_in(@audit.unidentified)
+    == cents_in(@postings)
+
+// All that the bills charge for this employee, plan and month, less all that they credit.
+spec fn cents_on_bills(
+  lines: [Line],
+  key: Key,
+  employees: Map<Text, Employee>,
+  rules: Rules,
+) -> Int {
+  lines.sum(line => if concerns(line, key, employees, rules) { line.amount.units } else { 0 })
 }
 
-// This fails if the rules have no rates for a month in which someone is covered.
+spec fn concerns_nothing(line: Line, employees: Map<Text, Employee>, rules: Rules) -> Bool {
+  opaque
+
+  every key: Key { not concerns(line, key, employees, rules) }
+}
+
 pub fn run(
   bills: Bills,
   take employees: Map<Text, Employee>,
@@ -25,10 +43,90 @@ pub fn run(
   take rules: Rules,
   today: Date,
 ) -> Check {
+  // It only fails if the rules have no rates for a month in which someone is covered.
+  claim fails == any key: Key {
+    bills.has_bill_for(key.month)
+      and premium.is_covered(key, roster)
+      and rules.rates_for(key.plan, key.month) is none
+  }
+
+  claim if succeeds {
+    result.terms.today == today
+      and result.terms.rules == rules
+      and result.postings.map(posting => posting.line) == bills.lines
+      and every month: YearMonth { result.terms.months.has(month) == bills.has_bill_for(month) }
+  }
+
+  // Every cent on the bills is in a finding or is unidentified, and no month has two findings.
+  claim if succeeds {
+    result.audit.findings.sum(f => f.account.billed.units) + cents_in(result.audit.unidentified)
+      == bills.lines.sum(line => line.amount.units)
+  }
+
+  claim if succeeds {
+    result.audit.unidentified.map(posting => posting.line)
+      == bills.lines.filter(line => concerns_nothing(line, employees, rules))
+  }
+
+  claim if succeeds { result.audit.findings.all_distinct(f => f.key) }
+
+  // Each finding nets its own lines from all the bills, and is judged just if its bill was given.
+  claim if succeeds {
+    every f in result.audit.findings {
+      f.account.billed.units == cents_on_bills(bills.lines, f.key, employees, rules)
+        and audit.has_right_status(f, bills.has_bill_for(f.key.month), rules, today)
+        and audit.has_right_deadline(f, rules)
+        and (f.status is :unchecked or premium.is_proper_premium(f.due.units, f.key, roster, rules))
+    }
+  }
+
+  // Nothing that was billed or covered is overlooked.
+  claim if succeeds {
+    every key: Key {
+      if cents_on_bills(bills.lines, key, employees, rules) != 0
+          or bills.has_bill_for(key.month) and premium.is_covered(key, roster) {
+        result.audit.findings.any(f => f.key == key)
+      }
+    }
+  }
+
   months = bills.months()
   terms = Terms { dues: premium.dues(roster, months, rules), months, rules, today }
   postings = identify.postings(bills.lines, employees, terms.rules)
+  proof postings_follow_lines(postings, bills.lines, employees, terms.rules)
   Check { audit: audit.run(postings, terms), terms, employees, roster, postings }
+}
+
+proof fn postings_follow_lines(
+  postings: [Posting],
+  lines: [Line],
+  employees: Map<Text, Employee>,
+  rules: Rules,
+) {
+  require postings.map(posting => posting.line) == lines
+  require every p in postings { identify.is_right_target(p.line, p.target, employees, rules) }
+  claim every key: Key {
+    cents_billed(postings, key) == cents_on_bills(lines, key, employees, rules)
+  }
+
+  claim postings.filter(p => p.target is :unidentified(_, _)).map(p => p.line)
+    == lines.filter(line => concerns_nothing(line, employees, rules))
+
+  prove every key: Key {
+    cents_billed(postings, key) == cents_on_bills(lines, key, employees, rules)
+  } by {
+    sum_same(
+      postings,
+      p => if p.target is :account(own) and own == key { p.line.amount.units } else { 0 },
+      p => if concerns(p.line, key, employees, rules) { p.line.amount.units } else { 0 },
+    )
+  }
+
+  filter_same(
+    postings,
+    p => p.target is :unidentified(_, _),
+    p => concerns_nothing(p.line, employees, rules),
+  )
 }
 
 pub fn Check.name_of(self, employee: Str) -> Str { @employees[employee].names.last() else "" }

@@ -27,6 +27,8 @@ spec fn is_called(id: Text, key: Text, employees: Map<Text, Employee>) -> Bool {
 // A line counts against the employee, plan and coverage month that it names, and not its bill's
 // month.
 pub spec fn concerns(line: Line, key: Key, employees: Map<Text, Employee>, rules: Rules) -> Bool {
+  opaque
+
   mentions_only(line, key.employee, employees)
     and key.plan == line.plan
     and rules.rates.any(rates => rates.plan == line.plan)
