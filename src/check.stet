@@ -19,6 +19,9 @@ pub type Check {
 }
   claim @audit.findings.sum(f => f.account.billed.units) + cents_in(@audit.unidentified)
     == cents_in(@postings)
+  claim every f in @audit.findings {
+    audit.has_right_status(f, @terms.months.has(f.key.month), @terms.rules, @terms.today)
+  }
 
 // All that the bills charge for this employee, plan and month, less all that they credit.
 spec fn cents_on_bills(

@@ -6,26 +6,14 @@ import ./audit { Finding }
 import ./check { Check }
 import ./explain
 import ./money { show }
-
-table Section | title: Str {
-  expiring    | "Credits about to expire"
-  recoverable | "Other recoverable credits"
-  expired     | "Credits beyond the lookback limit"
-  missing     | "Missing from coverage"
-  underbilled | "Underbilled, or a dependent is missing"
-  settled     | "Settled by a correction"
-  unchecked   | "Not checked, as the month's bill wasn't given"
-}
+import ./outline { Listing, Section, Totals, days_left }
 
 // A credit is about to expire if it has at most `soon` days left.
 pub fn text(check: Check, soon: Int) -> Text {
   var summary = List<List<Text>>(), details = List<Text>()
-  for section in Section.all {
-    findings = check.findings_where(f => section_of(f, check.terms.today, soon) == section)
-    if section is not :settled | :unchecked {
-      summary.push([section.title, show(findings.sum(f => f.difference().abs()))])
-    }
-
+  for listing in take outline.listings(check, soon) {
+    Listing { section, findings, total } = listing
+    if section is not :settled | :unchecked { summary.push([section.title, show(total)]) }
     if not findings.is_empty() { details.push(findings_table(section, findings, check)) }
   }
 
@@ -36,27 +24,6 @@ pub fn text(check: Check, soon: Int) -> Text {
 
 const amounts: [Align; 2] = [:left, :right]
 
-fn section_of(finding: Finding, today: Date, soon: Int) -> Section? {
-  claim (result is some(:expiring | :recoverable)) == (finding.status is :recoverable)
-  claim (result == :expired) == (finding.status is :expired)
-  claim (result == :missing) == (finding.status is :missing)
-
-  match finding.status {
-    :recoverable if days_left(finding, today) is some(days) and days <= soon => :expiring
-    :recoverable => :recoverable
-    :expired => :expired
-    :missing => :missing
-    :underbilled => :underbilled
-    :settled => :settled
-    :unchecked => :unchecked
-    :correct => none
-  }
-}
-
-fn days_left(finding: Finding, today: Date) -> Int? {
-  time.days_between(today, try finding.deadline)
-}
-
 fn heading(check: Check) -> Text {
   months = check.bill_months()
   title = "Bills for {months[0]} to {months[months.size - 1]}, as of {check.terms.today}\n"
@@ -64,10 +31,11 @@ fn heading(check: Check) -> Text {
 }
 
 fn totals(check: Check) -> Text {
+  Totals { assigned, unidentified, billed } = outline.totals(check)
   rows: List<List<Text>> = [
-    ["Assigned to a person and month", show(check.audit.findings.sum(f => f.account.billed))],
-    ["Unidentified", show(check.audit.unidentified.sum(posting => posting.line.amount))],
-    ["Total billed", show(check.postings.sum(posting => posting.line.amount))],
+    ["Assigned to a person and month", show(assigned)],
+    ["Unidentified", show(unidentified)],
+    ["Total billed", show(billed)],
   ]
 
   unicode.format_table(rows, amounts)
