@@ -40,8 +40,10 @@
   is a renewal.
 - Changes with the same effective date apply in the order that they were recorded, and then in the
   file's order.
-- A dependent added with the same effective date as a `hire` or `enroll` starts with the employee.
-- Someone who leaves before their coverage begins is never covered.
+- A dependent added with the same effective date as a `hire` or `enroll` starts with the employee,
+  unless that enrollment is ignored.
+- Someone who leaves before their coverage begins is never covered. A dependent who's dropped on a
+  day when the employee isn't covered doesn't get the rest of that month.
 - A prorated month is rounded once, with half a cent going up.
 - A cutoff day beyond a month's end means its last day. A birthday on 29 February falls on the 28th
   in other years.

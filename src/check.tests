@@ -39,7 +39,7 @@ fn days_of(month: Int) -> List<Date> {
 
 fn is_employee(member: Member) -> Bool { member is :hired | :enrolled }
 
-fn is_in(stay: Stay, date: Date, policy: Policy) -> Bool {
+fn is_in(stay: Stay, date: Date, stays: [Stay], policy: Policy) -> Bool {
   var start = after(stay.joined, if stay.member is :hired { policy.wait } else { 0 })
   rule: StartRule = match stay.member {
     :hired => policy.hire
@@ -55,12 +55,17 @@ fn is_in(stay: Stay, date: Date, policy: Policy) -> Bool {
   too_old = day(if policy.ends is :same_day { "2026-05-10" } else { "2026-06-01" })
   if date < start or (stay.member is :teen and date >= too_old) { return false }
   left = stay.left else return true
+  if date <= left { return true }
+
+  // The rest of the month is only for someone who was covered when they left.
   left >= start
-    and (date <= left or (policy.ends is :end_of_month and date.year_month() == left.year_month()))
+    and policy.ends is :end_of_month
+    and date.year_month() == left.year_month()
+    and stays.any(other => is_employee(other.member) and is_in(other, left, stays, policy))
 }
 
 fn cents_a_month_on(date: Date, stays: [Stay], policy: Policy) -> Int {
-  members = stays.filter(stay => is_in(stay, date, policy)).map(stay => stay.member)
+  members = stays.filter(stay => is_in(stay, date, stays, policy)).map(stay => stay.member)
   if not members.any(member => is_employee(member)) { return 0 }
   children = members.has(:teen) or members.has(:baby)
   has_both = members.has(:teen) and members.has(:baby)

@@ -113,7 +113,9 @@ pub fn roster(employees: Map<Text, Employee>, rules: Rules) -> Roster {
 fn by_plan(changes: [Entry], rules: Rules) -> Map<Text, Coverage> {
   var plans = Map<Text, Coverage>(), used_lines = Set<Int>()
   for plan in rules.plans() {
-    own = changes.filter(entry => entry.change.applies_to(plan))
+    // The employee's changes go first, since a dependent's dates depend on the employee's coverage.
+    var own = changes.filter(entry => entry.change.applies_to(plan))
+    own.sort_by(entry => not entry.change.is_about_employee())
     var coverage = Coverage {}
     for entry in own {
       if entry.change.is_end() {
@@ -123,7 +125,7 @@ fn by_plan(changes: [Entry], rules: Rules) -> Map<Text, Coverage> {
         coverage.overruled.push(Overruled { line: entry.line, by_line: end.line })
         used_lines.add(end.line)
       } else {
-        coverage.open(entry, span_from(entry.change, own, rules))
+        coverage.open(entry, coverage.span_from(entry.change, rules))
       }
     }
 
@@ -164,7 +166,7 @@ fn overruling_end(start: Entry, plan: Str, changes: [Entry]) -> read Entry? {
   none
 }
 
-fn span_from(change: Change, plan_changes: [Entry], rules: Rules) -> Span {
+fn Coverage.span_from(self, change: Change, rules: Rules) -> Span {
   role: Role = match change.kind {
     :hire | :enroll => :employee
     :add_spouse => :spouse
@@ -173,9 +175,8 @@ fn span_from(change: Change, plan_changes: [Entry], rules: Rules) -> Span {
   }
 
   // Dependents who are signed up along with the employee don't wait any longer than they do.
-  is_with_employee = plan_changes.any(other => {
-    other.change.kind is :hire | :enroll and other.change.effective == change.effective
-  })
+  is_with_employee =
+    @spans.any(span => span.role is :employee and span.opened_by.effective == change.effective)
 
   first: Date? = match role {
     _ if change.kind is :hire => rules.first_day_after_hire(change.effective)
@@ -222,7 +223,10 @@ fn births_differ(a: Change, b: Change) -> Bool {
 // Returns false if the person had nothing to end.
 fn Coverage.close(edit self, change: Change, rules: Rules) -> Bool {
   person = change.person()
-  last = rules.ends.last_day(change.effective)
+
+  // If the family isn't covered on the day, there's no coverage to run on to the month's end.
+  is_covered = @tier_on(change.effective) is not none
+  last = if is_covered { rules.ends.last_day(change.effective) } else { change.effective }
   var closed_any = false
   for edit span in @spans {
     if not span.is_open_for(person) { continue }

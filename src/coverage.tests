@@ -111,3 +111,32 @@ test "a return stands if it's a rehire, or if the termination was known when it 
   left = "7,2025-09-01,2025-08-31,E1,,terminate,,,,"
   expect ppo_after([joined, left, renewed, left_late + "7"]).on("2026-01-01") == "employee"
 }
+
+test "a dependent who's dropped before the family's coverage begins is never covered" {
+  var rules = sample_rules()
+  rules.starts.hire = :same_day
+  waiting = plans_after(
+    ["2026-01-10,hire,PPO,,", "2026-01-10,add_spouse,,Sam,", "2026-02-03,drop_dependent,,Sam,"],
+    rules,
+  )
+  expect waiting["PPO"].on("2026-02-09") == "employee"
+}
+
+test "a dependent who's dropped while the employee is away doesn't come back with them" {
+  expect plans_after([
+    enrolled,
+    "2026-01-01,add_spouse,,Sam,",
+    "2026-01-31,terminate,,,",
+    "2026-03-05,drop_dependent,,Sam,",
+    "2026-03-10,enroll,PPO,,",
+  ])["PPO"].on("2026-03-10") == "employee"
+}
+
+test "an enrollment that's overruled doesn't start a dependent early" {
+  expect ppo_after([
+    joined,
+    ",2025-09-01,2025-09-20,E1,,enroll,PPO,,,",
+    ",2025-09-01,2025-09-20,E1,,add_spouse,,Sam,,",
+    ",2025-10-10,2025-09-10,E1,,terminate,,,,",
+  ]).on("2025-09-20") == "employee"
+}

@@ -41,6 +41,8 @@ pub data Entry {
 
 pub fn Change.is_end(self) -> Bool { @kind is :terminate | :drop_dependent }
 
+pub fn Change.is_about_employee(self) -> Bool { @kind is :hire | :enroll | :terminate }
+
 pub fn Change.applies_to(self, plan: Str) -> Bool { @plan == plan or @plan.is_empty() }
 
 // Identifies a member of the family. It's blank for the employee.
@@ -91,12 +93,11 @@ fn fault_in(change: Change, rules: Rules) -> Text? {
     return "the rules have no plan called \"{change.plan}\""
   }
 
-  is_about_employee = change.kind is :hire | :enroll | :terminate
-  if is_about_employee and not change.person().is_empty() {
+  if change.is_about_employee() and not change.person().is_empty() {
     return "{change.kind.name} is about the employee, so it can't name a dependent"
   }
 
-  if not is_about_employee and change.person().is_empty() {
+  if not change.is_about_employee() and change.person().is_empty() {
     return "{change.kind.name} needs a dependent"
   }
 
