@@ -10,7 +10,7 @@
   unidentified until the user splits it into a line for each month.
 - If an end is backdated to before a renewal that was already on file, does the renewal stand? It's
   ignored, with a warning, unless a `hire` comes between them. A renewal that was recorded after
-  the end was first known stands.
+  the end was first known, for that person and plan, stands.
 - Do dependents come back with a rehire? They do, as they stay on file until they're dropped.
 
 ## Rules that must always hold

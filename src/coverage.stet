@@ -158,7 +158,7 @@ fn overruling_end(start: Entry, plan: Str, changes: [Entry]) -> read Entry? {
         and change.applies_to(plan)
         and change.person() == start.change.person()
         and change.effective < start.change.effective
-        and other.known_since > start.change.recorded {
+        and other.known_since(plan) > start.change.recorded {
       return other
     }
   }

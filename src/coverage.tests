@@ -140,3 +140,19 @@ test "an enrollment that's overruled doesn't start a dependent early" {
     ",2025-10-10,2025-09-10,E1,,terminate,,,,",
   ]).on("2025-09-20") == "employee"
 }
+
+test "an end that's corrected to another dependent or plan wasn't known for that one before" {
+  expect ppo_after([
+    joined,
+    ",2025-01-01,2025-01-01,E1,,add_spouse,,Sam,,",
+    "7,2025-10-01,2025-09-30,E1,,drop_dependent,,Kit,,",
+    ",2025-11-15,2026-01-01,E1,,add_spouse,,Sam,,",
+    ",2026-02-10,2025-09-30,E1,,drop_dependent,,Sam,,7",
+  ]).on("2026-02-01") == "employee"
+
+  left = "7,2025-10-01,2025-09-30,E1,,terminate,"
+  expect ppo_after([joined, left + "Dental,,,", renewed, left_late + "7"]).on("2026-01-01")
+    == "none"
+  expect ppo_after([joined, left + "PPO,,,", renewed, left_late + "7"]).on("2026-01-01")
+    == "employee"
+}

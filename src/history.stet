@@ -35,8 +35,21 @@ pub type EmployeeId = Text where not it.is_empty(), "can't be blank"
 pub data Entry {
   line: Int,
   change: Change,
-  // When the event was first recorded, which is earlier if this entry only corrects its details.
-  known_since: Date,
+  // The change that this one replaced, then the one that that replaced, and so on.
+  drafts: List<Change>,
+}
+
+// When this event was first recorded for this plan, which is earlier if only its details have been
+// corrected since.
+pub fn Entry.known_since(self, plan: Str) -> Date {
+  var since = @change.recorded
+  for draft in @drafts {
+    is_same_event = draft.kind == @change.kind and draft.person() == @change.person()
+    if not (is_same_event and draft.applies_to(plan)) { break }
+    since = draft.recorded
+  }
+
+  since
 }
 
 pub fn Change.is_end(self) -> Bool { @kind is :terminate | :drop_dependent }
@@ -112,8 +125,8 @@ fn fault_in(change: Change, rules: Rules) -> Text? {
 fn link_replacements(rows: [sheet.Row<Change>]) -> (List<Entry>, Set<Text>) {
   var entries = List<Entry>(), places = Map<Text, Int>(), replaced = Set<Text>()
   for row in rows {
-    Change { id, recorded, employee, kind, replaces, .. } = row.cells
-    var known_since = recorded
+    Change { id, employee, replaces, .. } = row.cells
+    var drafts = List<Change>()
     if not replaces.is_empty() {
       if not (places.get(replaces) is some(at) and entries[at].change.employee == employee) {
         fail bad_line(row.line, "{employee} has no earlier change with the id {replaces}")
@@ -123,13 +136,14 @@ fn link_replacements(rows: [sheet.Row<Change>]) -> (List<Entry>, Set<Text>) {
         fail bad_line(row.line, "change {replaces} has already been replaced")
       }
 
-      earlier = entries[places[replaces]]
-      if earlier.change.kind == kind { known_since = earlier.known_since }
+      edit earlier = entries[places[replaces]]
+      drafts = replace(edit earlier.drafts, [])
+      drafts.insert(0, earlier.change)
     }
 
     if places.has(id) { fail bad_line(row.line, "the id {id} is used twice") }
     if not id.is_empty() { places[id] = entries.size }
-    entries.push(Entry { line: row.line, change: row.cells, known_since })
+    entries.push(Entry { line: row.line, change: row.cells, drafts })
   }
 
   (entries, replaced)
