@@ -80,14 +80,14 @@ pub fn parse(text: Str, rules: Rules) -> Map<Text, Employee> {
   }
 
   rows.sort_by(row => row.cells.recorded)
-  (entries, replaced) = link_replacements(rows)
-
   var employees = Map<Text, Employee>()
-  for entry in entries {
-    change = entry.change
-    edit employee = employees.get_or_insert(change.employee, Employee {})
-    if not change.name.is_empty() { employee.names.push(change.name) }
-    if change.kind != :void and not replaced.has(change.id) { employee.changes.push(entry) }
+  for row in rows {
+    edit employee = employees.get_or_insert(row.cells.employee, Employee {})
+    if not row.cells.name.is_empty() { employee.names.push(row.cells.name) }
+  }
+
+  for entry in latest_entries(rows) {
+    if entry.change.kind != :void { employees[entry.change.employee].changes.push(entry) }
   }
 
   // The sort is stable, so one day's changes stay in the order that they were recorded.
@@ -121,30 +121,57 @@ fn fault_in(change: Change, rules: Rules) -> Text? {
   none
 }
 
-// Returns the entries, and the ids of those that were replaced. The rows are in recorded order.
-fn link_replacements(rows: [sheet.Row<Change>]) -> (List<Entry>, Set<Text>) {
-  var entries = List<Entry>(), places = Map<Text, Int>(), replaced = Set<Text>()
+// Returns an entry for each row that no other replaces.
+fn latest_entries(rows: [sheet.Row<Change>]) -> List<Entry> {
+  replaced = replaced_changes(rows)
+  var entries = List<Entry>(), reached = Set<Text>()
   for row in rows {
-    Change { id, employee, replaces, .. } = row.cells
-    var drafts = List<Change>()
-    if not replaces.is_empty() {
-      if not (places.get(replaces) is some(at) and entries[at].change.employee == employee) {
-        fail bad_line(row.line, "{employee} has no earlier change with the id {replaces}")
-      }
+    if replaced.has(row.cells.id) { continue }
 
-      if not replaced.add(replaces) {
-        fail bad_line(row.line, "change {replaces} has already been replaced")
-      }
-
-      edit earlier = entries[places[replaces]]
-      drafts = replace(edit earlier.drafts, [])
-      drafts.insert(0, earlier.change)
+    // This can't lead into a circle, since no row is replaced twice.
+    var drafts = List<Change>(), id = row.cells.replaces[..]
+    while replaced.get(id) is some(draft) {
+      drafts.push(draft)
+      reached.add(id)
+      id = draft.replaces
     }
 
-    if places.has(id) { fail bad_line(row.line, "the id {id} is used twice") }
-    if not id.is_empty() { places[id] = entries.size }
     entries.push(Entry { line: row.line, change: row.cells, drafts })
   }
 
-  (entries, replaced)
+  // Rows that replace each other in a circle would all vanish.
+  for row in rows {
+    if replaced.has(row.cells.id) and not reached.has(row.cells.id) { fail nothing_to_replace(row) }
+  }
+
+  entries
+}
+
+// Returns the changes that others replace, by their ids.
+fn replaced_changes(rows: [sheet.Row<Change>]) -> Map<Text, Change> {
+  var places = Map<Text, Int>(), replaced = Map<Text, Change>()
+  for at, row in rows {
+    id = row.cells.id
+    if places.has(id) { fail bad_line(row.line, "the id {id} is used twice") }
+    if not id.is_empty() { places[id] = at }
+  }
+
+  for row in rows {
+    Change { recorded, employee, replaces, .. } = row.cells
+    if replaces.is_empty() { continue }
+    at = places.get(replaces) else fail nothing_to_replace(row)
+    earlier = rows[at].cells
+    if earlier.employee != employee or earlier.recorded > recorded { fail nothing_to_replace(row) }
+    if replaced.has(replaces) {
+      fail bad_line(row.line, "change {replaces} has already been replaced")
+    }
+
+    replaced[replaces] = earlier
+  }
+
+  replaced
+}
+
+fn nothing_to_replace(row: sheet.Row<Change>) -> sheet.BadInput {
+  bad_line(row.line, "{row.cells.employee} has no earlier change with the id {row.cells.replaces}")
 }

@@ -47,3 +47,17 @@ test "a change that lacks what it needs is refused" {
   expect refusal([row + "terminate,,Sam,,"]).contains("can't name a dependent")
   expect refusal([row + "fired,,,,"]).contains("line 2")
 }
+
+test "corrections that were recorded on the same day may be in any order" {
+  left = "2,2026-03-01,2026-02-28,E1,,terminate,,,,"
+  corrected = "3,2026-03-01,2026-02-27,E1,,terminate,,,,2"
+  again = "4,2026-03-01,2026-02-26,E1,,terminate,,,,3"
+  expect standing([again, corrected, left, hired]) == [5, 2]
+}
+
+test "rows can't replace themselves or each other" {
+  left = ",2026-03-01,2026-02-28,E1,,terminate,,,,"
+  expect refusal([hired, "2{left}2"]) == "line 3: E1 has no earlier change with the id 2"
+  expect refusal([hired, "2{left}3", "3{left}2"])
+    == "line 3: E1 has no earlier change with the id 3"
+}
