@@ -1,6 +1,10 @@
 // These tests run the real main on a simulated machine, which has the files in example/.
 import csv
 import server/scenarios { CommandResult, run_command, start_command, write_file }
+import ./audit
+import ./model { Verdict }
+import ./money
+import ./worlds { Case, dollars }
 
 const example: [(Str, [u8])] = embed "../example/"
 const inputs = "--rules rules.json --history history.csv --today 2027-01-06"
@@ -106,5 +110,67 @@ test "a reader that goes away ends the tool with 141" with scenarios {
     process = start_command("{inputs} {all_bills}")
     process.close_output()
     expect process.wait_for_exit(1m) == 141
+  })
+}
+
+fn with_case(case: Case, scene: fn()) {
+  scenarios.run(main, autostart: false, () => {
+    for (name, contents) in case.files { write_file(name, contents) }
+    scene()
+  })
+}
+
+fn cents_of(amount: Str) -> Int {
+  (money.Usd.read(amount.replace(",", "")) else panic("an amount")).units
+}
+
+// A verdict's cells, as far as the deadline.
+fn csv_row(verdict: Verdict) -> Text {
+  Verdict { account, status, tiers, billed, due, deadline } = verdict
+  amounts: Text = if status == "unchecked" {
+    ",{dollars(billed)},,"
+  } else {
+    "{tiers},{dollars(billed)},{dollars(due)},{dollars(billed - due)}"
+  }
+
+  who = "{account.worker.id},{account.worker.full_name},{account.plan.title}"
+  "{status},2026-0{account.month},{who},{amounts},{deadline}"
+}
+
+fn lines_warned_of(output: Str) -> Set<Int> {
+  warnings = output.lines().filter(line => line.contains("of the history is ignored"))
+  Set.of(warnings.filter_map(line => line.words().filter_map(word => word.to_int()).first()))
+}
+
+test "the whole check matches a day-by-day model" (seed: u32) with scenarios {
+  set_time_limit(120s)
+  case = worlds.draw(seed)
+  with_case(case, () => {
+    result = run_command("{case.arguments} --csv")
+    expect result.exit_code == 0
+    expect lines_warned_of(result.stderr) == Set.of(case.ignored_lines)
+
+    rows = copy csv.rows(result.stdout, ',')[1..]
+    expect rows.filter(row => row[0] != "unidentified").map(row => row[..10].join(","))
+      == case.world.verdicts(case.story).map(verdict => csv_row(verdict))
+
+    charges = case.world.charges
+    expect rows.filter(row => row[0] == "unidentified").map(row => cents_of(row[6])).sorted()
+      == charges.filter(charge => charge.account is none).map(charge => charge.cents).sorted()
+    expect rows.sum(row => cents_of(row[6])) == charges.sum(charge => charge.cents)
+  })
+}
+
+test "a few drawn worlds have every status, and each awkward kind of history" {
+  set_time_limit(120s)
+  cases = List.filled_by(20, seed => worlds.draw(u32(seed)))
+  statuses = cases.flat_map(case => case.world.verdicts(case.story).map(verdict => verdict.status))
+  expect Set.of(statuses) == Set.of(audit.Status.all.map(status => Text(status.name)))
+  expect cases.any(case => not case.ignored_lines.is_empty())
+  expect cases.any(case => case.story.has_renewal())
+  expect cases.any(case => {
+    times =
+      case.world.events.map(event => (event.worker, event.member, event.effective, event.recorded))
+    Set.of(times).size < times.size
   })
 }

@@ -1,0 +1,271 @@
+// A slow, day-by-day model of the whole check, which shares no logic with the program. It knows
+// only what really happened and whom each line is for, and never sees a mistaken row or a file.
+import time { Date }
+import ./rules { Rules, StartRule }
+import ./samples { day }
+
+pub table Worker | id: Str | full_name: Str | former_name: Str {
+  ann            | "E1"    | "Ann Lee"      | "Ann Cruz"
+  bo             | "E2"    | "Bo Kim"       | "Pat Roy"
+  cy             | "E3"    | "Cy Fox"       | "Pat Roy"
+}
+
+pub table Plan | title: Str {
+  dental       | "Dental"
+  ppo          | "PPO"
+}
+
+pub type Member = employee | spouse | teen | baby  // The teen turns 26 on 2026-05-10.
+pub type Act = hire | join | join_disabled | leave
+
+pub data Event {
+  worker: Worker,
+  member: Member,
+  act: Act,
+  plan: Plan?,  // This is none for every plan.
+  effective: Date,
+  recorded: Date,
+  first_known: Date,
+}
+
+pub data Account { month: Int, worker: Worker, plan: Plan }  // Every month is one of 2026.
+pub data Charge { bill_month: Int, account: Account?, cents: Int }
+
+pub data World {
+  rules: Rules,
+  events: List<Event> = [],  // These are in the history file's order.
+  charges: List<Charge> = [],
+  today: Date,
+}
+
+pub data Verdict {
+  account: Account,
+  status: Text,
+  tiers: Text,
+  billed: Int,
+  due: Int,
+  deadline: Date,
+}
+
+// Someone's time in a plan, by the dates that the employer would give.
+data Stay { plan: Plan, joined: Event, left: Date? }
+
+pub type Story {
+  stays: List<Stay> = [],
+  pub readonly ignored: List<Int> = [],  // The positions of the events that were overruled.
+}
+
+pub fn after(date: Date, days: Int) -> Date { date.plus_days(days) else panic("it's near 2026") }
+
+// The 13th month is January 2027.
+fn days_of(month: Int) -> List<Date> {
+  List
+    .filled_by(31, at => at + 1)
+    .filter_map(n => Date.of(2026 + (month - 1) / 12, (month - 1) % 12 + 1, n))
+}
+
+fn Event.is_on(self, plan: Plan) -> Bool { @plan is none or @plan == plan }
+
+fn Event.has_member_of(self, other: Event) -> Bool {
+  @worker == other.worker and @member == other.member
+}
+
+// Returns none if the events contradict each other.
+pub fn story_of(events: [Event]) -> Story? {
+  order = List
+    .filled_by(events.size, at => at)
+    .sorted_by(at => (events[at].effective, events[at].recorded, at))
+  timeline = order.map(at => events[at])
+  var story = Story {}, is_explained = timeline.map(event => event.act is not :leave)
+  for at, event in timeline {
+    for plan in Plan.all.filter(plan => event.is_on(plan)) {
+      var is_in = false
+      for edit stay in story.stays {
+        if stay.plan != plan or stay.left is not none or not stay.joined.has_member_of(event) {
+          continue
+        }
+
+        is_in = true
+        if event.act is :leave { stay.left = event.effective }
+      }
+
+      if event.act is :hire and is_in { return none }
+      if event.act is :leave {
+        if is_in { is_explained[at] = true }
+      } else if not is_in and backdated_end(event, plan, timeline) is some(end) {
+        is_explained[end] = true
+        story.ignored.push_unique(order[at])
+      } else {
+        story.stays.push(Stay { plan, joined: event, left: none })
+      }
+    }
+  }
+
+  if is_explained.has(false) { none } else { story }
+}
+
+pub fn Story.has_renewal(self) -> Bool {
+  open = @stays.filter(stay => stay.left is none)
+  Set.of(open.map(stay => (stay.joined.worker, stay.joined.member, stay.plan))).size < open.size
+}
+
+// Finds an end that nobody knew of when this renewal was recorded, with no rehire since.
+fn backdated_end(renewal: Event, plan: Plan, timeline: [Event]) -> Int? {
+  at = try timeline.find_last_where(end => {
+    end.act is :leave
+      and end.has_member_of(renewal)
+      and end.is_on(plan)
+      and end.effective < renewal.effective
+      and end.first_known > renewal.recorded
+  })
+
+  is_rehired = timeline[at..].any(event => {
+    event.act is :hire and event.has_member_of(renewal) and event.effective <= renewal.effective
+  })
+
+  if is_rehired { none } else { at }
+}
+
+// `family` has the stays of one worker's family on one plan.
+fn is_covered(stay: Stay, date: Date, family: [Stay], rules: Rules) -> Bool {
+  Event { member, act, effective, .. } = stay.joined
+  rule: StartRule = match member {
+    _ if act is :hire => rules.starts.hire
+    _ if family.any(s => s.joined.member is :employee and s.joined.effective == effective) =>
+      :same_day
+    :spouse => rules.starts.spouse
+    else => rules.starts.child
+  }
+
+  var start = after(effective, if act is :hire { rules.waiting_days } else { 0 })
+  if rule is :first_of_next_month { start = after(start, 1) }
+  while rule is not :same_day and start.day != 1 { start = after(start, 1) }
+
+  too_old = day(if rules.ends is :same_day { "2026-05-10" } else { "2026-06-01" })
+  if date < start or (member is :teen and act is :join and date >= too_old) { return false }
+  left = stay.left else return true
+  if date <= left { return true }
+
+  // The rest of the month is only for someone who was covered when they left.
+  left >= start
+    and rules.ends is :end_of_month
+    and date.year_month() == left.year_month()
+    and family.any(s => s.joined.member is :employee and is_covered(s, left, family, rules))
+}
+
+fn tier_on(date: Date, family: [Stay], rules: Rules) -> Text {
+  members = family.filter(stay => is_covered(stay, date, family, rules)).map(s => s.joined.member)
+  if not members.has(:employee) { return "none" }
+  match (members.has(:spouse), members.has(:teen), members.has(:baby)) {
+    (false, false, false) => "employee"
+    (true, false, false) => "employee_spouse"
+    (true, _, _) => "family"
+    (false, true, true) => "employee_children"
+    else => "employee_child"
+  }
+}
+
+// These are the rates of `samples.rules_json`.
+fn cents_a_month(tier: Str, account: Account) -> Int {
+  (dental, before_july, from_july) = match tier {
+    "employee" => (30, 500, 550)
+    "employee_spouse" => (60, 1000, 1100)
+    "employee_child" => (70, 900, 770)
+    "employee_children" => (70, 900, 990)
+    "family" => (100, 1500, 1650)
+    else => (0, 0, 0)
+  }
+
+  100
+    * (if account.plan is :dental {
+      dental
+    } else if account.month < 7 {
+      before_july
+    } else {
+      from_july
+    })
+}
+
+fn Story.tiers_held(self, account: Account, rules: Rules) -> List<Text> {
+  family = @stays.filter(stay => stay.joined.worker == account.worker and stay.plan == account.plan)
+  days_of(account.month).map(date => tier_on(date, family, rules))
+}
+
+fn tiers_charged(held: [Text], account: Account, rules: Rules) -> List<Text> {
+  match rules.partial_months {
+    :daily => held
+    :whole_month => [
+      held.max_by(tier => cents_a_month(tier, account)) else panic("a month has days"),
+    ]
+    :cutoff_day(cutoff) => [held.get(cutoff - 1) else held[held.size - 1]]
+  }
+}
+
+pub fn Story.cents_due(self, account: Account, rules: Rules) -> Int {
+  rates = tiers_charged(@tiers_held(account, rules), account, rules)
+    .map(tier => cents_a_month(tier, account))
+  (2 * rates.sum() + rates.size) / (2 * rates.size)
+}
+
+fn in_words(tiers: [Text]) -> Text {
+  if tiers.all(tier => tier == tiers[0]) { return tiers[0] }
+  Set.of(tiers)
+    .keys()
+    .filter(tier => tier != "none")
+    .map(tier => "{tier} {tiers.count(other => other == tier)}/{tiers.size}")
+    .join(" + ")
+}
+
+pub fn deadline_of(month: Int, rules: Rules) -> Date {
+  (more_months, more_days) = match rules.lookback {
+    :days(n) => (0, n)
+    :months(n) => (n, 0)
+  }
+
+  dates = days_of(month + more_months)
+  after(
+    if rules.lookback_from is :month_start { dates[0] } else { dates[dates.size - 1] },
+    more_days,
+  )
+}
+
+pub fn accounts_in(month: Int) -> List<Account> {
+  Worker.all.flat_map(worker => Plan.all.map(plan => Account { month, worker, plan }))
+}
+
+pub const months = [1, 2, 3, 4, 5, 6, 7]
+
+// By month, then employee and then plan.
+pub fn World.verdicts(self, story: Story) -> List<Verdict> {
+  months.flat_map(month => accounts_in(month)).filter_map(account => @verdict_on(account, story))
+}
+
+fn World.verdict_on(self, account: Account, story: Story) -> Verdict? {
+  charges = @charges.filter(charge => charge.account == account)
+  has_bill = @charges.any(charge => charge.bill_month == account.month)
+  held = story.tiers_held(account, @rules)
+  if charges.is_empty() and not (has_bill and held.any(tier => tier != "none")) { return none }
+
+  billed = charges.sum(charge => charge.cents)
+  due = story.cents_due(account, @rules)
+  deadline = deadline_of(account.month, @rules)
+  status = match (billed - due).sign() {
+    _ if not has_bill => "unchecked"
+    1 => if @today <= deadline { "recoverable" } else { "expired" }
+    0 => if charges.all(charge => charge.bill_month == account.month) {
+      "correct"
+    } else {
+      "settled"
+    }
+    else => if billed <= 0 < due { "missing" } else { "underbilled" }
+  }
+
+  Verdict {
+    account,
+    status,
+    tiers: in_words(tiers_charged(held, account, @rules)),
+    billed,
+    due,
+    deadline,
+  }
+}

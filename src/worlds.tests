@@ -1,0 +1,220 @@
+// Draws a world for the model, and writes it up as a careless employer and insurer would.
+import json
+import random { Rng }
+import ./model { Account, Act, Charge, Event, Member, Plan, Story, Worker, World, after, months }
+import ./money { Usd }
+import ./rules { EndRule, MonthEdge, PartialMonths, Rules, StartRule, Starts }
+import ./samples { bill_csv, day, history_csv, sample_rules }
+
+pub data Case {
+  world: World,
+  story: Story,
+  files: List<(Text, Text)>,
+  arguments: Text,
+  ignored_lines: List<Int>,  // The history's lines for the enrollments that are overruled.
+}
+
+pub fn dollars(cents: Int) -> Text { "{Usd.units(cents)}" }
+
+pub fn draw(seed: u32) -> Case {
+  var rng = random.new(seed)
+  rules = draw_rules(edit rng)
+
+  // Today is often a deadline, or the day after one.
+  today = after(
+    model.deadline_of(pick(edit rng, months), rules),
+    pick(edit rng, [0, 1, rng.below(200) - 150]),
+  )
+  var world = World { rules, events: draw_events(edit rng), today }
+  story = model.story_of(world.events) else panic("only events that fit were kept")
+  rows = history_rows(edit rng, world.events)
+  var files: List<(Text, Text)> = [
+    ("rules.json", json.encode(rules)),
+    ("history.csv", history_csv(rows.map(row => row[..]))),
+  ]
+  var arguments = "--rules rules.json --history history.csv --today {today}"
+
+  // Each month has one invoice, and a file may hold several of them.
+  world.charges = draw_charges(edit rng, story, rules)
+  file_count = 1 + rng.below(4)
+  for number, charges in world.charges.group_by(charge => charge.bill_month % file_count) {
+    lines = charges.map(charge => bill_row(edit rng, charge))
+    files.push(("bill{number}.csv", bill_csv(lines.map(line => line[..]))))
+    arguments.add(" bill{number}.csv")
+  }
+
+  ignored_lines = story.ignored.map(at => {
+    2 + (rows.find_where(row => row.starts_with("{at},")) else panic("each event has a row"))
+  })
+
+  Case { world, story, files, arguments, ignored_lines }
+}
+
+fn pick<T: Copy>(edit rng: Rng, choices: [T]) -> T {
+  rng.choice(choices) else panic("there's a choice")
+}
+
+fn draw_rules(edit rng: Rng) -> Rules {
+  [hire, spouse, child] =
+    List.filled_by(3, _ => pick(edit rng, StartRule.all)) else panic("there are three")
+  partial: [PartialMonths; 3] = [
+    :daily,
+    :whole_month,
+    :cutoff_day(pick(edit rng, [31, 1 + rng.below(31)])),
+  ]
+  Rules {
+    ..sample_rules(),
+    waiting_days: pick(edit rng, [0, rng.below(15), rng.below(71)]),
+    starts: Starts { hire, spouse, child },
+    ends: pick(edit rng, EndRule.all),
+    partial_months: pick(edit rng, partial),
+    lookback: if rng.below(2) == 0 { :days(rng.below(71)) } else { :months(rng.below(8)) },
+    lookback_from: pick(edit rng, MonthEdge.all),
+  }
+}
+
+fn draw_events(edit rng: Rng) -> List<Event> {
+  // With few dates, changes often take effect or are recorded on the same day.
+  var dates = List.filled_by(2 + rng.below(10), _ => after(day("2025-12-01"), rng.below(240)))
+  dates.extend([dates[0].with_day(1), dates[1].with_day(31)])
+
+  var events = List<Event>()
+  for _ in 0..rng.below(70) {
+    member = pick(edit rng, [Member.employee, :employee, :employee, :spouse, :teen, :baby])
+    other: Act = match member {
+      :employee => :hire
+      :teen => :join_disabled
+      :spouse | :baby => :join
+    }
+
+    act = pick(edit rng, [other, :join, :leave, :leave])
+    needs_plan = member is :employee and act is not :leave
+    recorded = pick(edit rng, dates)
+    events.push(Event {
+      worker: pick(edit rng, [Worker.ann, :ann, :bo, :cy]),
+      member,
+      act,
+      plan: if needs_plan or rng.below(2) == 0 { pick(edit rng, Plan.all) } else { none },
+      effective: pick(edit rng, dates),
+      recorded,
+      first_known: min(recorded, pick(edit rng, dates)),
+    })
+
+    if model.story_of(events) is none { _ = events.pop() }
+  }
+
+  events
+}
+
+// An event's row has its position as its id. The mistakes go anywhere in the file.
+fn history_rows(edit rng: Rng, events: [Event]) -> List<Text> {
+  var rows = List<Text>(), mistakes = List<Text>()
+  for worker in Worker.all {
+    mistakes.push(
+      "{worker.id},2025-01-01,2025-01-01,{worker.id},{worker.former_name},enroll,PPO,,,"
+    )
+    mistakes.push(",2025-01-02,2025-01-01,{worker.id},{worker.full_name},void,,,,{worker.id}")
+  }
+
+  for at, event in events {
+    misdated = Event {
+      ..event,
+      recorded: event.first_known,
+      effective: after(event.effective, rng.below(60) - 30),
+    }
+
+    is_correction = event.first_known < event.recorded or rng.below(4) == 0
+    rows.push("{at},{cells_of(event)},{if is_correction { "old{at}" } else { "" }}")
+    if is_correction or rng.below(3) == 0 {
+      mistakes.push("old{at},{cells_of(misdated)},")
+      if not is_correction {
+        mistakes.push(
+          ",{after(event.recorded, rng.below(2))},{event.effective},{event.worker.id},,void,,,,old{at}"
+        )
+      }
+    }
+  }
+
+  for row in take mistakes { rows.insert(rng.below(rows.size + 1), row) }
+  rows
+}
+
+fn cells_of(event: Event) -> Text {
+  plan = event.plan?.title else ""
+  change: Text = match (event.member, event.act) {
+    (:employee, :hire) => "hire,{plan},,"
+    (:employee, :leave) => "terminate,{plan},,"
+    (:employee, _) => "enroll,{plan},,"
+    (_, :leave) => "drop_dependent,{plan},{event.member.name.upper_ascii()},"
+    (:spouse, _) => "add_spouse,{plan},spouse,"
+    (:teen, :join_disabled) => "add_disabled_child,{plan},teen,2000-05-10"
+    (:teen, _) => "add_child,{plan},teen,2000-05-10"
+    (:baby, _) => "add_child,{plan},baby,2025-01-01"
+  }
+
+  "{event.recorded},{event.effective},{event.worker.id},,{change}"
+}
+
+fn draw_charges(edit rng: Rng, story: Story, rules: Rules) -> List<Charge> {
+  certain = pick(edit rng, months)
+  given = months.filter(month => month == certain or rng.below(5) > 0)
+  var charges = given.map(bill_month => Charge { bill_month, account: none, cents: 2500 })
+  for account in months.flat_map(month => model.accounts_in(month)) {
+    due = story.cents_due(account, rules)
+    var billed = 0
+    for at in 0..rng.below(4) {
+      is_own_bill = at == 0 and given.has(account.month)
+      cents = pick(edit rng, [
+        due - billed,
+        due - billed,
+        due - billed + 1,
+        -due,
+        50_000,
+        rng.below(65_536) - 32_768,
+      ])
+      is_garbled = rng.below(10) == 0
+      if not is_garbled { billed += cents }
+      charges.push(Charge {
+        bill_month: if is_own_bill { account.month } else { pick(edit rng, given) },
+        account: if is_garbled { none } else { account },
+        cents,
+      })
+    }
+  }
+
+  rng.shuffle(edit charges)
+  charges
+}
+
+// Each has a line's employee, name, plan, tier and coverage month.
+const unidentifiable: List<Text> = [
+  ",,Fee,,",
+  ",,PPO,,2026-03",
+  "E9,Ann Lee,PPO,,2026-03",
+  ",Di Gray,PPO,,2026-03",
+  ",Pat Roy,PPO,,2026-03",
+  "E1,,ppo,,2026-03",
+  "E2,,PPO,,",
+  "E3,,PPO,,2026-03 to 2026-04",
+]
+
+fn bill_row(edit rng: Rng, charge: Charge) -> Text {
+  cells: Text = if charge.account is some(account) {
+    "{id_and_name(edit rng, account.worker)},{account.plan.title},,2026-0{account.month}"
+  } else {
+    pick(edit rng, unidentifiable)
+  }
+
+  "{charge.bill_month},2026-0{charge.bill_month},{cells},{dollars(charge.cents)}"
+}
+
+fn id_and_name(edit rng: Rng, worker: Worker) -> Text {
+  (first, some(last)) = worker.full_name.cut(' ') else panic("each has two names")
+  match rng.below(6) {
+    0 => ",{first} {last}"
+    1 => ",\"{last}, {first}\"".upper_ascii()
+    2 if worker is :ann => ",{worker.former_name}"  // The other two share theirs.
+    3 => "{worker.id},{pick(edit rng, Worker.all).full_name}"
+    else => "{worker.id},"
+  }
+}
