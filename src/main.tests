@@ -174,3 +174,108 @@ test "a few drawn worlds have every status, and each awkward kind of history" {
     Set.of(times).size < times.size
   })
 }
+
+// The report's blocks, each as its lines, with one space between words. Notes are left out.
+fn blocks_of(report: Str) -> List<List<Text>> {
+  report.split_text("\n\n").map(block => {
+    block.lines()
+      .filter(line => not line.starts_with(" "))
+      .map(line => line.words().list().join(" "))
+  })
+}
+
+// The rows below a section's title, its underline and its headings.
+fn rows_under(title: Str, blocks: [List<Text>]) -> List<Text> {
+  blocks.filter(block => block[0] == title).flat_map(block => copy block[3..])
+}
+
+fn word_at(row: Str, at: Int) -> Str { row.words().get(at) else panic("the row is too short") }
+
+// The first five have totals.
+const titles: List<Text> = [
+  "Credits about to expire",
+  "Other recoverable credits",
+  "Credits beyond the lookback limit",
+  "Missing from coverage",
+  "Underbilled, or a dependent is missing",
+  "Settled by a correction",
+  "Not checked, as the month's bill wasn't given",
+]
+
+// Returns the title that a verdict belongs under, and its row.
+fn report_row(verdict: Verdict, today: Date, soon: Int) -> (Text, Text)? {
+  Verdict { account, status, billed, due, deadline, .. } = verdict
+  days_left = time.days_between(today, deadline)
+  amounts = "{shown(due)} {shown((billed - due).abs())}"
+  (section, cells): (Int, Text) = match status[..] {
+    "recoverable" => (if days_left <= soon { 0 } else { 1 }, "{amounts} {deadline} {days_left}")
+    "expired" => (2, "{amounts} {deadline}")
+    "missing" => (3, amounts)
+    "underbilled" => (4, amounts)
+    "settled" => (5, shown(due))
+    "unchecked" => (6, "{deadline}")
+    else => return none
+  }
+
+  who = "{account.worker.id} {account.worker.full_name} {account.plan.title}"
+  (titles[section], "2026-0{account.month} {who} {shown(billed)} {cells}")
+}
+
+fn shown(cents: Int) -> Text { dollars(cents).with_commas() }
+
+test "the printed report lists each month once, and its totals are its sections' sums" (seed: u32)
+    with scenarios {
+  set_time_limit(120s)
+  case = worlds.draw(seed)
+  with_case(case, () => {
+    result = run_command("{case.arguments} --soon {case.soon}")
+    expect result.exit_code == 0
+    expect lines_warned_of(result.stdout) == Set.of(case.ignored_lines)
+
+    blocks = blocks_of(result.stdout)
+    expected = case.world.verdicts(case.story)
+      .filter_map(verdict => report_row(verdict, case.world.today, case.soon))
+    for title in titles {
+      expect rows_under(title, blocks) == expected.filter(row => row.0 == title).map(row => row.1)
+    }
+
+    expect blocks[3..].all(block => titles.has(block[0]) or block[0] == "Unidentified")
+    expect blocks[2] == titles[..5].map(title => {
+      "{title} {shown(rows_under(title, blocks).sum(row => cents_of(word_at(row, 7))))}"
+    })
+
+    // Cells may be blank here, but only the place and the amount have a dot.
+    unidentified = rows_under("Unidentified", blocks)
+      .map(row => cents_of(row.words().filter(word => word.contains("."))[1]))
+    charges = case.world.charges
+    expect unidentified.sorted()
+      == charges.filter(charge => charge.account is none).map(charge => charge.cents).sorted()
+    total = charges.sum(charge => charge.cents)
+    expect blocks[1] == [
+      "Assigned to a person and month {shown(total - unidentified.sum())}",
+      "Unidentified {shown(unidentified.sum())}",
+      "Total billed {shown(total)}",
+    ]
+    expect result.stdout.contains("Warning: an unidentified credit")
+      == unidentified.any(cents => cents < 0)
+  })
+}
+
+test "a credit whose deadline is after the year 9999 is recoverable, and never about to expire"
+    with scenarios {
+  with_tool(() => {
+    write_file("rules.json", text_of("rules.json").replace(`"days": 60`, `"days": 9999999`))
+    blocks = blocks_of(run_command("{inputs} bill-2026-10.csv --soon 99999999").stdout)
+    expect rows_under("Other recoverable credits", blocks)
+      == ["2026-10 E1 Ann Lee PPO 600.00 0.00 600.00", "2026-10 E4 Di Roy PPO 600.00 0.00 600.00"]
+  })
+}
+
+test "a name with a line break in it doesn't push a credit out of its section" with scenarios {
+  with_tool(() => {
+    write_file("history.csv", text_of("history.csv").replace("Ann Lee", "\"Ann\nLee\""))
+    blocks = blocks_of(run_command("{inputs} bill-2026-10.csv").stdout)
+    expect rows_under("Credits beyond the lookback limit", blocks).map(row => word_at(row, 1))
+      == ["E1", "E4"]
+  })
+}

@@ -1,6 +1,7 @@
 // Draws a world for the model, and writes it up as a careless employer and insurer would.
 import json
 import random { Rng }
+import time
 import ./model { Account, Act, Charge, Event, Member, Plan, Story, Worker, World, after, months }
 import ./money { Usd }
 import ./rules { EndRule, MonthEdge, PartialMonths, Rules, StartRule, Starts }
@@ -11,6 +12,7 @@ pub data Case {
   story: Story,
   files: List<(Text, Text)>,
   arguments: Text,
+  soon: Int,
   ignored_lines: List<Int>,  // The history's lines for the enrollments that are overruled.
 }
 
@@ -47,7 +49,10 @@ pub fn draw(seed: u32) -> Case {
     2 + (rows.find_where(row => row.starts_with("{at},")) else panic("each event has a row"))
   })
 
-  Case { world, story, files, arguments, ignored_lines }
+  // Some month's credits often have just this many days left, or one more.
+  days_left = time.days_between(today, model.deadline_of(pick(edit rng, months), rules))
+  soon = max(days_left - rng.below(2), 0)
+  Case { world, story, files, arguments, soon, ignored_lines }
 }
 
 fn pick<T: Copy>(edit rng: Rng, choices: [T]) -> T {
