@@ -25,6 +25,13 @@ pub data Coverage { spans: List<Span> = [], overruled: List<Overruled> = [] }
 pub data Overruled { line: Int, by_line: Int }
 
 pub fn Span.covers(self, day: Date) -> Bool {
+  // Both the first day and the last are covered.
+  claim result == match (@first, @last) {
+    (none, _) => false
+    (some(first), none) => first <= day
+    (some(first), some(last)) => first <= day <= last
+  }
+
   @first is some(first) and first <= day and not (@last is some(last) and last < day)
 }
 

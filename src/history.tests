@@ -34,6 +34,7 @@ test "a replacement has to name one earlier change of the same employee" {
     == "line 3: E2 has no earlier change with the id 1"
   expect refusal([hired, void.replace("2026-02", "2025-02")])
     == "line 3: E1 has no earlier change with the id 1"
+  expect refusal([hired, void + "0"]) == "line 3: E1 has no earlier change with the id 10"
   expect refusal([hired, hired]) == "line 3: the id 1 is used twice"
 }
 

@@ -89,9 +89,23 @@ pub fn Rates.of_tier(self, tier: Tier) -> Premium {
   }
 }
 
+// Whether the coverage of someone who became eligible on one day has begun by another.
+spec fn StartRule.has_begun(self, eligible: Date, day: Date) -> Bool {
+  is_later_month = day.year_month() > eligible.year_month()
+  match self {
+    :same_day => day >= eligible
+    :first_of_month_on_or_after => is_later_month or (eligible.day == 1 and day >= eligible)
+    :first_of_next_month => is_later_month
+  }
+}
+
 // Each of the dates below is none if it would be after the year 9999.
 
 pub fn StartRule.first_day(self, eligible: Date) -> Date? {
+  claim every day: Date {
+    (result is some(first) and first <= day) == @has_begun(eligible, day)
+  }
+
   if self is :same_day or (self is :first_of_month_on_or_after and eligible.day == 1) {
     return eligible
   }
@@ -104,6 +118,11 @@ pub fn Rules.first_day_after_hire(self, hired: Date) -> Date? {
 }
 
 pub fn EndRule.last_day(self, left: Date) -> Date {
+  // Coverage never ends before someone leaves, nor runs into another month.
+  claim left <= result and result.year_month() == left.year_month()
+  claim result.day
+    == if self is :same_day { left.day } else { time.month_length(left.year, left.month) }
+
   match self {
     :same_day => left
     :end_of_month => left.with_day(31)
