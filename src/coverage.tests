@@ -156,3 +156,13 @@ test "an end that's corrected to another dependent or plan wasn't known for that
   expect ppo_after([joined, left + "PPO,,,", renewed, left_late + "7"]).on("2026-01-01")
     == "employee"
 }
+
+test "an end that replaces another kind of change is only known from then" {
+  mistake = "7,2025-10-01,2025-09-30,E1,,enroll,PPO,,,"
+  expect ppo_after([joined, mistake, renewed, left_late + "7"]).on("2026-01-01") == "none"
+}
+
+test "two children with one name aren't taken for a renewal" {
+  expect refusal(["2026-01-01,add_child,,Kit,2020-01-01", "2026-01-02,add_child,,Kit,2022-01-01"])
+    == "line 3: E1 has another dependent called Kit"
+}
