@@ -117,19 +117,7 @@ proof fn postings_follow_lines(
 
   prove every key: Key {
     cents_billed(postings, key) == cents_on_bills(lines, key, employees, rules)
-  } by {
-    sum_same(
-      postings,
-      p => if p.target is :account(own) and own == key { p.line.amount.units } else { 0 },
-      p => if concerns(p.line, key, employees, rules) { p.line.amount.units } else { 0 },
-    )
   }
-
-  filter_same(
-    postings,
-    p => p.target is :unidentified(_, _),
-    p => concerns_nothing(p.line, employees, rules),
-  )
 }
 
 pub fn Check.name_of(self, employee: Str) -> Str { @employees[employee].names.last() else "" }

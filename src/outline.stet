@@ -96,11 +96,6 @@ fn listing_of(section: Section, check: Check, soon: Int) -> Listing {
     (section_of(f, check.terms.today, soon) == section) == belongs_in(section, f, check.terms, soon)
   }
 
-  proof filter_same(
-    check.audit.findings,
-    f => section_of(f, check.terms.today, soon) == section,
-    f => belongs_in(section, f, check.terms, soon),
-  )
   Listing { section, total: findings.sum(f => f.difference().abs()), findings }
 }
 
