@@ -10,7 +10,8 @@
   unidentified until the user splits it into a line for each month.
 - If an end is backdated to before a renewal that was already on file, does the renewal stand? It's
   ignored, with a warning, unless a `hire` comes between them. A renewal that was recorded after
-  the end was first known, for that person and plan, stands.
+  the end was first known, for that person and plan, stands. A `hire` doesn't bring back the
+  renewal of a dependent who was dropped.
 - Do dependents come back with a rehire? They do, as they stay on file until they're dropped.
 
 ## Rules that must always hold
@@ -38,6 +39,8 @@
 - A contradictory history stops the run: an end for someone who isn't enrolled, a `hire` of someone
   who is, or two dependents of one employee with the same name. Repeating `enroll` or an `add_`
   is a renewal.
+- A row can replace one of the same employee's that was recorded on the same day or before, wherever
+  it is in the file. Replacing a row twice, or in a circle, stops the run.
 - Changes with the same effective date apply in the order that they were recorded, and then in the
   file's order.
 - A dependent added with the same effective date as a `hire` or `enroll` starts with the employee,

@@ -68,22 +68,49 @@ See [example/rules.json](example/rules.json). Only `child_age_limit` and `employ
 | `rates` | For each `plan`, and `from` each month, the premiums for `employee`, `employee_spouse`, `employee_children` and `family`. Add `employee_child` if one child costs less than several. |
 
 ## What's proved, and what's only tested
-Proved, for any bill lines once they've been read and matched to people:
-- Every cent is in exactly one finding for an employee, plan and month, or is unidentified.
-- A matched line counts against the coverage month that it names. A finding's billed amount is the
+The proofs start from what has been read: the bills' lines, the rules, and each person's first and
+last days on each plan. They end at the report's sections and totals, before those are printed.
+
+Proved, for any of those inputs:
+- Every cent on the bills is in exactly one finding for an employee, plan and month, or is
+  unidentified.
+- A line goes to the employee with its id or, if that's blank, to the only one who has had its name.
+  It's unidentified just if there's no such employee, its plan isn't in the rules, or its coverage
+  month can't be read. Which spellings count as the same name is only tested.
+- A line counts against the plan and coverage month that it names. A finding's billed amount is the
   sum of all the lines for it, on whichever bills they came.
+- The months that are judged are just those whose bills were given. Each employee and plan with a
+  day of coverage in one has a finding, and if it has no rates, the run stops.
+- Each day's tier follows from who's covered on it. What's due follows from those tiers, the plan's
+  latest rates and the rule for partial months, to the nearest cent. It's never less than the rate
+  for the month's cheapest day, or more than for its dearest. Picking a tier's premium out of the
+  rates is only tested.
+- If a premium was due for a month that's judged, and nothing is left charged for it, it's listed as
+  missing.
 - A credit is exactly what was billed less what was due, and is never more than was billed. A month
   whose corrections bring it to what was due isn't claimed.
-- A credit is recoverable up to and including its deadline, and expired after that.
-- If a premium was due for a month whose bill was given, and nothing is left charged for it, the
-  finding is "missing".
-- Given the tier charged on each day, a month's price is within half a cent of the exact one, and a
-  full month at one tier costs exactly its rate.
+- A finding's deadline is the last day that the lookback allows for its coverage month. A credit is
+  recoverable up to and including that day, and expired after it.
+- Each credit is in exactly one of "about to expire", "other recoverable" and "beyond the lookback
+  limit", as its deadline says, and nothing else is in those. Their totals add up to all that was
+  overbilled in the months that are judged.
+- Each section's total is the sum of its findings, and what's assigned and what's unidentified add
+  up to the total billed.
 
-Only tested: reading the files, matching lines to people, working out who was covered on each day
-and at which rate, and so what was due, the deadlines' dates, and the printed report and CSV. These
-have example tests, and the CSV is compared with a separate day-by-day model on generated histories
-and bills.
-Half a million bill lines take about 2 seconds and 700 MB.
+Only tested:
+- Reading the files and the options, and passing them to the check.
+- Turning the history into each person's first and last days: corrections and voids, the order of
+  changes, overruled enrollments, the waiting period, the age limit and refusing a contradiction.
+  Of that, only the dates that the `starts` and `ends` rules give are proved.
+- Printing the report and the CSV, with their tiers, notes and warnings, and an unidentified line's
+  reason and deadline.
+
+These have example tests. The whole command is also run on generated files, with three employees,
+two plans and up to seven months of bills, and compared with a separate day-by-day model. That checks
+each finding's row in the CSV and in the printed report, the unidentified amounts, that the report's
+totals are the sums of its printed rows, and that the CSV's `billed` column adds up to the bills'
+total. It doesn't check the notes that explain a finding, or draw a history that's refused.
+
+Half a million bill lines take about 2 seconds and 700 MB, or 5 seconds with `--csv`.
 
 Checked at run time: totals never overflow silently.
