@@ -166,3 +166,13 @@ test "two children with one name aren't taken for a renewal" {
   expect refusal(["2026-01-01,add_child,,Kit,2020-01-01", "2026-01-02,add_child,,Kit,2022-01-01"])
     == "line 3: E1 has another dependent called Kit"
 }
+
+test "a dependent is one person, however their name is written" {
+  name = each("\"LEE, SAM\"", "Sam  Lee", "Sam\u{a0}Lee")
+  expect plans_after([
+    enrolled,
+    "2026-01-01,add_spouse,,Sam Lee,",
+    "2026-02-01,add_spouse,,{name},",
+    "2026-06-05,drop_dependent,,Sam Lee,",
+  ])["PPO"].on("2026-07-01") == "employee"
+}
