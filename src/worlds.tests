@@ -129,9 +129,9 @@ fn history_rows(edit rng: Rng, events: [Event]) -> List<Text> {
     }
 
     is_correction = event.first_known < event.recorded or rng.below(4) == 0
-    rows.push("{at},{cells_of(event)},{if is_correction { "old{at}" } else { "" }}")
+    rows.push("{at},{cells_of(edit rng, event)},{if is_correction { "old{at}" } else { "" }}")
     if is_correction or rng.below(3) == 0 {
-      mistakes.push("old{at},{cells_of(misdated)},")
+      mistakes.push("old{at},{cells_of(edit rng, misdated)},")
       if not is_correction {
         mistakes.push(
           ",{after(event.recorded, rng.below(2))},{event.effective},{event.worker.id},,void,,,,old{at}"
@@ -144,17 +144,18 @@ fn history_rows(edit rng: Rng, events: [Event]) -> List<Text> {
   rows
 }
 
-fn cells_of(event: Event) -> Text {
+fn cells_of(edit rng: Rng, event: Event) -> Text {
+  name = spelling_of(edit rng, "{event.member.name} Doe")
   plan = event.plan?.title else ""
   change: Text = match (event.member, event.act) {
     (:employee, :hire) => "hire,{plan},,"
     (:employee, :leave) => "terminate,{plan},,"
     (:employee, _) => "enroll,{plan},,"
-    (_, :leave) => "drop_dependent,{plan},{event.member.name.upper_ascii()},"
-    (:spouse, _) => "add_spouse,{plan},spouse,"
-    (:teen, :join_disabled) => "add_disabled_child,{plan},teen,2000-05-10"
-    (:teen, _) => "add_child,{plan},teen,2000-05-10"
-    (:baby, _) => "add_child,{plan},baby,2025-01-01"
+    (_, :leave) => "drop_dependent,{plan},{name},"
+    (:spouse, _) => "add_spouse,{plan},{name},"
+    (:teen, :join_disabled) => "add_disabled_child,{plan},{name},2000-05-10"
+    (:teen, _) => "add_child,{plan},{name},2000-05-10"
+    (:baby, _) => "add_child,{plan},{name},2025-01-01"
   }
 
   "{event.recorded},{event.effective},{event.worker.id},,{change}"
@@ -214,12 +215,18 @@ fn bill_row(edit rng: Rng, charge: Charge) -> Text {
 }
 
 fn id_and_name(edit rng: Rng, worker: Worker) -> Text {
-  (first, some(last)) = worker.full_name.cut(' ') else panic("each has two names")
   match rng.below(6) {
-    0 => ",{first} {last}"
-    1 => ",\"{last}, {first}\"".upper_ascii()
+    0 | 1 => ",{spelling_of(edit rng, worker.full_name)}"
     2 if worker is :ann => ",{worker.former_name}"  // The other two share theirs.
     3 => "{worker.id},{pick(edit rng, Worker.all).full_name}"
     else => "{worker.id},"
   }
+}
+
+// Returns a cell with one of the ways to write this name.
+fn spelling_of(edit rng: Rng, name: Str) -> Text {
+  (first, some(last)) = name.cut(' ') else panic("each has two names")
+  gap = pick(edit rng, [" ", "  ", "\u{a0}"])
+  cell = pick(edit rng, ["{first}{gap}{last}", "\"{last},{gap}{first}\""])
+  if rng.below(2) == 0 { cell.upper_ascii() } else { cell }
 }
