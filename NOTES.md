@@ -31,8 +31,9 @@
   and as missing on the other, and an undercharge is never set against a credit.
 - A dependent who's left off a bill shows as the employee being underbilled. A wrong tier at the
   right price isn't reported, and nor is someone unbilled whose premium is zero.
-- Ids and plans have to match exactly. Names ignore case, "LEE, ANN" matches "Ann Lee", and any name
-  that the history has used for an employee counts. An id wins over a name.
+- Ids and plans have to match exactly. Employees' and dependents' names ignore case and spacing,
+  and "LEE, ANN" matches "Ann Lee". An id wins over a name.
+- Any name that the history has used for an employee counts.
 - A blank or unreadable coverage month makes a line unidentified. An unreadable amount or bill month
   stops the run, as does a bill file with no lines, or a covered month with no rates.
 - An amount or a premium is at most a billion dollars, in whole cents.

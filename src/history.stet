@@ -1,7 +1,7 @@
 // The employer's enrollment history: a list of changes, some of which replace earlier ones.
 import csv
 import time { Date }
-import unicode
+import ./names { name_key }
 import ./rules { Rules }
 import ./sheet { bad_line }
 
@@ -59,7 +59,7 @@ pub fn Change.is_about_employee(self) -> Bool { @kind is :hire | :enroll | :term
 pub fn Change.applies_to(self, plan: Str) -> Bool { @plan == plan or @plan.is_empty() }
 
 // Identifies a member of the family. It's blank for the employee.
-pub fn Change.person(self) -> Text { unicode.name_key(@dependent) }
+pub fn Change.person(self) -> Text { name_key(@dependent) }
 
 pub fn Change.who(self) -> Str {
   if @dependent.is_empty() { @employee } else { @dependent }

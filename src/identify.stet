@@ -1,9 +1,9 @@
 // Decides which employee, plan and month a line of a bill is for.
 import time { YearMonth }
-import unicode
 import ./bills { Line }
 import ./history { Employee }
 import ./ledger { Key, Posting, Reason, Target }
+import ./names { name_key }
 import ./rules { Rules }
 
 // Employees' ids, by the `name_key` of each name that they've had.
@@ -142,10 +142,4 @@ fn employee_of(line: Line, employees: Map<Text, Employee>, ids_by_name: IdsByNam
 
   [id] = ids else fail Reason.shared_name
   id
-}
-
-// "LEE, ANN" and "Ann Lee" have the same key.
-fn name_key(name: Str) -> Text {
-  (last, first) = name.cut(',')
-  unicode.name_key("{first else ""} {last}".words().list().join(" "))
 }
