@@ -279,3 +279,15 @@ test "a name with a line break in it doesn't push a credit out of its section" w
       == ["E1", "E4"]
   })
 }
+
+test "a row that was filed under the wrong employee and voided leaves no trace" with scenarios {
+  with_tool(() => {
+    misfiled = "12,2026-12-20,2026-12-01,E3,Pat Gray,enroll,PPO,,,\n"
+    voided = ",2026-12-21,2026-12-01,E3,,void,,,,12\n"
+    write_file("history.csv", text_of("history.csv") + misfiled + voided)
+    write_file("bill-2026-12.csv", text_of("bill-2026-12.csv").replace("E9", ""))
+    blocks = blocks_of(run_command("{inputs} {all_bills}").stdout)
+    expect rows_under("Other recoverable credits", blocks)
+      == ["2026-12 E3 Cy Fox PPO 1,100.00 600.00 500.00 2027-03-01 54"]
+  })
+}
