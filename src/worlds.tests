@@ -111,15 +111,10 @@ fn draw_events(edit rng: Rng) -> List<Event> {
   events
 }
 
-// An event's row has its position as its id. The mistakes go anywhere in the file.
+// An event's row has its position as its id. The other rows go anywhere in the file.
 fn history_rows(edit rng: Rng, events: [Event]) -> List<Text> {
-  var rows = List<Text>(), mistakes = List<Text>()
-  for worker in Worker.all {
-    mistakes.push(
-      "{worker.id},2025-01-01,2025-01-01,{worker.id},{worker.former_name},enroll,PPO,,,"
-    )
-    mistakes.push(",2025-01-02,2025-01-01,{worker.id},{worker.full_name},void,,,,{worker.id}")
-  }
+  var rows = List<Text>(), others = List<Text>()
+  for worker in Worker.all { others.append(naming_rows(edit rng, worker)) }
 
   for at, event in events {
     misdated = Event {
@@ -131,17 +126,34 @@ fn history_rows(edit rng: Rng, events: [Event]) -> List<Text> {
     is_correction = event.first_known < event.recorded or rng.below(4) == 0
     rows.push("{at},{cells_of(edit rng, event)},{if is_correction { "old{at}" } else { "" }}")
     if is_correction or rng.below(3) == 0 {
-      mistakes.push("old{at},{cells_of(edit rng, misdated)},")
+      others.push("old{at},{cells_of(edit rng, misdated)},")
       if not is_correction {
-        mistakes.push(
+        others.push(
           ",{after(event.recorded, rng.below(2))},{event.effective},{event.worker.id},,void,,,,old{at}"
         )
       }
     }
   }
 
-  for row in take mistakes { rows.insert(rng.below(rows.size + 1), row) }
+  for row in take others { rows.insert(rng.below(rows.size + 1), row) }
   rows
+}
+
+// Rows that give a worker their two names, and cover nobody in 2026. If they stand, someone else's
+// row is also filed under this worker, and voided.
+fn naming_rows(edit rng: Rng, worker: Worker) -> List<Text> {
+  id = worker.id
+  first = "{id},2025-01-01,2025-01-01,{id},{worker.former_name},enroll,PPO,,,"
+  second = ",2025-01-02,2025-01-01,{id},{worker.full_name}"
+  if rng.below(2) == 0 { return [first, "{second},void,,,,{id}"] }
+
+  stranger = pick(edit rng, [pick(edit rng, Worker.all).full_name, "Di Gray"])
+  [
+    first,
+    "{second},terminate,,,,",
+    "not{id},2025-01-03,2025-01-01,{id},{stranger},enroll,PPO,,,",
+    ",2025-01-04,2025-01-01,{id},{pick(edit rng, [stranger, ""])},void,,,,not{id}",
+  ]
 }
 
 fn cells_of(edit rng: Rng, event: Event) -> Text {
