@@ -33,7 +33,8 @@
   right price isn't reported, and nor is someone unbilled whose premium is zero.
 - Ids and plans have to match exactly. Employees' and dependents' names ignore case and spacing,
   and "LEE, ANN" matches "Ann Lee". An id wins over a name.
-- Any name that the history has used for an employee counts.
+- Any name that the history has used for an employee counts, even on a row that was corrected. One
+  on a `void`, or on a row that it withdraws, only counts if no other row names that employee.
 - A blank or unreadable coverage month makes a line unidentified. An unreadable amount or bill month
   stops the run, as does a bill file with no lines, or a covered month with no rates.
 - An amount or a premium is at most a billion dollars, in whole cents.

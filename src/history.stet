@@ -3,7 +3,7 @@ import csv
 import time { Date }
 import ./names { name_key }
 import ./rules { Rules }
-import ./sheet { bad_line }
+import ./sheet { Row, bad_line }
 
 pub type Kind =
   | hire    // Coverage starts after the waiting period.
@@ -35,15 +35,16 @@ pub type EmployeeId = Text where not it.is_empty(), "can't be blank"
 pub data Entry {
   line: Int,
   change: Change,
-  // The change that this one replaced, then the one that that replaced, and so on.
-  drafts: List<Change>,
+  // The row that this one replaced, then the one that that replaced, and so on.
+  drafts: List<Row<Change>>,
 }
 
 // When this event was first recorded for this plan, which is earlier if only its details have been
 // corrected since.
 pub fn Entry.known_since(self, plan: Str) -> Date {
   var since = @change.recorded
-  for draft in @drafts {
+  for row in @drafts {
+    draft = row.cells
     is_same_event = draft.kind == @change.kind and draft.person() == @change.person()
     if not (is_same_event and draft.applies_to(plan)) { break }
     since = draft.recorded
@@ -66,7 +67,7 @@ pub fn Change.who(self) -> Str {
 }
 
 pub data Employee {
-  // Each name that the history has used for them, with the most recent last.
+  // Each name that they've had, with the most recent last.
   names: List<Text> = [],
   // The changes that still stand, in the order that they took effect.
   changes: List<Entry> = [],
@@ -80,14 +81,27 @@ pub fn parse(text: Str, rules: Rules) -> Map<Text, Employee> {
   }
 
   rows.sort_by(row => row.cells.recorded)
-  var employees = Map<Text, Employee>()
-  for row in rows {
-    edit employee = employees.get_or_insert(row.cells.employee, Employee {})
-    if not row.cells.name.is_empty() { employee.names.push(row.cells.name) }
+  var employees = Map.of(rows, row => (Text(row.cells.employee), Employee {}))
+  var voided_lines = Set<Int>()
+  for entry in latest_entries(rows) {
+    if entry.change.kind is :void {
+      voided_lines.add(entry.line)
+      voided_lines.extend(entry.drafts.map(draft => draft.line))
+    } else {
+      employees[entry.change.employee].changes.push(entry)
+    }
   }
 
-  for entry in latest_entries(rows) {
-    if entry.change.kind != :void { employees[entry.change.employee].changes.push(entry) }
+  // A voided row may have been someone else's, so its name only counts if there's no other.
+  for id, named in rows
+      .filter(row => not row.cells.name.is_empty())
+      .group_by(row => row.cells.employee) {
+    is_all_voided = named.all(row => voided_lines.has(row.line))
+    for row in named {
+      if is_all_voided or not voided_lines.has(row.line) {
+        employees[id].names.push(row.cells.name)
+      }
+    }
   }
 
   // The sort is stable, so one day's changes stay in the order that they were recorded.
@@ -122,18 +136,18 @@ fn fault_in(change: Change, rules: Rules) -> Text? {
 }
 
 // Returns an entry for each row that no other replaces.
-fn latest_entries(rows: [sheet.Row<Change>]) -> List<Entry> {
-  replaced = replaced_changes(rows)
+fn latest_entries(rows: [Row<Change>]) -> List<Entry> {
+  replaced = replaced_rows(rows)
   var entries = List<Entry>(), reached = Set<Text>()
   for row in rows {
     if replaced.has(row.cells.id) { continue }
 
     // This can't lead into a circle, since no row is replaced twice.
-    var drafts = List<Change>(), id = row.cells.replaces[..]
+    var drafts = List<Row<Change>>(), id = row.cells.replaces[..]
     while replaced.get(id) is some(draft) {
       drafts.push(draft)
       reached.add(id)
-      id = draft.replaces
+      id = draft.cells.replaces
     }
 
     entries.push(Entry { line: row.line, change: row.cells, drafts })
@@ -147,9 +161,9 @@ fn latest_entries(rows: [sheet.Row<Change>]) -> List<Entry> {
   entries
 }
 
-// Returns the changes that others replace, by their ids.
-fn replaced_changes(rows: [sheet.Row<Change>]) -> Map<Text, Change> {
-  var places = Map<Text, Int>(), replaced = Map<Text, Change>()
+// Returns the rows that others replace, by their ids.
+fn replaced_rows(rows: [Row<Change>]) -> Map<Text, Row<Change>> {
+  var places = Map<Text, Int>(), replaced = Map<Text, Row<Change>>()
   for at, row in rows {
     id = row.cells.id
     if places.has(id) { fail bad_line(row.line, "the id {id} is used twice") }
@@ -166,12 +180,12 @@ fn replaced_changes(rows: [sheet.Row<Change>]) -> Map<Text, Change> {
       fail bad_line(row.line, "change {replaces} has already been replaced")
     }
 
-    replaced[replaces] = earlier
+    replaced[replaces] = rows[at]
   }
 
   replaced
 }
 
-fn nothing_to_replace(row: sheet.Row<Change>) -> sheet.BadInput {
+fn nothing_to_replace(row: Row<Change>) -> sheet.BadInput {
   bad_line(row.line, "{row.cells.employee} has no earlier change with the id {row.cells.replaces}")
 }
