@@ -176,3 +176,12 @@ test "a dependent is one person, however their name is written" {
     "2026-06-05,drop_dependent,,Sam Lee,",
   ])["PPO"].on("2026-07-01") == "employee"
 }
+
+test "correcting the name on a termination doesn't end the plan that followed it that day" {
+  expect ppo_after([
+    ",2025-01-01,2025-01-01,E1,,enroll,Dental,,,",
+    "7,2026-02-10,2026-03-01,E1,Ann Lea,terminate,,,,",
+    ",2026-02-11,2026-03-01,E1,,enroll,PPO,,,",
+    ",2026-03-10,2026-03-01,E1,Ann Lee,terminate,,,,7",
+  ]).on("2026-04-01") == "employee"
+}
