@@ -29,7 +29,7 @@ pub fn draw(seed: u32) -> Case {
   )
   var world = World { rules, events: draw_events(edit rng), today }
   story = model.story_of(world.events) else panic("only events that fit were kept")
-  rows = history_rows(edit rng, world.events)
+  rows = history_rows(edit rng, world.events, story)
   var files: List<(Text, Text)> = [
     ("rules.json", json.encode(rules)),
     ("history.csv", history_csv(rows.map(row => row[..]))),
@@ -112,7 +112,7 @@ fn draw_events(edit rng: Rng) -> List<Event> {
 }
 
 // An event's row has its position as its id. The other rows go anywhere in the file.
-fn history_rows(edit rng: Rng, events: [Event]) -> List<Text> {
+fn history_rows(edit rng: Rng, events: [Event], story: Story) -> List<Text> {
   var rows = List<Text>(), others = List<Text>()
   for worker in Worker.all { others.append(naming_rows(edit rng, worker)) }
 
@@ -120,7 +120,7 @@ fn history_rows(edit rng: Rng, events: [Event]) -> List<Text> {
     misdated = Event {
       ..event,
       recorded: event.first_known,
-      effective: after(event.effective, rng.below(60) - 30),
+      effective: after(event.effective, pick(edit rng, [-1, 1]) * (1 + rng.below(30))),
     }
 
     is_correction = event.first_known < event.recorded or rng.below(4) == 0
@@ -132,6 +132,12 @@ fn history_rows(edit rng: Rng, events: [Event]) -> List<Text> {
           ",{after(event.recorded, rng.below(2))},{event.effective},{event.worker.id},,void,,,,old{at}"
         )
       }
+    }
+
+    // A correction that says the same again changes nothing, unless it revives an overruled row.
+    if not story.ignored.has(at) and rng.below(3) == 0 {
+      restated = Event { ..event, recorded: after(event.recorded, pick(edit rng, [0, 300])) }
+      others.push(",{cells_of(edit rng, restated)},{at}")
     }
   }
 
