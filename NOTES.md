@@ -44,7 +44,8 @@
 - A row can replace one of the same employee's that was recorded on the same day or before, wherever
   it is in the file. Replacing a row twice, or in a circle, stops the run.
 - Changes with the same effective date apply in the order that they were recorded, and then in the
-  file's order.
+  file's order. A correction keeps the old row's turn, unless it alters the kind of change, the
+  person, the plan or the effective date.
 - A dependent added with the same effective date as a `hire` or `enroll` starts with the employee,
   unless that enrollment is ignored.
 - Someone who leaves before their coverage begins is never covered. A dependent who's dropped on a

@@ -43,14 +43,29 @@ pub data Entry {
 // corrected since.
 pub fn Entry.known_since(self, plan: Str) -> Date {
   var since = @change.recorded
-  for row in @drafts {
-    draft = row.cells
-    is_same_event = draft.kind == @change.kind and draft.person() == @change.person()
-    if not (is_same_event and draft.applies_to(plan)) { break }
-    since = draft.recorded
+  for draft in @drafts {
+    if not (draft.cells.is_same_event(@change) and draft.cells.applies_to(plan)) { break }
+    since = draft.cells.recorded
   }
 
   since
+}
+
+// One day's changes apply in the order that they were recorded, and then in the file's. A
+// correction that leaves the event, its plan and its date alone keeps the old row's turn.
+fn Entry.turn(self) -> (Date, Date, Int) {
+  var recorded = @change.recorded, line = @line
+  for draft in @drafts {
+    is_moved = draft.cells.effective != @change.effective or draft.cells.plan != @change.plan
+    if is_moved or not draft.cells.is_same_event(@change) { break }
+    (recorded, line) = (draft.cells.recorded, draft.line)
+  }
+
+  (@change.effective, recorded, line)
+}
+
+fn Change.is_same_event(self, other: Change) -> Bool {
+  @kind == other.kind and @person() == other.person()
 }
 
 pub fn Change.is_end(self) -> Bool { @kind is :terminate | :drop_dependent }
@@ -104,8 +119,7 @@ pub fn parse(text: Str, rules: Rules) -> Map<Text, Employee> {
     }
   }
 
-  // The sort is stable, so one day's changes stay in the order that they were recorded.
-  for _, edit employee in employees { employee.changes.sort_by(entry => entry.change.effective) }
+  for _, edit employee in employees { employee.changes.sort_by(entry => entry.turn()) }
   employees
 }
 
