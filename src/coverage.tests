@@ -185,3 +185,11 @@ test "correcting the name on a termination doesn't end the plan that followed it
     ",2026-03-10,2026-03-01,E1,Ann Lee,terminate,,,,7",
   ]).on("2026-04-01") == "employee"
 }
+
+test "two dependents with one name are refused, even on different plans" {
+  expect refusal([
+    "2026-01-01,add_spouse,PPO,Sam,",
+    "2026-01-01,add_child,Dental,Sam,2020-01-01",
+    "2026-03-10,drop_dependent,,Sam,",
+  ]) == "line 3: E1 has another dependent called Sam"
+}
