@@ -193,3 +193,18 @@ test "two dependents with one name are refused, even on different plans" {
     "2026-03-10,drop_dependent,,Sam,",
   ]) == "line 3: E1 has another dependent called Sam"
 }
+
+test "a name can only be added again for the same dependent, or once it's been dropped" {
+  people: List<(Str, Str)> = [
+    ("add_spouse", ""),
+    ("add_child", "2020-01-01"),
+    ("add_disabled_child", "2022-01-01"),
+  ]
+  first = people[each(0..3)]
+  second = people[each(0..3)]
+  added = "2026-01-01,{first.0},{each("", "PPO", "Dental")},Sam,{first.1}"
+  again = "2026-02-01,{second.0},{each("", "PPO", "Dental")},Sam,{second.1}"
+  expect refusal([added, again])
+    == if first == second { "accepted" } else { "line 3: E1 has another dependent called Sam" }
+  expect refusal([added, "2026-02-01,drop_dependent,,Sam,", again]) == "accepted"
+}
