@@ -39,8 +39,8 @@
   stops the run, as does a bill file with no lines, or a covered month with no rates.
 - An amount or a premium is at most a billion dollars, in whole cents.
 - A contradictory history stops the run: an end for someone who isn't enrolled, a `hire` of someone
-  who is, or two dependents of one employee with the same name. Repeating `enroll` or an `add_`
-  is a renewal.
+  who is, or two dependents of one employee with the same name at the same time, on any plans.
+  Repeating `enroll` or an `add_` is a renewal.
 - A row can replace one of the same employee's that was recorded on the same day or before, wherever
   it is in the file. Replacing a row twice, or in a circle, stops the run.
 - Changes with the same effective date apply in the order that they were recorded, and then in the

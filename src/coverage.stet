@@ -118,13 +118,12 @@ pub fn roster(employees: Map<Text, Employee>, rules: Rules) -> Roster {
 // Returns an employee's coverage on each plan. A history that contradicts itself is refused, since
 // a guess at what it meant could turn into a false claim.
 fn by_plan(changes: [Entry], rules: Rules) -> Map<Text, Coverage> {
-  var plans = Map<Text, Coverage>(), used_lines = Set<Int>()
-  for plan in rules.plans() {
-    // The employee's changes go first, since a dependent's dates depend on the employee's coverage.
-    var own = changes.filter(entry => entry.change.applies_to(plan))
-    own.sort_by(entry => not entry.change.is_about_employee())
-    var coverage = Coverage {}
-    for entry in own {
+  var plans = Map.of(rules.plans().keys(), plan => (plan, Coverage {})), used_lines = Set<Int>()
+
+  // The employee's changes go first, since a dependent's dates depend on the employee's coverage.
+  for entry in changes.sorted_by(entry => not entry.change.is_about_employee()) {
+    for plan, edit coverage in plans {
+      if not entry.change.applies_to(plan) { continue }
       if entry.change.is_end() {
         if coverage.close(entry.change, rules) { used_lines.add(entry.line) }
       } else if not coverage.is_open(entry.change)
@@ -132,11 +131,11 @@ fn by_plan(changes: [Entry], rules: Rules) -> Map<Text, Coverage> {
         coverage.overruled.push(Overruled { line: entry.line, by_line: end.line })
         used_lines.add(end.line)
       } else {
-        coverage.open(entry, coverage.span_from(entry.change, rules))
+        coverage.open(entry, rules)
       }
     }
 
-    plans[plan] = coverage
+    if not entry.change.is_end() { refuse_namesake(entry, plans) }
   }
 
   for entry in changes {
@@ -173,13 +172,17 @@ fn overruling_end(start: Entry, plan: Str, changes: [Entry]) -> read Entry? {
   none
 }
 
-fn Coverage.span_from(self, change: Change, rules: Rules) -> Span {
-  role: Role = match change.kind {
+fn role_in(change: Change) -> Role {
+  match change.kind {
     :hire | :enroll => :employee
     :add_spouse => :spouse
     :add_child | :add_disabled_child => :child
     :terminate | :drop_dependent | :void => panic("this change starts nothing")
   }
+}
+
+fn Coverage.span_from(self, change: Change, rules: Rules) -> Span {
+  role = role_in(change)
 
   // Dependents who are signed up along with the employee don't wait any longer than they do.
   is_with_employee =
@@ -207,20 +210,30 @@ fn Coverage.is_open(self, change: Change) -> Bool {
   @spans.any(span => span.is_open_for(person))
 }
 
-fn Coverage.open(edit self, entry: Entry, take span: Span) {
+fn Coverage.open(edit self, entry: Entry, rules: Rules) {
   change = entry.change
-  for other in @spans {
-    if not other.is_open_for(span.person) { continue }
-    if change.kind is :hire {
-      fail bad_line(entry.line, "{change.who()} is already enrolled. {how_to_correct}")
-    }
-
-    if other.role != span.role or births_differ(other.opened_by, change) {
-      fail bad_line(entry.line, "{change.employee} has another dependent called {change.dependent}")
-    }
+  if change.kind is :hire and @is_open(change) {
+    fail bad_line(entry.line, "{change.who()} is already enrolled. {how_to_correct}")
   }
 
-  @spans.push(span)
+  @spans.push(@span_from(change, rules))
+}
+
+// Even on different plans, two dependents with one name would both be ended by one drop.
+fn refuse_namesake(entry: Entry, plans: Map<Text, Coverage>) {
+  change = entry.change
+  person = change.person()
+  for _, coverage in plans {
+    for span in coverage.spans {
+      if not span.is_open_for(person) { continue }
+      if span.role != role_in(change) or births_differ(span.opened_by, change) {
+        fail bad_line(
+          entry.line,
+          "{change.employee} has another dependent called {change.dependent}",
+        )
+      }
+    }
+  }
 }
 
 fn births_differ(a: Change, b: Change) -> Bool {
