@@ -29,3 +29,14 @@ test "leaving during the waiting period is explained" {
   expect cause([hired, ",2026-02-05,2026-02-03,E1,,terminate,,,,"], each("2026-02", "2026-03"))
     == "terminated 2026-02-03, recorded 2026-02-05"
 }
+
+test "a note doesn't cite a change that left the coverage as it was" {
+  sam = ",2026-01-12,2026-01-10,E1,,add_spouse,,Sam,,"
+  renewed = ",2026-05-01,2026-06-01,E1,,add_spouse,,Sam,,"
+  kit = ",2026-01-12,2026-01-10,E1,,add_child,,Kit,2000-05-09,"
+  disabled = ",2026-04-01,2026-04-01,E1,,add_disabled_child,,Kit,,"
+  left = ",2026-05-05,2026-05-05,E1,,terminate,,,,"
+  returned = ",2026-05-20,2026-05-20,E1,,enroll,PPO,,,"
+  (first, second) = each((sam, renewed), (kit, disabled), (left, returned))
+  expect cause([hired, first, second], "2026-06") == "covered from 2026-03-01, recorded 2026-01-12"
+}
