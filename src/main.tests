@@ -2,8 +2,9 @@
 import csv
 import server/scenarios { CommandResult, run_command, start_command, write_file }
 import ./audit
-import ./model { Verdict }
+import ./model { Account, Member, Verdict, after }
 import ./money
+import ./samples
 import ./worlds { Case, dollars }
 
 const example: [(Str, [u8])] = embed "../example/"
@@ -158,6 +159,34 @@ test "the whole check matches a day-by-day model" (seed: u32) with scenarios {
     expect rows.filter(row => row[0] == "unidentified").map(row => cents_of(row[6])).sorted()
       == charges.filter(charge => charge.account is none).map(charge => charge.cents).sorted()
     expect rows.sum(row => cents_of(row[6])) == charges.sum(charge => charge.cents)
+  })
+}
+
+// Whether a part of a note is true, both on the day that it gives and at the end of the month.
+fn is_true(note: Str, account: Account, case: Case) -> Bool {
+  Case { story, world, .. } = case
+  member = Member.all.first_where(m => note.lower_ascii().contains(m.name)) else Member.employee
+  month_end = samples.month("2026-0{account.month}").last_day()
+  if story.covers(member, month_end, account, world.rules) != note.contains("covered from") {
+    return false
+  }
+
+  if not note.contains("covered") { return true }
+  start = note.words().filter_map(word => Date.parse(word.trim_suffix(",")))[0]
+  story.covers(member, start, account, world.rules)
+    and not story.covers(member, after(start, -1), account, world.rules)
+}
+
+test "each note is true of who the model says is covered" (seed: u32) with scenarios {
+  set_time_limit(120s)
+  case = worlds.draw(seed)
+  with_case(case, () => {
+    rows = csv.rows(run_command("{case.arguments} --csv").stdout, ',')
+    for at, verdict in case.world.verdicts(case.story) {
+      notes = rows[at + 1][11].split_text("; ").map(note => Text(note))
+      expect notes.filter(note => not is_true(note, verdict.account, case)) == []
+      expect Set.of(notes).size == notes.size
+    }
   })
 }
 

@@ -153,9 +153,22 @@ fn is_covered(stay: Stay, date: Date, family: [Stay], rules: Rules) -> Bool {
     and family.any(s => s.joined.member is :employee and is_covered(s, left, family, rules))
 }
 
-fn tier_on(date: Date, family: [Stay], rules: Rules) -> Text {
+fn members_on(date: Date, family: [Stay], rules: Rules) -> List<Member> {
   members = family.filter(stay => is_covered(stay, date, family, rules)).map(s => s.joined.member)
-  if not members.has(:employee) { return "none" }
+  if members.has(:employee) { members } else { [] }
+}
+
+fn Story.family_of(self, account: Account) -> List<Stay> {
+  @stays.filter(stay => stay.joined.worker == account.worker and stay.plan == account.plan)
+}
+
+pub fn Story.covers(self, member: Member, date: Date, account: Account, rules: Rules) -> Bool {
+  members_on(date, @family_of(account), rules).has(member)
+}
+
+fn tier_on(date: Date, family: [Stay], rules: Rules) -> Text {
+  members = members_on(date, family, rules)
+  if members.is_empty() { return "none" }
   match (members.has(:spouse), members.has(:teen), members.has(:baby)) {
     (false, false, false) => "employee"
     (true, false, false) => "employee_spouse"
@@ -187,7 +200,7 @@ fn cents_a_month(tier: Str, account: Account) -> Int {
 }
 
 fn Story.tiers_held(self, account: Account, rules: Rules) -> List<Text> {
-  family = @stays.filter(stay => stay.joined.worker == account.worker and stay.plan == account.plan)
+  family = @family_of(account)
   days_of(account.month).map(date => tier_on(date, family, rules))
 }
 
