@@ -56,3 +56,5 @@
 - A deadline isn't moved for weekends or holidays. One after the year 9999 is left blank, and its
   credit is recoverable.
 - `--today` only moves the deadlines' countdown. It hides no bill or change that's dated later.
+- A finding's note cites the family's latest change up to the end of its month. It skips a renewal,
+  and an end after which the person was still covered.

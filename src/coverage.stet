@@ -106,6 +106,15 @@ pub fn Coverage.tiers_by_day(self, month: YearMonth) -> List<Tier?> {
   month.first_day().through(month.last_day()).map(day => @tier_on(day))
 }
 
+pub fn Coverage.covers(self, person: Str, day: Date) -> Bool {
+  @spans.any(span => span.role is :employee and span.covers(day))
+    and @spans.any(span => span.person == person and span.covers(day))
+}
+
+pub fn Coverage.begins_for(self, person: Str, day: Date) -> Bool {
+  @covers(person, day) and not (day.plus_days(-1) is some(eve) and @covers(person, eve))
+}
+
 // Everyone's coverage, by employee and then by plan.
 pub type Roster = Map<Text, Map<Text, Coverage>>
 

@@ -61,33 +61,52 @@ fn latest_change(coverage: Coverage, month: YearMonth) -> Text {
   is_covered = coverage.tiers_by_day(month).any(tier => tier is not none)
   passed = coverage.spans
     .filter(span => is_covered or span.role is :employee)
-    .flat_map(span => milestones(span))
+    .flat_map(span => milestones(span, coverage))
     .filter(milestone => milestone.from <= month.last_day())
   latest = passed.map(milestone => milestone.from).max() else return "not enrolled by then"
-  passed.filter(milestone => milestone.from == latest).map(milestone => milestone.text).join("; ")
+  texts = passed.filter(milestone => milestone.from == latest).map(milestone => milestone.text)
+  Set.of(texts).keys().join("; ")
 }
 
-fn milestones(span: Span) -> List<Milestone> {
-  opened = span.opened_by
-  who: Text = if span.role is :employee { "" } else { "{opened.dependent} " }
+// Leaves out what isn't true of the person, who may have other spans, as after a renewal.
+fn milestones(span: Span, coverage: Coverage) -> List<Milestone> {
+  Span { person, opened_by, .. } = span
   var found = List<Milestone>()
-  if span.first is some(first) and span.covers(first) {
-    if opened.effective < first {
-      found.push(Milestone { from: opened.effective, text: "{who}not covered until {first}" })
+  if span.first is some(first) and span.covers(first) and coverage.begins_for(person, first) {
+    if opened_by.effective < first and is_out_until(first, span, coverage) {
+      text = "{subject(span)}not covered until {first}"
+      found.push(Milestone { from: opened_by.effective, text })
     }
 
-    text = "{who}covered from {first}, recorded {opened.recorded}"
+    text = "{subject(span)}covered from {first}, recorded {opened_by.recorded}"
     found.push(Milestone { from: first, text })
   }
 
+  if end_of(span) is some(end) and not coverage.covers(person, end.from) { found.push(end) }
+  found
+}
+
+// Whether nothing else covers the person while they wait for this span's first day.
+fn is_out_until(first: Date, span: Span, coverage: Coverage) -> Bool {
+  since = span.opened_by.effective
+  not coverage.covers(span.person, since) and not coverage.spans.any(other => {
+    other.first is some(day) and since < day < first and coverage.covers(span.person, day)
+  })
+}
+
+fn end_of(span: Span) -> Milestone? {
   if span.closed_by is some(closed) and not span.ages_out {
     verb = if span.role is :employee { "terminated" } else { "dropped" }
-    text = "{who}{verb} {closed.effective}, recorded {closed.recorded}"
-    from: Date? = if span.first is none { closed.effective } else { span.last?.plus_days(1) }
-    if from is some(day) { found.push(Milestone { from: day, text }) }
-  } else if span.last is some(last) and last.plus_days(1) is some(from) {
-    found.push(Milestone { from, text: "{who}over the age limit from {from}" })
+    return Milestone {
+      from: if span.first is none { closed.effective } else { try span.last?.plus_days(1) },
+      text: "{subject(span)}{verb} {closed.effective}, recorded {closed.recorded}",
+    }
   }
 
-  found
+  from = try span.last?.plus_days(1)
+  Milestone { from, text: "{subject(span)}over the age limit from {from}" }
+}
+
+fn subject(span: Span) -> Text {
+  if span.role is :employee { "" } else { "{span.opened_by.dependent} " }
 }
