@@ -84,8 +84,10 @@ test "a bill can't send escapes to the terminal" with scenarios {
   with_tool(() => {
     hostile = "\"9\u{1b}\n\",2026-12,E1,,PPO,\u{1b},2026-12,1\n9,2026-12,\u{1b},,PPO,,\u{1b},1\n"
     write_file("bill-2026-12.csv", text_of("bill-2026-12.csv") + hostile)
-    result = run_command("{inputs} {all_bills}")
-    expect result.exit_code == 0 and not result.stdout.contains("\u{1b}")
+    for format in ["", " --csv"] {
+      result = run_command("{inputs} {all_bills}{format}")
+      expect result.exit_code == 0 and not result.stdout.contains("\u{1b}")
+    }
   })
 }
 
