@@ -58,3 +58,4 @@
 - `--today` only moves the deadlines' countdown. It hides no bill or change that's dated later.
 - A finding's note cites the family's latest change up to the end of its month. It skips a renewal,
   and an end after which the person was still covered.
+- A control character in a cell, even a line break, is printed as U+FFFD, in the CSV too.

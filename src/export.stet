@@ -1,5 +1,6 @@
 // The whole result as a spreadsheet, whose "billed" column adds up to the bills' total.
 import csv
+import printf
 import ./check { Check }
 import ./explain
 import ./report { or_blank }
@@ -16,7 +17,7 @@ pub fn text(check: Check) -> Text {
   for finding in check.findings_where(_ => true) {
     key = finding.key
     is_judged = finding.status is not :unchecked
-    out.write_row([
+    add_row(edit out, [
       finding.status.name,
       "{key.month}",
       key.employee,
@@ -34,7 +35,7 @@ pub fn text(check: Check) -> Text {
 
   for posting in check.audit.unidentified {
     line = posting.line
-    out.write_row([
+    add_row(edit out, [
       "unidentified",
       line.coverage_month,
       line.employee,
@@ -51,4 +52,9 @@ pub fn text(check: Check) -> Text {
   }
 
   out.take_text()
+}
+
+// Cells quote the input files, and may be printed on a terminal.
+fn add_row(edit out: csv.Writer, cells: [Text]) {
+  out.write_row(cells.map(cell => printf.replace_control_chars(cell)))
 }
