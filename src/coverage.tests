@@ -208,3 +208,7 @@ test "a name can only be added again for the same dependent, or once it's been d
     == if first == second { "accepted" } else { "line 3: E1 has another dependent called Sam" }
   expect refusal([added, "2026-02-01,drop_dependent,,Sam,", again]) == "accepted"
 }
+
+test "a plan that the employee never joined leaves nothing to price" {
+  expect plans_after([enrolled, "2026-01-01,add_spouse,,Sam,"]).keys() == ["PPO"]
+}
