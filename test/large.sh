@@ -1,15 +1,25 @@
 #!/bin/sh
 # A large employer: 10,000 employees on two plans, and two years of bills (about 500,000 lines).
 # Every tenth employee left in June 2026, was billed to December, and was credited for July alone.
+# The insurer has 600 more plans, which nobody is on.
 set -e
 
-cat > rules.json <<'END'
+# A run takes a few seconds of CPU. Work that grows with the unused plans takes over a minute.
+ulimit -t 60
+
+unused=$(for plan in $(seq 600); do
+  echo "{ \"plan\": \"P$plan\", \"from\": \"2025-01\","
+  echo '"employee": 1, "employee_spouse": 2, "employee_children": 2, "family": 3 },'
+done)
+
+cat > rules.json <<END
 {
   "waiting_days": 0,
   "starts": { "hire": "same_day", "spouse": "same_day", "child": "same_day" },
   "ends": "end_of_month", "partial_months": "daily",
   "lookback": { "months": 2 }, "lookback_from": "month_end",
   "rates": [
+    $unused
     { "plan": "A", "from": "2025-01",
       "employee": 50, "employee_spouse": 100, "employee_children": 90, "family": 150 },
     { "plan": "B", "from": "2025-01",
