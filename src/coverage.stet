@@ -115,7 +115,7 @@ pub fn Coverage.begins_for(self, person: Str, day: Date) -> Bool {
   @covers(person, day) and not (day.plus_days(-1) is some(eve) and @covers(person, eve))
 }
 
-// Everyone's coverage, by employee and then by plan.
+// Everyone's coverage, by employee and then by plan. A plan that they never joined is left out.
 pub type Roster = Map<Text, Map<Text, Coverage>>
 
 pub fn roster(employees: Map<Text, Employee>, rules: Rules) -> Roster {
@@ -156,7 +156,15 @@ fn by_plan(changes: [Entry], rules: Rules) -> Map<Text, Coverage> {
     }
   }
 
-  plans
+  // This is a new map, since `retain` would keep room for every plan.
+  var joined = Map<Text, Coverage>()
+  for plan, coverage in plans {
+    if coverage.spans.any(span => span.role is :employee) or not coverage.overruled.is_empty() {
+      joined[plan] = coverage
+    }
+  }
+
+  joined
 }
 
 const how_to_correct = "To correct another row, put its id under \"replaces\""

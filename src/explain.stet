@@ -54,8 +54,11 @@ pub fn billing(finding: Finding, check: Check) -> Text {
 
 // Gives the family's latest change up to the end of the month, which is usually the cause.
 pub fn enrollment(finding: Finding, check: Check) -> Text {
-  latest_change(check.roster[finding.key.employee][finding.key.plan], finding.key.month)
+  coverage = check.roster[finding.key.employee].get(finding.key.plan) else return not_enrolled
+  latest_change(coverage, finding.key.month)
 }
+
+const not_enrolled = "not enrolled by then"
 
 fn latest_change(coverage: Coverage, month: YearMonth) -> Text {
   is_covered = coverage.tiers_by_day(month).any(tier => tier is not none)
@@ -63,7 +66,7 @@ fn latest_change(coverage: Coverage, month: YearMonth) -> Text {
     .filter(span => is_covered or span.role is :employee)
     .flat_map(span => milestones(span, coverage))
     .filter(milestone => milestone.from <= month.last_day())
-  latest = passed.map(milestone => milestone.from).max() else return "not enrolled by then"
+  latest = passed.map(milestone => milestone.from).max() else return not_enrolled
   texts = passed.filter(milestone => milestone.from == latest).map(milestone => milestone.text)
   Set.of(texts).keys().join("; ")
 }
