@@ -322,3 +322,19 @@ test "a row that was filed under the wrong employee and voided leaves no trace" 
       == ["2026-12 E3 Cy Fox PPO 1,100.00 600.00 500.00 2027-03-01 54"]
   })
 }
+
+test "a warning says which plan a renewal is ignored for" with scenarios {
+  with_tool(() => {
+    write_file("rules.json", samples.rules_json)
+    write_file("history.csv", samples.history_csv([
+      ",2025-01-01,2025-01-01,E1,,enroll,PPO,,,",
+      ",2025-01-01,2025-01-01,E1,,enroll,Dental,,,",
+      ",2025-01-01,2025-01-01,E1,,add_spouse,,Sam,,",
+      ",2025-11-01,2026-01-01,E1,,add_spouse,,Sam,,",
+      ",2026-02-01,2025-10-10,E1,,drop_dependent,Dental,Sam,,",
+    ]))
+    expect run_command("{inputs} bill-2026-10.csv").stdout
+      .lines()[1]
+      .starts_with("Warning: line 5 of the history is ignored for Dental, as line 6")
+  })
+}
