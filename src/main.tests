@@ -140,9 +140,13 @@ fn csv_row(verdict: Verdict) -> Text {
   "{status},2026-0{account.month},{who},{amounts},{deadline}"
 }
 
-fn lines_warned_of(output: Str) -> Set<Int> {
+fn lines_warned_of(output: Str) -> Set<(Int, Text)> {
   warnings = output.lines().filter(line => line.contains("of the history is ignored"))
-  Set.of(warnings.filter_map(line => line.words().filter_map(word => word.to_int()).first()))
+  Set.of(warnings.filter_map(line => {
+    number = line.words().filter_map(word => word.to_int())[0]
+    (plan, _) = (line.cut_text("ignored for ").1 else "").cut(',')
+    (number, Text(plan))
+  }))
 }
 
 test "the whole check matches a day-by-day model" (seed: u32) with scenarios {

@@ -52,7 +52,8 @@ data Stay { plan: Plan, joined: Event, left: Date? }
 
 pub type Story {
   stays: List<Stay> = [],
-  pub readonly ignored: List<Int> = [],  // The positions of the events that were overruled.
+  // The position of each event that was overruled, on each plan that its worker ever signed up for.
+  pub readonly ignored: List<(Int, Plan)> = [],
 }
 
 pub fn after(date: Date, days: Int) -> Date { date.plus_days(days) else panic("it's near 2026") }
@@ -68,6 +69,10 @@ fn Event.is_on(self, plan: Plan) -> Bool { @plan is none or @plan == plan }
 
 fn Event.has_member_of(self, other: Event) -> Bool {
   @worker == other.worker and @member == other.member
+}
+
+fn Event.signs_up(self, worker: Worker, plan: Plan) -> Bool {
+  @worker == worker and @member is :employee and @act is not :leave and @plan == plan
 }
 
 // Returns none if the events contradict each other.
@@ -94,7 +99,9 @@ pub fn story_of(events: [Event]) -> Story? {
         if is_in { is_explained[at] = true }
       } else if not is_in and backdated_end(event, plan, timeline) is some(end) {
         is_explained[end] = true
-        story.ignored.push_unique(order[at])
+        if events.any(other => other.signs_up(event.worker, plan)) {
+          story.ignored.push((order[at], plan))
+        }
       } else {
         story.stays.push(Stay { plan, joined: event, left: none })
       }

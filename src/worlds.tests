@@ -13,7 +13,7 @@ pub data Case {
   files: List<(Text, Text)>,
   arguments: Text,
   soon: Int,
-  ignored_lines: List<Int>,  // The history's lines for the enrollments that are overruled.
+  ignored_lines: List<(Int, Text)>,  // The line and the plan of each enrollment that's overruled.
 }
 
 pub fn dollars(cents: Int) -> Text { "{Usd.units(cents)}" }
@@ -45,8 +45,9 @@ pub fn draw(seed: u32) -> Case {
     arguments.add(" bill{number}.csv")
   }
 
-  ignored_lines = story.ignored.map(at => {
-    2 + (rows.find_where(row => row.starts_with("{at},")) else panic("each event has a row"))
+  ignored_lines = story.ignored.map(((at, plan)) => {
+    place = rows.find_where(row => row.starts_with("{at},")) else panic("each event has a row")
+    (2 + place, Text(plan.title))
   })
 
   // Some month's credits often have just this many days left, or one more.
@@ -135,7 +136,7 @@ fn history_rows(edit rng: Rng, events: [Event], story: Story) -> List<Text> {
     }
 
     // A correction that says the same again changes nothing, unless it revives an overruled row.
-    if not story.ignored.has(at) and rng.below(3) == 0 {
+    if not story.ignored.any(ignored => ignored.0 == at) and rng.below(3) == 0 {
       restated = Event { ..event, recorded: after(event.recorded, pick(edit rng, [0, 300])) }
       others.push(",{cells_of(edit rng, restated)},{at}")
     }
