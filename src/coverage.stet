@@ -21,8 +21,8 @@ pub data Span {
 // One employee's family on one plan.
 pub data Coverage { spans: List<Span> = [], overruled: List<Overruled> = [] }
 
-// The history's lines for an enrollment that was ignored, and for the end that overruled it.
-pub data Overruled { line: Int, by_line: Int }
+// The history's lines for an enrollment that was ignored for a plan, and the end that overruled it.
+pub data Overruled { line: Int, plan: Text, by_line: Int }
 
 pub fn Span.covers(self, day: Date) -> Bool {
   // Both the first day and the last are covered.
@@ -124,8 +124,8 @@ pub fn roster(employees: Map<Text, Employee>, rules: Rules) -> Roster {
   all
 }
 
-// Returns an employee's coverage on each plan. A history that contradicts itself is refused, since
-// a guess at what it meant could turn into a false claim.
+// Returns an employee's coverage on each plan that they signed up for. A history that contradicts
+// itself is refused, since a guess at what it meant could turn into a false claim.
 fn by_plan(changes: [Entry], rules: Rules) -> Map<Text, Coverage> {
   var plans = Map.of(rules.plans().keys(), plan => (plan, Coverage {})), used_lines = Set<Int>()
 
@@ -137,7 +137,7 @@ fn by_plan(changes: [Entry], rules: Rules) -> Map<Text, Coverage> {
         if coverage.close(entry.change, rules) { used_lines.add(entry.line) }
       } else if not coverage.is_open(entry.change)
           and overruling_end(entry, plan, changes) is some(end) {
-        coverage.overruled.push(Overruled { line: entry.line, by_line: end.line })
+        coverage.overruled.push(Overruled { line: entry.line, plan, by_line: end.line })
         used_lines.add(end.line)
       } else {
         coverage.open(entry, rules)
@@ -158,10 +158,9 @@ fn by_plan(changes: [Entry], rules: Rules) -> Map<Text, Coverage> {
 
   // This is a new map, since `retain` would keep room for every plan.
   var joined = Map<Text, Coverage>()
-  for plan, coverage in plans {
-    if coverage.spans.any(span => span.role is :employee) or not coverage.overruled.is_empty() {
-      joined[plan] = coverage
-    }
+  for entry in changes {
+    Change { kind, plan, .. } = entry.change
+    if kind is :hire | :enroll and not joined.has(plan) { joined[plan] = plans[plan] }
   }
 
   joined

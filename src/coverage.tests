@@ -91,7 +91,7 @@ const left_late = ",2026-02-10,2025-09-30,E1,,terminate,,,,"
 test "a backdated termination overrules a renewal that was already on file" {
   ppo = ppo_after([joined, renewed, left_late])
   expect ppo.on("2026-01-01") == "none"
-  expect ppo.overruled == [Overruled { line: 3, by_line: 4 }]
+  expect ppo.overruled == [Overruled { line: 3, plan: "PPO", by_line: 4 }]
   expect ppo_after([renewed, left_late]).on("2026-01-01") == "none"
 }
 

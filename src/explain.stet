@@ -1,4 +1,5 @@
 // The evidence for a finding, which an insurer will ask for along with the claim.
+import printf
 import time { Date, YearMonth }
 import ./audit { Finding }
 import ./check { Check }
@@ -25,9 +26,11 @@ pub fn warnings(check: Check) -> List<Text> {
   }
 
   for overruled in check.overruled() {
+    plan = printf.replace_control_chars(overruled.plan)
     found.push(
-      "line {overruled.line} of the history is ignored, as line {overruled.by_line} was "
-        + "recorded later and ends that coverage first. If it stands, record it again."
+      "line {overruled.line} of the history is ignored for {plan}, "
+        + "as line {overruled.by_line} was recorded later and ends that coverage first. "
+        + "If it stands, record it again."
     )
   }
 

@@ -76,7 +76,7 @@ test "an enrollment that's overruled is pointed out" with scenarios {
   with_tool(() => {
     write_file("history.csv", text_of("history.csv") + ",2026-11-01,2026-12-01,E1,,enroll,PPO,,,\n")
     expect run_command("{inputs} {all_bills}").stdout
-      .contains("Warning: line 13 of the history is ignored, as line 12 was recorded later")
+      .contains("Warning: line 13 of the history is ignored for PPO, as line 12 was recorded later")
   })
 }
 
