@@ -1,5 +1,6 @@
 import ./history
 import ./samples { day, history_csv, sample_rules }
+import ./worlds
 
 // Each row is "effective,change,plan,dependent,born", and is recorded on the day it takes effect.
 fn plans_after(rows: [Str], rules: Rules = sample_rules()) -> Map<Text, Coverage> {
@@ -77,6 +78,18 @@ test "a history that contradicts itself is refused" {
   expect refusal([enrolled, "2026-01-31,hire,PPO,,"]).starts_with("line 3: E1 is already enrolled")
   expect refusal(["2026-01-01,add_spouse,,Sam,", "2026-01-02,add_child,,Sam,2026-01-02"])
     == "line 3: E1 has another dependent called Sam"
+}
+
+test "a history is refused just if the model finds a contradiction" (seed: u32) {
+  set_time_limit(120s)
+  rules = sample_rules()
+  (text, is_contradictory) = worlds.draw_damaged_history(seed)
+  employees = history.parse(text, rules)
+  if is_contradictory {
+    expect roster(employees, rules) fails sheet.BadInput { .. }
+  } else {
+    expect roster(employees, rules).keys() == employees.keys()
+  }
 }
 
 fn ppo_after(rows: [Str]) -> Coverage {

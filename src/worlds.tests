@@ -56,6 +56,19 @@ pub fn draw(seed: u32) -> Case {
   Case { world, story, files, arguments, soon, ignored_lines }
 }
 
+// Returns a history with one change lost or repeated, and whether the model then refuses it.
+pub fn draw_damaged_history(seed: u32) -> (Text, Bool) {
+  var rng = random.new(seed)
+  var events = draw_events(edit rng).map(event => Event { ..event, first_known: event.recorded })
+  if not events.is_empty() {
+    at = rng.below(events.size)
+    if rng.below(2) == 0 { _ = events.remove(at) } else { events.push(events[at]) }
+  }
+
+  rows = events.map(event => ",{cells_of(edit rng, event)},")
+  (history_csv(rows.map(row => row[..])), model.story_of(events) is none)
+}
+
 fn pick<T: Copy>(edit rng: Rng, choices: [T]) -> T {
   rng.choice(choices) else panic("there's a choice")
 }
