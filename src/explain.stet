@@ -4,6 +4,7 @@ import time { Date, YearMonth }
 import ./audit { Finding }
 import ./check { Check }
 import ./coverage { Coverage, Span }
+import ./history { Change }
 import ./ledger { Posting }
 import ./money { show }
 
@@ -80,11 +81,11 @@ fn milestones(span: Span, coverage: Coverage) -> List<Milestone> {
   var found = List<Milestone>()
   if span.first is some(first) and span.covers(first) and coverage.begins_for(person, first) {
     if opened_by.effective < first and is_out_until(first, span, coverage) {
-      text = "{subject(span)}not covered until {first}"
+      text = "{subject(opened_by)}not covered until {first}"
       found.push(Milestone { from: opened_by.effective, text })
     }
 
-    text = "{subject(span)}covered from {first}, recorded {opened_by.recorded}"
+    text = "{subject(opened_by)}covered from {first}, recorded {opened_by.recorded}"
     found.push(Milestone { from: first, text })
   }
 
@@ -105,14 +106,14 @@ fn end_of(span: Span) -> Milestone? {
     verb = if span.role is :employee { "terminated" } else { "dropped" }
     return Milestone {
       from: if span.first is none { closed.effective } else { try span.last?.plus_days(1) },
-      text: "{subject(span)}{verb} {closed.effective}, recorded {closed.recorded}",
+      text: "{subject(closed)}{verb} {closed.effective}, recorded {closed.recorded}",
     }
   }
 
   from = try span.last?.plus_days(1)
-  Milestone { from, text: "{subject(span)}over the age limit from {from}" }
+  Milestone { from, text: "{subject(span.opened_by)}over the age limit from {from}" }
 }
 
-fn subject(span: Span) -> Text {
-  if span.role is :employee { "" } else { "{span.opened_by.dependent} " }
+fn subject(change: Change) -> Text {
+  if change.is_about_employee() { "" } else { "{change.dependent} " }
 }

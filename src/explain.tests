@@ -40,3 +40,15 @@ test "a note doesn't cite a change that left the coverage as it was" {
   (first, second) = each((sam, renewed), (kit, disabled), (left, returned))
   expect cause([hired, first, second], "2026-06") == "covered from 2026-03-01, recorded 2026-01-12"
 }
+
+test "a drop is cited once, even if a renewal spelled the name another way" {
+  rows: List<Str> = [
+    hired,
+    ",2026-01-12,2026-01-10,E1,,add_spouse,,Sam,,",
+    ",2026-04-01,2026-04-01,E1,,add_spouse,,SAM,,",
+    ",2026-05-09,2026-05-09,E1,,drop_dependent,,Sam,,",
+    ",2026-07-01,2026-07-01,E1,,enroll,PPO,,,",
+  ]
+
+  expect cause(rows, "2026-07") == "Sam dropped 2026-05-09, recorded 2026-05-09"
+}
