@@ -13,6 +13,22 @@
   the end was first known, for that person and plan, stands. A `hire` doesn't bring back the
   renewal of a dependent who was dropped.
 - Do dependents come back with a rehire? They do, as they stay on file until they're dropped.
+- Should a rehire bring back a renewal that was on file from before? It does, with no warning, even
+  if the `hire` is on another plan, and the renewal skips the new waiting period. That can hide a
+  credit. It could be ignored instead, with a warning.
+- Does correcting an ignored renewal, even just its spelling, mean that it stands? It does, as it
+  has been recorded again. It could take a new row instead.
+- Is an end that's backdated to before someone's only `enroll` a mistyped year? It overrules that
+  enrollment, with a warning, so every month is claimed. It could stop the run instead.
+- Should these stop the run? All are accepted, and each can hide a credit: two spouses at once, as
+  when Sam renews as Samuel; a child added before their birth; a drop from a plan that the employee
+  never joined; and an `add_child` of a disabled child, which doesn't bring back the age limit.
+- Is a line that's repeated within one file a double charge? It's claimed as one, so an invoice
+  that was pasted twice is too. It could get a warning.
+- Can one invoice have several bill months? It can, and each counts as given. So one mistyped
+  `bill_month` lists everyone else as missing for that month. It could be refused instead.
+- Should a late charge for someone who had left be claimed without that month's own bill? It's listed
+  as not checked, and is left out of "about to expire".
 
 ## Rules that must always hold
 1. Every cent I was billed is assigned to exactly one person and coverage month, or is listed as

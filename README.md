@@ -18,10 +18,11 @@ latest, since any of them may hold a correction.
   `billed` column adds up to the bills' total. Warnings then go to standard error.
 
 It exits with 0 if it made a report, whatever that found, 2 for bad input, and 3 if output was lost.
+A closed pipe, as with `| head`, ends it quietly with 141.
 
 ## The files
 CSV files are UTF-8, with a header. Columns may be in any order and case, and others are ignored.
-Dates look like 2026-10-31, and months like 2026-10.
+No two may have the same heading. Dates look like 2026-10-31, and months like 2026-10.
 
 ### Bills
 | Column | Holds |
@@ -39,7 +40,8 @@ Leave out totals, payments and balances brought forward, or they'll be listed as
 ### History
 Each row is one change, in any order. It needs `recorded` (when it was entered), `effective` (when
 it happened), `employee`, `change` and `plan`. `name`, `dependent`, `born`, `id` and `replaces` are
-optional columns. A blank `plan` means every plan, but `hire` and `enroll` have to name one.
+optional columns. `name` is the employee's, even on a row about a dependent. A blank `plan` means
+every plan, but `hire` and `enroll` have to name one.
 
 | `change` | Means |
 |-|-|
@@ -102,6 +104,7 @@ Only tested:
 - Turning the history into each person's first and last days: corrections and voids, the order of
   changes, overruled enrollments, the waiting period, the age limit and refusing a contradiction.
   Of that, only the dates that the `starts` and `ends` rules give are proved.
+- Whether a month that comes out right is listed as settled by a correction.
 - Printing the report and the CSV, with their tiers, notes and warnings, and an unidentified line's
   reason and deadline.
 
@@ -109,7 +112,9 @@ These have example tests. The whole command is also run on generated files, with
 two plans and up to seven months of bills, and compared with a separate day-by-day model. That checks
 each finding's row in the CSV and in the printed report, the unidentified amounts, that the report's
 totals are the sums of its printed rows, and that the CSV's `billed` column adds up to the bills'
-total. It doesn't check the notes that explain a finding, or draw a history that's refused.
+total. It also checks that a finding's note is true of who's covered, and that a history with a
+change lost or repeated is refused just if it contradicts itself. Which change a note picks, and its
+list of invoices, only have example tests.
 
 Half a million bill lines take about 2 seconds and 700 MB, or 5 seconds with `--csv`.
 
