@@ -187,7 +187,10 @@ test "each note is true of who the model says is covered" (seed: u32) with scena
   set_time_limit(120s)
   case = worlds.draw(seed)
   with_case(case, () => {
-    rows = csv.rows(run_command("{case.arguments} --csv").stdout, ',')
+    result = run_command("{case.arguments} --csv")
+    expect result.exit_code == 0
+
+    rows = csv.rows(result.stdout, ',')
     for at, verdict in case.world.verdicts(case.story) {
       notes = rows[at + 1][11].split_text("; ").map(note => Text(note))
       expect notes.filter(note => not is_true(note, verdict.account, case)) == []

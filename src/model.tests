@@ -52,7 +52,7 @@ data Stay { plan: Plan, joined: Event, left: Date? }
 
 pub type Story {
   stays: List<Stay> = [],
-  // The position of each event that was overruled, on each plan that its worker ever signed up for.
+  // The position of each event that was overruled, and the plan that it was overruled for.
   pub readonly ignored: List<(Int, Plan)> = [],
 }
 
@@ -99,9 +99,7 @@ pub fn story_of(events: [Event]) -> Story? {
         if is_in { is_explained[at] = true }
       } else if not is_in and backdated_end(event, plan, timeline) is some(end) {
         is_explained[end] = true
-        if events.any(other => other.signs_up(event.worker, plan)) {
-          story.ignored.push((order[at], plan))
-        }
+        story.ignored.push((order[at], plan))
       } else {
         story.stays.push(Stay { plan, joined: event, left: none })
       }
@@ -109,6 +107,11 @@ pub fn story_of(events: [Event]) -> Story? {
   }
 
   if is_explained.has(false) { none } else { story }
+}
+
+// There's no warning about a plan that the worker never signed up for.
+pub fn Story.warned_of(self, events: [Event]) -> List<(Int, Plan)> {
+  @ignored.filter(((at, plan)) => events.any(event => event.signs_up(events[at].worker, plan)))
 }
 
 pub fn Story.has_renewal(self) -> Bool {

@@ -45,7 +45,7 @@ pub fn draw(seed: u32) -> Case {
     arguments.add(" bill{number}.csv")
   }
 
-  ignored_lines = story.ignored.map(((at, plan)) => {
+  ignored_lines = story.warned_of(world.events).map(((at, plan)) => {
     place = rows.find_where(row => row.starts_with("{at},")) else panic("each event has a row")
     (2 + place, Text(plan.title))
   })
@@ -163,14 +163,14 @@ fn history_rows(edit rng: Rng, events: [Event], story: Story) -> List<Text> {
 // row is also filed under this worker, and voided.
 fn naming_rows(edit rng: Rng, worker: Worker) -> List<Text> {
   id = worker.id
-  first = "{id},2025-01-01,2025-01-01,{id},{worker.former_name},enroll,PPO,,,"
+  first = "{id},2025-01-01,2025-01-01,{id},{worker.former_name}"
   second = ",2025-01-02,2025-01-01,{id},{worker.full_name}"
-  if rng.below(2) == 0 { return [first, "{second},void,,,,{id}"] }
+  if rng.below(2) == 0 { return ["{first},enroll,PPO,,,", "{second},void,,,,{id}"] }
 
   stranger = pick(edit rng, [pick(edit rng, Worker.all).full_name, "Di Gray"])
   [
-    first,
-    "{second},terminate,,,,",
+    "{first},add_spouse,,Ex,,",
+    "{second},drop_dependent,,Ex,,",
     "not{id},2025-01-03,2025-01-01,{id},{stranger},enroll,PPO,,,",
     ",2025-01-04,2025-01-01,{id},{pick(edit rng, [stranger, ""])},void,,,,not{id}",
   ]
