@@ -345,3 +345,91 @@ test "a warning says which plan a renewal is ignored for" with scenarios {
       .starts_with("Warning: line 5 of the history is ignored for Dental, as line 6")
   })
 }
+
+// Runs the tool on these rows, with the example's rules and a second plan.
+fn run_on(history: [Str], bill: [Str], flags: Str = "") -> CommandResult {
+  hmo = `{ "plan": "HMO", "from": "2026-01", "employee": 400, "employee_spouse": 800, `
+    + `"employee_children": 700, "family": 1200 }`
+  write_file("two.json", text_of("rules.json").replace("1800 }", "1800 }, {hmo}"))
+  write_file("history.csv", samples.history_csv(history))
+  write_file("bill.csv", samples.bill_csv(bill))
+  run_command("--rules two.json --history history.csv --today 2027-02-10 bill.csv {flags}")
+}
+
+const ann_enrolled = "1,2025-11-14,2026-01-01,E1,Ann Lee,enroll,PPO,,,"
+const ann_renewed = "2,2026-10-01,2027-01-01,E1,Ann Lee,enroll,PPO,,,"
+const ann_left = "3,2026-10-20,2026-10-15,E1,Ann Lee,terminate,,,,"
+
+const renewal_ignored = "line 3 of the history is ignored for PPO, as line 4 was recorded later "
+  + "and ends that coverage first. If it stands, record it again."
+
+test "a rehire on another plan doesn't revive a renewal from before" with scenarios {
+  with_tool(() => {
+    rehired = "4,2026-12-20,2026-12-20,E1,Ann Lee,hire,HMO,,,"
+    result = run_on(
+      [ann_enrolled, ann_renewed, ann_left, rehired],
+      [
+        "4410,2027-01,E1,,PPO,,2027-01,600",
+        "4411,2027-02,E1,,PPO,,2027-02,600",
+        "4411,2027-02,E1,,HMO,,2027-02,400",
+      ],
+    )
+    expect result == CommandResult {
+      stdout: """
+        Bills for 2027-01 to 2027-02, as of 2027-02-10
+        Warning: {renewal_ignored}
+
+        Assigned to a person and month  1,600.00
+        Unidentified                        0.00
+        Total billed                    1,600.00
+
+        Credits about to expire                     0.00
+        Other recoverable credits               1,200.00
+        Credits beyond the lookback limit           0.00
+        Missing from coverage                       0.00
+        Underbilled, or a dependent is missing      0.00
+
+        Other recoverable credits
+        -------------------------
+        Month    Employee    Plan  Billed   Due  Credit  Request by  Days left
+        2027-01  E1 Ann Lee  PPO   600.00  0.00  600.00  2027-04-01         50
+                 Proper tier: none (terminated 2026-10-15, recorded 2026-10-20)
+                 Billed on: invoice 4410, 600.00
+        2027-02  E1 Ann Lee  PPO   600.00  0.00  600.00  2027-04-29         78
+                 Proper tier: none (terminated 2026-10-15, recorded 2026-10-20)
+                 Billed on: invoice 4411, 600.00
+
+        """,
+    }
+  })
+}
+
+test "a rehire only skips the wait by a renewal recorded since the hire" with scenarios {
+  with_tool(() => {
+    history: List<Str> = [
+      ann_enrolled,
+      ann_renewed,
+      ann_left,
+      "4,2026-12-20,2026-12-20,E1,Ann Lee,hire,PPO,,,",
+      "5,2025-11-14,2026-01-01,E2,Bo Kim,enroll,PPO,,,",
+      "6,2026-11-02,2027-01-01,E2,Bo Kim,enroll,PPO,,,",
+      "7,2026-12-18,2026-09-15,E2,Bo Kim,terminate,,,,",
+      "8,2026-12-18,2026-11-02,E2,Bo Kim,hire,HMO,,,",
+    ]
+    bill: List<Str> = [
+      "4410,2027-01,E1,,PPO,,2027-01,600",
+      "4410,2027-01,E2,,PPO,,2027-01,600",
+      "4410,2027-01,E2,,HMO,,2027-01,400",
+    ]
+    result = run_on(history, bill, "--csv")
+    expect result.stderr == "billcheck: warning: {renewal_ignored}\n"
+    expect csv.rows(result.stdout, ',')[1..].map(cells => cells.join(",")) == [
+      "recoverable,2027-01,E1,Ann Lee,PPO,none,600.00,0.00,600.00,2027-04-01,"
+        + "invoice 4410, 600.00,not covered until 2027-02-01",
+      "correct,2027-01,E2,Bo Kim,HMO,employee,400.00,400.00,0.00,2027-04-01,"
+        + "invoice 4410, 400.00,covered from 2027-01-01, recorded 2026-12-18",
+      "correct,2027-01,E2,Bo Kim,PPO,employee,600.00,600.00,0.00,2027-04-01,"
+        + "invoice 4410, 600.00,covered from 2027-01-01, recorded 2026-11-02",
+    ]
+  })
+}
