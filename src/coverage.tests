@@ -225,3 +225,24 @@ test "a name can only be added again for the same dependent, or once it's been d
 test "a plan that the employee never joined leaves nothing to price" {
   expect plans_after([enrolled, "2026-01-01,add_spouse,,Sam,"]).keys() == ["PPO"]
 }
+
+// Each of E1's tiers on the PPO, from December 2025 to March 2026.
+fn ppo_tiers(rows: [Str]) -> List<Tier?> {
+  ppo = ppo_after(rows)
+  day("2025-12-01").through(day("2026-03-31")).map(date => ppo.tier_on(date))
+}
+
+test "someone who leaves and is rehired is covered as if their old renewal had never been made" {
+  left = ",{each("2025-11-16", "2026-02-10")},{each("2025-11-15", "2025-11-16")},E1,,terminate,"
+    + "{each("", "PPO")},,,"
+  rehired = ",{each("2025-11-01", "2026-02-11")},{each("2025-12-20", "2026-01-01", "2026-01-02")},"
+    + "E1,,hire,{each("PPO", "Dental")},,,"
+  expect ppo_tiers([joined, renewed, left, rehired]) == ppo_tiers([joined, left, rehired])
+  expect ppo_after([joined, renewed, left, rehired]).overruled
+    == [Overruled { line: 3, plan: "PPO", by_line: 4 }]
+}
+
+test "a renewal is left alone if the person has enrolled again, and wasn't rehired" {
+  returned = ",2026-02-10,2025-12-01,E1,,enroll,PPO,,,"
+  expect ppo_after([joined, renewed, left_late, returned]).overruled == []
+}

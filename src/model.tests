@@ -97,7 +97,8 @@ pub fn story_of(events: [Event]) -> Story? {
       if event.act is :hire and is_in { return none }
       if event.act is :leave {
         if is_in { is_explained[at] = true }
-      } else if not is_in and backdated_end(event, plan, timeline) is some(end) {
+      } else if event.act is not :hire
+          and backdated_end(event, plan, is_in, timeline) is some(end) {
         is_explained[end] = true
         story.ignored.push((order[at], plan))
       } else {
@@ -119,21 +120,28 @@ pub fn Story.has_renewal(self) -> Bool {
   Set.of(open.map(stay => (stay.joined.worker, stay.joined.member, stay.plan))).size < open.size
 }
 
-// Finds an end that nobody knew of when this renewal was recorded, with no rehire since.
-fn backdated_end(renewal: Event, plan: Plan, timeline: [Event]) -> Int? {
-  at = try timeline.find_last_where(end => {
+// Finds an end that nobody knew of when this renewal was recorded. If they were rehired in between,
+// the renewal has to have been recorded since a rehire. If not, they have to be in the plan again.
+fn backdated_end(renewal: Event, plan: Plan, is_in: Bool, timeline: [Event]) -> Int? {
+  List.filled_by(timeline.size, at => at).find_last_where(at => {
+    end = timeline[at]
+    rehires = timeline[at..].filter(event => {
+      event.act is :hire and event.has_member_of(renewal) and event.effective <= renewal.effective
+    })
+
+    is_saved = if rehires.is_empty() {
+      is_in
+    } else {
+      rehires.any(h => h.effective <= renewal.recorded)
+    }
+
     end.act is :leave
       and end.has_member_of(renewal)
       and end.is_on(plan)
       and end.effective < renewal.effective
       and end.first_known > renewal.recorded
+      and not is_saved
   })
-
-  is_rehired = timeline[at..].any(event => {
-    event.act is :hire and event.has_member_of(renewal) and event.effective <= renewal.effective
-  })
-
-  if is_rehired { none } else { at }
 }
 
 // `family` has the stays of one worker's family on one plan.
