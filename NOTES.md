@@ -8,14 +8,7 @@
   so the line is listed as unidentified and isn't claimed.
 - How is one correction for several months shared among them? It isn't guessed at: it's listed as
   unidentified until the user splits it into a line for each month.
-- If an end is backdated to before a renewal that was already on file, does the renewal stand? It's
-  ignored, with a warning, unless a `hire` comes between them. A renewal that was recorded after
-  the end was first known, for that person and plan, stands. A `hire` doesn't bring back the
-  renewal of a dependent who was dropped.
 - Do dependents come back with a rehire? They do, as they stay on file until they're dropped.
-- Should a rehire bring back a renewal that was on file from before? It does, with no warning, even
-  if the `hire` is on another plan, and the renewal skips the new waiting period. That can hide a
-  credit. It could be ignored instead, with a warning.
 - Does correcting an ignored renewal, even just its spelling, mean that it stands? It does, as it
   has been recorded again. It could take a new row instead.
 - Is an end that's backdated to before someone's only `enroll` a mistyped year? It overrules that
@@ -39,6 +32,7 @@
 4. A credit is shown as recoverable up to and including its deadline, and apart from those after it.
 5. The proper tier and premium follow what really happened, however late it was recorded.
 6. Someone whose premium was due and who wasn't billed is always listed.
+7. A renewal from before someone left never covers them just because they were rehired later.
 
 ## Other rules
 - Only months whose own bill was given are judged. Lines for any other month are still assigned,
@@ -62,6 +56,12 @@
 - Changes with the same effective date apply in the order that they were recorded, and then in the
   file's order. A correction keeps the old row's turn, unless it alters the kind of change, the
   person, the plan or the effective date.
+- An `enroll` or an `add_` is ignored, with a warning, if an end that was recorded later takes
+  effect before it. One that was recorded once the end was first known, for that person and plan,
+  stands.
+- A `hire` between the end and an `enroll`, on any plan, only saves an `enroll` that was recorded on
+  or after the hire's effective date. It never saves the renewal of a dependent who was dropped.
+  With no `hire` between, a renewal stands if the person is already back on that plan.
 - A dependent added with the same effective date as a `hire` or `enroll` starts with the employee,
   unless that enrollment is ignored.
 - Someone who leaves before their coverage begins is never covered. A dependent who's dropped on a

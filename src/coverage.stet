@@ -135,10 +135,9 @@ fn by_plan(changes: [Entry], rules: Rules) -> Map<Text, Coverage> {
       if not entry.change.applies_to(plan) { continue }
       if entry.change.is_end() {
         if coverage.close(entry.change, rules) { used_lines.add(entry.line) }
-      } else if not coverage.is_open(entry.change)
-          and overruling_end(entry, plan, changes) is some(end) {
-        coverage.overruled.push(Overruled { line: entry.line, plan, by_line: end.line })
+      } else if coverage.overruling_end(entry, plan, changes) is some(end) {
         used_lines.add(end.line)
+        coverage.overruled.push(Overruled { line: entry.line, plan, by_line: end.line })
       } else {
         coverage.open(entry, rules)
       }
@@ -169,14 +168,23 @@ fn by_plan(changes: [Entry], rules: Rules) -> Map<Text, Coverage> {
 const how_to_correct = "To correct another row, put its id under \"replaces\""
 
 // A renewal is often on file before anyone knows that the person is leaving. Returns an end that
-// was recorded after this enrollment but took effect before it, unless a rehire came between them.
-fn overruling_end(start: Entry, plan: Str, changes: [Entry]) -> read Entry? {
+// was recorded after this enrollment but took effect before it. A rehire between the two only saves
+// an enrollment that was recorded on or after its date.
+fn Coverage.overruling_end(self, start: Entry, plan: Str, changes: [Entry]) -> read Entry? {
   if start.change.kind is :hire { return none }
+
+  // With no rehire, someone who's on the plan again has enrolled since the end, and may renew.
+  var may_renew = @is_open(start.change)
   for other in reverse changes {
     change = other.change
     if change.effective > start.change.effective { continue }
-    if change.kind is :hire and start.change.kind is :enroll { return none }
-    if change.is_end()
+    if change.kind is :hire and start.change.kind is :enroll {
+      if change.effective <= start.change.recorded { return none }
+      may_renew = false
+    }
+
+    if not may_renew
+        and change.is_end()
         and change.applies_to(plan)
         and change.person() == start.change.person()
         and change.effective < start.change.effective
