@@ -433,3 +433,53 @@ test "a rehire only skips the wait by a renewal recorded since the hire" with sc
     ]
   })
 }
+
+const bo_enrolled = "2,2025-11-14,2026-01-01,E2,Bo Kim,enroll,PPO,,,"
+
+fn repeats_warning(invoice: Str, count: Int, place: Str) -> Text {
+  "invoice {invoice} has repeated lines ({count}, starting at {place}). "
+    + "They're counted, so check that they weren't pasted twice."
+}
+
+test "an invoice that was pasted twice is counted, with a warning" with scenarios {
+  with_tool(() => {
+    result = run_on(
+      [ann_enrolled, bo_enrolled],
+      [
+        "4410,2027-01,E1,,PPO,,2027-01,600",
+        "4410,2027-01,E2,,PPO,,2027-01,600",
+        "4410,2027-01,E1,,PPO,,2027-01,$600.00",
+        "4410,2027-01,E2,,PPO,,2027-01,600",
+        "4411,2027-02,E1,,PPO,,2027-02,600",
+        "4411,2027-02,E2,,PPO,,2027-02,600",
+      ],
+    )
+    expect result == CommandResult {
+      stdout: """
+        Bills for 2027-01 to 2027-02, as of 2027-02-10
+        Warning: {repeats_warning("4410", 2, "bill.csv:4")}
+
+        Assigned to a person and month  3,600.00
+        Unidentified                        0.00
+        Total billed                    3,600.00
+
+        Credits about to expire                     0.00
+        Other recoverable credits               1,200.00
+        Credits beyond the lookback limit           0.00
+        Missing from coverage                       0.00
+        Underbilled, or a dependent is missing      0.00
+
+        Other recoverable credits
+        -------------------------
+        Month    Employee    Plan    Billed     Due  Credit  Request by  Days left
+        2027-01  E1 Ann Lee  PPO   1,200.00  600.00  600.00  2027-04-01         50
+                 Proper tier: employee (covered from 2026-01-01, recorded 2025-11-14)
+                 Billed on: invoice 4410, 600.00; invoice 4410, 600.00
+        2027-01  E2 Bo Kim   PPO   1,200.00  600.00  600.00  2027-04-01         50
+                 Proper tier: employee (covered from 2026-01-01, recorded 2025-11-14)
+                 Billed on: invoice 4410, 600.00; invoice 4410, 600.00
+
+        """,
+    }
+  })
+}
