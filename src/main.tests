@@ -1,5 +1,6 @@
 // These tests run the real main on a simulated machine, which has the files in example/.
 import csv
+import random
 import server/scenarios { CommandResult, run_command, start_command, write_file }
 import ./audit
 import ./model { Account, Member, Verdict, after }
@@ -83,7 +84,7 @@ test "an enrollment that's overruled is pointed out" with scenarios {
 test "a bill can't send escapes to the terminal" with scenarios {
   with_tool(() => {
     hostile = "\"9\u{1b}\n\",2026-12,E1,,PPO,\u{1b},2026-12,1\n9,2026-12,\u{1b},,PPO,,\u{1b},1\n"
-    write_file("bill-2026-12.csv", text_of("bill-2026-12.csv") + hostile)
+    write_file("bill-2026-12.csv", text_of("bill-2026-12.csv") + hostile.repeat(2))
     for format in ["", " --csv"] {
       result = run_command("{inputs} {all_bills}{format}")
       expect result.exit_code == 0 and not result.stdout.contains("\u{1b}")
@@ -481,5 +482,33 @@ test "an invoice that was pasted twice is counted, with a warning" with scenario
 
         """,
     }
+  })
+}
+
+test "each invoice with a repeated line is warned of once, and last, and no other is" (seed: u32)
+    with scenarios {
+  set_time_limit(120s)
+  with_tool(() => {
+    var rng = random.new(seed), files = List<List<Text>>(), expected = List<Text>()
+    for (file, invoices) in [("bill.csv", ["8", "9"]), ("also.csv", ["6", "7"])] {
+      (rows, repeats) = worlds.draw_repetitive_bill(edit rng, invoices)
+      for invoice, own in repeats.group_by(at => Text(rows[at].cut(',').0)) {
+        expected.push(repeats_warning(invoice, own.size, "{file}:{own[0] + 2}"))
+      }
+
+      files.push(rows)
+    }
+
+    write_file("also.csv", samples.bill_csv(files[1].map(row => row[..])))
+    (flags, prefix) = each(("", "Warning: "), ("--csv", "billcheck: warning: "))
+    bill = files[0].map(row => row[..])
+    result = run_on([ann_enrolled, ann_renewed, ann_left], bill, "also.csv {flags}")
+    expect result.exit_code == 0
+
+    output = if flags.is_empty() { result.stdout } else { result.stderr }
+    warnings = output.lines().filter_map(line => line.strip_prefix(prefix).map(rest => Text(rest)))
+    others = warnings.find(renewal_ignored) else panic("that's the last of the other warnings")
+    expect warnings[others + 1..] == expected
+    expect output.count("repeated lines") == expected.size
   })
 }

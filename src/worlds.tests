@@ -262,3 +262,34 @@ fn spelling_of(edit rng: Rng, name: Str) -> Text {
   cell = pick(edit rng, ["{first}{gap}{last}", "\"{last},{gap}{first}\""])
   if rng.below(2) == 0 { cell.upper_ascii() } else { cell }
 }
+
+// The choices for a line's employee, name, plan, tier, coverage month and amount.
+const near_misses: List<List<Text>> = [
+  ["E1", "e1", ""],
+  ["", "Ann Lee", "ann lee", "\"LEE, ANN\""],
+  ["PPO", "ppo", "HMO"],
+  ["", "EE", "ee"],
+  ["2027-01", "2026-12", "", "soon"],
+  ["600", "-600", "600.01", "0"],
+]
+
+// Returns a bill's rows, and the position of each that says the same as an earlier one. Each row
+// copies another's cells, on any of these invoices, and half the time one cell is drawn again.
+pub fn draw_repetitive_bill(edit rng: Rng, invoices: [Str]) -> (List<Text>, List<Int>) {
+  var drawn: List<List<Text>> = [near_misses.map(choices => pick(edit rng, choices))]
+  var meanings = List<Text>(), rows = List<Text>(), repeats = List<Int>()
+  for at in 0..1 + rng.below(12) {
+    var cells = pick(edit rng, drawn)
+    column = rng.below(2 * cells.size)
+    if column < cells.size { cells[column] = pick(edit rng, near_misses[column]) }
+    drawn.push(cells)
+
+    meaning = "{pick(edit rng, invoices)},2027-01,{cells.join(",")}"
+    if meanings.has(meaning) { repeats.push(at) }
+    meanings.push(meaning)
+    respelled = meaning.replace(",600", ",$600").replace("-600", "(600.00)")
+    rows.push(if rng.below(2) == 0 { meaning } else { respelled })
+  }
+
+  (rows, repeats)
+}
