@@ -37,6 +37,10 @@ No two may have the same heading. Dates look like 2026-10-31, and months like 20
 
 Leave out totals, payments and balances brought forward, or they'll be listed as unidentified.
 
+A line is a repeat if an earlier line of its invoice has the same amount, and the same employee,
+name, plan, tier and coverage month as written. It may be a real double charge, so it's counted. Each
+invoice with repeats gets one warning, after the others, with their number and the first one's place.
+
 ### History
 Each row is one change, in any order. It needs `recorded` (when it was entered), `effective` (when
 it happened), `employee`, `change` and `plan`. `name`, `dependent`, `born`, `id` and `replaces` are
@@ -81,6 +85,7 @@ Proved, for any of those inputs:
   month can't be read. Which spellings count as the same name is only tested.
 - A line counts against the plan and coverage month that it names. A finding's billed amount is the
   sum of all the lines for it, on whichever bills they came.
+- Every repeated line is found, and no other line is taken for one. Warning of them is only tested.
 - The months that are judged are just those whose bills were given. Each employee and plan with a
   day of coverage in one has a finding, and if it has no rates, the run stops.
 - Each day's tier follows from who's covered on it. What's due follows from those tiers, the plan's

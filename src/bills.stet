@@ -68,6 +68,43 @@ pub fn Bills.months(self) -> Set<YearMonth> {
   Set.of(@lines.map(line => line.bill_month))
 }
 
+// Whether an earlier line of its invoice has the same amount, and the same cells as written.
+pub spec fn Bills.is_repeat(self, at: Int) -> Bool {
+  line = @lines.get(at) else return false
+  any earlier in @lines[..at] {
+    earlier.invoice == line.invoice
+      and earlier.amount == line.amount
+      and earlier.employee == line.employee
+      and earlier.name == line.name
+      and earlier.plan == line.plan
+      and earlier.tier == line.tier
+      and earlier.coverage_month == line.coverage_month
+  }
+}
+
+// Returns the positions of the repeats, which may be double charges or may have been pasted twice.
+pub fn Bills.repeats(self) -> List<Int> {
+  claim result == range_list(0, @lines.size).filter(at => @is_repeat(at))
+
+  var seen = Set<Wording>(), repeats = List<Int>()
+  for at, line in @lines {
+    invariant repeats == range_list(0, at).filter(done => @is_repeat(done))
+    invariant every wording: Wording {
+      seen.has(wording) == @lines[..at].any(done => done.wording() == wording)
+    }
+
+    if not seen.add(line.wording()) { repeats.push(at) }
+  }
+
+  repeats
+}
+
+type Wording = (Str, Str, Str, Str, Str, Str, Int)
+
+fn Line.wording(self) -> Wording {
+  (@invoice, @employee, @name, @plan, @tier, @coverage_month, @amount.units)
+}
+
 fn read_lines(file: Str, text: Str) -> List<Line> {
   var lines = List<Line>()
   for row in take sheet.rows<Cells>(text, ["name", "tier"]) {

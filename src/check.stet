@@ -15,6 +15,7 @@ pub type Check {
   employees: Map<Text, Employee>,
   pub readonly roster: Roster,
   pub readonly postings: List<Posting>,
+  pub readonly repeats: List<Int>,  // The positions of the postings whose lines are repeats.
   pub readonly audit: Audit,
 }
   claim @audit.findings.sum(f => f.account.billed.units) + cents_in(@audit.unidentified)
@@ -60,6 +61,10 @@ pub fn run(
       and every month: YearMonth { result.terms.months.has(month) == bills.has_bill_for(month) }
   }
 
+  claim if succeeds {
+    result.repeats == range_list(0, bills.lines.size).filter(at => bills.is_repeat(at))
+  }
+
   // Every cent on the bills is in a finding or is unidentified, and no month has two findings.
   claim if succeeds {
     result.audit.findings.sum(f => f.account.billed.units) + cents_in(result.audit.unidentified)
@@ -94,10 +99,11 @@ pub fn run(
   }
 
   months = bills.months()
+  repeats = bills.repeats()
   terms = Terms { dues: premium.dues(roster, months, rules), months, rules, today }
   postings = identify.postings(bills.lines, employees, terms.rules)
   proof postings_follow_lines(postings, bills.lines, employees, terms.rules)
-  Check { audit: audit.run(postings, terms), terms, employees, roster, postings }
+  Check { audit: audit.run(postings, terms), terms, employees, roster, postings, repeats }
 }
 
 proof fn postings_follow_lines(

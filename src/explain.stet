@@ -27,15 +27,22 @@ pub fn warnings(check: Check) -> List<Text> {
   }
 
   for overruled in check.overruled() {
-    plan = printf.replace_control_chars(overruled.plan)
     found.push(
-      "line {overruled.line} of the history is ignored for {plan}, "
+      "line {overruled.line} of the history is ignored for {overruled.plan}, "
         + "as line {overruled.by_line} was recorded later and ends that coverage first. "
         + "If it stands, record it again."
     )
   }
 
-  found
+  for invoice, repeats in check.repeats.group_by(at => check.postings[at].line.invoice) {
+    first = check.postings[repeats[0]].line
+    found.push(
+      "invoice {invoice} has repeated lines ({repeats.size}, starting at {first.place()}). "
+        + "They're counted, so check that they weren't pasted twice."
+    )
+  }
+
+  found.map(warning => printf.replace_control_chars(warning))
 }
 
 pub fn why_unidentified(posting: Posting) -> Str {
