@@ -512,3 +512,13 @@ test "each invoice with a repeated line is warned of once, and last, and no othe
     expect output.count("repeated lines") == expected.size
   })
 }
+
+test "a mistyped bill month stops the run" with scenarios {
+  with_tool(() => {
+    bill: List<Str> = ["4410,2027-01,E1,,PPO,,2027-01,600", "4410,2027-10,E2,,PPO,,2027-01,600"]
+    expect run_on([ann_enrolled, bo_enrolled], bill, each("", "--csv")) == refused(
+      "bill.csv: line 3: invoice 4410 has the bill month 2027-10 here, but began with 2027-01. "
+        + "Correct it, or give each month its own invoice number"
+    )
+  })
+}
