@@ -22,6 +22,10 @@ pub data Line {
 pub fn Line.place(self) -> Text { "{@file}:{@number}" }
 
 pub type Bills { pub readonly lines: List<Line> = [], files_by_invoice: Map<Text, Text> = Map() }
+  // An invoice has one bill month.
+  claim every a in @lines {
+    every b in @lines { a.invoice != b.invoice or a.bill_month == b.bill_month }
+  }
 
 data Cells {
   invoice: Invoice,

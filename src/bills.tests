@@ -38,3 +38,20 @@ test "a damaged bill is refused, with the place" {
   expect refusal(header + ",2026-01,E1,PPO,2026-01,5\n") == "invoice: can't be blank, on line 2"
   expect refusal(header + "7,2026-01,E1,PPO,2026-01,1,200.00\n").contains("line 2")
 }
+
+test "a bill is refused just at the first line whose month isn't its invoice's" {
+  // Each is an invoice and a bill month.
+  lines = List.filled_by(4, _ => (each("7", "8"), each("2026-01", "2026-10")))
+  rows = lines.map(((invoice, month)) => "{invoice},{month},E1,PPO,2026-01,5\n")
+  message = refusal(header + rows.join(""))
+  for at, (invoice, month) in lines {
+    first = lines.filter(line => line.0 == invoice)[0].1
+    if month != first {
+      expect message.starts_with("line {at + 2}: invoice {invoice} ")
+      expect message.contains(month) and message.contains(first)
+      return
+    }
+  }
+
+  expect message == "accepted"
+}
