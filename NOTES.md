@@ -16,8 +16,6 @@
 - Should these stop the run? All are accepted, and each can hide a credit: two spouses at once, as
   when Sam renews as Samuel; a child added before their birth; a drop from a plan that the employee
   never joined; and an `add_child` of a disabled child, which doesn't bring back the age limit.
-- Can one invoice have several bill months? It can, and each counts as given. So one mistyped
-  `bill_month` lists everyone else as missing for that month. It could be refused instead.
 - Should a late charge for someone who had left be claimed without that month's own bill? It's listed
   as not checked, and is left out of "about to expire".
 
@@ -32,6 +30,8 @@
 6. Someone whose premium was due and who wasn't billed is always listed.
 7. A renewal from before someone left never covers them just because they were rehired later.
 8. I'm never shown a claim that rests on a repeated line without a warning.
+9. A history or a bill that contradicts itself, in the ways given here or in README.md, gives no
+   report.
 
 ## Other rules
 - Only months whose own bill was given are judged. Lines for any other month are still assigned,

@@ -37,6 +37,9 @@ No two may have the same heading. Dates look like 2026-10-31, and months like 20
 
 Leave out totals, payments and balances brought forward, or they'll be listed as unidentified.
 
+An invoice has one bill month, and the run stops at the first line that differs from its invoice's
+first. An invoice that really bills two months needs a different number for each.
+
 A line is a repeat if an earlier line of its invoice has the same amount, and the same employee,
 name, plan, tier and coverage month as written. It may be a real double charge, so it's counted. Each
 invoice with repeats gets one warning, after the others, with their number and the first one's place.
@@ -85,6 +88,7 @@ Proved, for any of those inputs:
   month can't be read. Which spellings count as the same name is only tested.
 - A line counts against the plan and coverage month that it names. A finding's billed amount is the
   sum of all the lines for it, on whichever bills they came.
+- No invoice with two bill months gets as far as the check. Which line is named is only tested.
 - Every repeated line is found, and no other line is taken for one. Warning of them is only tested.
 - The months that are judged are just those whose bills were given. Each employee and plan with a
   day of coverage in one has a finding, and if it has no rates, the run stops.

@@ -15,7 +15,7 @@ fn findings(lines: [(Str, Str, Int)], today: Str = "2026-04-01") -> List<Text> {
     rules,
   )
 
-  rows = lines.map(((bill, covered, amount)) => "1,{bill},E1,,PPO,,{covered},{amount}")
+  rows = lines.map(((bill, covered, amount)) => "{bill},{bill},E1,,PPO,,{covered},{amount}")
   postings = identify.postings(bill_lines(rows.map(row => row[..])), employees, rules)
   months = Set.of(["2026-01", "2026-02", "2026-03"].map(text => month(text)))
   dues = premium.dues(coverage.roster(employees, rules), months, rules)

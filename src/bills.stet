@@ -22,10 +22,15 @@ pub data Line {
 pub fn Line.place(self) -> Text { "{@file}:{@number}" }
 
 pub type Bills { pub readonly lines: List<Line> = [], files_by_invoice: Map<Text, Text> = Map() }
-  // An invoice has one bill month.
-  claim every a in @lines {
-    every b in @lines { a.invoice != b.invoice or a.bill_month == b.bill_month }
+  claim has_one_month_each(@lines)
+  claim every line in @lines { @files_by_invoice.has(line.invoice) }
+
+// An invoice has one bill month.
+spec fn has_one_month_each(lines: [Line]) -> Bool {
+  every a in lines {
+    every b in lines { a.invoice != b.invoice or a.bill_month == b.bill_month }
   }
+}
 
 data Cells {
   invoice: Invoice,
@@ -57,8 +62,31 @@ pub fn Bills.add_file(edit self, file: Str, text: Str) {
     }
   }
 
+  refuse_second_month(lines)
   for line in lines { @files_by_invoice[line.invoice] = file }
   @lines.append(lines)
+}
+
+// A mistyped month would count as billed, and everyone else would be missing from it.
+fn refuse_second_month(lines: [Line]) {
+  claim succeeds == has_one_month_each(lines)
+
+  var months = Map<Str, YearMonth>()
+  for at, line in lines {
+    invariant every done in lines[..at] { months.get(done.invoice) == done.bill_month }
+    invariant every invoice, month in months {
+      any done in lines[..at] { done.invoice == invoice and done.bill_month == month }
+    }
+
+    first = months.get_or_insert(line.invoice, line.bill_month)
+    if line.bill_month != first {
+      fail sheet.bad_line(
+        line.number,
+        "invoice {line.invoice} has the bill month {line.bill_month} here, but began with {first}. "
+          + "Correct the wrong one, or give each month its own invoice number",
+      )
+    }
+  }
 }
 
 // Whether this month's own bill was given.

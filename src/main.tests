@@ -518,7 +518,7 @@ test "a mistyped bill month stops the run" with scenarios {
     bill: List<Str> = ["4410,2027-01,E1,,PPO,,2027-01,600", "4410,2027-10,E2,,PPO,,2027-01,600"]
     expect run_on([ann_enrolled, bo_enrolled], bill, each("", "--csv")) == refused(
       "bill.csv: line 3: invoice 4410 has the bill month 2027-10 here, but began with 2027-01. "
-        + "Correct it, or give each month its own invoice number"
+        + "Correct the wrong one, or give each month its own invoice number"
     )
   })
 }
