@@ -522,3 +522,25 @@ test "a mistyped bill month stops the run" with scenarios {
     )
   })
 }
+
+// Checks that the tool refuses these rows, which start on line 4, with this message and no report.
+fn expect_refusal(rows: [Str], message: Str) {
+  with_tool(() => {
+    history: List<Str> = [ann_enrolled, bo_enrolled]
+    bill: List<Str> = ["4410,2027-01,E1,,PPO,,2027-01,1250", "4410,2027-01,E2,,PPO,,2027-01,600"]
+    expect run_on(history + rows, bill, each("", "--csv"))
+      == refused("history.csv: {message}. To correct a row, add one with its id under \"replaces\"")
+  })
+}
+
+test "two spouses at once stop the run" with scenarios {
+  expect_refusal(
+    [
+      "3,2025-11-14,2026-01-01,E1,Ann Lee,add_spouse,,Sam Lee,,",
+      "4,2026-05-14,2026-07-01,E1,Ann Lee,add_spouse,,Samuel Lee,,",
+      "5,2026-11-14,2026-11-14,E1,Ann Lee,drop_dependent,,Sam Lee,,",
+    ],
+    "line 5: Samuel Lee is added while Sam Lee is still the spouse on PPO. "
+      + "Drop Sam Lee by 2026-07-01, or if they're one person, use one name",
+  )
+}
