@@ -246,3 +246,29 @@ test "a renewal is left alone if the person has enrolled again, and wasn't rehir
   returned = ",2026-02-10,2025-12-01,E1,,enroll,PPO,,,"
   expect ppo_after([joined, renewed, left_late, returned]).overruled == []
 }
+
+test "a new spouse needs the old one dropped by that day, on a plan that the employee joins" {
+  sam = "2026-01-01,add_spouse,,Sam,"
+  plan = each("", "PPO", "Dental")
+  pat = "2026-06-10,add_spouse,{plan},Pat,"
+  date = each("2026-06-09", "2026-06-10", "2026-06-11")
+  drop = "{date},drop_dependent,{each("", "PPO")},Sam,"
+  is_drop_first = each(true, false)
+  rows: List<Str> = if is_drop_first { [sam, drop, pat] } else { [sam, pat, drop] }
+  message = refusal(rows + [each(enrolled, "2027-01-01,hire,PPO,,")])
+  if date == "2026-06-11" and plan != "Dental" {
+    expect message.starts_with("line {if is_drop_first { 4 } else { 3 }}: Pat is added while Sam")
+  } else {
+    expect message == "accepted"
+  }
+}
+
+test "a spouse whose renewal is ignored doesn't stand in the way of the next" {
+  expect ppo_after([
+    joined,
+    ",2025-01-01,2025-01-01,E1,,add_spouse,,Sam,,",
+    ",2025-11-15,2026-01-01,E1,,add_spouse,,Sam,,",
+    ",2026-02-10,2025-09-30,E1,,drop_dependent,,Sam,,",
+    ",2026-02-10,{each("2025-12-01", "2026-01-10")},E1,,add_spouse,,Pat,,",
+  ]).on("2026-02-01") == "employee_spouse"
+}

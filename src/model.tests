@@ -15,7 +15,8 @@ pub table Plan | title: Str {
   ppo          | "PPO"
 }
 
-pub type Member = employee | spouse | teen | baby  // The teen turns 26 on 2026-05-10.
+// The partner is a spouse with another name. The teen turns 26 on 2026-05-10.
+pub type Member = employee | spouse | partner | teen | baby
 pub type Act = hire | join | join_disabled | leave
 
 pub data Event {
@@ -82,6 +83,7 @@ pub fn story_of(events: [Event]) -> Story? {
     .sorted_by(at => (events[at].effective, events[at].recorded, at))
   timeline = order.map(at => events[at])
   var story = Story {}, is_explained = timeline.map(event => event.act is not :leave)
+  var clashes = List<(Worker, Plan)>()
   for at, event in timeline {
     for plan in Plan.all.filter(plan => event.is_on(plan)) {
       var is_in = false
@@ -102,12 +104,35 @@ pub fn story_of(events: [Event]) -> Story? {
         is_explained[end] = true
         story.ignored.push((order[at], plan))
       } else {
+        if story.stays.any(stay => stay.plan == plan and stay.clashes_with(event, timeline[at..])) {
+          clashes.push((event.worker, plan))
+        }
+
         story.stays.push(Stay { plan, joined: event, left: none })
       }
     }
   }
 
+  if clashes.any(((worker, plan)) => story.has_joined(worker, plan)) { return none }
   if is_explained.has(false) { none } else { story }
+}
+
+// Whether this stay has to end before someone else, or the same person, can join like this.
+fn Stay.clashes_with(self, join: Event, later: [Event]) -> Bool {
+  if @left is not none or @joined.worker != join.worker { return false }
+  match (@joined.member, join.member) {
+    (:spouse, :partner) | (:partner, :spouse) => not later.any(end => {
+      end.act is :leave
+        and end.has_member_of(@joined)
+        and end.is_on(@plan)
+        and end.effective == join.effective
+    })
+    else => false
+  }
+}
+
+fn Story.has_joined(self, worker: Worker, plan: Plan) -> Bool {
+  @stays.any(stay => stay.joined.signs_up(worker, plan))
 }
 
 // There's no warning about a plan that the worker never signed up for.
@@ -151,7 +176,7 @@ fn is_covered(stay: Stay, date: Date, family: [Stay], rules: Rules) -> Bool {
     _ if act is :hire => rules.starts.hire
     _ if family.any(s => s.joined.member is :employee and s.joined.effective == effective) =>
       :same_day
-    :spouse => rules.starts.spouse
+    :spouse | :partner => rules.starts.spouse
     else => rules.starts.child
   }
 
@@ -187,7 +212,7 @@ pub fn Story.covers(self, member: Member, date: Date, account: Account, rules: R
 fn tier_on(date: Date, family: [Stay], rules: Rules) -> Text {
   members = members_on(date, family, rules)
   if members.is_empty() { return "none" }
-  match (members.has(:spouse), members.has(:teen), members.has(:baby)) {
+  match (members.has(:spouse) or members.has(:partner), members.has(:teen), members.has(:baby)) {
     (false, false, false) => "employee"
     (true, false, false) => "employee_spouse"
     (true, _, _) => "family"

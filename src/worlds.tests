@@ -1,7 +1,7 @@
 // Draws a world for the model, and writes it up as a careless employer and insurer would.
 import json
 import random { Rng }
-import time
+import time { Date }
 import ./model { Account, Act, Charge, Event, Member, Plan, Story, Worker, World, after, months }
 import ./money { Usd }
 import ./rules { EndRule, MonthEdge, PartialMonths, Rules, StartRule, Starts }
@@ -56,15 +56,20 @@ pub fn draw(seed: u32) -> Case {
   Case { world, story, files, arguments, soon, ignored_lines }
 }
 
-// Returns a history with one change lost or repeated, and whether the model then refuses it.
+// Returns a history with one change lost, repeated or added, and whether the model then refuses it.
 pub fn draw_damaged_history(seed: u32) -> (Text, Bool) {
   var rng = random.new(seed)
-  var events = draw_events(edit rng).map(event => Event { ..event, first_known: event.recorded })
+  var events = draw_events(edit rng)
   if not events.is_empty() {
     at = rng.below(events.size)
-    if rng.below(2) == 0 { _ = events.remove(at) } else { events.push(events[at]) }
+    match rng.below(4) {
+      0 => _ = events.remove(at)
+      1 => events.push(events[at])
+      else => events.push(draw_event(edit rng, events.map(event => event.effective)))
+    }
   }
 
+  for edit event in events { event.first_known = event.recorded }
   rows = events.map(event => ",{cells_of(edit rng, event)},")
   (history_csv(rows.map(row => row[..])), model.story_of(events) is none)
 }
@@ -99,30 +104,33 @@ fn draw_events(edit rng: Rng) -> List<Event> {
 
   var events = List<Event>()
   for _ in 0..rng.below(70) {
-    member = pick(edit rng, [Member.employee, :employee, :employee, :spouse, :teen, :baby])
-    other: Act = match member {
-      :employee => :hire
-      :teen => :join_disabled
-      :spouse | :baby => :join
-    }
-
-    act = pick(edit rng, [other, :join, :leave, :leave])
-    needs_plan = member is :employee and act is not :leave
-    recorded = pick(edit rng, dates)
-    events.push(Event {
-      worker: pick(edit rng, [Worker.ann, :ann, :bo, :cy]),
-      member,
-      act,
-      plan: if needs_plan or rng.below(2) == 0 { pick(edit rng, Plan.all) } else { none },
-      effective: pick(edit rng, dates),
-      recorded,
-      first_known: min(recorded, pick(edit rng, dates)),
-    })
-
+    events.push(draw_event(edit rng, dates))
     if model.story_of(events) is none { _ = events.pop() }
   }
 
   events
+}
+
+fn draw_event(edit rng: Rng, dates: [Date]) -> Event {
+  member = pick(edit rng, [Member.employee, :employee, :employee, :spouse, :partner, :teen, :baby])
+  other: Act = match member {
+    :employee => :hire
+    :teen => :join_disabled
+    :spouse | :partner | :baby => :join
+  }
+
+  act = pick(edit rng, [other, :join, :leave, :leave])
+  needs_plan = member is :employee and act is not :leave
+  recorded = pick(edit rng, dates)
+  Event {
+    worker: pick(edit rng, [Worker.ann, :ann, :bo, :cy]),
+    member,
+    act,
+    plan: if needs_plan or rng.below(2) == 0 { pick(edit rng, Plan.all) } else { none },
+    effective: pick(edit rng, dates),
+    recorded,
+    first_known: min(recorded, pick(edit rng, dates)),
+  }
 }
 
 // An event's row has its position as its id. The other rows go anywhere in the file.
@@ -184,7 +192,7 @@ fn cells_of(edit rng: Rng, event: Event) -> Text {
     (:employee, :leave) => "terminate,{plan},,"
     (:employee, _) => "enroll,{plan},,"
     (_, :leave) => "drop_dependent,{plan},{name},"
-    (:spouse, _) => "add_spouse,{plan},{name},"
+    (:spouse | :partner, _) => "add_spouse,{plan},{name},"
     (:teen, :join_disabled) => "add_disabled_child,{plan},{name},2000-05-10"
     (:teen, _) => "add_child,{plan},{name},2000-05-10"
     (:baby, _) => "add_child,{plan},{name},2025-01-01"
