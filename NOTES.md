@@ -13,8 +13,8 @@
   has been recorded again. It could take a new row instead.
 - Is an end that's backdated to before someone's only `enroll` a mistyped year? It overrules that
   enrollment, with a warning, so every month is claimed. It could stop the run instead.
-- Should these stop the run? All are accepted, and each can hide a credit: two spouses at once, as
-  when Sam renews as Samuel; a child added before their birth; a drop from a plan that the employee
+- Should these stop the run? All are accepted, and each can hide a credit:
+  a child added before their birth; a drop from a plan that the employee
   never joined; and an `add_child` of a disabled child, which doesn't bring back the age limit.
 - Should a late charge for someone who had left be claimed without that month's own bill? It's listed
   as not checked, and is left out of "about to expire".

@@ -62,6 +62,11 @@ every plan, but `hire` and `enroll` have to name one.
 
 To correct a row, add a new one with the old row's `id` under `replaces`.
 
+A history that contradicts itself stops the run, which names the row. That includes these, for which
+rows that are replaced, voided or ignored don't count:
+- An `add_spouse` while a spouse with another name is still on a plan that the employee joins at some
+  time. A drop with the same effective date as the add is in time.
+
 ### Rules
 See [example/rules.json](example/rules.json). Only `child_age_limit` and `employee_child` are optional.
 

@@ -14,6 +14,7 @@ pub data Span {
   first: Date?,  // This is none if the coverage never began.
   last: Date?,
   ages_out: Bool,  // Whether `last` comes from the age limit.
+  line: Int,       // The history's line for `opened_by`.
   opened_by: Change,
   closed_by: Change? = none,
 }
@@ -162,10 +163,40 @@ fn by_plan(changes: [Entry], rules: Rules) -> Map<Text, Coverage> {
     if kind is :hire | :enroll and not joined.has(plan) { joined[plan] = plans[plan] }
   }
 
+  for plan, coverage in joined {
+    if coverage.is_joined() { coverage.refuse_second_spouse(plan) }
+  }
+
   joined
 }
 
 const how_to_correct = "To correct another row, put its id under \"replaces\""
+
+fn contradiction(line: Int, advice: Str) -> sheet.BadInput {
+  bad_line(line, "{advice}. To correct a row, add one with its id under \"replaces\"")
+}
+
+// Whether the employee has a `hire` or an `enroll` on this plan that isn't ignored.
+fn Coverage.is_joined(self) -> Bool { @spans.any(span => span.role is :employee) }
+
+// A spouse who's renewed under another name would stay covered after being dropped. This looks at
+// the finished spans, as the first one's drop may come later on the day that the second is added.
+fn Coverage.refuse_second_spouse(self, plan: Str) {
+  for at, span in @spans {
+    if span.role is not :spouse { continue }
+    added = span.opened_by
+    for other in @spans[..at] {
+      if other.role is not :spouse or other.person == span.person { continue }
+      if other.closed_by is some(drop) and drop.effective <= added.effective { continue }
+      name = other.opened_by.dependent
+      fail contradiction(
+        span.line,
+        "{added.dependent} is added while {name} is still the spouse on {plan}. "
+          + "Drop {name} by {added.effective}, or if they're one person, use one name",
+      )
+    }
+  }
+}
 
 // A renewal is often on file before anyone knows that the person is leaving. Returns an end that
 // was recorded after this enrollment but took effect before it. A rehire between the two only saves
@@ -205,7 +236,8 @@ fn role_in(change: Change) -> Role {
   }
 }
 
-fn Coverage.span_from(self, change: Change, rules: Rules) -> Span {
+fn Coverage.span_from(self, entry: Entry, rules: Rules) -> Span {
+  Entry { line, change, .. } = entry
   role = role_in(change)
 
   // Dependents who are signed up along with the employee don't wait any longer than they do.
@@ -224,7 +256,8 @@ fn Coverage.span_from(self, change: Change, rules: Rules) -> Span {
     last = rules.last_day_as_child(born)
   }
 
-  Span { role, person: change.person(), first, last, ages_out: last is not none, opened_by: change }
+  ages_out = last is not none
+  Span { role, person: change.person(), first, last, ages_out, line, opened_by: change }
 }
 
 fn Span.is_open_for(self, person: Str) -> Bool { @person == person and @closed_by is none }
@@ -240,7 +273,7 @@ fn Coverage.open(edit self, entry: Entry, rules: Rules) {
     fail bad_line(entry.line, "{change.who()} is already enrolled. {how_to_correct}")
   }
 
-  @spans.push(@span_from(change, rules))
+  @spans.push(@span_from(entry, rules))
 }
 
 // Even on different plans, two dependents with one name would both be ended by one drop.
