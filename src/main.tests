@@ -544,3 +544,14 @@ test "two spouses at once stop the run" with scenarios {
       + "Drop Sam Lee by 2026-07-01, or if they're one person, use one name",
   )
 }
+
+test "a disabled child who's added again as a child stops the run" with scenarios {
+  expect_refusal(
+    [
+      "3,2025-11-14,2026-01-01,E1,Ann Lee,add_disabled_child,,Kit Lee,1999-01-05,",
+      "4,2026-11-14,2026-11-14,E1,Ann Lee,add_child,,Kit Lee,1999-01-05,",
+    ],
+    "line 5: Kit Lee is still on PPO as a disabled child. "
+      + "Use add_disabled_child, or to bring back the age limit, drop them first",
+  )
+}
