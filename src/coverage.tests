@@ -1,3 +1,4 @@
+import random
 import ./history
 import ./samples { day, history_csv, sample_rules }
 import ./worlds
@@ -83,12 +84,17 @@ test "a history that contradicts itself is refused" {
 test "a history is refused just if the model finds a contradiction" (seed: u32) {
   set_time_limit(120s)
   rules = sample_rules()
-  (text, is_contradictory) = worlds.draw_damaged_history(seed)
-  employees = history.parse(text, rules)
-  if is_contradictory {
-    expect roster(employees, rules) fails sheet.BadInput { .. }
-  } else {
-    expect roster(employees, rules).keys() == employees.keys()
+  var rng = random.new(seed)
+
+  // Some kinds of contradiction are rare, so each run tries several histories.
+  for _ in 0..5 {
+    (text, is_contradictory) = worlds.draw_damaged_history(edit rng)
+    employees = history.parse(text, rules)
+    if is_contradictory {
+      expect roster(employees, rules) fails sheet.BadInput { .. }
+    } else {
+      expect roster(employees, rules).keys() == employees.keys()
+    }
   }
 }
 
@@ -271,4 +277,16 @@ test "a spouse whose renewal is ignored doesn't stand in the way of the next" {
     ",2026-02-10,2025-09-30,E1,,drop_dependent,,Sam,,",
     ",2026-02-10,{each("2025-12-01", "2026-01-10")},E1,,add_spouse,,Pat,,",
   ]).on("2026-02-01") == "employee_spouse"
+}
+
+test "a disabled child is only added as a child once dropped, or on a plan that's never joined" {
+  plan = each("", "PPO", "Dental")
+  disabled = "2026-01-01,add_disabled_child,{plan},Kit,"
+  child = "2026-06-10,add_child,{each("", "PPO")},KIT,2000-03-09"
+  drop = "2026-06-10,drop_dependent,,Kit,"
+  expect refusal([enrolled, disabled, drop, child]) == "accepted"
+
+  // A drop that comes after the add would end them both.
+  message = refusal([enrolled, disabled, child, drop][..each(3, 4)])
+  expect message.starts_with(if plan == "Dental" { "accepted" } else { "line 4: KIT is still on" })
 }

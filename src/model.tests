@@ -127,6 +127,7 @@ fn Stay.clashes_with(self, join: Event, later: [Event]) -> Bool {
         and end.is_on(@plan)
         and end.effective == join.effective
     })
+    (:teen, :teen) => @joined.act is :join_disabled and join.act is :join
     else => false
   }
 }

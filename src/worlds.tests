@@ -57,15 +57,18 @@ pub fn draw(seed: u32) -> Case {
 }
 
 // Returns a history with one change lost, repeated or added, and whether the model then refuses it.
-pub fn draw_damaged_history(seed: u32) -> (Text, Bool) {
-  var rng = random.new(seed)
+pub fn draw_damaged_history(edit rng: Rng) -> (Text, Bool) {
   var events = draw_events(edit rng)
   if not events.is_empty() {
     at = rng.below(events.size)
     match rng.below(4) {
       0 => _ = events.remove(at)
       1 => events.push(events[at])
-      else => events.push(draw_event(edit rng, events.map(event => event.effective)))
+      else => {
+        Event { worker, member, .. } = events[at]
+        who = pick(edit rng, [member, pick(edit rng, Member.all)])
+        events.push(draw_event(edit rng, worker, who, events.map(event => event.effective)))
+      }
     }
   }
 
@@ -104,15 +107,17 @@ fn draw_events(edit rng: Rng) -> List<Event> {
 
   var events = List<Event>()
   for _ in 0..rng.below(70) {
-    events.push(draw_event(edit rng, dates))
+    worker = pick(edit rng, [Worker.ann, :ann, :bo, :cy])
+    member =
+      pick(edit rng, [Member.employee, :employee, :employee, :spouse, :partner, :teen, :baby])
+    events.push(draw_event(edit rng, worker, member, dates))
     if model.story_of(events) is none { _ = events.pop() }
   }
 
   events
 }
 
-fn draw_event(edit rng: Rng, dates: [Date]) -> Event {
-  member = pick(edit rng, [Member.employee, :employee, :employee, :spouse, :partner, :teen, :baby])
+fn draw_event(edit rng: Rng, worker: Worker, member: Member, dates: [Date]) -> Event {
   other: Act = match member {
     :employee => :hire
     :teen => :join_disabled
@@ -123,7 +128,7 @@ fn draw_event(edit rng: Rng, dates: [Date]) -> Event {
   needs_plan = member is :employee and act is not :leave
   recorded = pick(edit rng, dates)
   Event {
-    worker: pick(edit rng, [Worker.ann, :ann, :bo, :cy]),
+    worker,
     member,
     act,
     plan: if needs_plan or rng.below(2) == 0 { pick(edit rng, Plan.all) } else { none },
