@@ -15,7 +15,7 @@
   enrollment, with a warning, so every month is claimed. It could stop the run instead.
 - Should these stop the run? All are accepted, and each can hide a credit:
   a child added before their birth; a drop from a plan that the employee
-  never joined; and an `add_child` of a disabled child, which doesn't bring back the age limit.
+  never joined.
 - Should a late charge for someone who had left be claimed without that month's own bill? It's listed
   as not checked, and is left out of "about to expire".
 

@@ -66,6 +66,8 @@ A history that contradicts itself stops the run, which names the row. That inclu
 rows that are replaced, voided or ignored don't count:
 - An `add_spouse` while a spouse with another name is still on a plan that the employee joins at some
   time. A drop with the same effective date as the add is in time.
+- An `add_child` of someone who's still on such a plan as a disabled child. Drop them first. Going
+  from `add_child` to `add_disabled_child` is allowed.
 
 ### Rules
 See [example/rules.json](example/rules.json). Only `child_age_limit` and `employee_child` are optional.

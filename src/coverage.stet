@@ -145,6 +145,7 @@ fn by_plan(changes: [Entry], rules: Rules) -> Map<Text, Coverage> {
     }
 
     if not entry.change.is_end() { refuse_namesake(entry, plans) }
+    if entry.change.kind is :add_child { refuse_if_disabled(entry, plans) }
   }
 
   for entry in changes {
@@ -295,6 +296,24 @@ fn refuse_namesake(entry: Entry, plans: Map<Text, Coverage>) {
 
 fn births_differ(a: Change, b: Change) -> Bool {
   a.born is not none and b.born is not none and a.born != b.born
+}
+
+// The disabled child's span would outlast the new one, so the age limit wouldn't come back.
+fn refuse_if_disabled(entry: Entry, plans: Map<Text, Coverage>) {
+  change = entry.change
+  person = change.person()
+  for plan, coverage in plans {
+    if not (change.applies_to(plan) and coverage.is_joined()) { continue }
+    for span in coverage.spans {
+      if span.is_open_for(person) and span.opened_by.kind is :add_disabled_child {
+        fail contradiction(
+          entry.line,
+          "{change.dependent} is still on {plan} as a disabled child. "
+            + "Use add_disabled_child, or to bring back the age limit, drop them first",
+        )
+      }
+    }
+  }
 }
 
 // Returns false if the person had nothing to end.
