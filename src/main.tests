@@ -555,3 +555,11 @@ test "a disabled child who's added again as a child stops the run" with scenario
       + "Use add_disabled_child, or to bring back the age limit, drop them first",
   )
 }
+
+test "a child who's added before their birth stops the run" with scenarios {
+  expect_refusal(
+    ["3,2026-12-14,2026-11-21,E1,Ann Lee,add_child,,Kit Lee,2026-11-22,"],
+    "line 4: Kit Lee is added on 2026-11-21, before their birth on 2026-11-22. "
+      + "Correct the date that's wrong",
+  )
+}
