@@ -290,3 +290,28 @@ test "a disabled child is only added as a child once dropped, or on a plan that'
   message = refusal([enrolled, disabled, child, drop][..each(3, 4)])
   expect message.starts_with(if plan == "Dental" { "accepted" } else { "line 4: KIT is still on" })
 }
+
+test "a child of either kind can be added from the day of their birth, on any plan" {
+  date = each("2026-03-08", "2026-03-09")
+  added = "{date},{each("add_child", "add_disabled_child")},{each("", "Dental")},Kit,2026-03-09"
+  expect refusal([enrolled, added])
+    .starts_with(if date == "2026-03-08" { "line 3: Kit is added on" } else { "accepted" })
+}
+
+test "a child's birth counts even if only their renewal gives it" {
+  added = "2026-03-08,add_disabled_child,PPO,Kit,"
+  renewal = "2027-01-01,add_disabled_child,{each("PPO", "Dental")},Kit,2026-03-09"
+  expect refusal([enrolled, added, renewal]).starts_with("line 3: Kit is added on 2026-03-08")
+  expect refusal([enrolled, added, "2026-05-01,drop_dependent,,Kit,", renewal]) == "accepted"
+}
+
+test "a child who's added too early is no fault if that row no longer counts" {
+  early = "7,2025-11-15,2026-01-01,E1,,add_child,,Kit,2026-01-10,"
+  undone = each(
+    ",2026-02-01,2026-01-10,E1,,add_child,,Kit,2026-01-10,7",
+    ",2026-02-01,2026-01-01,E1,,void,,,,7",
+    ",2026-02-01,2025-12-01,E1,,drop_dependent,,Kit,,",
+    ",2026-02-01,2025-12-01,E1,,drop_dependent,PPO,Kit,,",
+  )
+  expect ppo_after([joined, early, undone]).on("2026-01-09") == "employee"
+}

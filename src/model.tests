@@ -17,6 +17,7 @@ pub table Plan | title: Str {
 
 // The partner is a spouse with another name. The teen turns 26 on 2026-05-10.
 pub type Member = employee | spouse | partner | teen | baby
+pub const baby_born = "2026-01-20"
 pub type Act = hire | join | join_disabled | leave
 
 pub data Event {
@@ -114,6 +115,13 @@ pub fn story_of(events: [Event]) -> Story? {
   }
 
   if clashes.any(((worker, plan)) => story.has_joined(worker, plan)) { return none }
+  for stay in story.stays {
+    Event { worker, member, effective, .. } = stay.joined
+    is_ignored = story.ignored.any(ignored => events[ignored.0] == stay.joined)
+    counts = story.has_joined(worker, stay.plan) or not is_ignored
+    if counts and member is :baby and effective < day(baby_born) { return none }
+  }
+
   if is_explained.has(false) { none } else { story }
 }
 

@@ -104,6 +104,7 @@ fn draw_events(edit rng: Rng) -> List<Event> {
   // With few dates, changes often take effect or are recorded on the same day.
   var dates = List.filled_by(2 + rng.below(10), _ => after(day("2025-12-01"), rng.below(240)))
   dates.extend([dates[0].with_day(1), dates[1].with_day(31)])
+  dates.push(after(day(model.baby_born), -rng.below(2)))
 
   var events = List<Event>()
   for _ in 0..rng.below(70) {
@@ -200,7 +201,7 @@ fn cells_of(edit rng: Rng, event: Event) -> Text {
     (:spouse | :partner, _) => "add_spouse,{plan},{name},"
     (:teen, :join_disabled) => "add_disabled_child,{plan},{name},2000-05-10"
     (:teen, _) => "add_child,{plan},{name},2000-05-10"
-    (:baby, _) => "add_child,{plan},{name},2025-01-01"
+    (:baby, _) => "add_child,{plan},{name},{model.baby_born}"
   }
 
   "{event.recorded},{event.effective},{event.worker.id},,{change}"
