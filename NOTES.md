@@ -14,7 +14,7 @@
 - Is an end that's backdated to before someone's only `enroll` a mistyped year? It overrules that
   enrollment, with a warning, so every month is claimed. It could stop the run instead.
 - Should these stop the run? All are accepted, and each can hide a credit:
-  a child added before their birth; a drop from a plan that the employee
+  a drop from a plan that the employee
   never joined.
 - Should a late charge for someone who had left be claimed without that month's own bill? It's listed
   as not checked, and is left out of "about to expire".
@@ -50,6 +50,8 @@
 - A contradictory history stops the run: an end for someone who isn't enrolled, a `hire` of someone
   who is, or two dependents of one employee with the same name at the same time, on any plans.
   Repeating `enroll` or an `add_` is a renewal.
+- A child's `born` on a renewal also counts for the rows that it renews. An add that's ignored for
+  one plan is still checked against `born` if it stands on another that the employee joins.
 - A row can replace one of the same employee's that was recorded on the same day or before, wherever
   it is in the file. Replacing a row twice, or in a circle, stops the run.
 - Changes with the same effective date apply in the order that they were recorded, and then in the

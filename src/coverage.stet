@@ -144,7 +144,9 @@ fn by_plan(changes: [Entry], rules: Rules) -> Map<Text, Coverage> {
       }
     }
 
-    if not entry.change.is_end() { refuse_namesake(entry, plans) }
+    if entry.change.is_end() { continue }
+    refuse_namesake(entry, plans)
+    refuse_if_unborn(entry, plans)
     if entry.change.kind is :add_child { refuse_if_disabled(entry, plans) }
   }
 
@@ -314,6 +316,35 @@ fn refuse_if_disabled(entry: Entry, plans: Map<Text, Coverage>) {
       }
     }
   }
+}
+
+// `born` may be blank, so this also checks the earlier rows that the entry renews.
+fn refuse_if_unborn(entry: Entry, plans: Map<Text, Coverage>) {
+  born = entry.change.born else return
+  person = entry.change.person()
+  for _, coverage in plans {
+    for span in coverage.spans {
+      added = span.opened_by
+      if not (span.role is :child and span.is_open_for(person) and added.effective < born) {
+        continue
+      }
+
+      if is_ignored(span.line, plans) or is_ignored(entry.line, plans) { continue }
+      fail contradiction(
+        span.line,
+        "{added.dependent} is added on {added.effective}, before their birth on {born}. "
+          + "Correct the date that's wrong",
+      )
+    }
+  }
+}
+
+// Whether a row is ignored for some plan, and stands on none that the employee joins.
+fn is_ignored(line: Int, plans: Map<Text, Coverage>) -> Bool {
+  plans.any((_, coverage) => coverage.overruled.any(overruled => overruled.line == line))
+    and not plans.any((_, coverage) => {
+      coverage.is_joined() and coverage.spans.any(span => span.line == line)
+    })
 }
 
 // Returns false if the person had nothing to end.
