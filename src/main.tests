@@ -563,3 +563,14 @@ test "a child who's added before their birth stops the run" with scenarios {
       + "Correct the date that's wrong",
   )
 }
+
+test "a drop from a plan that the employee never joins stops the run" with scenarios {
+  expect_refusal(
+    [
+      "3,2025-11-14,2026-01-01,E1,Ann Lee,add_spouse,,Sam Lee,,",
+      "4,2026-11-14,2026-11-14,E1,Ann Lee,drop_dependent,HMO,Sam Lee,,",
+    ],
+    "line 5: Sam Lee is dropped from HMO, which E1 never joins. "
+      + "Name the right plan, or leave it blank for every plan",
+  )
+}
