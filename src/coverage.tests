@@ -315,3 +315,33 @@ test "a child who's added too early is no fault if that row no longer counts" {
   )
   expect ppo_after([joined, early, undone]).on("2026-01-09") == "employee"
 }
+
+test "a drop can name a plan just if the employee joins it, by a row that counts" {
+  rows: List<Str> = [
+    joined,
+    ",2025-01-01,2025-01-01,E1,,add_spouse,,Sam,,",
+    ",2025-06-01,2025-06-01,E1,,drop_dependent,Dental,Sam,,",
+    "7,2025-11-15,2026-01-01,E1,,enroll,Dental,,,",
+  ]
+  expect ppo_after(rows).on("2025-07-01") == "employee_spouse"
+
+  undone = each(
+    ",2025-12-01,2026-01-01,E1,,enroll,PPO,,,7",
+    ",2025-12-01,2026-01-01,E1,,void,,,,7",
+    left_late,
+  )
+  expect ppo_after(rows + [undone]) fails sheet.BadInput {
+    message: "line 4: Sam is dropped from Dental, which E1 never joins. "
+      + "Name the right plan, or leave it blank for every plan. "
+      + "To correct a row, add one with its id under \"replaces\"",
+  }
+}
+
+test "a drop from the wrong plan is no fault once it's corrected" {
+  expect ppo_after([
+    joined,
+    ",2025-01-01,2025-01-01,E1,,add_spouse,,Sam,,",
+    "7,2025-06-01,2025-06-01,E1,,drop_dependent,Dental,Sam,,",
+    ",2025-08-01,2025-06-01,E1,,drop_dependent,{each("", "PPO")},Sam,,7",
+  ]).on("2025-07-01") == "employee"
+}

@@ -122,6 +122,10 @@ pub fn story_of(events: [Event]) -> Story? {
     if counts and member is :baby and effective < day(baby_born) { return none }
   }
 
+  for drop in events.filter(event => event.act is :leave and event.member is not :employee) {
+    if drop.plan is some(plan) and not story.has_joined(drop.worker, plan) { return none }
+  }
+
   if is_explained.has(false) { none } else { story }
 }
 
