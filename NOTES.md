@@ -13,9 +13,6 @@
   has been recorded again. It could take a new row instead.
 - Is an end that's backdated to before someone's only `enroll` a mistyped year? It overrules that
   enrollment, with a warning, so every month is claimed. It could stop the run instead.
-- Should these stop the run? All are accepted, and each can hide a credit:
-  a drop from a plan that the employee
-  never joined.
 - Should a late charge for someone who had left be claimed without that month's own bill? It's listed
   as not checked, and is left out of "about to expire".
 

@@ -69,6 +69,7 @@ rows that are replaced, voided or ignored don't count:
 - An `add_child` of someone who's still on such a plan as a disabled child. Drop them first. Going
   from `add_child` to `add_disabled_child` is allowed.
 - A child, disabled or not, who's added with an effective date before their `born`.
+- A `drop_dependent` that names a plan which the employee never joins.
 
 ### Rules
 See [example/rules.json](example/rules.json). Only `child_age_limit` and `employee_child` are optional.

@@ -166,6 +166,7 @@ fn by_plan(changes: [Entry], rules: Rules) -> Map<Text, Coverage> {
     if kind is :hire | :enroll and not joined.has(plan) { joined[plan] = plans[plan] }
   }
 
+  for entry in changes { refuse_stray_drop(entry, plans) }
   for plan, coverage in joined {
     if coverage.is_joined() { coverage.refuse_second_spouse(plan) }
   }
@@ -181,6 +182,18 @@ fn contradiction(line: Int, advice: Str) -> sheet.BadInput {
 
 // Whether the employee has a `hire` or an `enroll` on this plan that isn't ignored.
 fn Coverage.is_joined(self) -> Bool { @spans.any(span => span.role is :employee) }
+
+// A dependent who was added to every plan would stay on the one that was meant.
+fn refuse_stray_drop(entry: Entry, plans: Map<Text, Coverage>) {
+  Change { kind, plan, employee, dependent, .. } = entry.change
+  if kind is :drop_dependent and not plan.is_empty() and not plans[plan].is_joined() {
+    fail contradiction(
+      entry.line,
+      "{dependent} is dropped from {plan}, which {employee} never joins. "
+        + "Name the right plan, or leave it blank for every plan",
+    )
+  }
+}
 
 // A spouse who's renewed under another name would stay covered after being dropped. This looks at
 // the finished spans, as the first one's drop may come later on the day that the second is added.
