@@ -176,44 +176,6 @@ fn by_plan(changes: [Entry], rules: Rules) -> Map<Text, Coverage> {
 
 const how_to_correct = "To correct another row, put its id under \"replaces\""
 
-fn contradiction(line: Int, advice: Str) -> sheet.BadInput {
-  bad_line(line, "{advice}. To correct a row, add one with its id under \"replaces\"")
-}
-
-// Whether the employee has a `hire` or an `enroll` on this plan that isn't ignored.
-fn Coverage.is_joined(self) -> Bool { @spans.any(span => span.role is :employee) }
-
-// A dependent who was added to every plan would stay on the one that was meant.
-fn refuse_stray_drop(entry: Entry, plans: Map<Text, Coverage>) {
-  Change { kind, plan, employee, dependent, .. } = entry.change
-  if kind is :drop_dependent and not plan.is_empty() and not plans[plan].is_joined() {
-    fail contradiction(
-      entry.line,
-      "{dependent} is dropped from {plan}, which {employee} never joins. "
-        + "Name the right plan, or leave it blank for every plan",
-    )
-  }
-}
-
-// A spouse who's renewed under another name would stay covered after being dropped. This looks at
-// the finished spans, as the first one's drop may come later on the day that the second is added.
-fn Coverage.refuse_second_spouse(self, plan: Str) {
-  for at, span in @spans {
-    if span.role is not :spouse { continue }
-    added = span.opened_by
-    for other in @spans[..at] {
-      if other.role is not :spouse or other.person == span.person { continue }
-      if other.closed_by is some(drop) and drop.effective <= added.effective { continue }
-      name = other.opened_by.dependent
-      fail contradiction(
-        span.line,
-        "{added.dependent} is added while {name} is still the spouse on {plan}. "
-          + "Drop {name} by {added.effective}, or if they're one person, use one name",
-      )
-    }
-  }
-}
-
 // A renewal is often on file before anyone knows that the person is leaving. Returns an end that
 // was recorded after this enrollment but took effect before it. A rehire between the two only saves
 // an enrollment that was recorded on or after its date.
@@ -282,6 +244,9 @@ fn Coverage.is_open(self, change: Change) -> Bool {
   person = change.person()
   @spans.any(span => span.is_open_for(person))
 }
+
+// Whether the employee has a `hire` or an `enroll` on this plan that isn't ignored.
+fn Coverage.is_joined(self) -> Bool { @spans.any(span => span.role is :employee) }
 
 fn Coverage.open(edit self, entry: Entry, rules: Rules) {
   change = entry.change
@@ -358,6 +323,41 @@ fn is_ignored(line: Int, plans: Map<Text, Coverage>) -> Bool {
     and not plans.any((_, coverage) => {
       coverage.is_joined() and coverage.spans.any(span => span.line == line)
     })
+}
+
+// A dependent who was added to every plan would stay on the one that was meant.
+fn refuse_stray_drop(entry: Entry, plans: Map<Text, Coverage>) {
+  Change { kind, plan, employee, dependent, .. } = entry.change
+  if kind is :drop_dependent and not plan.is_empty() and not plans[plan].is_joined() {
+    fail contradiction(
+      entry.line,
+      "{dependent} is dropped from {plan}, which {employee} never joins. "
+        + "Name the right plan, or leave it blank for every plan",
+    )
+  }
+}
+
+// A spouse who's renewed under another name would stay covered after being dropped. This looks at
+// the finished spans, as the first one's drop may come later on the day that the second is added.
+fn Coverage.refuse_second_spouse(self, plan: Str) {
+  for at, span in @spans {
+    if span.role is not :spouse { continue }
+    added = span.opened_by
+    for other in @spans[..at] {
+      if other.role is not :spouse or other.person == span.person { continue }
+      if other.closed_by is some(drop) and drop.effective <= added.effective { continue }
+      name = other.opened_by.dependent
+      fail contradiction(
+        span.line,
+        "{added.dependent} is added while {name} is still the spouse on {plan}. "
+          + "Drop {name} by {added.effective}, or if they're one person, use one name",
+      )
+    }
+  }
+}
+
+fn contradiction(line: Int, advice: Str) -> sheet.BadInput {
+  bad_line(line, "{advice}. To correct a row, add one with its id under \"replaces\"")
 }
 
 // Returns false if the person had nothing to end.
