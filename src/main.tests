@@ -574,3 +574,28 @@ test "a drop from a plan that the employee never joins stops the run" with scena
       + "Name the right plan, or leave it blank for every plan",
   )
 }
+
+test "a new spouse, a birth and a disability that come just in time give a report" with scenarios {
+  with_tool(() => {
+    history: List<Str> = [
+      "9,2025-11-14,2026-01-01,E3,Cy Fox,enroll,PPO,,,",
+      "10,2025-11-14,2026-01-01,E3,Cy Fox,add_spouse,,Sam Fox,,",
+      "11,2026-06-10,2026-06-10,E3,Cy Fox,add_spouse,,Pat Fox,,",
+      "12,2026-06-10,2026-06-10,E3,Cy Fox,drop_dependent,,Sam Fox,,",
+      "13,2026-11-25,2026-11-21,E3,Cy Fox,add_child,,Lou Fox,2026-11-21,",
+      "14,2025-11-14,2026-01-01,E4,Di Roy,enroll,PPO,,,",
+      "15,2025-11-14,2026-01-01,E4,Di Roy,add_child,,Kit Roy,2000-11-09,",
+      "16,2026-10-05,2026-10-05,E4,Di Roy,add_disabled_child,,Kit Roy,2000-11-09,",
+    ]
+    bill: List<Str> = ["4410,2027-01,E3,,PPO,,2027-01,1800", "4410,2027-01,E4,,PPO,,2027-01,1100"]
+    result = run_on(history, bill, "--csv")
+    expect (result.exit_code, result.stderr) == (0, "")
+    expect csv.rows(result.stdout, ',')[1..].map(cells => cells.join(",")) == [
+      "correct,2027-01,E3,Cy Fox,PPO,family,1800.00,1800.00,0.00,2027-04-01,"
+        + "invoice 4410, 1,800.00,Lou Fox covered from 2026-11-21, recorded 2026-11-25",
+      "correct,2027-01,E4,Di Roy,PPO,employee_child,1100.00,1100.00,0.00,2027-04-01,"
+        + "invoice 4410, 1,100.00,covered from 2026-01-01, recorded 2025-11-14; "
+        + "Kit Roy covered from 2026-01-01, recorded 2025-11-14",
+    ]
+  })
+}

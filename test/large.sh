@@ -55,3 +55,10 @@ grep -q '^Credits beyond the lookback limit  *600,000.00$' report
 
 check --csv > all.csv
 test "$(wc -l < all.csv)" -eq 480001
+
+# The last invoice is pasted twice. Its 22,000 lines add 1,800,000.
+grep '^23,' bills.csv > pasted
+cat pasted >> bills.csv
+check > report
+grep -q '^Warning: invoice 23 has repeated lines (22000, starting at bills.csv:482002)' report
+grep -q '^Total billed  *49,600,000.00$' report
