@@ -1,20 +1,8 @@
 # Notes
 
 ## Open questions
-- SPEC.md gives no file formats. Bills and history are CSV, and the insurer's rules are JSON.
-- Does the lookback run from the coverage month, or from the bill that made the charge? It runs
-  from the coverage month, so a late charge for an old month can already be past its deadline.
-- Is someone who is billed, but is nowhere in the history, overbilling? It may just be a wrong id,
-  so the line is listed as unidentified and isn't claimed.
-- How is one correction for several months shared among them? It isn't guessed at: it's listed as
-  unidentified until the user splits it into a line for each month.
-- Do dependents come back with a rehire? They do, as they stay on file until they're dropped.
-- Does correcting an ignored renewal, even just its spelling, mean that it stands? It does, as it
-  has been recorded again. It could take a new row instead.
-- Is an end that's backdated to before someone's only `enroll` a mistyped year? It overrules that
-  enrollment, with a warning, so every month is claimed. It could stop the run instead.
-- Should a late charge for someone who had left be claimed without that month's own bill? It's listed
-  as not checked, and is left out of "about to expire".
+- Has an employee joined a plan if their only `enroll` on it is ignored? They haven't, as ignored
+  rows don't count. So a `drop_dependent` that names that plan stops the run until it's voided.
 
 ## Rules that must always hold
 1. Every cent I was billed is assigned to exactly one person and coverage month, or is listed as
@@ -31,8 +19,13 @@
    report.
 
 ## Other rules
+- The lookback runs from the coverage month, and not from the bill that made the charge. So a late
+  charge for an old month can already be past its deadline.
+- Someone who is billed, but is nowhere in the history, is listed as unidentified and isn't claimed.
+- One correction for several months is unidentified until it's split into a line for each month.
 - Only months whose own bill was given are judged. Lines for any other month are still assigned,
-  and are listed as not checked, with their deadline.
+  and are listed as not checked, with their deadline. That includes a late charge for someone who
+  had left, which isn't claimed or shown as about to expire.
 - Each plan and each month is judged apart. Being billed on the wrong plan shows as a credit on one
   and as missing on the other, and an undercharge is never set against a credit.
 - A dependent who's left off a bill shows as the employee being underbilled. A wrong tier at the
@@ -60,6 +53,9 @@
 - A `hire` between the end and an `enroll`, on any plan, only saves an `enroll` that was recorded on
   or after the hire's effective date. It never saves the renewal of a dependent who was dropped.
   With no `hire` between, a renewal stands if the person is already back on that plan.
+- An end that's backdated to before someone's only `enroll` overrules it too, with the warning, so
+  every month is claimed.
+- Dependents stay on file until they're dropped, so they come back with a rehire.
 - A dependent added with the same effective date as a `hire` or `enroll` starts with the employee,
   unless that enrollment is ignored.
 - Someone who leaves before their coverage begins is never covered. A dependent who's dropped on a

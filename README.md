@@ -41,8 +41,9 @@ An invoice has one bill month, and the run stops at the first line that differs 
 first. An invoice that really bills two months needs a different number for each.
 
 A line is a repeat if an earlier line of its invoice has the same amount, and the same employee,
-name, plan, tier and coverage month as written. It may be a real double charge, so it's counted. Each
-invoice with repeats gets one warning, after the others, with their number and the first one's place.
+name, plan, tier and coverage month as written. It may be a real double charge, so it's counted.
+Each invoice with repeats gets one warning, after the others, with their number and the first one's
+place.
 
 ### History
 Each row is one change, in any order. It needs `recorded` (when it was entered), `effective` (when
@@ -62,10 +63,17 @@ every plan, but `hire` and `enroll` have to name one.
 
 To correct a row, add a new one with the old row's `id` under `replaces`.
 
+A renewal is ignored, with a warning, if an end that was recorded later takes effect before it. A
+rehire in between only saves an `enroll` that was recorded on or after the hire's effective date.
+
+There are two limits to know of:
+- Correcting an ignored renewal, even its spelling, makes it stand, as it has been recorded again.
+- `enroll` doesn't end another plan, so a change of plan also needs a `terminate` for the old one.
+
 A history that contradicts itself stops the run, which names the row. That includes these, for which
 rows that are replaced, voided or ignored don't count:
-- An `add_spouse` while a spouse with another name is still on a plan that the employee joins at some
-  time. A drop with the same effective date as the add is in time.
+- An `add_spouse` while a spouse with another name is still on a plan that the employee joins at
+  some time. A drop with the same effective date as the add is in time.
 - An `add_child` of someone who's still on such a plan as a disabled child. Drop them first. Going
   from `add_child` to `add_disabled_child` is allowed.
 - A child, disabled or not, who's added with an effective date before their `born`.
@@ -131,8 +139,9 @@ two plans and up to seven months of bills, and compared with a separate day-by-d
 each finding's row in the CSV and in the printed report, the unidentified amounts, that the report's
 totals are the sums of its printed rows, and that the CSV's `billed` column adds up to the bills'
 total. It also checks that a finding's note is true of who's covered, and that a history with a
-change lost or repeated is refused just if it contradicts itself. Which change a note picks, and its
-list of invoices, only have example tests.
+change lost, repeated or added is refused just if it contradicts itself. Generated bills whose lines
+repeat, or nearly do, check the warnings about them. Which change a note picks, and its list of
+invoices, only have example tests.
 
 Half a million bill lines take about 2 seconds and 700 MB, or 5 seconds with `--csv`.
 

@@ -345,3 +345,13 @@ test "a drop from the wrong plan is no fault once it's corrected" {
     ",2025-08-01,2025-06-01,E1,,drop_dependent,{each("", "PPO")},Sam,,7",
   ]).on("2025-07-01") == "employee"
 }
+
+test "correcting an ignored renewal, even just its name, makes it stand" {
+  corrected = ",2026-02-11,2026-01-01,E1,Ann Lee,enroll,PPO,,,7"
+  ppo = ppo_after([joined, "7{renewed}", left_late, corrected])
+  expect ppo.on("2026-01-01") == "employee" and ppo.overruled.is_empty()
+}
+
+test "an enrollment doesn't end another plan" {
+  expect plans_after([enrolled, "2026-03-01,enroll,Dental,,"])["PPO"].on("2026-04-01") == "employee"
+}
