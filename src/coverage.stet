@@ -184,6 +184,7 @@ fn Coverage.overruling_end(self, start: Entry, plan: Str, changes: [Entry]) -> r
 
   // With no rehire, someone who's on the plan again has enrolled since the end, and may renew.
   var may_renew = @is_open(start.change)
+  if may_renew and start.change.kind is not :enroll { return none }
   for other in reverse changes {
     change = other.change
     if change.effective > start.change.effective { continue }
@@ -303,10 +304,8 @@ fn refuse_if_unborn(entry: Entry, plans: Map<Text, Coverage>) {
   for _, coverage in plans {
     for span in coverage.spans {
       added = span.opened_by
-      if not (span.role is :child and span.is_open_for(person) and added.effective < born) {
-        continue
-      }
-
+      if span.role is :child and added.effective >= born { break }  // Later spans were added later.
+      if span.role is not :child or not span.is_open_for(person) { continue }
       if is_ignored(span.line, plans) or is_ignored(entry.line, plans) { continue }
       fail contradiction(
         span.line,
