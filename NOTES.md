@@ -1,8 +1,8 @@
 # Notes
 
 ## Open questions
-- Has an employee joined a plan if their only `enroll` on it is ignored? They haven't, as ignored
-  rows don't count. So a `drop_dependent` that names that plan stops the run until it's voided.
+- Whose is a request if two employees' ids, or two plans, differ only in a control character? `--ask`
+  prints them alike, so giving such a row back stops the run. A guess could hide someone's credit.
 
 ## Rules that must always hold
 1. Every cent I was billed is assigned to exactly one person and coverage month, or is listed as
@@ -10,13 +10,19 @@
 2. A correction counts against the month that it concerns, whichever bill it came on.
 3. I'm never told to claim more than I was overcharged, and an error that a correction has settled
    is off the claim list.
-4. A credit is shown as recoverable up to and including its deadline, and apart from those after it.
+4. What isn't requested of a credit is shown as recoverable up to and including its deadline, and
+   apart from those after it.
 5. The proper tier and premium follow what really happened, however late it was recorded.
 6. Someone whose premium was due and who wasn't billed is always listed.
 7. A renewal from before someone left never covers them just because they were rehired later.
 8. I'm never shown a claim that rests on a repeated line without a warning.
 9. A history or a bill that contradicts itself, in the ways given here or in README.md, gives no
    report.
+10. Each overbilled cent is in exactly one section of credits, and no request changes what's billed
+    or due.
+11. A cent that an open, timely request covers is never shown as expired, and no other cent is shown
+    as requested.
+12. If I give back what `--ask` printed, with the same other inputs, there's nothing left to ask for.
 
 ## Other rules
 - The lookback runs from the coverage month, and not from the bill that made the charge. So a late
@@ -36,10 +42,13 @@
   on a `void`, or on a row that it withdraws, only counts if no other row names that employee.
 - A blank or unreadable coverage month makes a line unidentified. An unreadable amount or bill month
   stops the run, as does a bill file with no lines, or a covered month with no rates.
-- An amount or a premium is at most a billion dollars, in whole cents.
+- An amount or a premium is at most a billion dollars, in whole cents. A request's `billed` may be
+  more, as it's the sum of a month's lines.
 - A contradictory history stops the run: an end for someone who isn't enrolled, a `hire` of someone
   who is, or two dependents of one employee with the same name at the same time, on any plans.
   Repeating `enroll` or an `add_` is a renewal.
+- An employee whose only `enroll` on a plan is ignored hasn't joined it. So a `drop_dependent` that
+  names that plan stops the run until it's voided.
 - A child's `born` on a renewal also counts for the rows that it renews. An add that's ignored for
   one plan is still checked against `born` if it stands on another that the employee joins.
 - A row can replace one of the same employee's that was recorded on the same day or before, wherever
@@ -65,7 +74,14 @@
   in other years.
 - A deadline isn't moved for weekends or holidays. One after the year 9999 is left blank, and its
   credit is recoverable.
-- `--today` only moves the deadlines' countdown. It hides no bill or change that's dated later.
+- `--today` moves the deadlines' countdown and the days waiting, and dates what `--ask` prints. It
+  hides no bill or change that's dated later, but a request that was sent later stops the run.
+- Any date under `closed` closes a request, even one that's after today or before `sent`.
+- A request may give an id or a plan as `--ask` prints it, with the `'` that stops a spreadsheet from
+  running it as a formula, or with U+FFFD for a control character.
+- A request for a month that's correct, or that has no finding, isn't listed. It can still get a
+  warning.
+- In `--csv`, a partly requested credit keeps its status, and `difference` is still the whole credit.
 - A finding's note cites the family's latest change up to the end of its month. It skips a renewal,
   and an end after which the person was still covered.
 - A control character in a cell, even a line break, is printed as U+FFFD, in the CSV too.
