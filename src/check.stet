@@ -7,6 +7,7 @@ import ./history { Employee }
 import ./identify { concerns }
 import ./ledger { Key, Posting, cents_billed, cents_in }
 import ./premium
+import ./requests { Request }
 import ./rules { Rules }
 
 // Only `run` makes one, so its claims hold of whatever is reported.
@@ -17,6 +18,7 @@ pub type Check {
   pub readonly postings: List<Posting>,
   pub readonly repeats: List<Int>,  // The positions of the postings whose lines are repeats.
   pub readonly audit: Audit,
+  pub readonly requests: List<Request>,  // These are in the order that they were read.
 }
   claim @audit.findings.sum(f => f.account.billed.units) + cents_in(@audit.unidentified)
     == cents_in(@postings)
@@ -45,6 +47,7 @@ pub fn run(
   take employees: Map<Text, Employee>,
   take roster: Roster,
   take rules: Rules,
+  take requests: List<Request>,
   today: Date,
 ) -> Check {
   // It only fails if the rules have no rates for a month in which someone is covered.
@@ -57,6 +60,7 @@ pub fn run(
   claim if succeeds {
     result.terms.today == today
       and result.terms.rules == rules
+      and result.requests == requests
       and result.postings.map(posting => posting.line) == bills.lines
       and every month: YearMonth { result.terms.months.has(month) == bills.has_bill_for(month) }
   }
@@ -103,7 +107,7 @@ pub fn run(
   terms = Terms { dues: premium.dues(roster, months, rules), months, rules, today }
   postings = identify.postings(bills.lines, employees, terms.rules)
   proof postings_follow_lines(postings, bills.lines, employees, terms.rules)
-  Check { audit: audit.run(postings, terms), terms, employees, roster, postings, repeats }
+  Check { audit: audit.run(postings, terms), terms, employees, roster, postings, repeats, requests }
 }
 
 proof fn postings_follow_lines(

@@ -1,12 +1,13 @@
 // The evidence for a finding, which an insurer will ask for along with the claim.
 import printf
 import time { Date, YearMonth }
-import ./audit { Finding }
+import ./audit { Finding, Terms }
 import ./check { Check }
 import ./coverage { Coverage, Span }
 import ./history { Change }
 import ./ledger { Posting }
 import ./money { show }
+import ./requests { Request }
 
 // Something that changed a family's coverage, and the first day on which it mattered.
 type Milestone { from: Date, text: Text }
@@ -42,7 +43,21 @@ pub fn warnings(check: Check) -> List<Text> {
     )
   }
 
+  found.append(check.requests.filter_map(request => warning_about(request, check.terms)))
   found.map(warning => printf.replace_control_chars(warning))
+}
+
+fn warning_about(request: Request, terms: Terms) -> Text? {
+  if not request.is_open { return none }
+  month = request.key.month
+  if not terms.months.has(month) {
+    return "the request at {request.place()} isn't checked, as the bill for {month} wasn't given."
+  }
+
+  due = try terms.dues.get(request.key)?.amount
+  if due <= request.due { return none }
+  "the request at {request.place()} says {show(request.due)} was due, but {show(due)} is. "
+    + "Withdraw it, and close it."
 }
 
 pub fn why_unidentified(posting: Posting) -> Str {

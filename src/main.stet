@@ -11,21 +11,23 @@ import ./explain
 import ./export
 import ./history
 import ./report
+import ./requests { Request }
 import ./rules
 import ./sheet { BadInput }
 
 // Compares an insurer's monthly bills with an employer's enrollment history.
 data Options {
-  bills: Files,            // the insurer's bills (CSV)
-  history: cli.File,       // the enrollment history (CSV)
-  rules: cli.File,         // the insurer's rates and rules (JSON)
-  today: Date?,            // count deadlines from this day, and not from the real one
-  soon: rules.Count = 30,  // a credit with at most this many days left is about to expire
-  csv: Bool,               // print every person and month as CSV, in place of the report
+  bills: Files,              // the insurer's bills (CSV)
+  history: cli.File,         // the enrollment history (CSV)
+  rules: cli.File,           // the insurer's rates and rules (JSON)
+  requests: List<cli.File>,  // credit requests that have been sent (CSV), in any number of files
+  today: Date?,              // count deadlines from this day, and not from the real one
+  soon: rules.Count = 30,    // a credit with at most this many days left is about to expire
+  csv: Bool,                 // print every person and month as CSV, in place of the report
 }
 
 Options is cli.Cli {
-  bills as "BILL", today as "--today DATE", soon as "--soon DAYS"
+  bills as "BILL", requests as "--requests FILE", today as "--today DATE", soon as "--soon DAYS"
 }
 
 type Files = List<cli.File> where it.size > 0, "is required"
@@ -53,7 +55,14 @@ fn run(options: Options) -> Text {
   for file in options.bills { read_file(file, text => bills.add_file(file.text(), text)) }
 
   today = options.today else local_date()
-  checked = check.run(bills, employees, roster, plan_rules, today) catch e {
+  var sent = List<Request>()
+  for file in options.requests {
+    sent.append(
+      read_file(file, text => requests.parse(file.text(), text, employees, plan_rules, today))
+    )
+  }
+
+  checked = check.run(bills, employees, roster, plan_rules, sent, today) catch e {
     fail in_file(options.rules, e)
   }
 

@@ -599,3 +599,68 @@ test "a new spouse, a birth and a disability that come just in time give a repor
     ]
   })
 }
+
+// Ann left in September 2026. Bo's spouse was dropped in November.
+const backdated: List<Str> = [
+  ",2025-11-01,2026-01-01,E1,Ann Lee,enroll,PPO,,,",
+  ",2026-12-15,2026-09-18,E1,Ann Lee,terminate,,,,",
+  ",2025-11-01,2026-01-01,E2,Bo Kim,enroll,PPO,,,",
+  ",2025-11-01,2026-01-01,E2,Bo Kim,add_spouse,,Sam Kim,,",
+  ",2027-01-04,2026-11-20,E2,Bo Kim,drop_dependent,,Sam Kim,,",
+]
+
+const cy_hired = ",2026-10-19,2026-10-19,E3,Cy Fox,hire,PPO,,,"
+
+const autumn_bills: List<Str> = [
+  "10,2026-10,E1,,PPO,,2026-10,600",
+  "10,2026-10,E2,,PPO,,2026-10,1250",
+  "11,2026-11,E1,,PPO,,2026-11,600",
+  "11,2026-11,E2,,PPO,,2026-11,1250",
+  "12,2026-12,E1,,PPO,,2026-12,600",
+  "12,2026-12,E2,,PPO,,2026-12,1250",
+]
+
+// Writes the files for `run_as_of`, and these requests as asked.csv.
+fn with_requests(history: [Str], bill: [Str], asked: [Str], scene: fn()) {
+  with_tool(() => {
+    write_file("history.csv", samples.history_csv(history))
+    write_file("bills.csv", samples.bill_csv(bill))
+    write_file("asked.csv", samples.requests_csv(asked))
+    scene()
+  })
+}
+
+fn run_as_of(today: Str, flags: Str) -> CommandResult {
+  run_command("--rules rules.json --history history.csv --today {today} {flags} bills.csv")
+}
+
+test "a request for an unknown employee stops the run" with scenarios {
+  asked: List<Str> = ["2027-01-06,E1,PPO,2026-11,600,0,", "2027-01-06,E7,PPO,2026-12,600,0,"]
+  with_requests(backdated + [cy_hired], autumn_bills, asked, () => {
+    expect run_as_of("2027-01-06", "--requests asked.csv")
+      == refused("asked.csv: line 3: the history has no employee with the id \"E7\"")
+  })
+}
+
+test "open requests that are unchecked or ask too much are warned of last, as read" with scenarios {
+  asked: List<Str> = [
+    "2027-01-06,E2,PPO,2026-10,1250,600,",  // This one is late.
+    "2027-01-06,E2,PPO,2026-09,1250,0,",
+    "2027-01-06,E2,PPO,2026-09,1250,0,2027-01-06",
+    "2027-01-06,E2,PPO,2026-11,1250,0,2027-01-06",
+    "2027-01-06,E2,PPO,2026-12,1250,600,",
+    "2027-01-06,E2,PPO,2026-12,1250,600.01,",
+    "2027-01-06,E3,PPO,2026-10,600,0,",  // Nothing was billed or due.
+  ]
+  with_requests(backdated + [cy_hired], autumn_bills + [autumn_bills[0]], asked, () => {
+    write_file("again.csv", samples.requests_csv(["2027-01-01,E2,PPO,2026-12,1250,599.99,"]))
+    result = run_as_of("2027-01-06", "--requests asked.csv --requests again.csv --csv")
+    expect result.stderr.replace("billcheck: warning: ", "") == """
+      {repeats_warning("10", 1, "bills.csv:8")}
+      the request at asked.csv:2 says 600.00 was due, but 1,250.00 is. Withdraw it, and close it.
+      the request at asked.csv:3 isn't checked, as the bill for 2026-09 wasn't given.
+      the request at again.csv:2 says 599.99 was due, but 600.00 is. Withdraw it, and close it.
+
+      """
+  })
+}

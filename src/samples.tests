@@ -40,6 +40,10 @@ pub fn bill_csv(rows: [Str]) -> Text {
   "invoice,bill_month,employee,name,plan,tier,coverage_month,amount\n{rows.join("\n")}\n"
 }
 
+pub fn requests_csv(rows: [Str]) -> Text {
+  "sent,employee,plan,coverage_month,billed,due,closed\n{rows.join("\n")}\n"
+}
+
 pub fn bill_lines(rows: [Str]) -> List<Line> {
   var bills = Bills.new()
   bills.add_file("bill.csv", bill_csv(rows))

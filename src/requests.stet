@@ -1,0 +1,77 @@
+// The requests for credits that have been sent to the insurer.
+import csv
+import time { Date, YearMonth }
+import ./history { Employee }
+import ./ledger { Key }
+import ./money { Usd }
+import ./rules { Rules }
+import ./sheet { Row, bad_line }
+
+// Asks for a month's charge to come down from `billed` to `due`.
+pub data Request {
+  file: Text,
+  number: Int,
+  key: Key,
+  sent: Date,
+  billed: Usd,
+  due: Usd,
+  is_open: Bool,
+}
+
+pub fn Request.place(self) -> Text { "{@file}:{@number}" }
+
+data Cells {
+  sent: Date,
+  employee: Text,
+  plan: Text,
+  coverage_month: YearMonth,
+  billed: Text,
+  due: Text,
+  closed: Date? = none,
+}
+
+Cells is csv.Csv
+
+pub fn parse(
+  file: Str,
+  text: Str,
+  employees: Map<Text, Employee>,
+  rules: Rules,
+  today: Date,
+) -> List<Request> {
+  plans = rules.plans()
+  sheet.rows<Cells>(text, ["closed"]).map(row => {
+    Cells { sent, employee, plan, coverage_month, closed, .. } = row.cells
+    if not employees.has(employee) {
+      fail bad_line(row.line, "the history has no employee with the id \"{employee}\"")
+    }
+
+    if not plans.has(plan) {
+      fail bad_line(row.line, "the rules have no plan called \"{plan}\"")
+    }
+
+    if sent > today {
+      fail bad_line(row.line, "it was sent on {sent}, which is after today")
+    }
+
+    (billed, due) = amounts_in(row)
+    key = Key { employee, plan, month: coverage_month }
+    Request { file, number: row.line, key, sent, billed, due, is_open: closed is none }
+  })
+}
+
+// Returns what was billed, and what was due.
+fn amounts_in(row: Row<Cells>) -> (Usd, Usd) {
+  billed = money.parse(row.cells.billed)
+    else fail bad_line(row.line, "billed, \"{row.cells.billed}\", isn't dollars and cents")
+  due = money.parse(row.cells.due) else fail bad_line(
+    row.line,
+    "due, \"{row.cells.due}\", isn't dollars and cents, of at most a billion dollars",
+  )
+
+  if not (billed > due >= 0) {
+    fail bad_line(row.line, "billed has to be more than due, and due can't be negative")
+  }
+
+  (billed, due)
+}
