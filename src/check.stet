@@ -19,12 +19,14 @@ pub type Check {
   pub readonly repeats: List<Int>,  // The positions of the postings whose lines are repeats.
   pub readonly audit: Audit,
   pub readonly requests: List<Request>,  // These are in the order that they were read.
+  requests_by_key: Map<Key, List<Request>>,
 }
   claim @audit.findings.sum(f => f.account.billed.units) + cents_in(@audit.unidentified)
     == cents_in(@postings)
   claim every f in @audit.findings {
     audit.has_right_status(f, @terms.months.has(f.key.month), @terms.rules, @terms.today)
   }
+  claim identical(@requests_by_key, @requests.group_by(request => request.key))
 
 // All that the bills charge for this employee, plan and month, less all that they credit.
 spec fn cents_on_bills(
@@ -107,7 +109,17 @@ pub fn run(
   terms = Terms { dues: premium.dues(roster, months, rules), months, rules, today }
   postings = identify.postings(bills.lines, employees, terms.rules)
   proof postings_follow_lines(postings, bills.lines, employees, terms.rules)
-  Check { audit: audit.run(postings, terms), terms, employees, roster, postings, repeats, requests }
+  requests_by_key = requests.group_by(request => request.key)
+  Check {
+    audit: audit.run(postings, terms),
+    terms,
+    employees,
+    roster,
+    postings,
+    repeats,
+    requests,
+    requests_by_key,
+  }
 }
 
 proof fn postings_follow_lines(
@@ -131,6 +143,12 @@ proof fn postings_follow_lines(
 }
 
 pub fn Check.name_of(self, employee: Str) -> Str { @employees[employee].names.last() else "" }
+
+pub fn Check.requests_for(self, key: Key) -> [Request] {
+  claim result == @requests.filter(request => request.key == key)
+
+  @requests_by_key.get(key) else return []
+}
 
 // Even an unidentified line may turn out to be worth claiming, so its deadline matters.
 pub fn Check.deadline_of(self, line: Line) -> Date? {

@@ -10,6 +10,7 @@ import ./coverage
 import ./explain
 import ./export
 import ./history
+import ./outline { Thresholds }
 import ./report
 import ./requests { Request }
 import ./rules
@@ -23,11 +24,16 @@ data Options {
   requests: List<cli.File>,  // credit requests that have been sent (CSV), in any number of files
   today: Date?,              // count deadlines from this day, and not from the real one
   soon: rules.Count = 30,    // a credit with at most this many days left is about to expire
+  chase: rules.Count = 45,   // a request that has waited more than this many days is overdue
   csv: Bool,                 // print every person and month as CSV, in place of the report
 }
 
 Options is cli.Cli {
-  bills as "BILL", requests as "--requests FILE", today as "--today DATE", soon as "--soon DAYS"
+  bills as "BILL",
+  requests as "--requests FILE",
+  today as "--today DATE",
+  soon as "--soon DAYS",
+  chase as "--chase DAYS"
 }
 
 type Files = List<cli.File> where it.size > 0, "is required"
@@ -66,7 +72,9 @@ fn run(options: Options) -> Text {
     fail in_file(options.rules, e)
   }
 
-  if not options.csv { return report.text(checked, options.soon) }
+  has_requests = not options.requests.is_empty()
+  thresholds = Thresholds { soon: options.soon, chase: options.chase }
+  if not options.csv { return report.text(checked, thresholds, has_requests) }
   for warning in explain.warnings(checked) { io.print_error("billcheck: warning: {warning}") }
   export.text(checked)
 }

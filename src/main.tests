@@ -664,3 +664,51 @@ test "open requests that are unchecked or ask too much are warned of last, as re
       """
   })
 }
+
+// The rows under a section of the report on Bo's December, whose deadline is 2027-03-01.
+fn december_rows(title: Str, today: Str, flags: Str = "") -> List<Text> {
+  rows_under(title, blocks_of(run_as_of(today, "--requests asked.csv {flags}").stdout))
+    .map(row => Text(row.trim_prefix("2026-12 E2 Bo Kim PPO 1,250.00 600.00 ")))
+}
+
+test "a request is overdue after 45 days, or as --chase says, and never expires" with scenarios {
+  with_requests(backdated, autumn_bills[5..], ["2027-01-06,E2,PPO,2026-12,1250,600,"], () => {
+    expect december_rows("Requested and waiting", "2027-02-20") == ["650.00 2027-01-06 45"]
+    expect december_rows("Requested and overdue", "2027-02-21") == ["650.00 2027-01-06 46"]
+    expect december_rows("Requested and waiting", "2027-01-06", "--chase 0").size == 1
+    expect december_rows("Requested and overdue", "2027-01-07", "--chase 0").size == 1
+    expect december_rows("Requested and overdue", "2027-03-02") == ["650.00 2027-01-06 55"]
+    expect december_rows("Credits beyond the lookback limit", "2027-03-02") == []
+    expect run_as_of("2027-01-06", "--requests asked.csv --chase -1").exit_code == 2
+  })
+}
+
+test "requests overlap, and only those that count for some of the credit date it" with scenarios {
+  asked: List<Str> = [
+    "2027-01-01,E2,PPO,2026-12,1250,600,2027-01-05",
+    "2027-01-02,E2,PPO,2026-12,600,0,",
+    "2027-01-03,E2,PPO,2026-12,2000,1250,",
+    "2027-03-01,E2,PPO,2026-12,1300,1200,",
+    "2027-02-01,E2,PPO,2026-12,800,700,",
+    "2027-02-02,E2,PPO,2026-12,900,500,",
+    "2027-02-03,E2,PPO,2026-12,1000,850,",
+    "2027-03-02,E2,PPO,2026-12,1250,600,",
+  ]
+  with_requests(backdated, autumn_bills[5..], asked, () => {
+    expect december_rows("Requested and waiting", "2027-03-02") == ["450.00 2027-02-01 29"]
+    expect december_rows("Credits beyond the lookback limit", "2027-03-02") == ["200.00 2027-03-01"]
+  })
+}
+
+test "the totals of requests are shown with --requests, even if there are none" with scenarios {
+  with_requests(backdated, autumn_bills, [], () => {
+    plain = run_as_of("2027-01-06", "--chase 0").stdout
+    expect not plain.contains("Requested")
+    expect blocks_of(run_as_of("2027-01-06", "--requests asked.csv").stdout)[2][1..5] == [
+      "Other recoverable credits 1,250.00",
+      "Requested and overdue 0.00",
+      "Requested and waiting 0.00",
+      "Credits beyond the lookback limit 600.00",
+    ]
+  })
+}

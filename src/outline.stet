@@ -2,18 +2,25 @@
 import time { Date }
 import ./audit { Finding, Terms }
 import ./check { Check }
+import ./credit { Requested, cents_requested, cents_unrequested }
 import ./ledger { cents_in }
 import ./money { Usd }
 
 pub table Section | title: Str {
   expiring        | "Credits about to expire"
   recoverable     | "Other recoverable credits"
+  overdue         | "Requested and overdue"
+  waiting         | "Requested and waiting"
   expired         | "Credits beyond the lookback limit"
   missing         | "Missing from coverage"
   underbilled     | "Underbilled, or a dependent is missing"
   settled         | "Settled by a correction"
   unchecked       | "Not checked, as the month's bill wasn't given"
 }
+
+// A credit is about to expire if it has at most `soon` days left, and a request is overdue once it
+// has waited more than `chase` days.
+pub data Thresholds { soon: Int, chase: Int }
 
 pub data Listing { section: Section, findings: List<Finding>, total: Usd }
 
@@ -25,16 +32,27 @@ spec fn cents_overbilled(finding: Finding, terms: Terms) -> Int {
   max(finding.account.billed.units - finding.due.units, 0)
 }
 
-// A credit is about to expire if it has at most `soon` days left.
-spec fn belongs_in(section: Section, finding: Finding, terms: Terms, soon: Int) -> Bool {
-  is_credit = cents_overbilled(finding, terms) > 0
-  in_time = terms.rules.is_in_time(finding.key.month, terms.today)
-  is_near =
-    finding.deadline is some(last) and time.epoch_day(last) <= time.epoch_day(terms.today) + soon
+spec fn belongs_in(
+  section: Section,
+  finding: Finding,
+  check: Check,
+  thresholds: Thresholds,
+) -> Bool {
+  today = time.epoch_day(check.terms.today)
+  has_rest = cents_unrequested(finding, check) > 0
+  in_time = check.terms.rules.is_in_time(finding.key.month, check.terms.today)
+  is_near = finding.deadline is some(last) and time.epoch_day(last) <= today + thresholds.soon
+  is_overdue = any request in check.requests {
+    credit.asks_for_some(request, finding, check)
+      and time.epoch_day(request.sent) + thresholds.chase < today
+  }
+
   match section {
-    :expiring => is_credit and in_time and is_near
-    :recoverable => is_credit and in_time and not is_near
-    :expired => is_credit and not in_time
+    :expiring => has_rest and in_time and is_near
+    :recoverable => has_rest and in_time and not is_near
+    :overdue => cents_requested(finding, check) > 0 and is_overdue
+    :waiting => cents_requested(finding, check) > 0 and not is_overdue
+    :expired => has_rest and not in_time
     :missing => finding.status is :missing
     :underbilled => finding.status is :underbilled
     :settled => finding.status is :settled
@@ -42,38 +60,49 @@ spec fn belongs_in(section: Section, finding: Finding, terms: Terms, soon: Int) 
   }
 }
 
-spec fn Listing.is_of_credits(self) -> Bool { @section is :expiring | :recoverable | :expired }
+spec fn Listing.is_of_requested(self) -> Bool { @section is :overdue | :waiting }
+spec fn Listing.is_of_rest(self) -> Bool { @section is :expiring | :recoverable | :expired }
+spec fn Listing.is_of_credits(self) -> Bool { @is_of_requested() or @is_of_rest() }
 
-spec fn cents_off(finding: Finding) -> Int {
-  max(
-    finding.account.billed.units - finding.due.units,
-    finding.due.units - finding.account.billed.units,
-  )
+// What a finding adds to the total of a section that it's in.
+spec fn cents_under(section: Section, finding: Finding, check: Check) -> Int {
+  difference = finding.account.billed.units - finding.due.units
+  match section {
+    :overdue | :waiting => cents_requested(finding, check)
+    :expiring | :recoverable | :expired => cents_unrequested(finding, check)
+    :missing | :underbilled | :settled | :unchecked => max(difference, -difference)
+  }
 }
 
 // Whether it has the findings that belong in its section, once each, and its total is their sum.
-spec fn Listing.is_right(self, check: Check, soon: Int) -> Bool {
+spec fn Listing.is_right(self, check: Check, thresholds: Thresholds) -> Bool {
   is_permutation(
     @findings,
-    check.audit.findings.filter(f => belongs_in(@section, f, check.terms, soon)),
-  ) and @total.units == @findings.sum(f => cents_off(f))
+    check.audit.findings.filter(f => belongs_in(@section, f, check, thresholds)),
+  ) and @total.units == @findings.sum(f => cents_under(@section, f, check))
 }
 
-pub fn listings(check: Check, soon: Int) -> List<Listing> {
+pub fn listings(check: Check, thresholds: Thresholds) -> List<Listing> {
   claim result.map(listing => listing.section) == Section.all
-  claim every listing in result { listing.is_right(check, soon) }
+  claim every listing in result { listing.is_right(check, thresholds) }
 
-  // Each credit is in exactly one of the three sections of credits, and nothing else is in any.
+  // What's requested of a credit is in exactly one of two sections, and the rest in exactly one of
+  // three. Nothing else is in any of them.
   claim every f in check.audit.findings {
-    result.count(listing => listing.is_of_credits() and listing.findings.has(f))
-      == if cents_overbilled(f, check.terms) > 0 { 1 } else { 0 }
+    result.count(listing => listing.is_of_requested() and listing.findings.has(f))
+      == if cents_requested(f, check) > 0 { 1 } else { 0 }
   }
 
-  // Those three totals come to just what was overbilled.
+  claim every f in check.audit.findings {
+    result.count(listing => listing.is_of_rest() and listing.findings.has(f))
+      == if cents_overbilled(f, check.terms) > cents_requested(f, check) { 1 } else { 0 }
+  }
+
+  // Those five totals come to just what was overbilled.
   claim result.sum(listing => if listing.is_of_credits() { listing.total.units } else { 0 })
     == check.audit.findings.sum(f => cents_overbilled(f, check.terms))
 
-  Section.all.map(section => listing_of(section, check, soon))
+  Section.all.map(section => listing_of(section, check, thresholds))
 }
 
 pub fn totals(check: Check) -> Totals {
@@ -88,17 +117,38 @@ pub fn totals(check: Check) -> Totals {
   }
 }
 
-fn listing_of(section: Section, check: Check, soon: Int) -> Listing {
-  claim result.section == section and result.is_right(check, soon)
+fn listing_of(section: Section, check: Check, thresholds: Thresholds) -> Listing {
+  claim result.section == section and result.is_right(check, thresholds)
 
-  findings = check.findings_where(f => section_of(f, check.terms.today, soon) == section)
+  findings = check.findings_where(f => is_under(section, f, check, thresholds))
   prove every f in check.audit.findings {
-    (section_of(f, check.terms.today, soon) == section) == belongs_in(section, f, check.terms, soon)
+    is_under(section, f, check, thresholds) == belongs_in(section, f, check, thresholds)
   }
 
-  Listing { section, total: findings.sum(f => f.difference().abs()), findings }
+  Listing { section, total: findings.sum(f => amount_under(section, f, check)), findings }
 }
 
+fn is_under(section: Section, finding: Finding, check: Check, thresholds: Thresholds) -> Bool {
+  today = check.terms.today
+  if section is :overdue | :waiting {
+    part = credit.requested(finding, check) else return false
+    return (days_waiting(part, today) > thresholds.chase) == (section is :overdue)
+  }
+
+  section_of(finding, today, thresholds.soon) == section
+    and not credit.is_wholly_requested(finding, check)
+}
+
+// The amount that's shown for a finding. A partly requested credit has one in each of two sections.
+pub fn amount_under(section: Section, finding: Finding, check: Check) -> Usd {
+  match section {
+    :overdue | :waiting => credit.requested(finding, check)?.amount else 0
+    :expiring | :recoverable | :expired => credit.unrequested(finding, check)
+    :missing | :underbilled | :settled | :unchecked => finding.difference().abs()
+  }
+}
+
+// Where a finding goes, apart from any of it that's requested.
 fn section_of(finding: Finding, today: Date, soon: Int) -> Section? {
   claim (result is some(:expiring | :recoverable)) == (finding.status is :recoverable)
   claim (result == :expired) == (finding.status is :expired)
@@ -119,3 +169,5 @@ fn section_of(finding: Finding, today: Date, soon: Int) -> Section? {
 pub fn days_left(finding: Finding, today: Date) -> Int? {
   time.days_between(today, try finding.deadline)
 }
+
+pub fn days_waiting(part: Requested, today: Date) -> Int { time.days_between(part.since, today) }

@@ -1,18 +1,19 @@
 // The report that people read.
 import printf
-import time { Date }
 import unicode { Align }
 import ./audit { Finding }
 import ./check { Check }
+import ./credit
 import ./explain
 import ./money { show }
-import ./outline { Listing, Section, Totals, days_left }
+import ./outline { Listing, Section, Thresholds, Totals, days_left, days_waiting }
 
-// A credit is about to expire if it has at most `soon` days left.
-pub fn text(check: Check, soon: Int) -> Text {
+// `has_requests` is whether any file of requests was given, even one with no rows.
+pub fn text(check: Check, thresholds: Thresholds, has_requests: Bool) -> Text {
   var summary = List<List<Text>>(), details = List<Text>()
-  for listing in take outline.listings(check, soon) {
+  for listing in take outline.listings(check, thresholds) {
     Listing { section, findings, total } = listing
+    if section is :overdue | :waiting and not has_requests { continue }
     if section is not :settled | :unchecked { summary.push([section.title, show(total)]) }
     if not findings.is_empty() { details.push(findings_table(section, findings, check)) }
   }
@@ -47,7 +48,7 @@ fn findings_table(section: Section, findings: [Finding], check: Check) -> Text {
     Finding { key, account, .. } = finding
     who = "{key.employee} {check.name_of(key.employee)}"
     cells: List<Text> = ["{key.month}", who, key.plan, show(account.billed)]
-    rows.push(cells + extra_cells(section, finding, check.terms.today))
+    rows.push(cells + extra_cells(section, finding, check))
   }
 
   alignments: List<Align> = [:left, :left, :left, :right, :right, :right, :right, :right]
@@ -75,6 +76,7 @@ fn note(text: Str) -> Text { "         {printf.replace_control_chars(text)}\n" }
 fn extra_headings(section: Section) -> List<Text> {
   match section {
     :expiring | :recoverable => ["Due", "Credit", "Request by", "Days left"]
+    :overdue | :waiting => ["Due", "Credit", "Sent", "Days waiting"]
     :expired => ["Due", "Credit", "Deadline was"]
     :missing | :underbilled => ["Due", "Short by"]
     :settled => ["Due"]
@@ -82,14 +84,19 @@ fn extra_headings(section: Section) -> List<Text> {
   }
 }
 
-fn extra_cells(section: Section, finding: Finding, today: Date) -> List<Text> {
+fn extra_cells(section: Section, finding: Finding, check: Check) -> List<Text> {
+  today = check.terms.today
   due = show(finding.due)
-  difference = show(finding.difference().abs())
+  amount = show(outline.amount_under(section, finding, check))
   deadline = or_blank(finding.deadline)
   match section {
-    :expiring | :recoverable => [due, difference, deadline, or_blank(days_left(finding, today))]
-    :expired => [due, difference, deadline]
-    :missing | :underbilled => [due, difference]
+    :expiring | :recoverable => [due, amount, deadline, or_blank(days_left(finding, today))]
+    :overdue | :waiting => {
+      part = credit.requested(finding, check) else panic("only a requested credit is listed here")
+      [due, amount, "{part.since}", "{days_waiting(part, today)}"]
+    }
+    :expired => [due, amount, deadline]
+    :missing | :underbilled => [due, amount]
     :settled => [due]
     :unchecked => [deadline]
   }

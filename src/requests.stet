@@ -20,6 +20,13 @@ pub data Request {
 
 pub fn Request.place(self) -> Text { "{@file}:{@number}" }
 
+// Whether it missed its month's deadline.
+pub fn Request.is_late(self, rules: Rules) -> Bool {
+  claim result == not rules.is_in_time(@key.month, @sent)
+
+  rules.deadline(@key.month) is some(last) and last < @sent
+}
+
 data Cells {
   sent: Date,
   employee: Text,
