@@ -78,6 +78,26 @@ pub fn billing(finding: Finding, check: Check) -> Text {
     .join("; ")
 }
 
+// Lists the month's requests, as in "2027-01-06, 1,250.00 down to 600.00 (closed)", if it has any.
+pub fn asking(finding: Finding, check: Check) -> Text? {
+  requests = check.requests_for(finding.key)
+  if requests.is_empty() { return none }
+  requests
+    .sorted_by(request => request.sent)
+    .map(request => {
+      mark = if not request.is_open {
+        " (closed)"
+      } else if request.is_late(check.terms.rules) {
+        " (late)"
+      } else {
+        ""
+      }
+
+      "{request.sent}, {show(request.billed)} down to {show(request.due)}{mark}"
+    })
+    .join("; ")
+}
+
 // Gives the family's latest change up to the end of the month, which is usually the cause.
 pub fn enrollment(finding: Finding, check: Check) -> Text {
   coverage = check.roster[finding.key.employee].get(finding.key.plan) else return not_enrolled

@@ -712,3 +712,205 @@ test "the totals of requests are shown with --requests, even if there are none" 
     ]
   })
 }
+
+const autumn_requests: List<Str> = [
+  "2027-01-06,E1,PPO,2026-11,600,0,",
+  "2027-01-06,E1,PPO,2026-12,600,0,",
+  "2027-01-06,E2,PPO,2026-12,1250,600,",
+]
+
+test "requests are followed while they're unpaid, partly paid and paid" with scenarios {
+  january: List<Str> = [
+    "13,2027-01,E2,,PPO,,2027-01,600",
+    "13,2027-01,E2,,PPO,,2026-12,-650",
+    "13,2027-01,E1,,PPO,,2026-12,-250",
+    "13,2027-01,E3,,PPO,,2026-12,600",
+    "13,2027-01,E3,,PPO,,2027-01,600",
+  ]
+  with_requests(backdated + [cy_hired], autumn_bills + january, autumn_requests, () => {
+    expect run_as_of("2027-02-20", "--requests asked.csv") == CommandResult {
+      stdout: """
+        Bills for 2026-10 to 2027-01, as of 2027-02-20
+
+        Assigned to a person and month  6,450.00
+        Unidentified                        0.00
+        Total billed                    6,450.00
+
+        Credits about to expire                   0.00
+        Other recoverable credits                 0.00
+        Requested and overdue                     0.00
+        Requested and waiting                   950.00
+        Credits beyond the lookback limit       600.00
+        Missing from coverage                     0.00
+        Underbilled, or a dependent is missing    0.00
+
+        Requested and waiting
+        ---------------------
+        Month    Employee    Plan  Billed   Due  Credit        Sent  Days waiting
+        2026-11  E1 Ann Lee  PPO   600.00  0.00  600.00  2027-01-06            45
+                 Proper tier: none (terminated 2026-09-18, recorded 2026-12-15)
+                 Billed on: invoice 11, 600.00
+                 Requested: 2027-01-06, 600.00 down to 0.00
+        2026-12  E1 Ann Lee  PPO   350.00  0.00  350.00  2027-01-06            45
+                 Proper tier: none (terminated 2026-09-18, recorded 2026-12-15)
+                 Billed on: invoice 12, 600.00; invoice 13, -250.00
+                 Requested: 2027-01-06, 600.00 down to 0.00
+
+        Credits beyond the lookback limit
+        ---------------------------------
+        Month    Employee    Plan  Billed   Due  Credit  Deadline was
+        2026-10  E1 Ann Lee  PPO   600.00  0.00  600.00    2026-12-30
+                 Proper tier: none (terminated 2026-09-18, recorded 2026-12-15)
+                 Billed on: invoice 10, 600.00
+
+        Settled by a correction
+        -----------------------
+        Month    Employee   Plan  Billed     Due
+        2026-12  E2 Bo Kim  PPO   600.00  600.00
+                 Billed on: invoice 12, 1,250.00; invoice 13, -650.00
+                 Requested: 2027-01-06, 1,250.00 down to 600.00
+        2026-12  E3 Cy Fox  PPO   600.00  600.00
+                 Billed on: invoice 13, 600.00
+
+        """,
+    }
+  })
+}
+
+const bo_left = ",2027-02-08,2026-11-30,E2,Bo Kim,terminate,,,,"
+
+test "a credit that has grown since it was requested has a part left to ask for" with scenarios {
+  bill: List<Str> = [
+    "12,2026-12,E2,,PPO,,2026-12,1250",
+    "13,2027-01,E2,,PPO,,2027-01,1250",
+    "14,2027-02,E2,,PPO,,2026-12,-650",
+  ]
+  asked: List<Str> = ["2027-01-06,E2,PPO,2026-12,1250,600,", "2027-02-03,E2,PPO,2027-01,1250,600,"]
+  with_requests(backdated[2..] + [bo_left], bill, asked, () => {
+    write_file(
+      "again.csv",
+      "sent,employee,plan,coverage_month,billed,due\n2027-01-06,E2,PPO,2027-01,\"$1,250.00\",600\n",
+    )
+    expect run_as_of("2027-02-21", "--requests asked.csv --requests again.csv") == CommandResult {
+      stdout: """
+        Bills for 2026-12 to 2027-02, as of 2027-02-21
+
+        Assigned to a person and month  1,850.00
+        Unidentified                        0.00
+        Total billed                    1,850.00
+
+        Credits about to expire                 600.00
+        Other recoverable credits               600.00
+        Requested and overdue                   650.00
+        Requested and waiting                     0.00
+        Credits beyond the lookback limit         0.00
+        Missing from coverage                     0.00
+        Underbilled, or a dependent is missing    0.00
+
+        Credits about to expire
+        -----------------------
+        Month    Employee   Plan  Billed   Due  Credit  Request by  Days left
+        2026-12  E2 Bo Kim  PPO   600.00  0.00  600.00  2027-03-01          8
+                 Proper tier: none (terminated 2026-11-30, recorded 2027-02-08)
+                 Billed on: invoice 12, 1,250.00; invoice 14, -650.00
+                 Requested: 2027-01-06, 1,250.00 down to 600.00
+
+        Other recoverable credits
+        -------------------------
+        Month    Employee   Plan    Billed   Due  Credit  Request by  Days left
+        2027-01  E2 Bo Kim  PPO   1,250.00  0.00  600.00  2027-04-01         39
+                 Proper tier: none (terminated 2026-11-30, recorded 2027-02-08)
+                 Billed on: invoice 13, 1,250.00
+                 Requested: 2027-01-06, 1,250.00 down to 600.00; 2027-02-03, 1,250.00 down to 600.00
+
+        Requested and overdue
+        ---------------------
+        Month    Employee   Plan    Billed   Due  Credit        Sent  Days waiting
+        2027-01  E2 Bo Kim  PPO   1,250.00  0.00  650.00  2027-01-06            46
+                 Proper tier: none (terminated 2026-11-30, recorded 2027-02-08)
+                 Billed on: invoice 13, 1,250.00
+                 Requested: 2027-01-06, 1,250.00 down to 600.00; 2027-02-03, 1,250.00 down to 600.00
+
+        """,
+    }
+  })
+}
+
+const di_enrolled = ",2025-11-01,2026-01-01,E4,Di Roy,enroll,PPO,,,"
+
+test "a late or closed request is noted, but doesn't count" with scenarios {
+  bill = autumn_bills.map(row => row.replace("E2", "E4").replace("1250", "600"))
+  asked: List<Str> = [
+    "2027-01-06,E4,PPO,2026-12,600,0,",
+    "2026-11-02,E1,PPO,2026-09,600,0,",
+    "2026-12-31,E1,PPO,2026-10,600,0,",
+    "2027-01-29,E1,PPO,2026-11,600,0,",
+    "2027-01-06,E1,PPO,2026-12,600,0,2027-01-20",
+    "2026-12-01,E4,PPO,2026-11,600,0,2026-12-03",
+  ]
+  with_requests(backdated[..2] + [di_enrolled], bill.map(row => row[..]), asked, () => {
+    expect run_as_of("2027-02-03", "--requests asked.csv --chase 4") == CommandResult {
+      stdout: """
+        Bills for 2026-10 to 2026-12, as of 2027-02-03
+        Warning: the request at asked.csv:2 says 0.00 was due, but 600.00 is. Withdraw it, and close it.
+        Warning: the request at asked.csv:3 isn't checked, as the bill for 2026-09 wasn't given.
+
+        Assigned to a person and month  3,600.00
+        Unidentified                        0.00
+        Total billed                    3,600.00
+
+        Credits about to expire                 600.00
+        Other recoverable credits                 0.00
+        Requested and overdue                   600.00
+        Requested and waiting                     0.00
+        Credits beyond the lookback limit       600.00
+        Missing from coverage                     0.00
+        Underbilled, or a dependent is missing    0.00
+
+        Credits about to expire
+        -----------------------
+        Month    Employee    Plan  Billed   Due  Credit  Request by  Days left
+        2026-12  E1 Ann Lee  PPO   600.00  0.00  600.00  2027-03-01         26
+                 Proper tier: none (terminated 2026-09-18, recorded 2026-12-15)
+                 Billed on: invoice 12, 600.00
+                 Requested: 2027-01-06, 600.00 down to 0.00 (closed)
+
+        Requested and overdue
+        ---------------------
+        Month    Employee    Plan  Billed   Due  Credit        Sent  Days waiting
+        2026-11  E1 Ann Lee  PPO   600.00  0.00  600.00  2027-01-29             5
+                 Proper tier: none (terminated 2026-09-18, recorded 2026-12-15)
+                 Billed on: invoice 11, 600.00
+                 Requested: 2027-01-29, 600.00 down to 0.00
+
+        Credits beyond the lookback limit
+        ---------------------------------
+        Month    Employee    Plan  Billed   Due  Credit  Deadline was
+        2026-10  E1 Ann Lee  PPO   600.00  0.00  600.00    2026-12-30
+                 Proper tier: none (terminated 2026-09-18, recorded 2026-12-15)
+                 Billed on: invoice 10, 600.00
+                 Requested: 2026-12-31, 600.00 down to 0.00 (late)
+
+        """,
+    }
+  })
+}
+
+test "an unchecked month's requests are noted too, and a closed one isn't called late"
+    with scenarios {
+  bill: List<Str> = ["12,2026-12,E1,,PPO,,2026-10,600", "12,2026-12,E1,,PPO,,,5"]
+  asked: List<Str> = [
+    "2027-01-06,E1,PPO,2026-10,600,2,2027-01-06",
+    "2027-01-06,E1,PPO,2026-10,600,1,",
+    "2026-12-30,E1,PPO,2026-10,600,3,",
+  ]
+  with_requests(backdated[..2], bill, asked, () => {
+    lines = run_as_of("2027-01-06", "--requests asked.csv").stdout.lines()
+    expect lines.filter_map(line => line.strip_prefix("         ")) == [
+      "Billed on: invoice 12, 600.00",
+      "Requested: 2026-12-30, 600.00 down to 3.00; 2027-01-06, 600.00 down to 2.00 (closed); "
+        + "2027-01-06, 600.00 down to 1.00 (late)",
+      "Warning: this employee has an unidentified line, which may change this.",
+    ]
+  })
+}

@@ -63,6 +63,7 @@ fn findings_table(section: Section, findings: [Finding], check: Check) -> Text {
     }
 
     body.add(note("Billed on: {explain.billing(finding, check)}"))
+    if explain.asking(finding, check) is some(asked) { body.add(note("Requested: {asked}")) }
     if in_doubt.has(finding.key.employee) {
       body.add(note("Warning: this employee has an unidentified line, which may change this."))
     }
