@@ -2,23 +2,26 @@
 import csv
 import printf
 import ./check { Check }
+import ./credit
 import ./explain
 import ./report { or_blank }
 
 const columns: List<Text> = [
   "status", "month", "employee", "name", "plan", "proper_tier", "billed", "due", "difference",
-  "deadline", "source", "why",
+  "deadline", "source", "why", "requested",
 ]
 
 // There's a row for each employee, plan and month, and then one for each unidentified line.
-pub fn text(check: Check) -> Text {
+// `has_requests` is whether any file of requests was given, which adds a last column.
+pub fn text(check: Check, has_requests: Bool) -> Text {
   var out = csv.Writer.for_people(',', line_ending: :lf)
-  out.write_row(columns)
+  width = if has_requests { columns.size } else { columns.size - 1 }
+  out.write_row(columns[..width])
   for finding in check.findings_where(_ => true) {
     key = finding.key
     is_judged = finding.status is not :unchecked
-    add_row(edit out, [
-      finding.status.name,
+    cells: List<Text> = [
+      if credit.is_wholly_requested(finding, check) { "requested" } else { finding.status.name },
       "{key.month}",
       key.employee,
       check.name_of(key.employee),
@@ -30,12 +33,14 @@ pub fn text(check: Check) -> Text {
       or_blank(finding.deadline),
       explain.billing(finding, check),
       explain.enrollment(finding, check),
-    ])
+      or_blank(credit.requested(finding, check)?.amount),
+    ]
+    add_row(edit out, cells[..width])
   }
 
   for posting in check.audit.unidentified {
     line = posting.line
-    add_row(edit out, [
+    cells: List<Text> = [
       "unidentified",
       line.coverage_month,
       line.employee,
@@ -48,7 +53,9 @@ pub fn text(check: Check) -> Text {
       or_blank(check.deadline_of(line)),
       line.place(),
       explain.why_unidentified(posting),
-    ])
+      "",
+    ]
+    add_row(edit out, cells[..width])
   }
 
   out.take_text()

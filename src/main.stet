@@ -76,7 +76,7 @@ fn run(options: Options) -> Text {
   thresholds = Thresholds { soon: options.soon, chase: options.chase }
   if not options.csv { return report.text(checked, thresholds, has_requests) }
   for warning in explain.warnings(checked) { io.print_error("billcheck: warning: {warning}") }
-  export.text(checked)
+  export.text(checked, has_requests)
 }
 
 fn main() -> u8 {

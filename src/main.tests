@@ -914,3 +914,37 @@ test "an unchecked month's requests are noted too, and a closed one isn't called
     ]
   })
 }
+
+const winter_bills: List<Str> = [
+  "12,2026-12,E1,,PPO,,2026-12,600",
+  "12,2026-12,E2,,PPO,,2026-12,1250",
+  "13,2027-01,E1,,PPO,,2027-01,600",
+]
+
+test "--csv says how much of each credit is requested" with scenarios {
+  bill = winter_bills + ["12,2026-12,E4,,PPO,,2026-12,600"]
+  asked = autumn_requests[1..] + ["2027-01-06,E4,PPO,2026-12,600,0,"]
+  with_requests(backdated + [bo_left, di_enrolled], bill, asked, () => {
+    result = run_as_of("2027-03-02", "--requests asked.csv --csv")
+    expect result.exit_code == 0 and result.stderr.contains("Withdraw")
+    expect result.stdout == """
+      status,month,employee,name,plan,proper_tier,billed,due,difference,deadline,source,why,requested
+      requested,2026-12,E1,Ann Lee,PPO,none,600.00,0.00,600.00,2027-03-01,"invoice 12, 600.00","terminated 2026-09-18, recorded 2026-12-15",600.00
+      expired,2026-12,E2,Bo Kim,PPO,none,1250.00,0.00,1250.00,2027-03-01,"invoice 12, 1,250.00","terminated 2026-11-30, recorded 2027-02-08",650.00
+      correct,2026-12,E4,Di Roy,PPO,employee,600.00,600.00,0.00,2027-03-01,"invoice 12, 600.00","covered from 2026-01-01, recorded 2025-11-01",
+      recoverable,2027-01,E1,Ann Lee,PPO,none,600.00,0.00,600.00,2027-04-01,"invoice 13, 600.00","terminated 2026-09-18, recorded 2026-12-15",
+      "missing","2027-01","E4","Di Roy","PPO","employee","0.00","600.00","-600.00","2027-04-01","no invoice","covered from 2026-01-01, recorded 2025-11-01",""
+
+      """
+  })
+}
+
+test "--csv only has the last column with --requests, and then on every row" with scenarios {
+  with_tool(() => {
+    write_file("asked.csv", samples.requests_csv([]))
+    plain = csv.rows(run_command("{inputs} {all_bills} --csv").stdout, ',')
+    wider = csv.rows(run_command("{inputs} {all_bills} --csv --requests asked.csv").stdout, ',')
+    expect wider[0] == plain[0] + ["requested"]
+    expect wider[1..] == plain[1..].map(row => row + [""])
+  })
+}
