@@ -73,6 +73,15 @@ pub fn is_wholly_requested(finding: Finding, check: Check) -> Bool {
   requested(finding, check) is some(part) and part.amount == finding.difference()
 }
 
+// The credits that are still in time, and have a cent that isn't requested.
+pub fn left_to_ask(check: Check) -> List<Finding> {
+  claim is_permutation(result, check.audit.findings.filter(f => {
+    cents_unrequested(f, check) > 0 and check.terms.rules.is_in_time(f.key.month, check.terms.today)
+  }))
+
+  check.findings_where(f => f.status is :recoverable and not is_wholly_requested(f, check))
+}
+
 // How much between `low` and `high` is covered by any of these requests, whose lowest `due` is
 // first. A cent that several of them cover counts once.
 fn covered(low: Usd, high: Usd, requests: [Request]) -> Usd {

@@ -1,4 +1,4 @@
-// The whole result as a spreadsheet, whose "billed" column adds up to the bills' total.
+// The spreadsheets: the whole result, and the requests to send.
 import csv
 import printf
 import ./check { Check }
@@ -11,8 +11,9 @@ const columns: List<Text> = [
   "deadline", "source", "why", "requested",
 ]
 
-// There's a row for each employee, plan and month, and then one for each unidentified line.
-// `has_requests` is whether any file of requests was given, which adds a last column.
+// There's a row for each employee, plan and month, and then one for each unidentified line, so the
+// "billed" column adds up to the bills' total. `has_requests` is whether any file of requests was
+// given, which adds a last column.
 pub fn text(check: Check, has_requests: Bool) -> Text {
   var out = csv.Writer.for_people(',', line_ending: :lf)
   width = if has_requests { columns.size } else { columns.size - 1 }
@@ -56,6 +57,39 @@ pub fn text(check: Check, has_requests: Bool) -> Text {
       "",
     ]
     add_row(edit out, cells[..width])
+  }
+
+  out.take_text()
+}
+
+const ask_columns: List<Text> = [
+  "sent", "employee", "name", "plan", "coverage_month", "proper_tier", "billed", "due",
+  "already_requested", "credit", "deadline", "source", "why", "closed",
+]
+
+// The requests to send today, which `requests.parse` reads back.
+pub fn asks(check: Check) -> Text {
+  var out = csv.Writer.for_people(',', line_ending: :lf)
+  out.write_row(ask_columns)
+  for finding in credit.left_to_ask(check) {
+    key = finding.key
+    rest = credit.unrequested(finding, check)
+    add_row(edit out, [
+      "{check.terms.today}",
+      key.employee,
+      check.name_of(key.employee),
+      key.plan,
+      "{key.month}",
+      finding.tiers,
+      "{finding.account.billed}",
+      "{finding.due}",
+      "{finding.difference() - rest}",
+      "{rest}",
+      or_blank(finding.deadline),
+      explain.billing(finding, check),
+      explain.enrollment(finding, check),
+      "",
+    ])
   }
 
   out.take_text()

@@ -26,7 +26,8 @@ data Options {
   soon: rules.Count = 30,    // a credit with at most this many days left is about to expire
   chase: rules.Count = 45,   // a request that has waited more than this many days is overdue
   csv: Bool,                 // print every person and month as CSV, in place of the report
-}
+  ask: Bool,                 // print the credit requests to send as CSV, in place of the report
+} where not (ask and csv), "--ask can't be used with --csv"
 
 Options is cli.Cli {
   bills as "BILL",
@@ -74,9 +75,9 @@ fn run(options: Options) -> Text {
 
   has_requests = not options.requests.is_empty()
   thresholds = Thresholds { soon: options.soon, chase: options.chase }
-  if not options.csv { return report.text(checked, thresholds, has_requests) }
+  if not (options.csv or options.ask) { return report.text(checked, thresholds, has_requests) }
   for warning in explain.warnings(checked) { io.print_error("billcheck: warning: {warning}") }
-  export.text(checked, has_requests)
+  if options.ask { export.asks(checked) } else { export.text(checked, has_requests) }
 }
 
 fn main() -> u8 {

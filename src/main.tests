@@ -948,3 +948,53 @@ test "--csv only has the last column with --requests, and then on every row" wit
     expect wider[1..] == plain[1..].map(row => row + [""])
   })
 }
+
+const ask_header = "sent,employee,name,plan,coverage_month,proper_tier,billed,due,"
+  + "already_requested,credit,deadline,source,why,closed\n"
+
+test "--ask writes the recoverable credits, and giving them back leaves none" with scenarios {
+  with_requests(backdated + [cy_hired], autumn_bills, [], () => {
+    result = run_as_of("2027-01-06", "--ask")
+    expect result == CommandResult {
+      stdout: """
+        sent,employee,name,plan,coverage_month,proper_tier,billed,due,already_requested,credit,deadline,source,why,closed
+        2027-01-06,E1,Ann Lee,PPO,2026-11,none,600.00,0.00,0.00,600.00,2027-01-29,"invoice 11, 600.00","terminated 2026-09-18, recorded 2026-12-15",
+        2027-01-06,E1,Ann Lee,PPO,2026-12,none,600.00,0.00,0.00,600.00,2027-03-01,"invoice 12, 600.00","terminated 2026-09-18, recorded 2026-12-15",
+        2027-01-06,E2,Bo Kim,PPO,2026-12,employee,1250.00,600.00,0.00,650.00,2027-03-01,"invoice 12, 1,250.00","Sam Kim dropped 2026-11-20, recorded 2027-01-04",
+
+        """,
+    }
+
+    write_file("asked.csv", result.stdout)
+    expect run_as_of("2027-01-06", "--requests asked.csv --ask")
+      == CommandResult { stdout: ask_header }
+  })
+}
+
+test "--ask asks for the rest of a credit, and again after a request is closed" with scenarios {
+  asked = autumn_requests[1..] + ["2027-01-06,E1,PPO,2027-01,600,0,2027-02-10"]
+  with_requests(backdated + [bo_left], winter_bills, asked, () => {
+    expect run_as_of("2027-03-01", "--requests asked.csv --ask") == CommandResult {
+      stdout: """
+        sent,employee,name,plan,coverage_month,proper_tier,billed,due,already_requested,credit,deadline,source,why,closed
+        2027-03-01,E2,Bo Kim,PPO,2026-12,none,1250.00,0.00,650.00,600.00,2027-03-01,"invoice 12, 1,250.00","terminated 2026-11-30, recorded 2027-02-08",
+        2027-03-01,E1,Ann Lee,PPO,2027-01,none,600.00,0.00,0.00,600.00,2027-04-01,"invoice 13, 600.00","terminated 2026-09-18, recorded 2026-12-15",
+
+        """,
+    }
+  })
+}
+
+test "--ask warns on standard error, and can't be used with --csv" with scenarios {
+  with_requests(backdated, autumn_bills + [autumn_bills[0]], [], () => {
+    result = run_as_of("2028-01-01", "--ask")
+    expect result == CommandResult {
+      stdout: ask_header,
+      stderr: "billcheck: warning: {repeats_warning("10", 1, "bills.csv:8")}\n",
+    }
+
+    both = run_as_of("2027-01-06", "--ask --csv")
+    expect (both.exit_code, both.stdout) == (2, "")
+    expect both.stderr.contains("--ask can't be used with --csv")
+  })
+}
