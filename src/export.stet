@@ -1,10 +1,9 @@
 // The spreadsheets: the whole result, and the requests to send.
-import csv
-import printf
 import ./check { Check }
 import ./credit
 import ./explain
 import ./report { or_blank }
+import ./sheet { add_row }
 
 const columns: List<Text> = [
   "status", "month", "employee", "name", "plan", "proper_tier", "billed", "due", "difference",
@@ -15,7 +14,7 @@ const columns: List<Text> = [
 // "billed" column adds up to the bills' total. `has_requests` is whether any file of requests was
 // given, which adds a last column.
 pub fn text(check: Check, has_requests: Bool) -> Text {
-  var out = csv.Writer.for_people(',', line_ending: :lf)
+  var out = sheet.writer()
   width = if has_requests { columns.size } else { columns.size - 1 }
   out.write_row(columns[..width])
   for finding in check.findings_where(_ => true) {
@@ -69,7 +68,7 @@ const ask_columns: List<Text> = [
 
 // The requests to send today, which `requests.parse` reads back.
 pub fn asks(check: Check) -> Text {
-  var out = csv.Writer.for_people(',', line_ending: :lf)
+  var out = sheet.writer()
   out.write_row(ask_columns)
   for finding in credit.left_to_ask(check) {
     key = finding.key
@@ -93,9 +92,4 @@ pub fn asks(check: Check) -> Text {
   }
 
   out.take_text()
-}
-
-// Cells quote the input files, and may be printed on a terminal.
-fn add_row(edit out: csv.Writer, cells: [Text]) {
-  out.write_row(cells.map(cell => printf.replace_control_chars(cell)))
 }

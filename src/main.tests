@@ -1,5 +1,6 @@
 // These tests run the real main on a simulated machine, which has the files in example/.
 import csv
+import json
 import random
 import server/scenarios { CommandResult, run_command, start_command, write_file }
 import ./audit
@@ -996,5 +997,51 @@ test "--ask warns on standard error, and can't be used with --csv" with scenario
     both = run_as_of("2027-01-06", "--ask --csv")
     expect (both.exit_code, both.stdout) == (2, "")
     expect both.stderr.contains("--ask can't be used with --csv")
+  })
+}
+
+fn quoted(cell: Str) -> Text { "\"{cell.replace("\"", "\"\"")}\"" }
+
+// Returns what --ask prints for these ids, who were billed on this plan, and what it then does
+// when it's given that back.
+fn ask_twice(ids: [Text], plan: Str, amounts: [Str]) -> (Text, CommandResult) {
+  history = ids.map(id => ",2026-01-01,2030-01-01,{quoted(id)},,enroll,{quoted(plan)},,,")
+  bill = ids.flat_map(id => {
+    amounts.map(amount => "12,2026-12,{quoted(id)},,{quoted(plan)},,2026-12,{amount}")
+  })
+
+  write_file("rules.json", samples.rules_json.replace("\"Dental\"", json.encode(Text(plan))))
+  write_file("history.csv", samples.history_csv(history.map(row => row[..])))
+  write_file("bills.csv", samples.bill_csv(bill.map(row => row[..])))
+  asked = run_as_of("2027-01-06", "--ask").stdout
+  write_file("asked.csv", asked)
+  (asked, run_as_of("2027-01-06", "--requests asked.csv --ask"))
+}
+
+test "an id or a plan that --ask marks or replaces is read back" (seed: u32) with scenarios {
+  set_time_limit(120s)
+  with_tool(() => {
+    var rng = random.new(seed)
+    ids = Set.of(List.filled_by(8, _ => worlds.draw_awkward_name(edit rng))).keys()
+    (asked, again) = ask_twice(ids, worlds.draw_awkward_name(edit rng), ["600"])
+    expect csv.rows(asked, ',').size == 1 + ids.size
+    expect again == CommandResult { stdout: ask_header }
+  })
+}
+
+test "a request for more than any one line can charge is read back" with scenarios {
+  with_tool(() => {
+    (asked, again) = ask_twice(["E1"], "Dental", ["1000000000", "0.01"])
+    expect csv.rows(asked, ',')[1][6] == "1000000000.01"
+    expect again == CommandResult { stdout: ask_header }
+  })
+}
+
+test "a request that could be either of two employees' stops the run" with scenarios {
+  with_tool(() => {
+    expect ask_twice(["E\t1", "E\n1"], "Dental", ["600"]).1 == refused(
+      "asked.csv: line 2: \"E\u{fffd}1\" could be any of 2 that differ only in a control character. "
+        + "Rename them"
+    )
   })
 }

@@ -6,14 +6,17 @@ pub type Usd = Decimal(2)
 pub type Amount = Usd where -1_000_000_000 <= it <= 1_000_000_000
 
 // Reads an amount as bills write it, such as 1234.5, -$1,234.50 or ($1,234.50).
-pub fn parse(text: Str) -> Amount? {
+pub fn parse(text: Str) -> Amount? { Amount.of(try parse_sum(text)) }
+
+// The same for a sum of lines, which may be more than any one of them can be.
+pub fn parse_sum(text: Str) -> Usd? {
   (is_credit, unsigned) = split_sign(text)
   (dollars, cents) = unsigned.trim_prefix("$").cut('.')
   if not is_whole_number(dollars) { return none }
   if cents is some(digits) and not is_digits(digits) { return none }
 
   size = try Usd.read("{dollars.replace(",", "")}.{cents else "0"}")
-  Amount.of(if is_credit { -size } else { size })
+  if is_credit { -size } else { size }
 }
 
 pub fn show(amount: Usd) -> Text { amount.text().with_commas() }

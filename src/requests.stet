@@ -47,8 +47,12 @@ pub fn parse(
   today: Date,
 ) -> List<Request> {
   plans = rules.plans()
+  written_ids = employees.keys().group_by(id => sheet.as_written(id))
+  written_plans = plans.keys().group_by(plan => sheet.as_written(plan))
   sheet.rows<Cells>(text, ["closed"]).map(row => {
-    Cells { sent, employee, plan, coverage_month, closed, .. } = row.cells
+    Cells { sent, coverage_month, closed, .. } = row.cells
+    employee = meant_by(row.cells.employee, written_ids, row.line)
+    plan = meant_by(row.cells.plan, written_plans, row.line)
     if not employees.has(employee) {
       fail bad_line(row.line, "the history has no employee with the id \"{employee}\"")
     }
@@ -67,9 +71,20 @@ pub fn parse(
   })
 }
 
+// --ask doesn't write every id and plan as it is, so `written` has them by what it does write.
+fn meant_by(cell: Str, written: Map<Text, List<Text>>, line: Int) -> Text {
+  names = written.get(cell) else return cell
+  [name] = names else fail bad_line(
+    line,
+    "\"{cell}\" could be any of {names.size} that differ only in a control character. Rename them",
+  )
+
+  name
+}
+
 // Returns what was billed, and what was due.
 fn amounts_in(row: Row<Cells>) -> (Usd, Usd) {
-  billed = money.parse(row.cells.billed)
+  billed = money.parse_sum(row.cells.billed)
     else fail bad_line(row.line, "billed, \"{row.cells.billed}\", isn't dollars and cents")
   due = money.parse(row.cells.due) else fail bad_line(
     row.line,

@@ -70,3 +70,10 @@ test "a request asks for at least a cent, and for no more than was billed" {
   expect fault_in("2026-04-01,E1,PPO,2026-02,{each("0,0", "5,5", "5,6", "5,-0.01", "-1,-2")},")
     == "line 3: billed has to be more than due, and due can't be negative"
 }
+
+test "an id that looks like a formula may be given as it is, or as --ask writes it" {
+  rules = sample_rules()
+  employees = history.parse(history_csv([",2026-01-01,2026-01-01,@ann,,enroll,PPO,,,"]), rules)
+  text = requests_csv([good_row.replace("E1", each("@ann", "'@ann"))])
+  expect parse("asked.csv", text, employees, rules, day("2026-04-01"))[0].key.employee == "@ann"
+}

@@ -1,5 +1,6 @@
-// Reads the rows of a CSV file that a person or a spreadsheet wrote.
+// Reads and writes the rows of CSV files, which people and spreadsheets handle too.
 import csv
+import printf
 
 // What's wrong with an input file. The message doesn't name the file.
 pub data BadInput { message: Text }
@@ -38,4 +39,20 @@ fn decode<T: csv.Csv + Owned>(text: Str, optional: [Str]) -> List<Row<T>> {
   }
 
   found
+}
+
+// It puts a ' before anything that a spreadsheet would run as a formula.
+pub fn writer() -> csv.Writer { csv.Writer.for_people(',', line_ending: :lf) }
+
+// Cells quote the input files, and may be printed on a terminal.
+pub fn add_row(edit out: csv.Writer, cells: [Text]) {
+  out.write_row(cells.map(cell => printf.replace_control_chars(cell)))
+}
+
+// What a cell says once it has been written and read again.
+pub fn as_written(cell: Str) -> Text {
+  var out = writer()
+  add_row(edit out, ["", cell])  // A first cell could be taken for a byte-order mark.
+  written = csv.rows(out.take_text(), ',') catch _ { panic("a writer's text is well formed") }
+  written[0][1]
 }

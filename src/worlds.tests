@@ -307,3 +307,9 @@ pub fn draw_repetitive_bill(edit rng: Rng, invoices: [Str]) -> (List<Text>, List
 
   (rows, repeats)
 }
+
+// Returns an id or a plan that a spreadsheet might run, or that can't be printed as it is.
+pub fn draw_awkward_name(edit rng: Rng) -> Text {
+  pieces: List<Str> = ["=", "@", "+", "-", "'", "'", "\"", ",", ";", "1", "a b", "\u{1b}", "\u{a0}"]
+  List.filled_by(1 + rng.below(3), _ => pick(edit rng, pieces)).join("")
+}
