@@ -4,7 +4,7 @@ import json
 import random
 import server/scenarios { CommandResult, run_command, start_command, write_file }
 import ./audit
-import ./model { Account, Member, Verdict, after }
+import ./model { Account, Member, Plea, Verdict, after }
 import ./money
 import ./samples
 import ./worlds { Case, dollars }
@@ -1044,4 +1044,113 @@ test "a request that could be either of two employees' stops the run" with scena
         + "Rename them"
     )
   })
+}
+
+// Draws a world and its requests. The scene gets the arguments that name all of their files.
+fn with_drawn_requests(seed: u32, scene: fn(Case, [Plea], Str)) {
+  case = worlds.draw(seed)
+  var rng = random.new(seed)
+  pleas = worlds.draw_pleas(edit rng, case)
+  with_case(case, () => {
+    write_file("first.csv", worlds.pleas_csv(pleas[..pleas.size / 2]))
+    write_file("second.csv", worlds.pleas_csv(pleas[pleas.size / 2..]))
+    scene(case, pleas, "{case.arguments} --requests first.csv --requests second.csv")
+  })
+}
+
+test "requests only change --csv's status and last column, as the model says" (seed: u32)
+    with scenarios {
+  set_time_limit(120s)
+  with_drawn_requests(seed, (case, pleas, arguments) => {
+    var expected =
+      csv.rows(run_command("{case.arguments} --csv").stdout, ',').map(row => row + [""])
+    expected[0][12] = "requested"
+    for at, verdict in case.world.verdicts(case.story) {
+      cents = verdict.pending(pleas).cents
+      if cents == 0 { continue }
+      expected[at + 1][12] = dollars(cents)
+      if cents == verdict.billed - verdict.due { expected[at + 1][0] = "requested" }
+    }
+
+    expect csv.rows(run_command("{arguments} --csv").stdout, ',') == expected
+  })
+}
+
+test "the report has each overbilled cent once, where the model puts it" (seed: u32)
+    with scenarios {
+  set_time_limit(120s)
+  with_drawn_requests(seed, (case, pleas, arguments) => {
+    today = case.world.today
+    verdicts = case.world.verdicts(case.story)
+
+    // Some request has often waited just this long, or a day more.
+    waits = pleas.map(plea => time.days_between(plea.sent, today))
+    chase = max((waits.first() else 0) - Int(seed % 2), 0)
+    var expected = List<(Text, Text)>()
+    for verdict in verdicts {
+      (title, row) = report_row(verdict, today, case.soon) else continue
+      pending = verdict.pending(pleas)
+      var cells = row.words().map(word => Text(word))
+      if pending.since is some(since) {
+        days = time.days_between(since, today)
+        heading = if days > chase { "Requested and overdue" } else { "Requested and waiting" }
+        expected.push((heading, "{cells[..7].join(" ")} {shown(pending.cents)} {since} {days}"))
+        rest = verdict.billed - verdict.due - pending.cents
+        if rest == 0 { continue }
+        cells[7] = shown(rest)
+      }
+
+      expected.push((title, cells.join(" ")))
+    }
+
+    blocks = blocks_of(run_command("{arguments} --soon {case.soon} --chase {chase}").stdout)
+    all_titles = titles[..2] + ["Requested and overdue", "Requested and waiting"] + titles[2..]
+    for title in all_titles {
+      expect rows_under(title, blocks) == expected.filter(row => row.0 == title).map(row => row.1)
+    }
+
+    sums =
+      all_titles[..7].map(title => rows_under(title, blocks).sum(row => cents_of(word_at(row, 7))))
+    expect blocks[2] == List.filled_by(7, at => "{all_titles[at]} {shown(sums[at])}")
+    expect sums[..5].sum() == verdicts.filter(v => v.is_credit()).sum(v => v.billed - v.due)
+  })
+}
+
+test "--ask has what the model has left, and then there's nothing to ask for" (seed: u32)
+    with scenarios {
+  set_time_limit(120s)
+  with_drawn_requests(seed, (case, pleas, arguments) => {
+    expected = case.world.verdicts(case.story).filter_map(verdict => {
+      Verdict { account, status, tiers, billed, due, deadline } = verdict
+      cents = verdict.pending(pleas).cents
+      if status != "recoverable" or cents == billed - due { return none }
+      who = "{account.worker.id},{account.worker.full_name},{account.plan.title}"
+      amounts = [billed, due, cents, billed - due - cents].map(each => dollars(each)).join(",")
+      "{case.world.today},{who},2026-0{account.month},{tiers},{amounts},{deadline}"
+    })
+
+    asked = run_command("{arguments} --ask").stdout
+    expect csv.rows(asked, ',')[1..].map(row => row[..11].join(",")) == expected
+
+    write_file("asked.csv", asked)
+    again = run_command("{arguments} --requests asked.csv --ask")
+    expect (again.exit_code, again.stdout) == (0, ask_header)
+    expect not again.stderr.contains("asked.csv")
+  })
+}
+
+test "a few drawn worlds have credits that are wholly, partly and not requested" {
+  set_time_limit(120s)
+  var kinds = Set<(Text, Bool, Bool)>()
+  for seed in 0..10 {
+    case = worlds.draw(u32(seed))
+    var rng = random.new(u32(seed))
+    pleas = worlds.draw_pleas(edit rng, case)
+    for verdict in case.world.verdicts(case.story).filter(found => found.is_credit()) {
+      cents = verdict.pending(pleas).cents
+      kinds.add((verdict.status, cents > 0, cents < verdict.billed - verdict.due))
+    }
+  }
+
+  expect kinds.size == 6  // Each is both recoverable and expired.
 }

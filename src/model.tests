@@ -338,3 +338,29 @@ fn World.verdict_on(self, account: Account, story: Story) -> Verdict? {
     deadline,
   }
 }
+
+pub data Plea { account: Account, sent: Date, billed: Int, due: Int, is_closed: Bool }
+
+// A credit's requested cents, and the first day on which any of them was requested.
+pub data Pending { cents: Int = 0, since: Date? = none }
+
+pub fn Verdict.is_credit(self) -> Bool { @status == "recoverable" or @status == "expired" }
+
+// Looks at each cent of the credit in turn.
+pub fn Verdict.pending(self, pleas: [Plea]) -> Pending {
+  var pending = Pending {}
+  counting = pleas.filter(p => p.account == @account and not p.is_closed and p.sent <= @deadline)
+  if not @is_credit() or counting.is_empty() { return pending }
+  for cent in @due + 1..=@billed {
+    var is_covered = false
+    for plea in counting {
+      if cent <= plea.due or cent > plea.billed { continue }
+      is_covered = true
+      pending.since = min(pending.since else plea.sent, plea.sent)
+    }
+
+    if is_covered { pending.cents += 1 }
+  }
+
+  pending
+}

@@ -2,10 +2,12 @@
 import json
 import random { Rng }
 import time { Date }
-import ./model { Account, Act, Charge, Event, Member, Plan, Story, Worker, World, after, months }
+import ./model {
+  Account, Act, Charge, Event, Member, Plan, Plea, Story, Worker, World, after, months,
+}
 import ./money { Usd }
 import ./rules { EndRule, MonthEdge, PartialMonths, Rules, StartRule, Starts }
-import ./samples { bill_csv, day, history_csv, sample_rules }
+import ./samples { bill_csv, day, history_csv, requests_csv, sample_rules }
 
 pub data Case {
   world: World,
@@ -312,4 +314,45 @@ pub fn draw_repetitive_bill(edit rng: Rng, invoices: [Str]) -> (List<Text>, List
 pub fn draw_awkward_name(edit rng: Rng) -> Text {
   pieces: List<Str> = ["=", "@", "+", "-", "'", "'", "\"", ",", ";", "1", "a b", "\u{1b}", "\u{a0}"]
   List.filled_by(1 + rng.below(3), _ => pick(edit rng, pieces)).join("")
+}
+
+// Most requests are for credits, and are sent on or just after the deadline. Their amounts are
+// often at the credit's ends, or a cent away from them.
+pub fn draw_pleas(edit rng: Rng, case: Case) -> List<Plea> {
+  World { rules, today, .. } = case.world
+  verdicts = case.world.verdicts(case.story)
+  var pleas = List<Plea>()
+  for account in months.flat_map(month => model.accounts_in(month)) {
+    verdict = verdicts.first_where(found => found.account == account)
+    if rng.below(if verdict?.is_credit() == true { 1 } else { 6 }) > 0 { continue }
+    (low, high) = (verdict?.due else 0, max(verdict?.billed else 0, 0))
+    ends = [0, low, low, high, high, rng.below(high + 1), rng.below(high + 1), high + 500]
+    deadline = model.deadline_of(account.month, rules)
+    for _ in 0..rng.below(5) {
+      amounts = List
+        .filled_by(2, _ => max(pick(edit rng, ends) + pick(edit rng, [0, 0, 0, 1, -1]), 0))
+        .sorted()
+      pleas.push(Plea {
+        account,
+        sent: min(after(deadline, pick(edit rng, [0, 1, -rng.below(200)])), today),
+        billed: max(amounts[1], amounts[0] + 1),
+        due: amounts[0],
+        is_closed: rng.below(5) == 0,
+      })
+    }
+  }
+
+  rng.shuffle(edit pleas)
+  pleas
+}
+
+pub fn pleas_csv(pleas: [Plea]) -> Text {
+  rows = pleas.map(plea => {
+    Plea { account, sent, billed, due, is_closed } = plea
+    closed: Text = if is_closed { "{sent}" } else { "" }
+    what = "{account.worker.id},{account.plan.title},2026-0{account.month}"
+    "{sent},{what},{dollars(billed)},{dollars(due)},{closed}"
+  })
+
+  requests_csv(rows.map(row => row[..]))
 }
