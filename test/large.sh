@@ -56,6 +56,25 @@ grep -q '^Credits beyond the lookback limit  *600,000.00$' report
 check --csv > all.csv
 test "$(wc -l < all.csv)" -eq 480001
 
+# The 4,000 recoverable credits are asked for, and then there's nothing left.
+check --ask > asked.csv
+test "$(wc -l < asked.csv)" -eq 4001
+check --requests asked.csv --ask > again.csv
+test "$(wc -l < again.csv)" -eq 1
+
+# One expired credit was also requested in time, by 200,000 requests that overlap and leave a cent.
+awk 'BEGIN {
+  print "sent,employee,plan,coverage_month,billed,due"
+  for (n = 0; n < 200000; n++) {
+    cents = 1 + n * 7919 % 9998
+    printf "2026-09-01,E0,A,2026-08,%.2f,%.2f\n", (cents + 2) / 100, cents / 100
+  }
+}' > many.csv
+check --requests asked.csv --requests many.csv > report
+grep -q '^Requested and overdue  *99.99$' report
+grep -q '^Requested and waiting  *400,000.00$' report
+grep -q '^Credits beyond the lookback limit  *599,900.01$' report
+
 # The last invoice is pasted twice. Its 22,000 lines add 1,800,000.
 grep '^23,' bills.csv > pasted
 cat pasted >> bills.csv
