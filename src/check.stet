@@ -26,7 +26,20 @@ pub type Check {
   claim every f in @audit.findings {
     audit.has_right_status(f, @terms.months.has(f.key.month), @terms.rules, @terms.today)
   }
-  claim identical(@requests_by_key, @requests.group_by(request => request.key))
+  claim is_index_of(@requests_by_key, @requests)
+
+spec fn is_index_of(by_key: Map<Key, List<Request>>, requests: [Request]) -> Bool {
+  every key: Key {
+    own = requests.filter(request => request.key == key)
+    if by_key.get(key) is some(found) { found == own } else { own.is_empty() }
+  }
+}
+
+fn index_by_key(requests: [Request]) -> Map<Key, List<Request>> {
+  claim is_index_of(result, requests)
+
+  requests.group_by(request => request.key)
+}
 
 // All that the bills charge for this employee, plan and month, less all that they credit.
 spec fn cents_on_bills(
@@ -109,7 +122,7 @@ pub fn run(
   terms = Terms { dues: premium.dues(roster, months, rules), months, rules, today }
   postings = identify.postings(bills.lines, employees, terms.rules)
   proof postings_follow_lines(postings, bills.lines, employees, terms.rules)
-  requests_by_key = requests.group_by(request => request.key)
+  requests_by_key = index_by_key(requests)
   Check {
     audit: audit.run(postings, terms),
     terms,

@@ -36,6 +36,8 @@ pub spec fn cents_requested(finding: Finding, check: Check) -> Int {
 }
 
 pub spec fn cents_unrequested(finding: Finding, check: Check) -> Int {
+  claim result + cents_requested(finding, check) == cents_of(finding, check).size
+
   cents_of(finding, check).count(cent => not is_requested(cent, finding, check))
 }
 
@@ -50,14 +52,70 @@ pub fn requested(finding: Finding, check: Check) -> Requested? {
 
   Finding { key, account, due, .. } = finding
   if account.billed <= due or not check.terms.months.has(key.month) { return none }
-  covering = check.requests_for(key).filter(request => {
-    request.is_open
-      and not request.is_late(check.terms.rules)
-      and max(request.due, due) < min(request.billed, account.billed)
-  })
-
+  covering = covering_requests(finding, check)
+  proof counts_alike(finding, check, covering)
   since = try covering.map(request => request.sent).min()
-  Requested { amount: covered(due, account.billed, covering.sorted_by(r => r.due.units)), since }
+  Requested { amount: covered(due, account.billed, covering), since }
+}
+
+// The requests that count for some of a credit, with the lowest `due` first.
+fn covering_requests(finding: Finding, check: Check) -> List<Request> {
+  proved require check.terms.months.has(finding.key.month)
+  claim are_covering(result, finding, check)
+  claim every i, a in result {
+    every j, b in result { j < i or a.due <= b.due }
+  }
+
+  Finding { key, account, due, .. } = finding
+  prove every r in check.requests {
+    asks_for_some(r, finding, check)
+      == (r.key == key
+        and r.is_open
+        and check.terms.rules.is_in_time(key.month, r.sent)
+        and max(r.due, due) < min(r.billed, account.billed))
+  } by {
+    asks_if_overlaps(r, finding, check)
+  }
+
+  check.requests_for(key)
+    .filter(request => {
+      request.is_open
+        and not request.is_late(check.terms.rules)
+        and max(request.due, due) < min(request.billed, account.billed)
+    })
+    .sorted_by(request => request.due.units)
+}
+
+spec fn are_covering(covering: [Request], finding: Finding, check: Check) -> Bool {
+  (every r in covering { check.requests.has(r) and asks_for_some(r, finding, check) })
+    and every r in check.requests { covering.has(r) or not asks_for_some(r, finding, check) }
+}
+
+// If a request asks for any cent of a credit, it asks for the lowest one that they share.
+proof fn asks_if_overlaps(request: Request, finding: Finding, check: Check) {
+  require check.terms.months.has(finding.key.month)
+
+  spec first = max(request.due.units, finding.due.units)
+  claim asks_for_some(request, finding, check)
+    == (first < finding.account.billed.units and asks_for(request, first, finding, check))
+
+  prove if first < finding.account.billed.units {
+    cents_of(finding, check)[first - finding.due.units] == first
+  }
+}
+
+proof fn counts_alike(finding: Finding, check: Check, covering: [Request]) {
+  require check.terms.months.has(finding.key.month), are_covering(covering, finding, check)
+  claim cents_requested(finding, check)
+    == count_covered(finding.due.units, finding.account.billed.units, covering)
+  claim (cents_requested(finding, check) == 0) == covering.is_empty()
+
+  prove every cent in cents_of(finding, check) {
+    is_requested(cent, finding, check) == is_covered(cent, covering)
+  }
+
+  count_range(cents_of(finding, check), cent => is_requested(cent, finding, check))
+  prove if not covering.is_empty() { asks_for_some(covering[0], finding, check) }
 }
 
 // What's left of a credit, which is recoverable or expired.
@@ -82,18 +140,79 @@ pub fn left_to_ask(check: Check) -> List<Finding> {
   check.findings_where(f => f.status is :recoverable and not is_wholly_requested(f, check))
 }
 
+// If each credit that was left to ask for has since been requested as --ask writes it, and nothing
+// else has changed, there are none left.
+pub proof fn asking_leaves_nothing(before: Check, after: Check) {
+  require identical(after.audit, before.audit), identical(after.terms, before.terms)
+  require every request in before.requests { after.requests.has(request) }
+  require every f in left_to_ask(before) {
+    any r in after.requests {
+      r.key == f.key
+        and r.is_open
+        and r.sent == before.terms.today
+        and r.billed == f.account.billed
+        and r.due == f.due
+    }
+  }
+
+  claim left_to_ask(after).is_empty()
+
+  prove every f in after.audit.findings {
+    if after.terms.rules.is_in_time(f.key.month, after.terms.today) {
+      cents_unrequested(f, after) == 0
+    }
+  } by {
+    count_range(cents_of(f, before), cent => not is_requested(cent, f, before))
+    count_range(cents_of(f, after), cent => not is_requested(cent, f, after))
+    prove if cents_unrequested(f, before) > 0 { left_to_ask(before).has(f) }
+    prove every cent in cents_of(f, after) { is_requested(cent, f, after) }
+  }
+}
+
 // How much between `low` and `high` is covered by any of these requests, whose lowest `due` is
 // first. A cent that several of them cover counts once.
 fn covered(low: Usd, high: Usd, requests: [Request]) -> Usd {
+  proved require low <= high
+  proved require every i, a in requests {
+    every j, b in requests { j < i or a.due <= b.due }
+  }
+
+  claim result.units == count_covered(low.units, high.units, requests)
+
   var total: Usd = 0, reached = low
-  for request in requests {
+  for at, request in requests {
+    invariant low <= reached <= high
+    invariant total.units == count_covered(low.units, reached.units, requests)
+    invariant every done in requests[..at] { min(done.billed, high) <= max(done.due, reached) }
+
     from = max(request.due, reached)
     to = min(request.billed, high)
     if from < to {
+      proof count_run(low.units, reached.units, from.units, requests, false)
+      proof count_run(low.units, from.units, to.units, requests, true)
       total += to - from
       reached = to
     }
   }
 
+  proof count_run(low.units, reached.units, high.units, requests, false)
   total
+}
+
+spec fn is_covered(cent: Int, requests: [Request]) -> Bool {
+  any request in requests { request.due.units <= cent < request.billed.units }
+}
+
+spec fn count_covered(low: Int, high: Int, requests: [Request]) -> Int {
+  range_list(low, high).count(cent => is_covered(cent, requests))
+}
+
+// A run of cents that are all covered adds its length, and one that's all uncovered adds nothing.
+proof fn count_run(low: Int, from: Int, to: Int, requests: [Request], is_in: Bool) {
+  require low <= from <= to
+  require every cent in from..to { is_covered(cent, requests) == is_in }
+  claim count_covered(low, to, requests)
+    == count_covered(low, from, requests) + if is_in { to - from } else { 0 }
+
+  range_list_join(low, from, to)
 }

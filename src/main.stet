@@ -21,7 +21,7 @@ data Options {
   bills: Files,              // the insurer's bills (CSV)
   history: cli.File,         // the enrollment history (CSV)
   rules: cli.File,           // the insurer's rates and rules (JSON)
-  requests: List<cli.File>,  // credit requests that have been sent (CSV), in any number of files
+  requests: List<cli.File>,  // credit requests that have been sent (CSV)
   today: Date?,              // count deadlines from this day, and not from the real one
   soon: rules.Count = 30,    // a credit with at most this many days left is about to expire
   chase: rules.Count = 45,   // a request that has waited more than this many days is overdue

@@ -105,6 +105,29 @@ pub fn listings(check: Check, thresholds: Thresholds) -> List<Listing> {
   Section.all.map(section => listing_of(section, check, thresholds))
 }
 
+// The harm to rule out is being told to claim again, or that it's too late, after asking for all of
+// a credit in time. So is being told to wait, when nothing that could be paid was asked for.
+pub proof fn requests_are_heeded(
+  check: Check,
+  thresholds: Thresholds,
+  listing: Listing,
+  f: Finding,
+) {
+  require listings(check, thresholds).has(listing), listing.findings.has(f)
+
+  spec live = check.requests.filter(
+    r => r.key == f.key and r.is_open and check.terms.rules.is_in_time(r.key.month, r.sent)
+  )
+  claim if listing.is_of_requested() { not live.is_empty() }
+  claim if listing.is_of_rest() {
+    every r in live { r.due > f.due or r.billed < f.account.billed }
+  }
+
+  prove belongs_in(listing.section, f, check, thresholds)
+  count_range(credit.cents_of(f, check), cent => credit.is_requested(cent, f, check))
+  count_range(credit.cents_of(f, check), cent => not credit.is_requested(cent, f, check))
+}
+
 pub fn totals(check: Check) -> Totals {
   claim result.assigned.units == check.audit.findings.sum(f => f.account.billed.units)
   claim result.billed.units == cents_in(check.postings)
@@ -141,6 +164,11 @@ fn is_under(section: Section, finding: Finding, check: Check, thresholds: Thresh
 
 // The amount that's shown for a finding. A partly requested credit has one in each of two sections.
 pub fn amount_under(section: Section, finding: Finding, check: Check) -> Usd {
+  claim if section is not :expiring | :recoverable | :expired
+      or cents_unrequested(finding, check) > 0 {
+    result.units == cents_under(section, finding, check)
+  }
+
   match section {
     :overdue | :waiting => credit.requested(finding, check)?.amount else 0
     :expiring | :recoverable | :expired => credit.unrequested(finding, check)
