@@ -114,7 +114,6 @@ proof fn counts_alike(finding: Finding, check: Check, covering: [Request]) {
     is_requested(cent, finding, check) == is_covered(cent, covering)
   }
 
-  count_range(cents_of(finding, check), cent => is_requested(cent, finding, check))
   prove if not covering.is_empty() { asks_for_some(covering[0], finding, check) }
 }
 
@@ -163,7 +162,6 @@ pub proof fn asking_leaves_nothing(before: Check, after: Check) {
     }
   } by {
     count_range(cents_of(f, before), cent => not is_requested(cent, f, before))
-    count_range(cents_of(f, after), cent => not is_requested(cent, f, after))
     prove if cents_unrequested(f, before) > 0 { left_to_ask(before).has(f) }
     prove every cent in cents_of(f, after) { is_requested(cent, f, after) }
   }
@@ -181,7 +179,6 @@ fn covered(low: Usd, high: Usd, requests: [Request]) -> Usd {
 
   var total: Usd = 0, reached = low
   for at, request in requests {
-    invariant low <= reached <= high
     invariant total.units == count_covered(low.units, reached.units, requests)
     invariant every done in requests[..at] { min(done.billed, high) <= max(done.due, reached) }
 
@@ -213,6 +210,4 @@ proof fn count_run(low: Int, from: Int, to: Int, requests: [Request], is_in: Boo
   require every cent in from..to { is_covered(cent, requests) == is_in }
   claim count_covered(low, to, requests)
     == count_covered(low, from, requests) + if is_in { to - from } else { 0 }
-
-  range_list_join(low, from, to)
 }
