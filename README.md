@@ -3,7 +3,7 @@
 `billcheck` compares an insurer's monthly bills with an employer's enrollment history. It works out
 each employee's proper tier and premium, nets every correction against the month it concerns, and
 lists overbilling with the deadline for each credit, people missing from coverage, and whatever it
-couldn't identify.
+couldn't identify. It also writes your credit requests, and follows them until they're paid.
 
     stet build
     cd example
@@ -16,9 +16,41 @@ latest, since any of them may hold a correction.
 - `--soon DAYS` says how near a deadline is "about to expire". It's 30 by default.
 - `--csv` prints a row for every employee, plan and month, and for every unidentified line. Its
   `billed` column adds up to the bills' total. Warnings then go to standard error.
+- `--ask` prints the credit requests to send, as CSV. Warnings go to standard error here too, and it
+  can't be used with `--csv`.
+- `--requests FILE` reads requests that you've sent. It may be given several times.
+- `--chase DAYS` says how long a request may wait before it's overdue. It's 45 by default.
 
 It exits with 0 if it made a report, whatever that found, 2 for bad input, and 3 if output was lost.
 A closed pipe, as with `| head`, ends it quietly with 141.
+
+## Asking for credits
+    billcheck --rules rules.json --history history.csv --ask bill-*.csv > asked-01.csv
+    billcheck --rules rules.json --history history.csv --requests asked-01.csv bill-*.csv
+
+`--ask` has a row for each month's credit that's still recoverable and not wholly requested. `sent`
+is today, and `credit` is the part that isn't requested yet. Send the file, keep it, and give it to
+every later run with `--requests`. Save each `--ask` under a new name, since `>` empties a file
+before it's read.
+
+A request counts if it's open and was sent on or before its month's deadline. It covers the cents
+between its own `due` and `billed`, for its employee, plan and month. The part of a credit that any
+such request covers is requested, even after the deadline. The rest is recoverable or expired.
+
+So requests overlap, and never add up. Say you asked for 1,250 down to 600, and were paid. If nothing
+turns out to be due, the remaining 600 isn't requested.
+
+There's one limit to know of: a credit that's paid and then charged again shows as still requested.
+Close the old request, and it can be asked for again until its deadline.
+
+With `--requests`:
+- The report has two more sections, "Requested and overdue" and "Requested and waiting". The wait is
+  from the earliest request that counts for some of the credit. A partly requested credit is in two
+  sections, each with its own part.
+- Each listed finding has a note of its requests, marked "(closed)" or "(late)" if they don't count.
+- `--csv` has a last column, `requested`. A wholly requested credit has the status `requested`.
+- An open request gets a warning, after all the others, if its month's bill wasn't given, or if more
+  is now due than it says.
 
 ## The files
 CSV files are UTF-8, with a header. Columns may be in any order and case, and others are ignored.
@@ -42,8 +74,19 @@ first. An invoice that really bills two months needs a different number for each
 
 A line is a repeat if an earlier line of its invoice has the same amount, and the same employee,
 name, plan, tier and coverage month as written. It may be a real double charge, so it's counted.
-Each invoice with repeats gets one warning, after the others, with their number and the first one's
-place.
+Each invoice with repeats gets one warning, with their number and the first one's place. Only the
+warnings about requests come later.
+
+### Requests
+What `--ask` printed will do, or you can write your own. A file may have no rows.
+
+| Column | Holds |
+|-|-|
+| `sent` | The day that it was sent, which can't be after today. |
+| `employee`, `plan` | The id in the history, and the plan's name in the rules. |
+| `coverage_month` | The month that the credit is for. |
+| `billed`, `due` | What was billed and due when you asked. `billed` is more, and `due` is at least 0. |
+| `closed` | Optional. The day that it was refused, withdrawn or done with. Without one, it's open. |
 
 ### History
 Each row is one change, in any order. It needs `recorded` (when it was entered), `effective` (when
@@ -94,8 +137,9 @@ See [example/rules.json](example/rules.json). Only `child_age_limit` and `employ
 | `rates` | For each `plan`, and `from` each month, the premiums for `employee`, `employee_spouse`, `employee_children` and `family`. Add `employee_child` if one child costs less than several. |
 
 ## What's proved, and what's only tested
-The proofs start from what has been read: the bills' lines, the rules, and each person's first and
-last days on each plan. They end at the report's sections and totals, before those are printed.
+The proofs start from what has been read: the bills' lines, the rules, the requests, and each
+person's first and last days on each plan. They end at the report's sections and totals, and the
+credits to ask for, before those are printed.
 
 Proved, for any of those inputs:
 - Every cent on the bills is in exactly one finding for an employee, plan and month, or is
@@ -117,13 +161,19 @@ Proved, for any of those inputs:
   missing.
 - A credit is exactly what was billed less what was due, and is never more than was billed. A month
   whose corrections bring it to what was due isn't claimed.
-- A finding's deadline is the last day that the lookback allows for its coverage month. A credit is
-  recoverable up to and including that day, and expired after it.
-- Each credit is in exactly one of "about to expire", "other recoverable" and "beyond the lookback
-  limit", as its deadline says, and nothing else is in those. Their totals add up to all that was
-  overbilled in the months that are judged.
-- Each section's total is the sum of its findings, and what's assigned and what's unidentified add
-  up to the total billed.
+- A finding's deadline is the last day that the lookback allows for its coverage month. What isn't
+  requested of a credit is recoverable up to and including that day, and expired after it.
+- A cent of a credit is requested just if an open request that was sent in time covers it. It counts
+  once, however many do. No request changes what's billed or due.
+- What's requested of a credit is in exactly one of "overdue" and "waiting", as the earliest request
+  for any of it says. The rest is in exactly one of "about to expire", "other recoverable" and
+  "beyond the lookback limit", as its deadline says. Nothing else is in those five, and their totals
+  add up to all that was overbilled in the months that are judged.
+- The credits to ask for are just those that are in time and have a cent that isn't requested. Once
+  each has a request from today, with its billed and due, there are none. That `--ask` prints such
+  requests, and that they read back the same, is only tested.
+- Each section's total is the sum of its findings' parts, and what's assigned and what's unidentified
+  add up to the total billed.
 
 Only tested:
 - Reading the files and the options, and passing them to the check.
@@ -131,7 +181,7 @@ Only tested:
   changes, overruled enrollments, the waiting period, the age limit and refusing a contradiction.
   Of that, only the dates that the `starts` and `ends` rules give are proved.
 - Whether a month that comes out right is listed as settled by a correction.
-- Printing the report and the CSV, with their tiers, notes and warnings, and an unidentified line's
+- Printing the report and the CSVs, with their tiers, notes and warnings, and an unidentified line's
   reason and deadline.
 
 These have example tests. The whole command is also run on generated files, with three employees,
@@ -143,6 +193,12 @@ change lost, repeated or added is refused just if it contradicts itself. Generat
 repeat, or nearly do, check the warnings about them. Which change a note picks, and its list of
 invoices, only have example tests.
 
-Half a million bill lines take about 2 seconds and 700 MB, or 5 seconds with `--csv`.
+Generated requests are compared with a model that looks at each cent, in the report, `--csv` and
+`--ask`, whose output is then given back. That round trip is also tried on ids and plans that look
+like formulas or have control characters. The notes and warnings about requests only have example
+tests.
+
+Half a million bill lines take about 2 seconds and 700 MB, or 5 seconds with `--csv`. With a
+request for every line, they take about 7 seconds and 1.1 GB.
 
 Checked at run time: totals never overflow silently.

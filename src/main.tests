@@ -1154,3 +1154,13 @@ test "a few drawn worlds have credits that are wholly, partly and not requested"
 
   expect kinds.size == 6  // Each is both recoverable and expired.
 }
+
+test "a credit that's paid and then charged again is requested until that's closed" with scenarios {
+  again: List<Str> = ["13,2027-01,E2,,PPO,,2026-12,-650", "14,2027-02,E2,,PPO,,2026-12,650"]
+  with_requests(backdated, autumn_bills[5..] + again, autumn_requests[2..], () => {
+    expect december_rows("Requested and waiting", "2027-02-20") == ["650.00 2027-01-06 45"]
+
+    write_file("asked.csv", samples.requests_csv([autumn_requests[2] + "2027-01-20"]))
+    expect december_rows("Credits about to expire", "2027-02-20") == ["650.00 2027-03-01 9"]
+  })
+}
