@@ -1,8 +1,12 @@
 # Notes
 
 ## Open questions
-- Whose is a request if two employees' ids, or two plans, differ only in a control character? `--ask`
-  prints them alike, so giving such a row back stops the run. A guess could hide someone's credit.
+- Which months get the odd cents when a range's amount doesn't divide equally? None may be lost, so
+  the earliest get one each, for a charge and a credit alike. An insurer that puts them elsewhere
+  leaves months that are a cent or so out.
+- Does a range of one month have a deadline if its employee or plan can't be identified? Such a range
+  is "that month alone", but an unidentified range has "no deadline". It's listed as that month, with
+  its deadline, since a hidden deadline could lose a credit.
 
 ## Rules that must always hold
 1. Every cent I was billed is assigned to exactly one person and coverage month, or is listed as
@@ -23,12 +27,17 @@
 11. A cent that an open, timely request covers is never shown as expired, and no other cent is shown
     as requested.
 12. If I give back what `--ask` printed, with the same other inputs, there's nothing left to ask for.
+13. A month's share of a range counts just as a line of that amount would, for that month and on the
+    same bill. It has that month's deadline.
 
 ## Other rules
 - The lookback runs from the coverage month, and not from the bill that made the charge. So a late
   charge for an old month can already be past its deadline.
 - Someone who is billed, but is nowhere in the history, is listed as unidentified and isn't claimed.
-- One correction for several months is unidentified until it's split into a line for each month.
+- A line for a range of 1 to 12 months is shared equally among them. Any other line for several
+  months is unidentified until it's split into a line for each month.
+- Wherever a finding's invoices are listed, a share is followed by its whole line, after any tier.
+- A range whose employee or plan can't be identified is listed as one whole line, with no deadline.
 - Only months whose own bill was given are judged. Lines for any other month are still assigned,
   and are listed as not checked, with their deadline. That includes a late charge for someone who
   had left, which isn't claimed or shown as about to expire.
@@ -79,6 +88,8 @@
 - Any date under `closed` closes a request, even one that's after today or before `sent`.
 - A request may give an id or a plan as `--ask` prints it, with the `'` that stops a spreadsheet from
   running it as a formula, or with U+FFFD for a control character.
+- A request stops the run if it could be for either of two ids, or two plans, that differ only in a
+  control character. That's so even if `--ask` printed it.
 - A request for a month that's correct, or that has no finding, isn't listed. It can still get a
   warning.
 - In `--csv`, a partly requested credit keeps its status, and `difference` is still the whole credit.
