@@ -52,3 +52,20 @@ test "someone who is on no bill is missing" {
 test "a month whose bill wasn't given isn't judged" {
   expect findings([january, ("2026-01", "2025-12", 500)])[0] == "2025-12 unchecked 500.00"
 }
+
+test "each share of a range is judged in its own month, by that month's deadline" {
+  expect findings([("2026-02", "2025-12 to 2026-03", 2000)], "2026-04-30") == [
+    "2025-12 unchecked 500.00",
+    "2026-01 settled 0.00",
+    "2026-02 expired 500.00",
+    "2026-03 recoverable 500.00",
+  ]
+}
+
+test "a credit for a range undoes a charge for it, to the cent" {
+  range = "2026-01 to 2026-03"
+  expect findings([january, ("2026-02", range, 100)])
+    == ["2026-01 recoverable 33.34", "2026-02 recoverable 33.33", "2026-03 recoverable 33.33"]
+  expect findings([january, ("2026-02", range, 100), ("2026-03", range, -100)])
+    == ["2026-01 settled 0.00", "2026-02 settled 0.00", "2026-03 settled 0.00"]
+}

@@ -6,6 +6,7 @@ import ./coverage { Overruled, Roster }
 import ./history { Employee }
 import ./identify { concerns }
 import ./ledger { Key, Posting, cents_billed, cents_in }
+import ./period
 import ./premium
 import ./requests { Request }
 import ./rules { Rules }
@@ -48,7 +49,16 @@ spec fn cents_on_bills(
   employees: Map<Text, Employee>,
   rules: Rules,
 ) -> Int {
-  lines.sum(line => if concerns(line, key, employees, rules) { line.amount.units } else { 0 })
+  lines.sum(line => if concerns(line, key, employees, rules) {
+    share_of(line, key.month)
+  } else {
+    0
+  })
+}
+
+spec fn share_of(line: Line, month: YearMonth) -> Int {
+  months = period.parse(line.coverage_month) else return 0
+  months.cents_for(line.amount.units, month)
 }
 
 spec fn concerns_nothing(line: Line, employees: Map<Text, Employee>, rules: Rules) -> Bool {
@@ -97,7 +107,7 @@ pub fn run(
 
   claim if succeeds { result.audit.findings.all_distinct(f => f.key) }
 
-  // Each finding nets its own lines from all the bills, and is judged just if its bill was given.
+  // Each finding nets its own shares from all the bills, and is judged just if its bill was given.
   claim if succeeds {
     every f in result.audit.findings {
       f.account.billed.units == cents_on_bills(bills.lines, f.key, employees, rules)

@@ -1,9 +1,9 @@
-// Decides which employee, plan and month a line of a bill is for.
-import time { YearMonth }
+// Decides which employee, plan and months a line of a bill is for.
 import ./bills { Line }
 import ./history { Employee }
 import ./ledger { Key, Posting, Reason, Target }
 import ./names { name_key }
+import ./period
 import ./rules { Rules }
 
 // Employees' ids, by the `name_key` of each name that they've had.
@@ -24,7 +24,7 @@ spec fn is_called(id: Text, key: Text, employees: Map<Text, Employee>) -> Bool {
   employees.get(id) is some(employee) and any name in employee.names { name_key(name) == key }
 }
 
-// A line counts against the employee, plan and coverage month that it names, and not its bill's
+// A line counts against the employee, plan and coverage months that it names, and not its bill's
 // month.
 pub spec fn concerns(line: Line, key: Key, employees: Map<Text, Employee>, rules: Rules) -> Bool {
   opaque
@@ -32,11 +32,12 @@ pub spec fn concerns(line: Line, key: Key, employees: Map<Text, Employee>, rules
   mentions_only(line, key.employee, employees)
     and key.plan == line.plan
     and rules.rates.any(rates => rates.plan == line.plan)
-    and YearMonth.parse(line.coverage_month) == key.month
+    and period.parse(line.coverage_month) is some(months)
+    and months.has(key.month)
 }
 
-// A line goes to the account that it concerns, and is only unidentified if there's none. Even then
-// it keeps its employee, if that much is known, so that the report can warn of it.
+// A line goes to the accounts that it concerns, and is only unidentified if there are none. Even
+// then it keeps its employee, if that much is known, so that the report can warn of it.
 pub spec fn is_right_target(
   line: Line,
   target: Target,
@@ -44,7 +45,11 @@ pub spec fn is_right_target(
   rules: Rules,
 ) -> Bool {
   match target {
-    :account(key) => concerns(line, key, employees, rules)
+    :accounts(employee, plan, months) => period.parse(line.coverage_month) == months
+      and every key: Key {
+        concerns(line, key, employees, rules)
+          == (key.employee == employee and key.plan == plan and months.has(key.month))
+      }
     :unidentified(_, known) => (every key: Key { not concerns(line, key, employees, rules) })
       and every id: Text { (known == id) == mentions_only(line, id, employees) }
   }
@@ -117,8 +122,8 @@ fn target_of(
   }
 
   if not rules.has_plan(line.plan) { return :unidentified(:unknown_plan, employee) }
-  month = YearMonth.parse(line.coverage_month) else return :unidentified(:no_month, employee)
-  :account(Key { employee, plan: line.plan, month })
+  months = period.parse(line.coverage_month) else return :unidentified(:no_month, employee)
+  :accounts(employee, line.plan, months)
 }
 
 // A name is only used if there's no id. An unknown id may well be a namesake's.

@@ -1,5 +1,5 @@
 import ./history
-import ./samples { bill_lines, history_csv, month, sample_rules }
+import ./samples { bill_lines, history_csv, months, sample_rules }
 
 // The cells are "employee,name,plan,tier,coverage_month".
 fn target(cells: Str) -> Target {
@@ -16,8 +16,9 @@ fn target(cells: Str) -> Target {
 
 test "a line is matched by id, or without one, by any name that the employee has had" {
   who = each("E1,", "E1,Bo Kim", ",ann  cruz", ",\"LEE, ANN\"")
-  expect target("{who},PPO,,2026-01")
-    == :account(Key { employee: "E1", plan: "PPO", month: month("2026-01") })
+  expect target("{who},PPO,,2026-01") == :accounts("E1", "PPO", months("2026-01", "2026-01"))
+  expect target("{who},PPO,,2026-01 to 2026-02")
+    == :accounts("E1", "PPO", months("2026-01", "2026-02"))
 }
 
 test "nothing is guessed" {
@@ -26,5 +27,5 @@ test "nothing is guessed" {
     == :unidentified(:unknown_employee, none)
   expect target(",Bo Kim,PPO,,2026-01") == :unidentified(:shared_name, none)
   expect target("E2,,Life,,2026-01") == :unidentified(:unknown_plan, "E2")
-  expect target(each("E2,,PPO,,", "E2,,PPO,,2026-01 to 2026-02")) == :unidentified(:no_month, "E2")
+  expect target(each("E2,,PPO,,", "E2,,PPO,,2026-02 to 2026-01")) == :unidentified(:no_month, "E2")
 }

@@ -2,6 +2,7 @@
 import time { YearMonth }
 import ./bills { Line }
 import ./money { Usd }
+import ./period { Period }
 
 pub data Key { employee: Text, plan: Text, month: YearMonth }
 
@@ -13,19 +14,28 @@ pub table Reason   | message: Str {
   no_month         | "no single coverage month"
 }
 
-// A line that's unidentified may still be known to be a certain employee's.
-pub type Target = account(Key) | unidentified(reason: Reason, employee: Text?)
+// A line goes to an account for each of its months. One that's unidentified may still be known to
+// be a certain employee's.
+pub type Target =
+  | accounts(employee: Text, plan: Text, months: Period)
+  | unidentified(reason: Reason, employee: Text?)
 
 pub data Posting { line: Line, target: Target }
 
-// `postings` has the positions of the postings that make up `billed`.
+// `postings` has the positions of the postings whose shares make up `billed`.
 pub data Account { billed: Usd = 0, postings: List<Int> = [] }
 
 pub data Ledger { accounts: Map<Key, Account> = Map(), unidentified: List<Posting> = [] }
 
 // All that was charged for this person, plan and month, less all that was credited, on any bill.
 pub spec fn cents_billed(postings: [Posting], key: Key) -> Int {
-  postings.sum(p => if p.target is :account(own) and own == key { p.line.amount.units } else { 0 })
+  postings.sum(p => p.cents_for(key))
+}
+
+pub spec fn Posting.cents_for(self, key: Key) -> Int {
+  :accounts(employee, plan, months) = @target else return 0
+  if employee != key.employee or plan != key.plan { return 0 }
+  months.cents_for(@line.amount.units, key.month)
 }
 
 pub spec fn cents_in(postings: [Posting]) -> Int { postings.sum(p => p.line.amount.units) }
@@ -35,7 +45,7 @@ pub fn net(postings: [Posting], covered: [Key]) -> Ledger {
   // No cent is lost or counted twice.
   claim result.cents() == cents_in(postings)
 
-  // Each account has all of its own lines, and no others.
+  // Each account has its share of all of its own lines, and of no others.
   claim every key: Key { result.cents_for(key) == cents_billed(postings, key) }
   claim result.unidentified == postings.filter(p => p.target is :unidentified(_, _))
   claim every key in covered { result.accounts.has(key) }
@@ -46,9 +56,9 @@ pub fn net(postings: [Posting], covered: [Key]) -> Ledger {
     invariant every key: Key { ledger.cents_for(key) == cents_billed(postings[..at], key) }
 
     match posting.target {
-      :account(key) => {
-        edit account = ledger.accounts.get_or_insert(key, Account {})
-        account.billed += posting.line.amount
+      :accounts(employee, plan, months) => for month in months.first.through(months.last) {
+        edit account = ledger.accounts.get_or_insert(Key { employee, plan, month }, Account {})
+        account.billed += months.share(posting.line.amount, month)
         account.postings.push(at)
       }
       :unidentified(_, _) => ledger.unidentified.push(posting)

@@ -1,4 +1,4 @@
-import ./samples { bill_lines, month }
+import ./samples { bill_lines, month, months }
 
 test "a correction is netted against its own month, and a fee is kept apart" {
   [charge, credit, fee] = bill_lines([
@@ -9,8 +9,8 @@ test "a correction is netted against its own month, and a fee is kept apart" {
   january = Key { employee: "E1", plan: "PPO", month: month("2026-01") }
   february = Key { ..january, month: month("2026-02") }
   postings: List<Posting> = [
-    Posting { line: charge, target: :account(january) },
-    Posting { line: credit, target: :account(january) },
+    Posting { line: charge, target: :accounts("E1", "PPO", months("2026-01", "2026-01")) },
+    Posting { line: credit, target: :accounts("E1", "PPO", months("2026-01", "2026-01")) },
     Posting { line: fee, target: :unidentified(:nobody_named, none) },
   ]
 

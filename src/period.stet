@@ -19,9 +19,19 @@ pub fn parse(text: Str) -> Period? {
 
 pub fn Period.size(self) -> Int { @first.months_until(@last) + 1 }
 
+pub spec fn Period.has(self, month: YearMonth) -> Bool { @first <= month <= @last }
+
+// What a month gets if the cents are dealt out one at a time, starting with the first month.
+pub spec fn Period.cents_for(self, cents: Int, month: YearMonth) -> Int {
+  if not @has(month) { return 0 }
+  dealt = (max(cents, -cents) + month.months_until(@last)) / (@first.months_until(@last) + 1)
+  if cents < 0 { -dealt } else { dealt }
+}
+
 // The earliest months get any odd cents, so a credit undoes a charge for the same months exactly.
 pub fn Period.share(self, amount: Usd, month: YearMonth) -> Usd {
   require @first <= month <= @last
+  claim result.units == @cents_for(amount.units, month)
 
   odd_cents = amount.units % @size()
   extra = if @first.months_until(month) < odd_cents.abs() { odd_cents.sign() } else { 0 }

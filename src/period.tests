@@ -1,5 +1,5 @@
 import ./money { Amount }
-import ./samples { month }
+import ./samples { months }
 
 fn shares(amount: Usd, text: Str) -> List<Usd> {
   period = parse(text) else panic("not a period")
@@ -7,9 +7,8 @@ fn shares(amount: Usd, text: Str) -> List<Usd> {
 }
 
 test "a month or a range of up to 12 months is read" {
-  expect parse(each("2026-11", "2026-11 to 2026-11"))
-    == Period { first: month("2026-11"), last: month("2026-11") }
-  expect parse("2026-11 to 2027-01") == Period { first: month("2026-11"), last: month("2027-01") }
+  expect parse(each("2026-11", "2026-11 to 2026-11")) == months("2026-11", "2026-11")
+  expect parse("2026-11 to 2027-01") == months("2026-11", "2027-01")
   expect parse(each("0000-01 to 0000-12", "2026-02 to 2027-01", "9999-01 to 9999-12"))?.size() == 12
 }
 

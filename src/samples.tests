@@ -1,6 +1,7 @@
 // Inputs that several modules' tests share.
 import time { Date, YearMonth }
 import ./bills { Bills, Line }
+import ./period { Period }
 import ./rules { Rules }
 
 pub const rules_json = """
@@ -31,6 +32,7 @@ pub fn sample_rules() -> Rules {
 
 pub fn day(text: Str) -> Date { Date.parse(text) else panic("not a date") }
 pub fn month(text: Str) -> YearMonth { YearMonth.parse(text) else panic("not a month") }
+pub fn months(first: Str, last: Str) -> Period { Period { first: month(first), last: month(last) } }
 
 pub fn history_csv(rows: [Str]) -> Text {
   "id,recorded,effective,employee,name,change,plan,dependent,born,replaces\n{rows.join("\n")}\n"

@@ -249,7 +249,11 @@ const unidentifiable: List<Text> = [
   ",Pat Roy,PPO,,2026-03",
   "E1,,ppo,,2026-03",
   "E2,,PPO,,",
-  "E3,,PPO,,2026-03 to 2026-04",
+  "E3,,PPO,,2026-04 to 2026-03",
+  "E3,,PPO,,2026-03 to 2027-03",
+  "E3,,PPO,,2026-03 - 2026-04",
+  "E9,,PPO,,2026-03 to 2026-04",
+  "E3,,ppo,,2026-03 to 2026-04",
 ]
 
 fn bill_row(edit rng: Rng, charge: Charge) -> Text {
