@@ -68,14 +68,18 @@ pub fn why_unidentified(posting: Posting) -> Str {
 // Lists the lines that were netted, as in "invoice 7, 600.00 as EE; invoice 8, -600.00".
 pub fn billing(finding: Finding, check: Check) -> Text {
   if finding.account.postings.is_empty() { return "no invoice" }
-  lines = finding.account.postings.map(at => check.postings[at].line)
-  lines
-    .sorted_by(line => line.bill_month)
-    .map(line => {
-      tier: Text = if line.tier.is_empty() { "" } else { " as {line.tier}" }
-      "invoice {line.invoice}, {show(line.amount)}{tier}"
-    })
+  finding.account.postings
+    .sorted_by(at => check.postings[at].line.bill_month)
+    .map(at => billed_for(finding.key.month, check.postings[at]))
     .join("; ")
+}
+
+fn billed_for(month: YearMonth, posting: Posting) -> Text {
+  :accounts(_, _, months) = posting.target else panic("a finding's lines were identified")
+  line = posting.line
+  tier: Text = if line.tier.is_empty() { "" } else { " as {line.tier}" }
+  whole: Text = if months.size() == 1 { "" } else { " (share of {show(line.amount)} for {months})" }
+  "invoice {line.invoice}, {show(months.share(line.amount, month))}{tier}{whole}"
 }
 
 // Lists the month's requests, as in "2027-01-06, 1,250.00 down to 600.00 (closed)", if it has any.

@@ -17,6 +17,12 @@ pub fn parse(text: Str) -> Period? {
   if 0 <= first.months_until(last) < max_months { Period { first, last } } else { none }
 }
 
+pub Period is Shown {
+  fn text(self) -> Text {
+    if @first == @last { "{@first}" } else { "{@first} to {@last}" }
+  }
+}
+
 pub fn Period.size(self) -> Int { @first.months_until(@last) + 1 }
 
 pub spec fn Period.has(self, month: YearMonth) -> Bool { @first <= month <= @last }
