@@ -173,9 +173,11 @@ pub fn Check.requests_for(self, key: Key) -> [Request] {
   @requests_by_key.get(key) else return []
 }
 
-// Even an unidentified line may turn out to be worth claiming, so its deadline matters.
+// Even an unidentified line may turn out to be worth claiming, so its deadline matters. A line for
+// several months has no one deadline.
 pub fn Check.deadline_of(self, line: Line) -> Date? {
-  @terms.rules.deadline(try YearMonth.parse(line.coverage_month))
+  months = try period.parse(line.coverage_month)
+  if months.size() == 1 { @terms.rules.deadline(months.first) } else { none }
 }
 
 // By month, which also puts the soonest deadline first.

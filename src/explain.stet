@@ -2,11 +2,13 @@
 import printf
 import time { Date, YearMonth }
 import ./audit { Finding, Terms }
+import ./bills { Line }
 import ./check { Check }
 import ./coverage { Coverage, Span }
 import ./history { Change }
 import ./ledger { Posting }
 import ./money { show }
+import ./period
 import ./requests { Request }
 
 // Something that changed a family's coverage, and the first day on which it mattered.
@@ -58,6 +60,11 @@ fn warning_about(request: Request, terms: Terms) -> Text? {
   if due <= request.due { return none }
   "the request at {request.place()} says {show(request.due)} was due, but {show(due)} is. "
     + "Withdraw it, and close it."
+}
+
+// An unidentified line's coverage month, in which a range of one month is that month alone.
+pub fn months_of(line: Line) -> Text {
+  if period.parse(line.coverage_month) is some(months) { "{months}" } else { line.coverage_month }
 }
 
 pub fn why_unidentified(posting: Posting) -> Str {

@@ -42,7 +42,7 @@ pub fn text(check: Check, has_requests: Bool) -> Text {
     line = posting.line
     cells: List<Text> = [
       "unidentified",
-      line.coverage_month,
+      explain.months_of(line),
       line.employee,
       line.name,
       line.plan,

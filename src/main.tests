@@ -1457,3 +1457,15 @@ test "a request can't be for a range" with scenarios {
       == refused("asked.csv: coverage_month: must be a year and month, such as 2026-01, on line 2")
   })
 }
+
+test "an unidentified range of one month is listed as that month, with its deadline"
+    with scenarios {
+  flags = each("", "--csv")
+  with_requests(bo_and_cy[..1], ["12,2026-12,E9,,PPO,,2026-11,600"], [], () => {
+    plain = run_as_of("2027-01-06", flags)
+    expect plain.stdout.contains("2027-01-29")
+
+    write_file("bills.csv", samples.bill_csv(["12,2026-12,E9,,PPO,,2026-11 to 2026-11,600"]))
+    expect run_as_of("2027-01-06", flags) == plain
+  })
+}

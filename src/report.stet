@@ -109,7 +109,7 @@ fn unidentified_table(check: Check) -> Text {
     line = posting.line
     rows.push([
       line.place(),
-      line.coverage_month,
+      explain.months_of(line),
       "{line.employee} {line.name}".trim(),
       line.plan,
       show(line.amount),
