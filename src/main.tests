@@ -142,6 +142,17 @@ fn csv_row(verdict: Verdict) -> Text {
   "{status},2026-0{account.month},{who},{amounts},{deadline}"
 }
 
+// The lines that are for an account, by their bill's month and then as they were written.
+fn source_of(account: Account, case: Case) -> Text {
+  notes = case.world.charges.sorted_by(charge => charge.bill_month).filter_map(charge => {
+    note = "invoice {charge.bill_month}, {shown(try charge.share_for(account))}"
+    if charge.length == 1 { return note }
+    "{note} (share of {shown(charge.cents)} for {worlds.range_of(charge)})"
+  })
+
+  if notes.is_empty() { "no invoice" } else { notes.join("; ") }
+}
+
 fn lines_warned_of(output: Str) -> Set<(Int, Text)> {
   warnings = output.lines().filter(line => line.contains("of the history is ignored"))
   Set.of(warnings.filter_map(line => {
@@ -160,8 +171,8 @@ test "the whole check matches a day-by-day model" (seed: u32) with scenarios {
     expect lines_warned_of(result.stderr) == Set.of(case.ignored_lines)
 
     rows = copy csv.rows(result.stdout, ',')[1..]
-    expect rows.filter(row => row[0] != "unidentified").map(row => row[..10].join(","))
-      == case.world.verdicts(case.story).map(verdict => csv_row(verdict))
+    expect rows.filter(row => row[0] != "unidentified").map(row => row[..11].join(","))
+      == case.world.verdicts(case.story).map(v => "{csv_row(v)},{source_of(v.account, case)}")
 
     charges = case.world.charges
     expect rows.filter(row => row[0] == "unidentified").map(row => cents_of(row[6])).sorted()
@@ -201,13 +212,14 @@ test "each note is true of who the model says is covered" (seed: u32) with scena
   })
 }
 
-test "a few drawn worlds have every status, and each awkward kind of history" {
+test "a few drawn worlds have every status, and each awkward kind of history and bill" {
   set_time_limit(120s)
   cases = List.filled_by(20, seed => worlds.draw(u32(seed)))
   statuses = cases.flat_map(case => case.world.verdicts(case.story).map(verdict => verdict.status))
   expect Set.of(statuses) == Set.of(audit.Status.all.map(status => Text(status.name)))
   expect cases.any(case => not case.ignored_lines.is_empty())
   expect cases.any(case => case.story.has_renewal())
+  expect cases.any(case => case.world.charges.any(charge => charge.cents % charge.length < 0))
   expect cases.any(case => {
     times =
       case.world.events.map(event => (event.worker, event.member, event.effective, event.recorded))

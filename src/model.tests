@@ -31,7 +31,22 @@ pub data Event {
 }
 
 pub data Account { month: Int, worker: Worker, plan: Plan }  // Every month is one of 2026.
-pub data Charge { bill_month: Int, account: Account?, cents: Int }
+
+// It's for `length` months in a row, of which the account's is the first.
+pub data Charge { bill_month: Int, account: Account?, cents: Int, length: Int = 1 }
+
+// Each month in turn takes an equal part of what's left, rounded away from 0.
+pub fn Charge.share_for(self, account: Account) -> Int? {
+  first = try @account
+  var left = @cents
+  for done in 0..@length {
+    share = left.sign() * left.abs().ceil_div(@length - done)
+    if account == (Account { ..first, month: first.month + done }) { return share }
+    left -= share
+  }
+
+  none
+}
 
 pub data World {
   rules: Rules,
@@ -310,12 +325,12 @@ pub fn World.verdicts(self, story: Story) -> List<Verdict> {
 }
 
 fn World.verdict_on(self, account: Account, story: Story) -> Verdict? {
-  charges = @charges.filter(charge => charge.account == account)
+  charges = @charges.filter(charge => charge.share_for(account) is not none)
   has_bill = @charges.any(charge => charge.bill_month == account.month)
   held = story.tiers_held(account, @rules)
   if charges.is_empty() and not (has_bill and held.any(tier => tier != "none")) { return none }
 
-  billed = charges.sum(charge => charge.cents)
+  billed = charges.filter_map(charge => charge.share_for(account)).sum()
   due = story.cents_due(account, @rules)
   deadline = deadline_of(account.month, @rules)
   status = match (billed - due).sign() {

@@ -213,9 +213,11 @@ fn draw_charges(edit rng: Rng, story: Story, rules: Rules) -> List<Charge> {
   certain = pick(edit rng, months)
   given = months.filter(month => month == certain or rng.below(5) > 0)
   var charges = given.map(bill_month => Charge { bill_month, account: none, cents: 2500 })
+  ranges = List.filled_by(rng.below(8), _ => draw_range(edit rng, given))
+  charges.extend(ranges)
   for account in months.flat_map(month => model.accounts_in(month)) {
     due = story.cents_due(account, rules)
-    var billed = 0
+    var billed = ranges.filter_map(range => range.share_for(account)).sum()
     for at in 0..rng.below(4) {
       is_own_bill = at == 0 and given.has(account.month)
       cents = pick(edit rng, [
@@ -240,6 +242,24 @@ fn draw_charges(edit rng: Rng, story: Story, rules: Rules) -> List<Charge> {
   charges
 }
 
+// Its amount may divide equally, leave odd cents, or be too small to give each month a cent.
+fn draw_range(edit rng: Rng, given: [Int]) -> Charge {
+  first = 1 + rng.below(months.size - 1)
+  length = 2 + rng.below(months.size - first)
+  cents = pick(edit rng, [50_000 * length, rng.below(100_000), rng.below(length)])
+  Charge {
+    bill_month: pick(edit rng, given),
+    account: pick(edit rng, model.accounts_in(first)),
+    cents: pick(edit rng, [cents, -cents]),
+    length,
+  }
+}
+
+pub fn range_of(charge: Charge) -> Text {
+  first = charge.account?.month else panic("this charge has an account")
+  "2026-0{first} to 2026-0{first + charge.length - 1}"
+}
+
 // Each has a line's employee, name, plan, tier and coverage month.
 const unidentifiable: List<Text> = [
   ",,Fee,,",
@@ -258,7 +278,9 @@ const unidentifiable: List<Text> = [
 
 fn bill_row(edit rng: Rng, charge: Charge) -> Text {
   cells: Text = if charge.account is some(account) {
-    "{id_and_name(edit rng, account.worker)},{account.plan.title},,2026-0{account.month}"
+    is_range = charge.length > 1 or rng.below(10) == 0
+    covered: Text = if is_range { range_of(charge) } else { "2026-0{account.month}" }
+    "{id_and_name(edit rng, account.worker)},{account.plan.title},,{covered}"
   } else {
     pick(edit rng, unidentifiable)
   }
@@ -289,7 +311,7 @@ const near_misses: List<List<Text>> = [
   ["", "Ann Lee", "ann lee", "\"LEE, ANN\""],
   ["PPO", "ppo", "HMO"],
   ["", "EE", "ee"],
-  ["2027-01", "2026-12", "", "soon"],
+  ["2027-01", "2026-12", "", "soon", "2026-12 to 2027-01", "2027-01 to 2027-01"],
   ["600", "-600", "600.01", "0"],
 ]
 
