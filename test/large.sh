@@ -75,6 +75,18 @@ grep -q '^Requested and overdue  *99.99$' report
 grep -q '^Requested and waiting  *400,000.00$' report
 grep -q '^Credits beyond the lookback limit  *599,900.01$' report
 
+# Each charge is for its whole year instead. A month's 12 shares come to the same 100, so the same
+# credits are asked for.
+awk -F, -v OFS=, '$6 == 100 {
+  year = substr($5, 1, 4)
+  $6 = $5 == year "-12" ? 144 : 96
+  $5 = year "-01 to " year "-12"
+} 1' bills.csv > ranges.csv
+"$PROGRAM" --rules rules.json --history history.csv --today 2027-01-06 --ask ranges.csv > shared.csv
+test "$(grep -c '(share of 144.00 for 2026-01 to 2026-12)' shared.csv)" -eq 4000
+cut -d, -f1-11 asked.csv > expected
+cut -d, -f1-11 shared.csv | tr -d '"' | cmp expected -  # A row with a ; has every cell quoted.
+
 # The last invoice is pasted twice. Its 22,000 lines add 1,800,000.
 grep '^23,' bills.csv > pasted
 cat pasted >> bills.csv
