@@ -46,6 +46,7 @@ pub spec fn is_right_target(
 ) -> Bool {
   match target {
     :accounts(employee, plan, months) => period.parse(line.coverage_month) == months
+      and concerns(line, Key { employee, plan, month: months.first }, employees, rules)
       and every key: Key {
         concerns(line, key, employees, rules)
           == (key.employee == employee and key.plan == plan and months.has(key.month))

@@ -56,10 +56,8 @@ pub fn net(postings: [Posting], covered: [Key]) -> Ledger {
     invariant every key: Key { ledger.cents_for(key) == cents_billed(postings[..at], key) }
 
     match posting.target {
-      :accounts(employee, plan, months) => for month in months.first.through(months.last) {
-        edit account = ledger.accounts.get_or_insert(Key { employee, plan, month }, Account {})
-        account.billed += months.share(posting.line.amount, month)
-        account.postings.push(at)
+      :accounts(employee, plan, months) => {
+        ledger.share_out(posting.line.amount, employee, plan, months, at)
       }
       :unidentified(_, _) => ledger.unidentified.push(posting)
     }
@@ -72,6 +70,37 @@ pub fn net(postings: [Posting], covered: [Key]) -> Ledger {
   }
 
   ledger
+}
+
+// Adds each month's share of the posting at this position to that month's account.
+fn Ledger.share_out(edit self, amount: Usd, employee: Text, plan: Text, months: Period, at: Int) {
+  claim @cents() == (old self).cents() + amount.units and @unidentified == old @unidentified
+  claim every key: Key {
+    @cents_for(key) - (old self).cents_for(key)
+      == if key.employee == employee and key.plan == plan {
+        months.cents_for(amount.units, key.month)
+      } else {
+        0
+      }
+  }
+
+  proof period.shares_add_up(months, amount.units)
+  all = months.list()
+  for done, month in all {
+    invariant @cents()
+      == (old self).cents() + all[..done].sum(each => months.cents_for(amount.units, each))
+    invariant every key: Key {
+      is_done = key.employee == employee
+        and key.plan == plan
+        and months.first.months_until(key.month) < done
+      @cents_for(key) - (old self).cents_for(key)
+        == if is_done { months.cents_for(amount.units, key.month) } else { 0 }
+    }
+
+    edit account = @accounts.get_or_insert(Key { employee, plan, month }, Account {})
+    account.billed += months.share(amount, month)
+    account.postings.push(at)
+  }
 }
 
 pub spec fn Ledger.cents(self) -> Int {

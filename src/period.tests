@@ -3,7 +3,7 @@ import ./samples { months }
 
 fn shares(amount: Usd, text: Str) -> List<Usd> {
   period = parse(text) else panic("not a period")
-  period.first.through(period.last).map(each => period.share(amount, each))
+  period.list().map(each => period.share(amount, each))
 }
 
 test "a month or a range of up to 12 months is read" {
