@@ -162,7 +162,11 @@ pub proof fn asking_leaves_nothing(before: Check, after: Check) {
     }
   } by {
     count_range(cents_of(f, before), cent => not is_requested(cent, f, before))
+
+    // A credit with a cent left was asked for.
     prove if cents_unrequested(f, before) > 0 { left_to_ask(before).has(f) }
+
+    // That request covers all of it.
     prove every cent in cents_of(f, after) { is_requested(cent, f, after) }
   }
 }
