@@ -34,10 +34,9 @@
 - The lookback runs from the coverage month, and not from the bill that made the charge. So a late
   charge for an old month can already be past its deadline.
 - Someone who is billed, but is nowhere in the history, is listed as unidentified and isn't claimed.
-- A line for a range of 1 to 12 months is shared equally among them. Any other line for several
-  months is unidentified until it's split into a line for each month.
-- Wherever a finding's invoices are listed, a share is followed by its whole line, after any tier.
-- A range whose employee or plan can't be identified is listed as one whole line, with no deadline.
+- A range of one month is read and shown as that month alone, but isn't a repeat of a line that's
+  written with just the month.
+- A longer range whose employee or plan can't be identified is one whole line, with no deadline.
 - Only months whose own bill was given are judged. Lines for any other month are still assigned,
   and are listed as not checked, with their deadline. That includes a late charge for someone who
   had left, which isn't claimed or shown as about to expire.

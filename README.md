@@ -63,11 +63,22 @@ No two may have the same heading. Dates look like 2026-10-31, and months like 20
 | `bill_month` | The month that the bill is for, even if it was sent earlier. |
 | `employee` | The id in the history. If it's blank, the line is matched by `name`. |
 | `plan` | The plan's name in the rules. |
-| `coverage_month` | The month that this line concerns. For a correction, that's an earlier one. |
+| `coverage_month` | The month that this line concerns, or a range of them. For a correction, that's earlier. |
 | `amount` | Such as `600`, `$1,250.00`, `-600.00` or `(600.00)`. A credit is negative. |
 | `name`, `tier` | Optional. The tier is only quoted in the report, as amounts are what's compared. |
 
 Leave out totals, payments and balances brought forward, or they'll be listed as unidentified.
+
+A range is written just like `2026-11 to 2026-12`. It includes both, and may be 1 to 12 months long.
+Any other is unidentified. The amount is shared equally, and the earliest months get any odd cents:
+100.00 for three months is 33.34, 33.33 and 33.33. Each share counts as a line of its own would, and
+is listed with the whole line:
+
+    Billed on: invoice 11, 600.00; invoice 13, -600.00 as EE (share of -1,200.00 for 2026-11 to 2026-12)
+
+There's one limit to know of: months whose amounts really differ still need a line each, as after a
+change of rates or tier, or a partial month. As one range, some would look overbilled and others
+underbilled.
 
 An invoice has one bill month, and the run stops at the first line that differs from its invoice's
 first. An invoice that really bills two months needs a different number for each.
@@ -144,11 +155,14 @@ credits to ask for, before those are printed.
 Proved, for any of those inputs:
 - Every cent on the bills is in exactly one finding for an employee, plan and month, or is
   unidentified.
+- A line's coverage month is read just if it's one month, or a range of 1 to 12 that's written as above.
+  Its shares add up to its amount, differ by at most a cent, and never have the opposite sign.
+  A credit of the same amount for the same months undoes each of them.
 - A line goes to the employee with its id or, if that's blank, to the only one who has had its name.
   It's unidentified just if there's no such employee, its plan isn't in the rules, or its coverage
   month can't be read. Which spellings count as the same name is only tested.
-- A line counts against the plan and coverage month that it names. A finding's billed amount is the
-  sum of all the lines for it, on whichever bills they came.
+- A line counts against the plan and coverage months that it names. A finding's billed amount is the
+  sum of its month's shares of all the lines for it, on whichever bills they came.
 - No invoice with two bill months gets as far as the check. Which line is named is only tested.
 - Every repeated line is found, and no other line is taken for one. Warning of them is only tested.
 - The months that are judged are just those whose bills were given. Each employee and plan with a
@@ -185,13 +199,13 @@ Only tested:
   reason and deadline.
 
 These have example tests. The whole command is also run on generated files, with three employees,
-two plans and up to seven months of bills, and compared with a separate day-by-day model. That checks
-each finding's row in the CSV and in the printed report, the unidentified amounts, that the report's
-totals are the sums of its printed rows, and that the CSV's `billed` column adds up to the bills'
-total. It also checks that a finding's note is true of who's covered, and that a history with a
-change lost, repeated or added is refused just if it contradicts itself. Generated bills whose lines
-repeat, or nearly do, check the warnings about them. Which change a note picks, and its list of
-invoices, only have example tests.
+two plans and up to seven months of bills with ranges, and compared with a separate day-by-day model.
+That checks each finding's row in the CSV and in the printed report, its invoices and shares in the
+CSV, the unidentified amounts, that the report's totals are the sums of its printed rows, and that
+the CSV's `billed` column adds up to the bills' total. It also checks that a finding's note is true
+of who's covered, and that a history with a change lost, repeated or added is refused just if it
+contradicts itself. Generated bills whose lines repeat, or nearly do, check the warnings about them.
+Which change a note picks, and the tier that's quoted with an invoice, only have example tests.
 
 Generated requests are compared with a model that looks at each cent, in the report, `--csv` and
 `--ask`, whose output is then given back. That round trip is also tried on ids and plans that look
@@ -199,6 +213,7 @@ like formulas or have control characters. The notes and warnings about requests 
 tests.
 
 Half a million bill lines take about 2 seconds and 700 MB, or 5 seconds with `--csv`. With a
-request for every line, they take about 7 seconds and 1.1 GB.
+request for every line, they take about 7 seconds and 1.1 GB. If every line is for 12 months, they
+take about 9 seconds and 1.3 GB.
 
 Checked at run time: totals never overflow silently.

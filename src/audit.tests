@@ -69,3 +69,11 @@ test "a credit for a range undoes a charge for it, to the cent" {
   expect findings([january, ("2026-02", range, 100), ("2026-03", range, -100)])
     == ["2026-01 settled 0.00", "2026-02 settled 0.00", "2026-03 settled 0.00"]
 }
+
+test "months whose amounts really differ need a line each" {
+  charged: List<(Str, Str, Int)> = [("2026-02", "2026-02", 500), ("2026-03", "2026-03", 600)]
+  expect findings(charged + [("2026-03", "2026-02 to 2026-03", -1100)])[1..]
+    == ["2026-02 underbilled -50.00", "2026-03 recoverable 50.00"]
+  expect findings(charged + [("2026-03", "2026-02", -500), ("2026-03", "2026-03", -600)])[1..]
+    == ["2026-02 settled 0.00", "2026-03 correct 0.00"]
+}
