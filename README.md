@@ -148,64 +148,82 @@ See [example/rules.json](example/rules.json). Only `child_age_limit` and `employ
 | `rates` | For each `plan`, and `from` each month, the premiums for `employee`, `employee_spouse`, `employee_children` and `family`. Add `employee_child` if one child costs less than several. |
 
 ## What's proved, and what's only tested
-The proofs start from what has been read: the bills' lines, the rules, the requests, and each
-person's first and last days on each plan. They end at the report's sections and totals, and the
-credits to ask for, before those are printed.
+A finding is the result for one employee, plan and month. The rules below are proved for any input,
+with three gaps that they share:
+- **Who was covered, and when, is only tested.** The proofs take each person's first and last days
+  on each plan as given. If those are worked out wrongly from the history, so are the premiums and
+  the credits. [REVIEWS.md](REVIEWS.md) has such cases.
+- **Reading and printing are only tested.** The proofs start once the files have been read, and end
+  before the report or a CSV is printed.
+- **A finding only counts the lines that were identified,** and takes a range's months as equal. So
+  a credit that came back on an unidentified line, or in a range of unequal months, may be claimed
+  again.
 
-Proved, for any of those inputs:
-- Every cent on the bills is in exactly one finding for an employee, plan and month, or is
-  unidentified.
-- A line's coverage month is read just if it's one month, or a range of 1 to 12 that's written as above.
-  Its shares add up to its amount, differ by at most a cent, and never have the opposite sign.
+Proved of the bills:
+- Every cent on the bills is in exactly one finding, or is unidentified.
+- A coverage month is read if it's one month, or a range of 1 to 12 that's written as above. Nothing
+  else is.
+- A range's shares add up to its amount, differ by at most a cent, and never have the opposite sign.
   A credit of the same amount for the same months undoes each of them.
 - A line goes to the employee with its id or, if that's blank, to the only one who has had its name.
-  It's unidentified just if there's no such employee, its plan isn't in the rules, or its coverage
-  month can't be read. Which spellings count as the same name is only tested.
+  Which names they've had, and which spellings count as the same name, are only tested.
+- A line is unidentified if there's no such employee, its plan isn't in the rules, or its coverage
+  month can't be read. No other line is.
 - A line counts against the plan and coverage months that it names. A finding's billed amount is the
   sum of its month's shares of all the lines for it, on whichever bills they came.
-- No invoice with two bill months gets as far as the check. Which line is named is only tested.
-- Every repeated line is found, and no other line is taken for one. Warning of them is only tested.
-- The months that are judged are just those whose bills were given. Each employee and plan with a
-  day of coverage in one has a finding, and if it has no rates, the run stops.
+- An invoice with two bill months is refused. Which line is named is only tested.
+- Every line that repeats another of the same invoice is found, and no other line is taken for a
+  repeat. Warning of them is only tested.
+
+Proved of what's due:
+- A month is judged if some line has it as its `bill_month`, and not otherwise. Each employee and
+  plan with a day of coverage in such a month has a finding. If there are no rates for it, the run
+  stops.
 - Each day's tier follows from who's covered on it. What's due follows from those tiers, the plan's
-  latest rates and the rule for partial months, to the nearest cent. It's never less than the rate
-  for the month's cheapest day, or more than for its dearest. Picking a tier's premium out of the
-  rates is only tested.
+  rates for that month and the rule for partial months, to the nearest cent. Picking a tier's
+  premium out of the rates is only tested.
+- A month costs no less than if all its days were like its cheapest, and no more than if all were
+  like its dearest. A day without coverage costs nothing.
 - If a premium was due for a month that's judged, and nothing is left charged for it, it's listed as
   missing.
+
+Proved of credits and requests:
 - A credit is exactly what was billed less what was due, and is never more than was billed. A month
   whose corrections bring it to what was due isn't claimed.
 - A finding's deadline is the last day that the lookback allows for its coverage month. What isn't
   requested of a credit is recoverable up to and including that day, and expired after it.
-- A cent of a credit is requested just if an open request that was sent in time covers it. It counts
-  once, however many do. No request changes what's billed or due.
-- What's requested of a credit is in exactly one of "overdue" and "waiting", as the earliest request
-  for any of it says. The rest is in exactly one of "about to expire", "other recoverable" and
-  "beyond the lookback limit", as its deadline says. Nothing else is in those five, and their totals
-  add up to all that was overbilled in the months that are judged.
-- The credits to ask for are just those that are in time and have a cent that isn't requested. Once
-  each has a request from today, with its billed and due, there are none. That `--ask` prints such
-  requests, and that they read back the same, is only tested.
-- Each section's total is the sum of its findings' parts, and what's assigned and what's unidentified
-  add up to the total billed.
+- A cent of a credit is requested if an open request that was sent in time covers it, and not
+  otherwise. It counts once, however many do. No request changes what's billed or due.
+- What's requested of a credit is either "overdue" or "waiting", by the date of the earliest request
+  that counts for some of it. The rest is in exactly one of "about to expire", "other recoverable"
+  and "beyond the lookback limit", by its deadline. Nothing else is in those five sections, and their
+  totals add up to all that was overbilled in the months that are judged.
+- The credits to ask for are those that are in time and have a cent that isn't requested, and no
+  others. Once each has a request from today, with its billed and due, none are left. That `--ask`
+  prints such requests, and that they read back the same, is only tested.
+- Each section's total is the sum of the amounts in it. What's assigned and what's unidentified add
+  up to the total billed.
 
 Only tested:
-- Reading the files and the options, and passing them to the check.
+- Reading the files and the options, and passing them to the check. That includes refusing an
+  invoice that's in two files.
 - Turning the history into each person's first and last days: corrections and voids, the order of
-  changes, overruled enrollments, the waiting period, the age limit and refusing a contradiction.
-  Of that, only the dates that the `starts` and `ends` rules give are proved.
+  changes, ignored renewals, the waiting period, the age limit and refusing a contradiction. Each
+  `starts` and `ends` rule is proved to give the right date, but not to be used for the right person
+  and day.
 - Whether a month that comes out right is listed as settled by a correction.
-- Printing the report and the CSVs, with their tiers, notes and warnings, and an unidentified line's
-  reason and deadline.
+- Printing the report and the CSVs, with their names, tiers, notes and warnings, and an unidentified
+  line's reason and deadline.
 
 These have example tests. The whole command is also run on generated files, with three employees,
 two plans and up to seven months of bills with ranges, and compared with a separate day-by-day model.
 That checks each finding's row in the CSV and in the printed report, its invoices and shares in the
 CSV, the unidentified amounts, that the report's totals are the sums of its printed rows, and that
 the CSV's `billed` column adds up to the bills' total. It also checks that a finding's note is true
-of who's covered, and that a history with a change lost, repeated or added is refused just if it
-contradicts itself. Generated bills whose lines repeat, or nearly do, check the warnings about them.
-Which change a note picks, and the tier that's quoted with an invoice, only have example tests.
+of who's covered, and that a history with a change lost, repeated or added is refused whenever the
+model finds a contradiction, and not otherwise. Generated bills whose lines repeat, or nearly do,
+check the warnings about them. Which change a note picks, and the tier that's quoted with an
+invoice, only have example tests.
 
 Generated requests are compared with a model that looks at each cent, in the report, `--csv` and
 `--ask`, whose output is then given back. That round trip is also tried on ids and plans that look
