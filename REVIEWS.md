@@ -90,3 +90,103 @@ Limits that are already named there:
 - **A credit that's paid and then charged again** shows as requested, so `--ask` leaves it out while
   its deadline passes.
 - **A change of plan with no `terminate`** makes both plans due, so paying for both looks correct.
+
+## 2027-01-07, at 0fda81b
+Four more bugs, all in how the history is used. The code hasn't changed, so those above still stand.
+
+I looked where the first review didn't: plans that nobody joins, changes of plan, rehires with
+dependents, time zones, extreme options and rules, odd headings and quotes, a second request for one
+month, lost output, and many plans with a long history. On 4,000 drawn histories, shuffling the rows
+changed no premium, a void matched deleting its row, and a row that was ignored for a plan had no
+effect on it. Nothing panicked.
+
+Bugs 4, 5 and 7 use example/rules.json, `--today 2027-02-10` and these bills:
+
+    invoice,bill_month,employee,plan,coverage_month,amount
+    1,2026-12,E1,PPO,2026-12,1250
+    2,2027-01,E1,PPO,2027-01,1250
+    3,2027-02,E1,PPO,2027-02,1250
+
+### Bug 4: a plan that nobody is on lets two drops through, and false claims are made
+Add a plan HMO to the rules, with any rates. Sam's last day was entered as 15 November, and then
+again as 10 January, without `replaces`. Unlike bug 2, this needs no renewal.
+
+    id,recorded,effective,employee,change,plan,dependent
+    1,2025-11-14,2026-01-01,E1,enroll,PPO,
+    2,2025-11-14,2026-01-01,E1,add_spouse,,Sam
+    3,2026-11-20,2026-11-15,E1,drop_dependent,PPO,Sam
+    4,2027-01-12,2027-01-10,E1,drop_dependent,,Sam
+
+**Right:** exit 2 and no report. E1 only ever joins the PPO, so row 4 is "an end for someone who
+isn't enrolled" (NOTES.md, and its rule 9). Without the HMO in the rules, the run does stop, with
+"Sam isn't enrolled on 2027-01-10". So it does if rows 3 and 4 swap their `plan` cells.
+
+**Seen:** exit 0 with no warning. `--ask` asks for 650 for each of December and January, which were
+due if row 4 is right.
+
+### Bug 5: a spouse who's added with a rehire is charged for during the waiting period
+Ann leaves on 3 December, so she's covered alone to the month's end. She's rehired on the 14th and
+adds Sam. Her new coverage starts on 1 February.
+
+    id,recorded,effective,employee,change,plan,dependent
+    1,2025-11-14,2026-01-01,E1,enroll,PPO,
+    2,2026-12-03,2026-12-03,E1,terminate,,
+    3,2026-12-14,2026-12-14,E1,hire,PPO,
+    4,2026-12-14,2026-12-14,E1,add_spouse,,Sam
+
+**Right:** 600 is due for December, and 650 is recoverable. NOTES.md says that a dependent who's
+added with a `hire` "starts with the employee", which is 1 February. The rule for spouses would give
+1 January. Adding Sam on the 13th or the 15th does give 650.
+
+**Seen:** "Sam covered from 2026-12-14", with 977.42 due and only 272.58 recoverable. With
+`whole_month`, December is `correct` and all 650 is lost. There's no warning.
+
+### Bug 6: plans that nobody is on turn two seconds into two minutes
+Take 10,000 employees, each with an `enroll` on the PPO, an `add_spouse` and two `add_child` rows on
+every 1 January from 2017 to 2026. Leave the dependents' `plan` blank, as example/history.csv does.
+Bill each 1,800 a month for 2026, and give the rules 600 unused plans, as test/large.sh does.
+
+**Right:** a few seconds. It takes 2 without the unused plans, and 3 with them if the dependents'
+rows name the PPO. test/large.sh is there to rule out "work that grows with the unused plans".
+
+**Seen:** 124 and 127 seconds in two runs. With 30 unused plans it's 6, so few employers will meet it.
+
+### Bug 7: an employee's own `born` stops the run, with a message about a dependent
+    id,recorded,effective,employee,change,plan,born
+    1,2025-11-14,2026-01-01,E1,enroll,PPO,1980-01-02
+    2,2026-11-14,2027-01-01,E1,enroll,PPO,1980-02-01
+
+**Right:** a report. Repeating `enroll` is a renewal, an employee's birthday affects no premium, and
+neither README.md nor NOTES.md calls this a contradiction. If the owner wants it refused, the message
+has to say that the dates differ.
+
+**Seen:** exit 2, with "line 3: E1 has another dependent called " and no name. E1 has no dependents.
+
+### For the owner to decide
+I saw each of these, and none is in the first review's list. They may be deliberate.
+
+These can hide a credit or invent one, with no warning:
+- **A change of plan brings back an ex-spouse** who was added with a blank `plan` and dropped from
+  the only plan that the family had then. Paying 650 a month for them looks correct.
+- **Closing the first of two requests** leaves its part requested. `--ask` asks for 650, and later
+  for 600 more. Once the first is closed, all 1,250 is requested, and the 650 isn't asked for again
+  before its deadline. The second row's `billed` and `due` cover it, though its `credit` doesn't.
+- **A dependent who's added under a mistyped id** (`e1` for `E1`) isn't covered, so 650 a month is
+  claimed. A `terminate` with that slip would stop the run.
+- **A bill line with one employee's id and another's name** goes to the id. That employee's extra
+  600 is claimed, and the other is missing. The name on the line is shown nowhere.
+- **A new year's rates that were left out of the rules** make the increase a credit, which `--ask`
+  asks for.
+- **A misspelled optional heading** is ignored. Under `replace`, a correction of a start date is
+  read as a renewal, and the old date stands.
+- **Two slips in a bill that's typed by hand still make valid CSV.** With a spare column at the end,
+  an unquoted `1,250.00` is read as 1.00. A ditto mark (`"`) under `name` on two lines joins them, so
+  the first one's amount is in no total.
+- **If standard error can't be written,** `--ask` loses its warnings, even of repeats, and exits
+  with 0. README.md gives 3 for lost output.
+
+These show in the report, but still cost the user:
+- **Voiding a row with a mistyped id,** and entering it again, leaves two employees with that name.
+  Every bill line that has only the name is then unidentified, and she's listed as missing.
+- **A quarterly bill** is only judged for its first month. The other two are "not checked", so for
+  someone who has left they're never claimed or shown as about to expire.
