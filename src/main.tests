@@ -1481,3 +1481,84 @@ test "an unidentified range of one month is listed as that month, with its deadl
     expect run_as_of("2027-01-06", flags) == plain
   })
 }
+
+test "an end that's moved to before a renewal overrules it" with scenarios {
+  history: List<Str> = [
+    "1,2025-11-14,2026-01-01,E1,Ann Lee,enroll,PPO,,,",
+    "2,2026-10-01,2027-01-31,E1,Ann Lee,terminate,,,,",
+    "3,2026-11-01,2027-01-01,E1,Ann Lee,enroll,PPO,,,",
+    "4,2026-12-16,2026-12-15,E1,Ann Lee,terminate,,,,2",
+    "5,2025-11-14,2026-01-01,E2,Bo Kim,enroll,PPO,,,",
+    "6,2025-11-14,2026-01-01,E2,Bo Kim,add_spouse,,Max,,",
+    "7,2026-10-01,2027-01-01,E2,Bo Kim,drop_dependent,,Max,,",
+    "8,2026-11-01,2027-01-01,E2,Bo Kim,add_spouse,,Max,,",
+    "9,2026-12-16,2026-12-15,E2,Bo Kim,drop_dependent,,Max,,7",
+  ]
+  bill: List<Str> = [
+    "1,2026-12,E1,,PPO,,2026-12,600",
+    "1,2026-12,E2,,PPO,,2026-12,1250",
+    "2,2027-01,E1,,PPO,,2027-01,600",
+    "2,2027-01,E2,,PPO,,2027-01,1250",
+    "3,2027-02,E1,,PPO,,2027-02,600",
+    "3,2027-02,E2,,PPO,,2027-02,600",
+  ]
+  with_requests(history, bill, [], () => {
+    expect run_as_of("2027-02-10", "") == CommandResult {
+      stdout: """
+        Bills for 2026-12 to 2027-02, as of 2027-02-10
+        Warning: line 4 of the history is ignored for PPO, as line 5 was recorded later and ends that coverage first. If it stands, record it again.
+        Warning: line 9 of the history is ignored for PPO, as line 10 was recorded later and ends that coverage first. If it stands, record it again.
+
+        Assigned to a person and month  4,900.00
+        Unidentified                        0.00
+        Total billed                    4,900.00
+
+        Credits about to expire                     0.00
+        Other recoverable credits               1,850.00
+        Credits beyond the lookback limit           0.00
+        Missing from coverage                       0.00
+        Underbilled, or a dependent is missing      0.00
+
+        Other recoverable credits
+        -------------------------
+        Month    Employee    Plan    Billed     Due  Credit  Request by  Days left
+        2027-01  E1 Ann Lee  PPO     600.00    0.00  600.00  2027-04-01         50
+                 Proper tier: none (terminated 2026-12-15, recorded 2026-12-16)
+                 Billed on: invoice 2, 600.00
+        2027-01  E2 Bo Kim   PPO   1,250.00  600.00  650.00  2027-04-01         50
+                 Proper tier: employee (Max dropped 2026-12-15, recorded 2026-12-16)
+                 Billed on: invoice 2, 1,250.00
+        2027-02  E1 Ann Lee  PPO     600.00    0.00  600.00  2027-04-29         78
+                 Proper tier: none (terminated 2026-12-15, recorded 2026-12-16)
+                 Billed on: invoice 3, 600.00
+
+        """,
+    }
+  })
+}
+
+const billed_for_ann: List<Str> = [
+  "1,2026-12,E1,,PPO,,2026-12,600",
+  "2,2027-01,E1,,PPO,,2027-01,600",
+  "3,2027-02,E1,,PPO,,2027-02,600",
+]
+
+test "an end that was already before a renewal keeps the day it was first known" with scenarios {
+  history: List<Str> = [
+    "1,2025-11-14,2026-01-01,E1,Ann Lee,enroll,PPO,,,",
+    "2,2026-10-01,2026-12-15,E1,Ann Lee,terminate,,,,",
+    "3,2026-12-20,2027-02-01,E1,Ann Lee,enroll,PPO,,,",
+    "4,2026-12-28,2026-11-20,E1,Ann Lee,terminate,,,,2",
+  ]
+  with_requests(history, billed_for_ann, [], () => {
+    expect run_as_of("2027-02-10", "--csv") == CommandResult {
+      stdout: """
+        status,month,employee,name,plan,proper_tier,billed,due,difference,deadline,source,why
+        recoverable,2026-12,E1,Ann Lee,PPO,none,600.00,0.00,600.00,2027-03-01,"invoice 1, 600.00","terminated 2026-11-20, recorded 2026-12-28"
+        recoverable,2027-01,E1,Ann Lee,PPO,none,600.00,0.00,600.00,2027-04-01,"invoice 2, 600.00","terminated 2026-11-20, recorded 2026-12-28"
+        correct,2027-02,E1,Ann Lee,PPO,employee,600.00,600.00,0.00,2027-04-29,"invoice 3, 600.00","covered from 2027-02-01, recorded 2026-12-20"
+
+        """,
+    }
+  })
+}
