@@ -355,3 +355,25 @@ test "correcting an ignored renewal, even just its name, makes it stand" {
 test "an enrollment doesn't end another plan" {
   expect plans_after([enrolled, "2026-03-01,enroll,Dental,,"])["PPO"].on("2026-04-01") == "employee"
 }
+
+test "moving an end to before a renewal treats it as voiding and re-entering the end would" {
+  (start, end) = each(("enroll,PPO,", "terminate,,"), ("add_spouse,,Sam", "drop_dependent,,Sam"))
+  recorded = each("2025-10-15", "2025-11-15", "2025-12-15")
+  final_date = each("2025-12-20", "2025-12-31")
+
+  // Row 8 moves the end past the renewal. The end is also corrected before that, and after.
+  rows: List<Str> = [
+    joined,
+    ",2025-01-01,2025-01-01,E1,,add_spouse,,Sam,,",
+    ",2025-11-15,2026-01-01,E1,,{start},,",
+    "6,2025-09-01,{each("2025-12-10", "2026-01-01", "2026-03-01")},E1,,{end},,",
+    "7,2025-10-01,{each("2026-01-01", "2026-01-31")},E1,,{end},,6",
+    "9,2026-02-01,{final_date},E1,,{end},,8",
+  ]
+  moved = rows + ["8,{recorded},2025-12-31,E1,,{end},,7"]
+  entered_again =
+    rows + ["8,{recorded},2025-12-31,E1,,{end},,", ",{recorded},2025-12-31,E1,,void,,,,7"]
+  expect ppo_tiers(moved) == ppo_tiers(entered_again)
+  expect ppo_after(moved).overruled == ppo_after(entered_again).overruled
+  expect ppo_after(moved).overruled.is_empty() == (recorded != "2025-12-15")
+}

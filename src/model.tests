@@ -27,7 +27,9 @@ pub data Event {
   plan: Plan?,  // This is none for every plan.
   effective: Date,
   recorded: Date,
+  // When it was first recorded, and the effective date that it was given then.
   first_known: Date,
+  first_effective: Date,
 }
 
 pub data Account { month: Int, worker: Worker, plan: Plan }  // Every month is one of 2026.
@@ -173,8 +175,9 @@ pub fn Story.has_renewal(self) -> Bool {
   Set.of(open.map(stay => (stay.joined.worker, stay.joined.member, stay.plan))).size < open.size
 }
 
-// Finds an end that nobody knew of when this renewal was recorded. If they were rehired in between,
-// the renewal has to have been recorded since a rehire. If not, they have to be in the plan again.
+// Finds an end that nobody knew would come first when this renewal was recorded. If they were
+// rehired in between, the renewal has to have been recorded since a rehire. If not, they have to be
+// in the plan again.
 fn backdated_end(renewal: Event, plan: Plan, is_in: Bool, timeline: [Event]) -> Int? {
   List.filled_by(timeline.size, at => at).find_last_where(at => {
     end = timeline[at]
@@ -188,11 +191,12 @@ fn backdated_end(renewal: Event, plan: Plan, is_in: Bool, timeline: [Event]) -> 
       rehires.any(h => h.effective <= renewal.recorded)
     }
 
+    known = if end.first_effective < renewal.effective { end.first_known } else { end.recorded }
     end.act is :leave
       and end.has_member_of(renewal)
       and end.is_on(plan)
       and end.effective < renewal.effective
-      and end.first_known > renewal.recorded
+      and known > renewal.recorded
       and not is_saved
   })
 }

@@ -130,14 +130,17 @@ fn draw_event(edit rng: Rng, worker: Worker, member: Member, dates: [Date]) -> E
   act = pick(edit rng, [other, :join, :leave, :leave])
   needs_plan = member is :employee and act is not :leave
   recorded = pick(edit rng, dates)
+  effective = pick(edit rng, dates)
+  nearby = after(effective, pick(edit rng, [-1, 1]) * (1 + rng.below(30)))
   Event {
     worker,
     member,
     act,
     plan: if needs_plan or rng.below(2) == 0 { pick(edit rng, Plan.all) } else { none },
-    effective: pick(edit rng, dates),
+    effective,
     recorded,
     first_known: min(recorded, pick(edit rng, dates)),
+    first_effective: pick(edit rng, dates.filter(date => date != effective) + [nearby]),
   }
 }
 
@@ -147,12 +150,7 @@ fn history_rows(edit rng: Rng, events: [Event], story: Story) -> List<Text> {
   for worker in Worker.all { others.append(naming_rows(edit rng, worker)) }
 
   for at, event in events {
-    misdated = Event {
-      ..event,
-      recorded: event.first_known,
-      effective: after(event.effective, pick(edit rng, [-1, 1]) * (1 + rng.below(30))),
-    }
-
+    misdated = Event { ..event, recorded: event.first_known, effective: event.first_effective }
     is_correction = event.first_known < event.recorded or rng.below(4) == 0
     rows.push("{at},{cells_of(edit rng, event)},{if is_correction { "old{at}" } else { "" }}")
     if is_correction or rng.below(3) == 0 {
