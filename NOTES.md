@@ -29,6 +29,8 @@
 12. If I give back what `--ask` printed, with the same other inputs, there's nothing left to ask for.
 13. A month's share of a range counts just as a line of that amount would, for that month and on the
     same bill. It has that month's deadline.
+14. Moving an end past a renewal, to before it, treats that renewal as voiding and re-entering the
+    end would.
 
 ## Other rules
 - The lookback runs from the coverage month, and not from the bill that made the charge. So a late
@@ -67,6 +69,9 @@
 - An `enroll` or an `add_` is ignored, with a warning, if an end that was recorded later takes
   effect before it. One that was recorded once the end was first known, for that person and plan,
   stands.
+- A correction that moves an end from on or after a renewal's effective date to before it counts, for
+  that renewal, as recorded on the correction's day. An end that was already before the renewal keeps
+  the day that it was first known.
 - A `hire` between the end and an `enroll`, on any plan, only saves an `enroll` that was recorded on
   or after the hire's effective date. It never saves the renewal of a dependent who was dropped.
   With no `hire` between, a renewal stands if the person is already back on that plan.

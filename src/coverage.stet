@@ -198,7 +198,7 @@ fn Coverage.overruling_end(self, start: Entry, plan: Str, changes: [Entry]) -> r
         and change.applies_to(plan)
         and change.person() == start.change.person()
         and change.effective < start.change.effective
-        and other.known_since(plan) > start.change.recorded {
+        and other.known_since(plan, before: start.change.effective) > start.change.recorded {
       return other
     }
   }

@@ -39,12 +39,15 @@ pub data Entry {
   drafts: List<Row<Change>>,
 }
 
-// When this event was first recorded for this plan, which is earlier if only its details have been
-// corrected since.
-pub fn Entry.known_since(self, plan: Str) -> Date {
+// Since when the history has said that this event comes before a day, on this plan. That's earlier
+// than this row if the rows that it corrects said so too.
+pub fn Entry.known_since(self, plan: Str, before: Date) -> Date {
+  require @change.effective < before
+
   var since = @change.recorded
   for draft in @drafts {
     if not (draft.cells.is_same_event(@change) and draft.cells.applies_to(plan)) { break }
+    if draft.cells.effective >= before { break }
     since = draft.cells.recorded
   }
 
