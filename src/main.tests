@@ -1562,3 +1562,28 @@ test "an end that was already before a renewal keeps the day it was first known"
     }
   })
 }
+
+const billed_for_ann_and_sam: List<Str> = [
+  "1,2026-12,E1,,PPO,,2026-12,1250",
+  "2,2027-01,E1,,PPO,,2027-01,1250",
+  "3,2027-02,E1,,PPO,,2027-02,1250",
+]
+
+fn not_enrolled(line: Int, who: Str, date: Str) -> CommandResult {
+  refused(
+    "history.csv: line {line}: {who} isn't enrolled on {date}. "
+      + "To correct another row, put its id under \"replaces\""
+  )
+}
+
+test "a plan that nobody is on doesn't let two drops through" with scenarios {
+  history: List<Str> = [
+    "1,2025-11-14,2026-01-01,E1,Ann Lee,enroll,PPO,,,",
+    "2,2025-11-14,2026-01-01,E1,Ann Lee,add_spouse,,Sam,,",
+    "3,2026-11-20,2026-11-15,E1,Ann Lee,drop_dependent,PPO,Sam,,",
+    "4,2027-01-12,2027-01-10,E1,Ann Lee,drop_dependent,,Sam,,",
+  ]
+  with_tool(() => {
+    expect run_on(history, billed_for_ann_and_sam, "--ask") == not_enrolled(5, "Sam", "2027-01-10")
+  })
+}
