@@ -1,5 +1,7 @@
 import random
 import ./history
+import ./model { Plan }
+import ./rules { Rates }
 import ./samples { day, history_csv, sample_rules }
 import ./worlds
 
@@ -376,4 +378,38 @@ test "moving an end to before a renewal treats it as voiding and re-entering the
   expect ppo_tiers(moved) == ppo_tiers(entered_again)
   expect ppo_after(moved).overruled == ppo_after(entered_again).overruled
   expect ppo_after(moved).overruled.is_empty() == (recorded != "2025-12-15")
+}
+
+// The roster, or else why the history is refused, if the rules have just these plans.
+fn outcome(text: Str, plans: [Str]) -> (Roster, Text) {
+  var rules = sample_rules()
+  rates = rules.rates[0]
+  rules.rates = plans.map(plan => Rates { ..rates, plan })
+  found = roster(history.parse(text, rules), rules) catch e { return (Roster(), e.message) }
+  (found, "accepted")
+}
+
+test "adding a plan that no row names changes nobody's coverage, and no refusal" (seed: u32) {
+  set_time_limit(120s)
+  var rng = random.new(seed)
+  for _ in 0..50 {
+    plans = Plan.all[..rng.below(3)]
+    text = worlds.draw_short_history(edit rng, plans)
+    titles = plans.map(plan => plan.title)
+    var more = copy titles
+    more.insert(rng.below(more.size + 1), "HMO")
+    expect outcome(text, more) == outcome(text, titles)
+  }
+}
+
+test "a plan that's only named by a replaced or voided row doesn't let two drops through" {
+  rows: List<Str> = [
+    joined,
+    ",2025-01-01,2025-01-01,E1,,add_spouse,,Sam,,",
+    ",2025-06-01,2025-06-01,E1,,drop_dependent,PPO,Sam,,",
+    ",2025-08-01,2025-08-01,E1,,drop_dependent,,Sam,,",
+    "7,2025-01-01,2025-01-01,E1,,enroll,Dental,,,",
+    ",2025-01-02,2025-01-01,E1,,{each("enroll,PPO", "void,Dental")},,,7",
+  ]
+  expect outcome(history_csv(rows), ["PPO", "Dental"]).1.starts_with("line 5: Sam isn't enrolled")
 }

@@ -94,6 +94,13 @@ fn Event.signs_up(self, worker: Worker, plan: Plan) -> Bool {
   @worker == worker and @member is :employee and @act is not :leave and @plan == plan
 }
 
+// Only the plans that a worker's events name have any bearing, unless they name none.
+fn plans_of(worker: Worker, events: [Event]) -> List<Plan> {
+  named =
+    Plan.all.filter(plan => events.any(event => event.worker == worker and event.plan == plan))
+  if named.is_empty() { Plan.all } else { named }
+}
+
 // Returns none if the events contradict each other.
 pub fn story_of(events: [Event]) -> Story? {
   order = List
@@ -103,7 +110,7 @@ pub fn story_of(events: [Event]) -> Story? {
   var story = Story {}, is_explained = timeline.map(event => event.act is not :leave)
   var clashes = List<(Worker, Plan)>()
   for at, event in timeline {
-    for plan in Plan.all.filter(plan => event.is_on(plan)) {
+    for plan in plans_of(event.worker, events).filter(plan => event.is_on(plan)) {
       var is_in = false
       for edit stay in story.stays {
         if stay.plan != plan or stay.left is not none or not stay.joined.has_member_of(event) {

@@ -79,6 +79,31 @@ pub fn draw_damaged_history(edit rng: Rng) -> (Text, Bool) {
   (history_csv(rows.map(row => row[..])), model.story_of(events) is none)
 }
 
+// Returns a few rows about one family, which may well contradict each other. They name no plans but
+// these, and some correct or void the row before.
+pub fn draw_short_history(edit rng: Rng, plans: [Plan]) -> Text {
+  dates = List.filled_by(4, _ => after(day("2025-12-01"), rng.below(240)))
+  members = [Member.employee, pick(edit rng, Member.all), pick(edit rng, Member.all)]
+  var rows = List<Text>()
+  for at in 0..1 + rng.below(4) {
+    var event = draw_event(edit rng, :ann, pick(edit rng, members), dates)
+    if event.plan is not none { event.plan = rng.choice(plans) else continue }
+    rows.push("{at},{cells_of(edit rng, event)},")
+
+    event.recorded = max(event.recorded, pick(edit rng, dates))
+    match rng.below(5) {
+      0 => rows.push(",{event.recorded},{event.effective},E1,,void,,,,{at}")
+      1 | 2 if event.member is not :employee => {
+        rows.push(",{cells_of(edit rng, Event { ..event, plan: none })},{at}")
+      }
+      else => {}
+    }
+  }
+
+  // The baby gets the spouse's name, so that two dependents can share one.
+  history_csv(rows.map(row => row[..])).replace("baby", "spouse").replace("BABY", "SPOUSE")
+}
+
 fn pick<T: Copy>(edit rng: Rng, choices: [T]) -> T {
   rng.choice(choices) else panic("there's a choice")
 }
