@@ -31,6 +31,7 @@
     same bill. It has that month's deadline.
 14. Moving an end past a renewal, to before it, treats that renewal as voiding and re-entering the
     end would.
+15. Adding a plan to the rules changes no answer, if no other file names it.
 
 ## Other rules
 - The lookback runs from the coverage month, and not from the bill that made the charge. So a late
@@ -57,6 +58,9 @@
 - A contradictory history stops the run: an end for someone who isn't enrolled, a `hire` of someone
   who is, or two dependents of one employee with the same name at the same time, on any plans.
   Repeating `enroll` or an `add_` is a renewal.
+- A plan that none of an employee's rows names, replaced and voided ones aside, has no bearing on
+  whether their history is refused. If they name none, they're checked as if there were one plan,
+  which no row has ever named.
 - An employee whose only `enroll` on a plan is ignored hasn't joined it. So a `drop_dependent` that
   names that plan stops the run until it's voided.
 - A child's `born` on a renewal also counts for the rows that it renews. An add that's ignored for

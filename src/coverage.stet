@@ -128,7 +128,8 @@ pub fn roster(employees: Map<Text, Employee>, rules: Rules) -> Roster {
 // Returns an employee's coverage on each plan that they signed up for. A history that contradicts
 // itself is refused, since a guess at what it meant could turn into a false claim.
 fn by_plan(changes: [Entry], rules: Rules) -> Map<Text, Coverage> {
-  var plans = Map.of(rules.plans().keys(), plan => (plan, Coverage {})), used_lines = Set<Int>()
+  var plans = Map.of(plans_named(changes, rules), plan => (plan, Coverage {}))
+  var used_lines = Set<Int>()
 
   // The employee's changes go first, since a dependent's dates depend on the employee's coverage.
   for entry in changes.sorted_by(entry => not entry.change.is_about_employee()) {
@@ -159,7 +160,6 @@ fn by_plan(changes: [Entry], rules: Rules) -> Map<Text, Coverage> {
     }
   }
 
-  // This is a new map, since `retain` would keep room for every plan.
   var joined = Map<Text, Coverage>()
   for entry in changes {
     Change { kind, plan, .. } = entry.change
@@ -172,6 +172,14 @@ fn by_plan(changes: [Entry], rules: Rules) -> Map<Text, Coverage> {
   }
 
   joined
+}
+
+// The plans that a blank `plan` has any bearing on, in the rules' order. If the changes name none,
+// a nameless one stands for every plan, so that they're still checked against each other.
+fn plans_named(changes: [Entry], rules: Rules) -> List<Text> {
+  named = Set.of(changes.map(entry => entry.change.plan))
+  plans = rules.plans().keys().filter(plan => named.has(plan))
+  if plans.is_empty() { [""] } else { plans }
 }
 
 const how_to_correct = "To correct another row, put its id under \"replaces\""

@@ -93,3 +93,15 @@ cat pasted >> bills.csv
 check > report
 grep -q '^Warning: invoice 23 has repeated lines (22000, starting at bills.csv:482002)' report
 grep -q '^Total billed  *49,600,000.00$' report
+
+# Each family renews for ten years, and its dependents' rows have a blank plan.
+awk 'BEGIN {
+  print "recorded,effective,employee,change,plan,dependent"
+  for (e = 0; e < 10000; e++) for (year = 2017; year <= 2026; year++) {
+    row = year "-01-01," year "-01-01,E" e
+    print row ",enroll,A,\n" row ",add_spouse,,Sam\n" row ",add_child,,Kit\n" row ",add_child,,Lou"
+  }
+}' > history.csv
+grep -e '^invoice,' -e '^22,2026-11,E[0-9]*,A,' bills.csv > november.csv
+"$PROGRAM" --rules rules.json --history history.csv --today 2027-01-06 november.csv > report
+grep -q '^Underbilled, or a dependent is missing  *500,000.00$' report
