@@ -1587,3 +1587,90 @@ test "a plan that nobody is on doesn't let two drops through" with scenarios {
     expect run_on(history, billed_for_ann_and_sam, "--ask") == not_enrolled(5, "Sam", "2027-01-10")
   })
 }
+
+test "an ignored renewal doesn't let two ends through" with scenarios {
+  history: List<Str> = [
+    "1,2025-11-14,2026-01-01,E1,Ann Lee,enroll,PPO,,,",
+    "2,2026-11-01,2027-01-01,E1,Ann Lee,enroll,PPO,,,",
+    "3,2026-11-20,2026-11-15,E1,Ann Lee,terminate,,,,",
+    "4,2026-12-12,2026-12-10,E1,Ann Lee,terminate,,,,",
+  ]
+  with_requests(history, billed_for_ann, [], () => {
+    expect run_as_of("2027-02-10", "--ask") == not_enrolled(5, "E1", "2026-12-10")
+  })
+}
+
+test "a spouse's ignored renewal doesn't let two drops through" with scenarios {
+  history: List<Str> = [
+    "1,2025-11-14,2026-01-01,E1,Ann Lee,enroll,PPO,,,",
+    "2,2025-11-14,2026-01-01,E1,Ann Lee,add_spouse,,Sam,,",
+    "3,2026-11-01,2027-01-01,E1,Ann Lee,add_spouse,,Sam,,",
+    "4,2026-11-20,2026-11-15,E1,Ann Lee,drop_dependent,,Sam,,",
+    "5,2026-12-12,2026-12-10,E1,Ann Lee,drop_dependent,,Sam,,",
+  ]
+  with_requests(history, billed_for_ann_and_sam, [], () => {
+    expect run_as_of("2027-02-10", "") == not_enrolled(6, "Sam", "2026-12-10")
+  })
+}
+
+test "a second end stands if it ends another plan, or calls off a return" with scenarios {
+  history: List<Str> = [
+    "1,2025-11-14,2026-01-01,E1,Ann Lee,enroll,PPO,,,",
+    "2,2025-11-14,2026-01-01,E1,Ann Lee,add_spouse,,Sam,,",
+    "3,2026-11-20,2026-11-15,E1,Ann Lee,drop_dependent,PPO,Sam,,",
+    "4,2027-01-12,2027-01-10,E1,Ann Lee,drop_dependent,,Sam,,",
+    "5,2025-11-14,2026-01-01,E1,Ann Lee,enroll,HMO,,,",
+    "6,2025-11-14,2026-01-01,E2,Bo Kim,enroll,PPO,,,",
+    "7,2026-09-20,2026-09-15,E2,Bo Kim,terminate,,,,",
+    "8,2026-11-01,2027-01-01,E2,Bo Kim,enroll,PPO,,,",
+    "9,2026-12-12,2026-12-10,E2,Bo Kim,terminate,,,,",
+  ]
+  bill: List<Str> = [
+    "1,2026-12,E1,,PPO,,2026-12,1250",
+    "1,2026-12,E1,,HMO,,2026-12,1000",
+    "2,2027-01,E1,,PPO,,2027-01,600",
+    "2,2027-01,E1,,HMO,,2027-01,1000",
+    "2,2027-01,E2,,PPO,,2027-01,600",
+    "3,2027-02,E1,,PPO,,2027-02,600",
+    "3,2027-02,E1,,HMO,,2027-02,1000",
+  ]
+  with_requests(history, bill, [], () => {
+    hmo = `{ "plan": "HMO", "from": "2026-01", "employee": 500, "employee_spouse": 1000, `
+      + `"employee_children": 900, "family": 1500 }`
+    write_file("rules.json", text_of("rules.json").replace("1800 }", "1800 }, {hmo}"))
+    expect run_as_of("2027-02-10", "") == CommandResult {
+      stdout: """
+        Bills for 2026-12 to 2027-02, as of 2027-02-10
+        Warning: line 9 of the history is ignored for PPO, as line 10 was recorded later and ends that coverage first. If it stands, record it again.
+
+        Assigned to a person and month  6,050.00
+        Unidentified                        0.00
+        Total billed                    6,050.00
+
+        Credits about to expire                   650.00
+        Other recoverable credits               1,100.00
+        Credits beyond the lookback limit           0.00
+        Missing from coverage                       0.00
+        Underbilled, or a dependent is missing      0.00
+
+        Credits about to expire
+        -----------------------
+        Month    Employee    Plan    Billed     Due  Credit  Request by  Days left
+        2026-12  E1 Ann Lee  PPO   1,250.00  600.00  650.00  2027-03-01         19
+                 Proper tier: employee (Sam dropped 2026-11-15, recorded 2026-11-20)
+                 Billed on: invoice 1, 1,250.00
+
+        Other recoverable credits
+        -------------------------
+        Month    Employee    Plan    Billed     Due  Credit  Request by  Days left
+        2027-01  E2 Bo Kim   PPO     600.00    0.00  600.00  2027-04-01         50
+                 Proper tier: none (terminated 2026-09-15, recorded 2026-09-20)
+                 Billed on: invoice 2, 600.00
+        2027-02  E1 Ann Lee  HMO   1,000.00  500.00  500.00  2027-04-29         78
+                 Proper tier: employee (Sam dropped 2027-01-10, recorded 2027-01-12)
+                 Billed on: invoice 3, 1,000.00
+
+        """,
+    }
+  })
+}
