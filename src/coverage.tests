@@ -413,3 +413,36 @@ test "a plan that's only named by a replaced or voided row doesn't let two drops
   ]
   expect outcome(history_csv(rows), ["PPO", "Dental"]).1.starts_with("line 5: Sam isn't enrolled")
 }
+
+test "a renewal that's ignored anyway never lets a second end through" (seed: u32) {
+  set_time_limit(120s)
+  var rng = random.new(seed)
+  (start, end) =
+    each(("enroll,PPO,", "terminate,PLAN,"), ("add_spouse,PLAN,Sam", "drop_dependent,PLAN,Sam"))
+
+  // Every renewal is on file before either end is, and takes effect after both.
+  var rows: List<Text> = [joined, ",2025-01-01,2025-01-01,E1,,add_spouse,,Sam,,"]
+  for _ in 0..2 { rows.push(drawn_row(edit rng, "2025-11", "2025-12", end)) }
+  without_renewals = outcome(history_csv(rows.map(row => row[..])), ["PPO", "Dental"]).1
+  expect without_renewals.contains("isn't enrolled")
+
+  for _ in 0..1 + rng.below(3) { rows.push(drawn_row(edit rng, "2025-10", "2026-01", start)) }
+  expect outcome(history_csv(rows.map(row => row[..])), ["PPO", "Dental"]).1 == without_renewals
+}
+
+// It's recorded and takes effect early in these months. PLAN becomes the PPO, or a blank.
+fn drawn_row(edit rng: random.Rng, recorded: Str, effective: Str, change: Str) -> Text {
+  cells = change.replace("PLAN", if rng.below(2) == 0 { "PPO" } else { "" })
+  ",{recorded}-0{1 + rng.below(3)},{effective}-0{1 + rng.below(3)},E1,,{cells},,"
+}
+
+test "a first enrollment on two plans can be called off by an end for each" {
+  rows: List<Str> = [
+    joined,
+    ",2025-01-01,2025-01-01,E1,,enroll,Dental,,,",
+    ",2025-11-15,2026-01-01,E1,,add_spouse,,Sam,,",
+    ",2025-12-01,2025-12-01,E1,,drop_dependent,PPO,Sam,,",
+    ",2025-12-02,2025-12-02,E1,,drop_dependent,Dental,Sam,,",
+  ]
+  expect ppo_after(rows).on("2026-02-01") == "employee"
+}

@@ -124,9 +124,12 @@ pub fn story_of(events: [Event]) -> Story? {
       if event.act is :hire and is_in { return none }
       if event.act is :leave {
         if is_in { is_explained[at] = true }
-      } else if event.act is not :hire
-          and backdated_end(event, plan, is_in, timeline) is some(end) {
-        is_explained[end] = true
+        continue
+      }
+
+      ends = backdated_ends(event, plan, is_in, timeline)
+      if event.act is not :hire and not ends.is_empty() {
+        if ends is [only] { is_explained[only] = true }
         story.ignored.push((order[at], plan))
       } else {
         if story.stays.any(stay => stay.plan == plan and stay.clashes_with(event, timeline[at..])) {
@@ -182,11 +185,11 @@ pub fn Story.has_renewal(self) -> Bool {
   Set.of(open.map(stay => (stay.joined.worker, stay.joined.member, stay.plan))).size < open.size
 }
 
-// Finds an end that nobody knew would come first when this renewal was recorded. If they were
+// Finds the ends that nobody knew would come first when this renewal was recorded. If they were
 // rehired in between, the renewal has to have been recorded since a rehire. If not, they have to be
 // in the plan again.
-fn backdated_end(renewal: Event, plan: Plan, is_in: Bool, timeline: [Event]) -> Int? {
-  List.filled_by(timeline.size, at => at).find_last_where(at => {
+fn backdated_ends(renewal: Event, plan: Plan, is_in: Bool, timeline: [Event]) -> List<Int> {
+  List.filled_by(timeline.size, at => at).filter(at => {
     end = timeline[at]
     rehires = timeline[at..].filter(event => {
       event.act is :hire and event.has_member_of(renewal) and event.effective <= renewal.effective
