@@ -61,6 +61,9 @@
 - A plan that none of an employee's rows names, replaced and voided ones aside, has no bearing on
   whether their history is refused. If they name none, they're checked as if there were one plan,
   which no row has ever named.
+- An end for someone who isn't enrolled is only allowed if it's the only end that overrules some
+  `enroll` or `add_`, as when it calls off their first enrollment or their return. That's judged for
+  each plan, so an add for every plan can be called off by one drop for each.
 - An employee whose only `enroll` on a plan is ignored hasn't joined it. So a `drop_dependent` that
   names that plan stops the run until it's voided.
 - A child's `born` on a renewal also counts for the rows that it renews. An add that's ignored for

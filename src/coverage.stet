@@ -137,9 +137,14 @@ fn by_plan(changes: [Entry], rules: Rules) -> Map<Text, Coverage> {
       if not entry.change.applies_to(plan) { continue }
       if entry.change.is_end() {
         if coverage.close(entry.change, rules) { used_lines.add(entry.line) }
-      } else if coverage.overruling_end(entry, plan, changes) is some(end) {
-        used_lines.add(end.line)
-        coverage.overruled.push(Overruled { line: entry.line, plan, by_line: end.line })
+        continue
+      }
+
+      end_lines = coverage.overruling_ends(entry, plan, changes)
+      if end_lines.first() is some(by_line) {
+        // If another end overrules it too, this one wasn't needed to call it off.
+        if end_lines.size == 1 { used_lines.add(by_line) }
+        coverage.overruled.push(Overruled { line: entry.line, plan, by_line })
       } else {
         coverage.open(entry, rules)
       }
@@ -184,20 +189,21 @@ fn plans_named(changes: [Entry], rules: Rules) -> List<Text> {
 
 const how_to_correct = "To correct another row, put its id under \"replaces\""
 
-// A renewal is often on file before anyone knows that the person is leaving. Returns an end that
-// was recorded after this enrollment but took effect before it. A rehire between the two only saves
-// an enrollment that was recorded on or after its date.
-fn Coverage.overruling_end(self, start: Entry, plan: Str, changes: [Entry]) -> read Entry? {
-  if start.change.kind is :hire { return none }
+// A renewal is often on file before anyone knows that the person is leaving. Returns the lines of
+// the ends that were recorded after this enrollment but took effect before it, latest first. A
+// rehire between the two only saves an enrollment that was recorded on or after its date.
+fn Coverage.overruling_ends(self, start: Entry, plan: Str, changes: [Entry]) -> List<Int> {
+  if start.change.kind is :hire { return [] }
 
   // With no rehire, someone who's on the plan again has enrolled since the end, and may renew.
   var may_renew = @is_open(start.change)
-  if may_renew and start.change.kind is not :enroll { return none }
+  if may_renew and start.change.kind is not :enroll { return [] }
+  var lines = List<Int>()
   for other in reverse changes {
     change = other.change
     if change.effective > start.change.effective { continue }
     if change.kind is :hire and start.change.kind is :enroll {
-      if change.effective <= start.change.recorded { return none }
+      if change.effective <= start.change.recorded { break }
       may_renew = false
     }
 
@@ -207,11 +213,11 @@ fn Coverage.overruling_end(self, start: Entry, plan: Str, changes: [Entry]) -> r
         and change.person() == start.change.person()
         and change.effective < start.change.effective
         and other.known_since(plan, before: start.change.effective) > start.change.recorded {
-      return other
+      lines.push(other.line)
     }
   }
 
-  none
+  lines
 }
 
 fn role_in(change: Change) -> Role {
