@@ -1674,3 +1674,58 @@ test "a second end stands if it ends another plan, or calls off a return" with s
     }
   })
 }
+
+test "a spouse who's new with a rehire waits, and one on file keeps the days left" with scenarios {
+  history: List<Str> = [
+    "1,2025-11-14,2026-01-01,E1,Ann Lee,enroll,PPO,,,",
+    "2,2026-12-03,2026-12-03,E1,Ann Lee,terminate,,,,",
+    "3,2026-12-14,2026-12-14,E1,Ann Lee,hire,PPO,,,",
+    "4,2026-12-14,2026-12-14,E1,Ann Lee,add_spouse,,Sam,,",
+    "5,2025-11-14,2026-01-01,E2,Bo Kim,enroll,PPO,,,",
+    "6,2025-11-14,2026-01-01,E2,Bo Kim,add_spouse,,Max,,",
+    "7,2026-12-03,2026-12-03,E2,Bo Kim,terminate,,,,",
+    "8,2026-12-14,2026-12-14,E2,Bo Kim,hire,PPO,,,",
+    "9,2026-12-14,2026-12-14,E2,Bo Kim,add_spouse,,Max,,",
+    "10,2025-11-14,2026-01-01,E3,Cy Fox,enroll,PPO,,,",
+  ]
+  bill: List<Str> = [
+    "1,2026-12,E1,,PPO,,2026-12,600",
+    "1,2026-12,E2,,PPO,,2026-12,1250",
+    "1,2026-12,E3,,PPO,,2026-12,600",
+    "2,2027-01,E3,,PPO,,2027-01,600",
+    "3,2027-02,E1,,PPO,,2027-02,1250",
+    "3,2027-02,E2,,PPO,,2027-02,1250",
+    "3,2027-02,E3,,PPO,,2027-02,600",
+  ]
+  with_requests(history, bill, [], () => {
+    expect run_as_of("2027-02-10", "") == CommandResult {
+      stdout: """
+        Bills for 2026-12 to 2027-02, as of 2027-02-10
+
+        Assigned to a person and month  6,150.00
+        Unidentified                        0.00
+        Total billed                    6,150.00
+
+        Credits about to expire                 0.00
+        Other recoverable credits               0.00
+        Credits beyond the lookback limit       0.00
+        Missing from coverage                   0.00
+        Underbilled, or a dependent is missing  0.00
+
+        """,
+    }
+  })
+}
+
+test "a child who's added with a rehire on another plan gets none of the old one" with scenarios {
+  history: List<Str> = [
+    ann_enrolled,
+    "2,2026-12-03,2026-12-03,E1,Ann Lee,terminate,,,,",
+    "3,2026-12-14,2026-12-14,E1,Ann Lee,hire,HMO,,,",
+    "4,2026-12-14,2026-12-14,E1,Ann Lee,add_child,,Kit,2020-01-01,",
+  ]
+  with_tool(() => {
+    expect csv.rows(run_on(history, billed_for_ann[..1], "--csv").stdout, ',')[1][..8].join(",")
+      == "correct,2026-12,E1,Ann Lee,PPO,employee,600.00,600.00"
+  })
+}
