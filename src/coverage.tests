@@ -446,3 +446,25 @@ test "a first enrollment on two plans can be called off by an end for each" {
   ]
   expect ppo_after(rows).on("2026-02-01") == "employee"
 }
+
+// The days from March to June on which New is covered, and on which plan.
+fn days_of_new(rows: [Text], rules: Rules) -> Set<(Text, Date)> {
+  plans = by_plan(history.parse(history_csv(rows.map(row => row[..])), rules)["E1"].changes, rules)
+  var days = Set<(Text, Date)>()
+  for plan, coverage in plans {
+    for date in day("2026-03-01").through(day("2026-06-30")) {
+      if coverage.covers("new", date) { days.add((plan, date)) }
+    }
+  }
+
+  days
+}
+
+test "a dependent who's new with a rehire is covered as if there had been no old job" (seed: u32) {
+  set_time_limit(120s)
+  var rng = random.new(seed)
+  for _ in 0..5 {
+    (rules, old_job, new_job) = worlds.draw_rehire(edit rng)
+    expect days_of_new(old_job + new_job, rules) == days_of_new(new_job, rules)
+  }
+}

@@ -67,7 +67,14 @@ pub data Verdict {
 }
 
 // Someone's time in a plan, by the dates that the employer would give.
-data Stay { plan: Plan, joined: Event, left: Date? }
+data Stay {
+  plan: Plan,
+  joined: Event,
+  left: Date? = none,
+  // The positions in the timeline of its end, and of the last hire on the day that it was joined.
+  left_at: Int? = none,
+  hire_at: Int?,
+}
 
 pub type Story {
   stays: List<Stay> = [],
@@ -118,7 +125,7 @@ pub fn story_of(events: [Event]) -> Story? {
         }
 
         is_in = true
-        if event.act is :leave { stay.left = event.effective }
+        if event.act is :leave { (stay.left, stay.left_at) = (event.effective, at) }
       }
 
       if event.act is :hire and is_in { return none }
@@ -136,7 +143,11 @@ pub fn story_of(events: [Event]) -> Story? {
           clashes.push((event.worker, plan))
         }
 
-        story.stays.push(Stay { plan, joined: event, left: none })
+        hire_at = timeline.find_last_where(hire => {
+          hire.act is :hire and hire.worker == event.worker and hire.effective == event.effective
+        })
+
+        story.stays.push(Stay { plan, joined: event, hire_at })
       }
     }
   }
@@ -228,6 +239,7 @@ fn is_covered(stay: Stay, date: Date, family: [Stay], rules: Rules) -> Bool {
 
   too_old = day(if rules.ends is :same_day { "2026-05-10" } else { "2026-06-01" })
   if date < start or (member is :teen and act is :join and date >= too_old) { return false }
+  if member is not :employee and not has_employee_for(stay, date, family, rules) { return false }
   left = stay.left else return true
   if date <= left { return true }
 
@@ -235,7 +247,24 @@ fn is_covered(stay: Stay, date: Date, family: [Stay], rules: Rules) -> Bool {
   left >= start
     and rules.ends is :end_of_month
     and date.year_month() == left.year_month()
-    and family.any(s => s.joined.member is :employee and is_covered(s, left, family, rules))
+    and has_employee_for(stay, left, family, rules)
+}
+
+// Whether the employee is covered, by a stay that this one can share.
+fn has_employee_for(stay: Stay, date: Date, family: [Stay], rules: Rules) -> Bool {
+  family.any(own => {
+    own.joined.member is :employee
+      and not own.is_old_to(stay)
+      and is_covered(own, date, family, rules)
+  })
+}
+
+// To a dependent who joins with a hire, the employee's stays that had ended by then are old.
+fn Stay.is_old_to(self, other: Stay) -> Bool {
+  (some(left_at), some(hire_at)) = (@left_at, other.hire_at) else return false
+  hired = other.joined.effective
+  other.joined.member is not :employee
+    and (left_at < hire_at or @joined.effective < hired and @left == hired)
 }
 
 fn members_on(date: Date, family: [Stay], rules: Rules) -> List<Member> {

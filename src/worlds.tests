@@ -104,6 +104,33 @@ pub fn draw_short_history(edit rng: Rng, plans: [Plan]) -> Text {
   history_csv(rows.map(row => row[..])).replace("baby", "spouse").replace("BABY", "SPOUSE")
 }
 
+// Returns some rules, the rows for a job that ends in March, and those from a rehire on. They add
+// a dependent called New with the rehire, and may be followed by other changes that month.
+pub fn draw_rehire(edit rng: Rng) -> (Rules, List<Text>, List<Text>) {
+  rules = draw_rules(edit rng)
+  dates = List.filled_by(5, _ => after(day("2026-03-01"), 4 * rng.below(8))).sorted()
+  plans: List<Str> = ["PPO", "Dental"]
+  var old_job = plans.map(plan => ",2026-01-01,2026-01-01,E1,,enroll,{plan},,,")
+  if rng.below(2) == 0 { old_job.push(",2026-01-01,{dates[0]},E1,,enroll,PPO,,,") }
+  old_job.push(",{dates[0]},{dates[0]},E1,,terminate,,,,")
+
+  add = pick(edit rng, ["add_spouse", "add_child", "add_disabled_child"])
+  plan = pick(edit rng, plans)
+  var changes: List<(Date, Text)> = [
+    (dates[1], "hire,{plan},,"),
+    (dates[1], "{add},{pick(edit rng, ["", "PPO", "Dental"])},New,2020-01-01"),
+  ]
+  rng.shuffle(edit changes)
+  var later: List<Text> = [
+    "enroll,{pick(edit rng, plans)},,",
+    "terminate,,,",
+    "drop_dependent,,New,",
+  ]
+  rng.shuffle(edit later)
+  for at in 0..rng.below(4) { changes.push((dates[2 + at], later[at])) }
+  (rules, old_job, changes.map(((date, cells)) => ",{date},{date},E1,,{cells},"))
+}
+
 fn pick<T: Copy>(edit rng: Rng, choices: [T]) -> T {
   rng.choice(choices) else panic("there's a choice")
 }
