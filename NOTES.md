@@ -32,6 +32,7 @@
 14. Moving an end past a renewal, to before it, treats that renewal as voiding and re-entering the
     end would.
 15. Adding a plan to the rules changes no answer, if no other file names it.
+16. A dependent who's new with a rehire gets none of the old coverage.
 
 ## Other rules
 - The lookback runs from the coverage month, and not from the bill that made the charge. So a late
@@ -87,6 +88,9 @@
 - Dependents stay on file until they're dropped, so they come back with a rehire.
 - A dependent added with the same effective date as a `hire` or `enroll` starts with the employee,
   unless that enrollment is ignored.
+- One who's added with a `hire` gets none of the days left from coverage that had ended by then, on
+  any plan, and waits for the employee's new coverage on that plan. One who was already on file keeps
+  the days that they had. A finding's note only cites that wait if there were days left.
 - Someone who leaves before their coverage begins is never covered. A dependent who's dropped on a
   day when the employee isn't covered doesn't get the rest of that month.
 - A prorated month is rounded once, with half a cent going up.

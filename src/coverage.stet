@@ -17,6 +17,7 @@ pub data Span {
   line: Int,       // The history's line for `opened_by`.
   opened_by: Change,
   closed_by: Change? = none,
+  closed_line: Int? = none,  // The history's line for `closed_by`.
 }
 
 // One employee's family on one plan.
@@ -136,7 +137,7 @@ fn by_plan(changes: [Entry], rules: Rules) -> Map<Text, Coverage> {
     for plan, edit coverage in plans {
       if not entry.change.applies_to(plan) { continue }
       if entry.change.is_end() {
-        if coverage.close(entry.change, rules) { used_lines.add(entry.line) }
+        if coverage.close(entry, rules) { used_lines.add(entry.line) }
         continue
       }
 
@@ -146,7 +147,7 @@ fn by_plan(changes: [Entry], rules: Rules) -> Map<Text, Coverage> {
         if end_lines.size == 1 { used_lines.add(by_line) }
         coverage.overruled.push(Overruled { line: entry.line, plan, by_line })
       } else {
-        coverage.open(entry, rules)
+        coverage.open(entry, changes, rules)
       }
     }
 
@@ -229,7 +230,7 @@ fn role_in(change: Change) -> Role {
   }
 }
 
-fn Coverage.span_from(self, entry: Entry, rules: Rules) -> Span {
+fn Coverage.span_from(self, entry: Entry, changes: [Entry], rules: Rules) -> Span {
   Entry { line, change, .. } = entry
   role = role_in(change)
 
@@ -237,11 +238,15 @@ fn Coverage.span_from(self, entry: Entry, rules: Rules) -> Span {
   is_with_employee =
     @spans.any(span => span.role is :employee and span.opened_by.effective == change.effective)
 
-  first: Date? = match role {
+  var first: Date? = match role {
     _ if change.kind is :hire => rules.first_day_after_hire(change.effective)
     :spouse if not is_with_employee => rules.starts.spouse.first_day(change.effective)
     :child if not is_with_employee => rules.starts.child.first_day(change.effective)
     else => change.effective
+  }
+
+  if role is not :employee and first == change.effective {
+    first = @first_day_after_rehire(change, changes)
   }
 
   var last: Date? = none
@@ -251,6 +256,39 @@ fn Coverage.span_from(self, entry: Entry, rules: Rules) -> Span {
 
   ages_out = last is not none
   Span { role, person: change.person(), first, last, ages_out, line, opened_by: change }
+}
+
+// For a dependent who would start on the day that they're added. If that's with a `hire`, and the
+// employee has days left from their old coverage, they wait for the new coverage on this plan,
+// which may never begin. One who's already covered that day has nothing to wait for.
+fn Coverage.first_day_after_rehire(self, added: Change, changes: [Entry]) -> Date? {
+  day = added.effective
+  hire_at = changes.find_last_where(
+    entry => entry.change.kind is :hire and entry.change.effective == day
+  ) else return day
+  var has_days_left = false, new_starts = List<Date>()
+  for span in @spans {
+    if span.role is not :employee { continue }
+    if span.had_ended_by(day, changes[..hire_at]) {
+      if span.covers(day) { has_days_left = true }
+    } else if span.first is some(first) {
+      new_starts.push(first)
+    }
+  }
+
+  if has_days_left and not @covers(added.person(), day) {
+    max(day, try new_starts.min())
+  } else {
+    day
+  }
+}
+
+// Whether this is old coverage when the employee is hired. If it was opened and ended on that very
+// day, its end has to come before the hire.
+fn Span.had_ended_by(self, hired: Date, before_hire: [Entry]) -> Bool {
+  @closed_by is some(end)
+    and end.effective <= hired
+    and (@opened_by.effective < hired or before_hire.any(entry => entry.line == @closed_line))
 }
 
 fn Span.is_open_for(self, person: Str) -> Bool { @person == person and @closed_by is none }
@@ -263,13 +301,13 @@ fn Coverage.is_open(self, change: Change) -> Bool {
 // Whether the employee has a `hire` or an `enroll` on this plan that isn't ignored.
 fn Coverage.is_joined(self) -> Bool { @spans.any(span => span.role is :employee) }
 
-fn Coverage.open(edit self, entry: Entry, rules: Rules) {
+fn Coverage.open(edit self, entry: Entry, changes: [Entry], rules: Rules) {
   change = entry.change
   if change.kind is :hire and @is_open(change) {
     fail bad_line(entry.line, "{change.who()} is already enrolled. {how_to_correct}")
   }
 
-  @spans.push(@span_from(entry, rules))
+  @spans.push(@span_from(entry, changes, rules))
 }
 
 // Even on different plans, two dependents with one name would both be ended by one drop.
@@ -374,7 +412,8 @@ fn contradiction(line: Int, advice: Str) -> sheet.BadInput {
 }
 
 // Returns false if the person had nothing to end.
-fn Coverage.close(edit self, change: Change, rules: Rules) -> Bool {
+fn Coverage.close(edit self, entry: Entry, rules: Rules) -> Bool {
+  change = entry.change
   person = change.person()
 
   // If the family isn't covered on the day, there's no coverage to run on to the month's end.
@@ -389,6 +428,7 @@ fn Coverage.close(edit self, change: Change, rules: Rules) -> Bool {
     span.ages_out = span.last is some(age_limit) and age_limit < last
     if not span.ages_out { span.last = last }
     span.closed_by = change
+    span.closed_line = entry.line
     closed_any = true
   }
 

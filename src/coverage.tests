@@ -447,17 +447,11 @@ test "a first enrollment on two plans can be called off by an end for each" {
   expect ppo_after(rows).on("2026-02-01") == "employee"
 }
 
-// The days from March to June on which New is covered, and on which plan.
-fn days_of_new(rows: [Text], rules: Rules) -> Set<(Text, Date)> {
+// The days from March to June on which New is covered.
+fn days_of_new(rows: [Text], plan: Str, rules: Rules) -> List<Date> {
   plans = by_plan(history.parse(history_csv(rows.map(row => row[..])), rules)["E1"].changes, rules)
-  var days = Set<(Text, Date)>()
-  for plan, coverage in plans {
-    for date in day("2026-03-01").through(day("2026-06-30")) {
-      if coverage.covers("new", date) { days.add((plan, date)) }
-    }
-  }
-
-  days
+  coverage = plans.get(plan) else return []
+  day("2026-03-01").through(day("2026-06-30")).filter(date => coverage.covers("new", date))
 }
 
 test "a dependent who's new with a rehire is covered as if there had been no old job" (seed: u32) {
@@ -465,6 +459,28 @@ test "a dependent who's new with a rehire is covered as if there had been no old
   var rng = random.new(seed)
   for _ in 0..5 {
     (rules, old_job, new_job) = worlds.draw_rehire(edit rng)
-    expect days_of_new(old_job + new_job, rules) == days_of_new(new_job, rules)
+    rehired = new_job[0][1..11]
+    for plan in ["PPO", "Dental"] {
+      // Being added on the day of a renewal still spares them their own wait.
+      var as_new = copy rules
+      if old_job.any(row => row.contains("{rehired},E1,,enroll,{plan}")) {
+        (as_new.starts.spouse, as_new.starts.child) = (:same_day, :same_day)
+      }
+
+      expect days_of_new(old_job + new_job, plan, rules) == days_of_new(new_job, plan, as_new)
+    }
   }
+}
+
+test "coverage that ends on the day of a hire is old, unless it began with the hire" {
+  var rules = sample_rules()
+  (rules.waiting_days, rules.starts.hire) = (0, :same_day)
+  hired = "2026-03-10,hire,Dental,,"
+  added = "2026-03-10,add_child,,Kit,2020-01-01"
+  left = "2026-03-10,terminate,PPO,,"
+  (first, second) = each((hired, left), (left, hired))
+  expect plans_after([enrolled, first, second, added], rules)["PPO"].on("2026-03-10") == "employee"
+
+  one_day = plans_after(["2026-03-10,hire,PPO,,", hired, added, "2026-03-10,terminate,,,"], rules)
+  expect one_day[each("PPO", "Dental")].on("2026-03-31") == "employee_child"
 }

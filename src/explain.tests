@@ -52,3 +52,18 @@ test "a drop is cited once, even if a renewal spelled the name another way" {
 
   expect cause(rows, "2026-07") == "Sam dropped 2026-05-09, recorded 2026-05-09"
 }
+
+test "a note only cites a dependent who's added with a rehire if they wait through days left" {
+  rehired: List<Str> = [
+    ",2026-06-14,2026-06-14,E1,,hire,PPO,,,",
+    ",2026-06-14,2026-06-14,E1,,add_spouse,,Sam,,",
+  ]
+  left_in_may = ",2026-05-03,2026-05-03,E1,,terminate,,,,"
+  left_in_june = ",2026-06-03,2026-06-03,E1,,terminate,,,,"
+  on_file = ",2026-01-12,2026-01-10,E1,,add_spouse,,Sam,,"
+  back = "covered from 2026-08-01, recorded 2026-06-14"
+  expect cause(rehired + [hired, left_in_june], "2026-06") == "Sam not covered until 2026-08-01"
+  expect cause(rehired + [hired, left_in_june], "2026-08") == "{back}; Sam {back}"
+  expect cause(rehired + [hired, left_in_may], "2026-08") == back
+  expect cause(rehired + [hired, left_in_june, on_file], "2026-08") == back
+}
