@@ -1729,3 +1729,25 @@ test "a child who's added with a rehire on another plan gets none of the old one
       == "correct,2026-12,E1,Ann Lee,PPO,employee,600.00,600.00"
   })
 }
+
+test "a corrected name isn't printed, even if its correction is above it" with scenarios {
+  history: List<Str> = [
+    "3,2026-11-20,2026-11-15,E1,Ann Lee,terminate,,,,2",
+    "2,2026-11-20,2026-11-15,E1,Bo Kim,terminate,,,,",
+    "1,2025-11-14,2026-01-01,E1,Ann Lee,enroll,PPO,,,",
+  ]
+  with_requests(history, billed_for_ann, [], () => {
+    expect run_as_of("2027-02-10", "--ask") == CommandResult {
+      stdout: """
+        sent,employee,name,plan,coverage_month,proper_tier,billed,due,already_requested,credit,deadline,source,why,closed
+        2027-02-10,E1,Ann Lee,PPO,2026-12,none,600.00,0.00,0.00,600.00,2027-03-01,"invoice 1, 600.00","terminated 2026-11-15, recorded 2026-11-20",
+        2027-02-10,E1,Ann Lee,PPO,2027-01,none,600.00,0.00,0.00,600.00,2027-04-01,"invoice 2, 600.00","terminated 2026-11-15, recorded 2026-11-20",
+        2027-02-10,E1,Ann Lee,PPO,2027-02,none,600.00,0.00,0.00,600.00,2027-04-29,"invoice 3, 600.00","terminated 2026-11-15, recorded 2026-11-20",
+
+        """,
+    }
+
+    output = run_as_of("2027-02-10", each("", "--csv")).stdout
+    expect (output.count("Ann Lee"), output.count("Bo Kim")) == (3, 0)
+  })
+}
