@@ -1751,3 +1751,25 @@ test "a corrected name isn't printed, even if its correction is above it" with s
     expect (output.count("Ann Lee"), output.count("Bo Kim")) == (3, 0)
   })
 }
+
+test "the name printed is the latest that isn't corrected, and every one matches a line" (seed: u32)
+    with scenarios {
+  set_time_limit(120s)
+  var rng = random.new(seed)
+  rows = worlds.draw_naming_rows(edit rng)
+  named = rows.filter(row => not row.name.is_empty())
+  not_voided = named.filter(row => not rows.any(last => last.chain == row.chain and last.is_void))
+  counting = if not_voided.is_empty() { named } else { not_voided }
+  latest = counting
+      .filter(row => not named.any(later => later.chain == row.chain and later.step > row.step))
+      .sorted_by(row => row.recorded)
+      .last()?.name
+    else ""
+
+  history = rows.map(row => row.text())
+  bill = named.map(row => "1,2026-12,,{row.name},PPO,,2026-12,1") + ["1,2026-12,E1,,PPO,,2026-12,0"]
+  with_requests(history.map(row => row[..]), bill.map(row => row[..]), [], () => {
+    finding = csv.rows(run_as_of("2027-02-10", "--csv").stdout, ',')[1]
+    expect (finding[3], finding[6]) == (latest, dollars(100 * counting.size))
+  })
+}

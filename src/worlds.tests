@@ -131,6 +131,34 @@ pub fn draw_rehire(edit rng: Rng) -> (Rules, List<Text>, List<Text>) {
   (rules, old_job, changes.map(((date, cells)) => ",{date},{date},E1,,{cells},"))
 }
 
+// A row about E1 that's recorded on this day of January 2026. Each row of a chain corrects the one
+// before it, and only the last may be a void.
+pub data NamingRow { chain: Int, step: Int, recorded: Int, name: Text, is_void: Bool }
+
+// No two rows give the same name, and some give none. They're in any order.
+pub fn draw_naming_rows(edit rng: Rng) -> List<NamingRow> {
+  var rows = List<NamingRow>()
+  for chain in 0..1 + rng.below(3) {
+    var recorded = 1 + rng.below(2)
+    last = rng.below(4)
+    for step in 0..=last {
+      recorded += pick(edit rng, [0, 0, 1])
+      name: Text = if rng.below(3) == 0 { "" } else { "Name{chain}{step}" }
+      is_void = 0 < step and step == last and rng.below(3) == 0
+      rows.push(NamingRow { chain, step, recorded, name, is_void })
+    }
+  }
+
+  rng.shuffle(edit rows)
+  rows
+}
+
+pub fn NamingRow.text(self) -> Text {
+  change = if @is_void { "void" } else { "enroll" }
+  replaces: Text = if @step == 0 { "" } else { "{@chain}.{@step - 1}" }
+  "{@chain}.{@step},2026-01-0{@recorded},2026-01-01,E1,{@name},{change},PPO,,,{replaces}"
+}
+
 fn pick<T: Copy>(edit rng: Rng, choices: [T]) -> T {
   rng.choice(choices) else panic("there's a choice")
 }
