@@ -52,6 +52,8 @@
   and "LEE, ANN" matches "Ann Lee". An id wins over a name.
 - Any name that the history has used for an employee counts, even on a row that was corrected. One
   on a `void`, or on a row that it withdraws, only counts if no other row names that employee.
+- The name that's printed is the one recorded last, and on one day, the lowest in the file. But it's
+  never a row's name if a correction of that row, or of its correction, gives one.
 - A blank or unreadable coverage month makes a line unidentified. An unreadable amount or bill month
   stops the run, as does a bill file with no lines, or a covered month with no rates.
 - An amount or a premium is at most a billion dollars, in whole cents. A request's `billed` may be

@@ -165,7 +165,7 @@ proof fn postings_follow_lines(
   }
 }
 
-pub fn Check.name_of(self, employee: Str) -> Str { @employees[employee].names.last() else "" }
+pub fn Check.name_of(self, employee: Str) -> Str { @employees[employee].name }
 
 pub fn Check.requests_for(self, key: Key) -> [Request] {
   claim result == @requests.filter(request => request.key == key)

@@ -67,6 +67,13 @@ fn Entry.turn(self) -> (Date, Date, Int) {
   (@change.effective, recorded, line)
 }
 
+// The drafts that come before the latest row of this entry that gives a name.
+fn Entry.renamed_drafts(self) -> [Row<Change>] {
+  if not @change.name.is_empty() { return @drafts }
+  named_at = @drafts.find_where(draft => not draft.cells.name.is_empty()) else return []
+  @drafts[named_at + 1..]
+}
+
 fn Change.is_same_event(self, other: Change) -> Bool {
   @kind == other.kind and @person() == other.person()
 }
@@ -85,7 +92,9 @@ pub fn Change.who(self) -> Str {
 }
 
 pub data Employee {
-  // Each name that they've had, with the most recent last.
+  // The name to print, which is the most recent one that hasn't been corrected.
+  name: Text = "",
+  // Each name that they've had.
   names: List<Text> = [],
   // The changes that still stand, in the order that they took effect.
   changes: List<Entry> = [],
@@ -100,8 +109,9 @@ pub fn parse(text: Str, rules: Rules) -> Map<Text, Employee> {
 
   rows.sort_by(row => row.cells.recorded)
   var employees = Map.of(rows, row => (Text(row.cells.employee), Employee {}))
-  var voided_lines = Set<Int>()
+  var voided_lines = Set<Int>(), renamed_lines = Set<Int>()
   for entry in latest_entries(rows) {
+    renamed_lines.extend(entry.renamed_drafts().map(draft => draft.line))
     if entry.change.kind is :void {
       voided_lines.add(entry.line)
       voided_lines.extend(entry.drafts.map(draft => draft.line))
@@ -116,9 +126,9 @@ pub fn parse(text: Str, rules: Rules) -> Map<Text, Employee> {
       .group_by(row => row.cells.employee) {
     is_all_voided = named.all(row => voided_lines.has(row.line))
     for row in named {
-      if is_all_voided or not voided_lines.has(row.line) {
-        employees[id].names.push(row.cells.name)
-      }
+      if voided_lines.has(row.line) and not is_all_voided { continue }
+      employees[id].names.push(row.cells.name)
+      if not renamed_lines.has(row.line) { employees[id].name = row.cells.name }
     }
   }
 
