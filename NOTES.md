@@ -1,12 +1,7 @@
 # Notes
 
 ## Open questions
-- Which months get the odd cents when a range's amount doesn't divide equally? None may be lost, so
-  the earliest get one each, for a charge and a credit alike. An insurer that puts them elsewhere
-  leaves months that are a cent or so out.
-- Does a range of one month have a deadline if its employee or plan can't be identified? Such a range
-  is "that month alone", but an unidentified range has "no deadline". It's listed as that month, with
-  its deadline, since a hidden deadline could lose a credit.
+None.
 
 ## Rules that must always hold
 1. Every cent I was billed is assigned to exactly one person and coverage month, or is listed as
@@ -39,7 +34,7 @@
   charge for an old month can already be past its deadline.
 - Someone who is billed, but is nowhere in the history, is listed as unidentified and isn't claimed.
 - A range of one month is read and shown as that month alone, but isn't a repeat of a line that's
-  written with just the month.
+  written with just the month. It has that month's deadline, even if it's unidentified.
 - A longer range whose employee or plan can't be identified is one whole line, with no deadline.
 - Only months whose own bill was given are judged. Lines for any other month are still assigned,
   and are listed as not checked, with their deadline. That includes a late charge for someone who
