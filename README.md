@@ -115,17 +115,27 @@ every plan, but `hire` and `enroll` have to name one.
 | `drop_dependent` | `dependent` leaves, by the rule for ends. |
 | `void` | Withdraws the row whose id is in `replaces`. |
 
+A dependent who's added on the day of a `hire` starts with the employee's new coverage. After a
+rehire, only those who were already on file get the days left from the old coverage.
+
 To correct a row, add a new one with the old row's `id` under `replaces`.
 
 A renewal is ignored, with a warning, if an end that was recorded later takes effect before it. A
 rehire in between only saves an `enroll` that was recorded on or after the hire's effective date.
 
-There are two limits to know of:
+A correction that moves an end to before a renewal, from on or after it, counts as a new end for that
+renewal.
+
+There are three limits to know of:
+- A renewal that's recorded once an earlier leaving date is on file stands, so don't renew someone
+  who has given notice.
 - Correcting an ignored renewal, even its spelling, makes it stand, as it has been recorded again.
 - `enroll` doesn't end another plan, so a change of plan also needs a `terminate` for the old one.
 
 A history that contradicts itself stops the run, which names the row. That includes these, for which
 rows that are replaced, voided or ignored don't count:
+- An end for someone who isn't enrolled, unless it's the only end that overrules some `enroll` or
+  `add_`, as when it calls off their first enrollment or their return.
 - An `add_spouse` while a spouse with another name is still on a plan that the employee joins at
   some time. A drop with the same effective date as the add is in time.
 - An `add_child` of someone who's still on such a plan as a disabled child. Drop them first. Going
@@ -152,7 +162,7 @@ A finding is the result for one employee, plan and month. The rules below are pr
 with three gaps that they share:
 - **Who was covered, and when, is only tested.** The proofs take each person's first and last days
   on each plan as given. If those are worked out wrongly from the history, so are the premiums and
-  the credits. [REVIEWS.md](REVIEWS.md) has such cases.
+  the credits.
 - **Reading and printing are only tested.** The proofs start once the files have been read, and end
   before the report or a CSV is printed.
 - **A finding only counts the lines that were identified,** and takes a range's months as equal. So
@@ -224,6 +234,10 @@ of who's covered, and that a history with a change lost, repeated or added is re
 model finds a contradiction, and not otherwise. Generated bills whose lines repeat, or nearly do,
 check the warnings about them. Which change a note picks, and the tier that's quoted with an
 invoice, only have example tests.
+
+Other generated histories check that an unused plan changes no coverage and no refusal, that an
+ignored renewal doesn't let a second end through, that a dependent who's new with a rehire gets none
+of the old coverage, and which of an employee's names is printed.
 
 Generated requests are compared with a model that looks at each cent, in the report, `--csv` and
 `--ask`, whose output is then given back. That round trip is also tried on ids and plans that look

@@ -1,4 +1,5 @@
 # Reviews
+Bugs 1 to 6 below have since been fixed. Bug 7 is open.
 
 ## 2027-01-07, at ff64e40
 Three bugs, all in how the history is used. I found none in ranges, netting, deadlines or requests.

@@ -484,3 +484,9 @@ test "coverage that ends on the day of a hire is old, unless it began with the h
   one_day = plans_after(["2026-03-10,hire,PPO,,", hired, added, "2026-03-10,terminate,,,"], rules)
   expect one_day[each("PPO", "Dental")].on("2026-03-31") == "employee_child"
 }
+
+test "a renewal stands if it's recorded once notice of leaving before it is on file" {
+  notice = ",{each("2025-10-01", "2025-11-15")},2025-12-15,E1,,terminate,,,,"
+  ppo = ppo_after([joined, notice, renewed])
+  expect ppo.on("2026-01-01") == "employee" and ppo.overruled.is_empty()
+}
