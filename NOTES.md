@@ -1,7 +1,11 @@
 # Notes
 
 ## Open questions
-None.
+- Does a dependent who's added a day or more after a rehire get the days left from the old coverage?
+  Only an add with the hire's effective date counts as "with" it. So a later one starts by its own
+  rule, and with `same_day` it gets the days that are left.
+- Does a dependent who's on file, but whose own start hasn't come, get those days by being added again
+  with the rehire? They had none to keep, so they get none.
 
 ## Rules that must always hold
 1. Every cent I was billed is assigned to exactly one person and coverage month, or is listed as

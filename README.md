@@ -115,8 +115,8 @@ every plan, but `hire` and `enroll` have to name one.
 | `drop_dependent` | `dependent` leaves, by the rule for ends. |
 | `void` | Withdraws the row whose id is in `replaces`. |
 
-A dependent who's added on the day of a `hire` starts with the employee's new coverage. After a
-rehire, only those who were already on file get the days left from the old coverage.
+A dependent who's added on the day of a `hire` starts with the employee's new coverage, and gets none
+of the days left from the old coverage. One who was already on file keeps those days.
 
 To correct a row, add a new one with the old row's `id` under `replaces`.
 
