@@ -126,7 +126,8 @@ rehire in between only saves an `enroll` that was recorded on or after the hire'
 A correction that moves an end to before a renewal, from on or after it, counts as a new end for that
 renewal.
 
-There are three limits to know of:
+There are four limits to know of:
+- A dependent who's added a day or more after a rehire may get the days left from the old coverage.
 - A renewal that's recorded once an earlier leaving date is on file stands, so don't renew someone
   who has given notice.
 - Correcting an ignored renewal, even its spelling, makes it stand, as it has been recorded again.
