@@ -5,15 +5,17 @@ import random
 import server/scenarios { CommandResult, run_command, start_command, write_file }
 import ./audit
 import ./model { Account, Member, Plea, Verdict, after }
-import ./money
+import ./money { Usd }
+import ./rules { Rates, Rules }
 import ./samples
 import ./worlds { Case, dollars }
 
 const example: [(Str, [u8])] = embed "../example/"
+const example_rules_json: Str = embed "../example/rules.json"
 const inputs = "--rules rules.json --history history.csv --today 2027-01-06"
 const all_bills = "bill-2026-10.csv bill-2026-11.csv bill-2026-12.csv"
 
-fn with_tool(scene: fn()) {
+fn with_example(scene: fn()) {
   scenarios.run(main, autostart: false, () => {
     for (name, contents) in example { write_file(name, contents) }
     scene()
@@ -29,20 +31,20 @@ fn refused(message: Str) -> CommandResult {
 }
 
 test "the example gives its report" with scenarios {
-  with_tool(() => {
+  with_example(() => {
     expect run_command("{inputs} {all_bills}") == CommandResult { stdout: text_of("report.txt") }
   })
 }
 
 test "--soon says which credits are about to expire" with scenarios {
-  with_tool(() => {
+  with_example(() => {
     expect run_command("{inputs} {all_bills} --soon 23").stdout.contains("about to expire\n---")
     expect not run_command("{inputs} {all_bills} --soon 22").stdout.contains("about to expire\n---")
   })
 }
 
 test "a bill that's left out is pointed out" with scenarios {
-  with_tool(() => {
+  with_example(() => {
     expect run_command("{inputs} bill-2026-10.csv bill-2026-12.csv").stdout
       .contains("Warning: no bill between 2026-10 and 2026-12.")
     expect run_command("{inputs} bill-2026-11.csv").stdout
@@ -51,7 +53,7 @@ test "a bill that's left out is pointed out" with scenarios {
 }
 
 test "bad input is refused, with the file's name" with scenarios {
-  with_tool(() => {
+  with_example(() => {
     expect run_command("{inputs} x") == refused("x: no such file or folder")
     expect run_command("{inputs} bill-2026-10.csv bill-2026-10.csv")
       == refused("bill-2026-10.csv: line 2: invoice 4410 was already read from bill-2026-10.csv")
@@ -68,14 +70,14 @@ test "bad input is refused, with the file's name" with scenarios {
 }
 
 test "a claim is flagged if an unidentified line may have settled it" with scenarios {
-  with_tool(() => {
+  with_example(() => {
     write_file("bill-2026-12.csv", text_of("bill-2026-12.csv") + "4412,2026-12,E1,,PPO,,,-1200\n")
     expect run_command("{inputs} {all_bills}").stdout.count("has an unidentified line") == 2
   })
 }
 
 test "an enrollment that's overruled is pointed out" with scenarios {
-  with_tool(() => {
+  with_example(() => {
     write_file("history.csv", text_of("history.csv") + ",2026-11-01,2026-12-01,E1,,enroll,PPO,,,\n")
     expect run_command("{inputs} {all_bills}").stdout
       .contains("Warning: line 13 of the history is ignored for PPO, as line 12 was recorded later")
@@ -83,7 +85,7 @@ test "an enrollment that's overruled is pointed out" with scenarios {
 }
 
 test "a bill can't send escapes to the terminal" with scenarios {
-  with_tool(() => {
+  with_example(() => {
     hostile = "\"9\u{1b}\n\",2026-12,E1,,PPO,\u{1b},2026-12,1\n9,2026-12,\u{1b},,PPO,,\u{1b},1\n"
     write_file("bill-2026-12.csv", text_of("bill-2026-12.csv") + hostile.repeat(2))
     for format in ["", " --csv"] {
@@ -94,7 +96,7 @@ test "a bill can't send escapes to the terminal" with scenarios {
 }
 
 test "--csv has every month and unidentified line, and warns on standard error" with scenarios {
-  with_tool(() => {
+  with_example(() => {
     write_file("bill-2026-11.csv", text_of("bill-2026-11.csv") + "4411,2026-11,,=1+1,,,,-25\n")
     result = run_command("{inputs} bill-2026-11.csv --csv")
     rows = csv.rows(result.stdout, ',').map(cells => cells.join(","))
@@ -111,22 +113,22 @@ test "--csv has every month and unidentified line, and warns on standard error" 
 }
 
 test "a reader that goes away ends the tool with 141" with scenarios {
-  with_tool(() => {
+  with_example(() => {
     process = start_command("{inputs} {all_bills}")
     process.close_output()
     expect process.wait_for_exit(1m) == 141
   })
 }
 
-fn with_case(case: Case, scene: fn()) {
+fn with_files(files: [(Text, Text)], scene: fn()) {
   scenarios.run(main, autostart: false, () => {
-    for (name, contents) in case.files { write_file(name, contents) }
+    for (name, contents) in files { write_file(name, contents) }
     scene()
   })
 }
 
 fn cents_of(amount: Str) -> Int {
-  (money.Usd.read(amount.replace(",", "")) else panic("an amount")).units
+  (Usd.read(amount.replace(",", "")) else panic("an amount")).units
 }
 
 // A verdict's cells, as far as the deadline.
@@ -165,7 +167,7 @@ fn lines_warned_of(output: Str) -> Set<(Int, Text)> {
 test "the whole check matches a day-by-day model" (seed: u32) with scenarios {
   set_time_limit(120s)
   case = worlds.draw(seed)
-  with_case(case, () => {
+  with_files(case.files, () => {
     result = run_command("{case.arguments} --csv")
     expect result.exit_code == 0
     expect lines_warned_of(result.stderr) == Set.of(case.ignored_lines)
@@ -199,7 +201,7 @@ fn is_true(note: Str, account: Account, case: Case) -> Bool {
 test "each note is true of who the model says is covered" (seed: u32) with scenarios {
   set_time_limit(120s)
   case = worlds.draw(seed)
-  with_case(case, () => {
+  with_files(case.files, () => {
     result = run_command("{case.arguments} --csv")
     expect result.exit_code == 0
 
@@ -279,7 +281,7 @@ test "the printed report lists each month once, and its totals are its sections'
     with scenarios {
   set_time_limit(120s)
   case = worlds.draw(seed)
-  with_case(case, () => {
+  with_files(case.files, () => {
     result = run_command("{case.arguments} --soon {case.soon}")
     expect result.exit_code == 0
     expect lines_warned_of(result.stdout) == Set.of(case.ignored_lines)
@@ -315,7 +317,7 @@ test "the printed report lists each month once, and its totals are its sections'
 
 test "a credit whose deadline is after the year 9999 is recoverable, and never about to expire"
     with scenarios {
-  with_tool(() => {
+  with_example(() => {
     write_file("rules.json", text_of("rules.json").replace(`"days": 60`, `"days": 9999999`))
     blocks = blocks_of(run_command("{inputs} bill-2026-10.csv --soon 99999999").stdout)
     expect rows_under("Other recoverable credits", blocks)
@@ -324,7 +326,7 @@ test "a credit whose deadline is after the year 9999 is recoverable, and never a
 }
 
 test "a name with a line break in it doesn't push a credit out of its section" with scenarios {
-  with_tool(() => {
+  with_example(() => {
     write_file("history.csv", text_of("history.csv").replace("Ann Lee", "\"Ann\nLee\""))
     blocks = blocks_of(run_command("{inputs} bill-2026-10.csv").stdout)
     expect rows_under("Credits beyond the lookback limit", blocks).map(row => word_at(row, 1))
@@ -333,7 +335,7 @@ test "a name with a line break in it doesn't push a credit out of its section" w
 }
 
 test "a row that was filed under the wrong employee and voided leaves no trace" with scenarios {
-  with_tool(() => {
+  with_example(() => {
     misfiled = "12,2026-12-20,2026-12-01,E3,Pat Gray,enroll,PPO,,,\n"
     voided = ",2026-12-21,2026-12-01,E3,,void,,,,12\n"
     write_file("history.csv", text_of("history.csv") + misfiled + voided)
@@ -345,29 +347,67 @@ test "a row that was filed under the wrong employee and voided leaves no trace" 
 }
 
 test "a warning says which plan a renewal is ignored for" with scenarios {
-  with_tool(() => {
-    write_file("rules.json", samples.rules_json)
-    write_file("history.csv", samples.history_csv([
-      ",2025-01-01,2025-01-01,E1,,enroll,PPO,,,",
-      ",2025-01-01,2025-01-01,E1,,enroll,Dental,,,",
-      ",2025-01-01,2025-01-01,E1,,add_spouse,,Sam,,",
-      ",2025-11-01,2026-01-01,E1,,add_spouse,,Sam,,",
-      ",2026-02-01,2025-10-10,E1,,drop_dependent,Dental,Sam,,",
-    ]))
-    expect run_command("{inputs} bill-2026-10.csv").stdout
-      .lines()[1]
-      .starts_with("Warning: line 5 of the history is ignored for Dental, as line 6")
-  })
+  history: List<Str> = [
+    ",2025-01-01,2025-01-01,E1,,enroll,PPO,,,",
+    ",2025-01-01,2025-01-01,E1,,enroll,Dental,,,",
+    ",2025-01-01,2025-01-01,E1,,add_spouse,,Sam,,",
+    ",2025-11-01,2026-01-01,E1,,add_spouse,,Sam,,",
+    ",2026-02-01,2025-10-10,E1,,drop_dependent,Dental,Sam,,",
+  ]
+  expect run_on(
+    history,
+    ["4410,2026-10,E1,,PPO,,2026-10,600"],
+    rules: samples.sample_rules(),
+  ).stdout
+    .lines()[1]
+    .starts_with("Warning: line 5 of the history is ignored for Dental, as line 6")
 }
 
-// Runs the tool on these rows, with the example's rules and a second plan.
-fn run_on(history: [Str], bill: [Str], flags: Str = "") -> CommandResult {
-  hmo = `{ "plan": "HMO", "from": "2026-01", "employee": 400, "employee_spouse": 800, `
-    + `"employee_children": 700, "family": 1200 }`
-  write_file("two.json", text_of("rules.json").replace("1800 }", "1800 }, {hmo}"))
-  write_file("history.csv", samples.history_csv(history))
-  write_file("bill.csv", samples.bill_csv(bill))
-  run_command("--rules two.json --history history.csv --today 2027-02-10 bill.csv {flags}")
+fn example_rules() -> Rules {
+  rules.parse(example_rules_json) catch e { panic("{e.message}") }
+}
+
+// The example's rules with a second plan, which costs this much for an employee alone.
+fn with_hmo(rate: Usd = 400) -> Rules {
+  var rules = example_rules()
+  rules.rates.push(Rates {
+    ..rules.rates[0],
+    plan: "HMO",
+    employee: rate,
+    employee_spouse: rate * 2,
+    employee_children: rate * 2 - 100,
+    family: rate * 3,
+  })
+
+  rules
+}
+
+// Runs the tool once, with these rows as history.csv and bills.csv. Any `requests` are given to it
+// as asked.csv, and `flags` may name the other `files`.
+fn run_on(
+  history: [Str],
+  bill: [Str],
+  flags: Str = "",
+  today: Str = "2027-02-10",
+  rules: Rules = example_rules(),
+  requests: [Str]? = none,
+  files: [(Text, Text)] = [],
+) -> CommandResult {
+  var result = CommandResult {}
+  with_files(files, () => {
+    write_file("rules.json", json.encode(rules))
+    write_file("history.csv", samples.history_csv(history))
+    write_file("bills.csv", samples.bill_csv(bill))
+    var arguments = "bills.csv --rules rules.json --history history.csv --today {today}"
+    if requests is some(rows) {
+      write_file("asked.csv", samples.requests_csv(rows))
+      arguments.add(" --requests asked.csv")
+    }
+
+    result = run_command("{arguments} {flags}")
+  })
+
+  result
 }
 
 const ann_enrolled = "1,2025-11-14,2026-01-01,E1,Ann Lee,enroll,PPO,,,"
@@ -378,74 +418,71 @@ const renewal_ignored = "line 3 of the history is ignored for PPO, as line 4 was
   + "and ends that coverage first. If it stands, record it again."
 
 test "a rehire on another plan doesn't revive a renewal from before" with scenarios {
-  with_tool(() => {
-    rehired = "4,2026-12-20,2026-12-20,E1,Ann Lee,hire,HMO,,,"
-    result = run_on(
-      [ann_enrolled, ann_renewed, ann_left, rehired],
-      [
-        "4410,2027-01,E1,,PPO,,2027-01,600",
-        "4411,2027-02,E1,,PPO,,2027-02,600",
-        "4411,2027-02,E1,,HMO,,2027-02,400",
-      ],
-    )
-    expect result == CommandResult {
-      stdout: """
-        Bills for 2027-01 to 2027-02, as of 2027-02-10
-        Warning: {renewal_ignored}
+  rehired = "4,2026-12-20,2026-12-20,E1,Ann Lee,hire,HMO,,,"
+  result = run_on(
+    [ann_enrolled, ann_renewed, ann_left, rehired],
+    [
+      "4410,2027-01,E1,,PPO,,2027-01,600",
+      "4411,2027-02,E1,,PPO,,2027-02,600",
+      "4411,2027-02,E1,,HMO,,2027-02,400",
+    ],
+    rules: with_hmo(),
+  )
+  expect result == CommandResult {
+    stdout: """
+      Bills for 2027-01 to 2027-02, as of 2027-02-10
+      Warning: {renewal_ignored}
 
-        Assigned to a person and month  1,600.00
-        Unidentified                        0.00
-        Total billed                    1,600.00
+      Assigned to a person and month  1,600.00
+      Unidentified                        0.00
+      Total billed                    1,600.00
 
-        Credits about to expire                     0.00
-        Other recoverable credits               1,200.00
-        Credits beyond the lookback limit           0.00
-        Missing from coverage                       0.00
-        Underbilled, or a dependent is missing      0.00
+      Credits about to expire                     0.00
+      Other recoverable credits               1,200.00
+      Credits beyond the lookback limit           0.00
+      Missing from coverage                       0.00
+      Underbilled, or a dependent is missing      0.00
 
-        Other recoverable credits
-        -------------------------
-        Month    Employee    Plan  Billed   Due  Credit  Request by  Days left
-        2027-01  E1 Ann Lee  PPO   600.00  0.00  600.00  2027-04-01         50
-                 Proper tier: none (terminated 2026-10-15, recorded 2026-10-20)
-                 Billed on: invoice 4410, 600.00
-        2027-02  E1 Ann Lee  PPO   600.00  0.00  600.00  2027-04-29         78
-                 Proper tier: none (terminated 2026-10-15, recorded 2026-10-20)
-                 Billed on: invoice 4411, 600.00
+      Other recoverable credits
+      -------------------------
+      Month    Employee    Plan  Billed   Due  Credit  Request by  Days left
+      2027-01  E1 Ann Lee  PPO   600.00  0.00  600.00  2027-04-01         50
+               Proper tier: none (terminated 2026-10-15, recorded 2026-10-20)
+               Billed on: invoice 4410, 600.00
+      2027-02  E1 Ann Lee  PPO   600.00  0.00  600.00  2027-04-29         78
+               Proper tier: none (terminated 2026-10-15, recorded 2026-10-20)
+               Billed on: invoice 4411, 600.00
 
-        """,
-    }
-  })
+      """,
+  }
 }
 
 test "a rehire only skips the wait by a renewal recorded since the hire" with scenarios {
-  with_tool(() => {
-    history: List<Str> = [
-      ann_enrolled,
-      ann_renewed,
-      ann_left,
-      "4,2026-12-20,2026-12-20,E1,Ann Lee,hire,PPO,,,",
-      "5,2025-11-14,2026-01-01,E2,Bo Kim,enroll,PPO,,,",
-      "6,2026-11-02,2027-01-01,E2,Bo Kim,enroll,PPO,,,",
-      "7,2026-12-18,2026-09-15,E2,Bo Kim,terminate,,,,",
-      "8,2026-12-18,2026-11-02,E2,Bo Kim,hire,HMO,,,",
-    ]
-    bill: List<Str> = [
-      "4410,2027-01,E1,,PPO,,2027-01,600",
-      "4410,2027-01,E2,,PPO,,2027-01,600",
-      "4410,2027-01,E2,,HMO,,2027-01,400",
-    ]
-    result = run_on(history, bill, "--csv")
-    expect result.stderr == "billcheck: warning: {renewal_ignored}\n"
-    expect csv.rows(result.stdout, ',')[1..].map(cells => cells.join(",")) == [
-      "recoverable,2027-01,E1,Ann Lee,PPO,none,600.00,0.00,600.00,2027-04-01,"
-        + "invoice 4410, 600.00,not covered until 2027-02-01",
-      "correct,2027-01,E2,Bo Kim,HMO,employee,400.00,400.00,0.00,2027-04-01,"
-        + "invoice 4410, 400.00,covered from 2027-01-01, recorded 2026-12-18",
-      "correct,2027-01,E2,Bo Kim,PPO,employee,600.00,600.00,0.00,2027-04-01,"
-        + "invoice 4410, 600.00,covered from 2027-01-01, recorded 2026-11-02",
-    ]
-  })
+  history: List<Str> = [
+    ann_enrolled,
+    ann_renewed,
+    ann_left,
+    "4,2026-12-20,2026-12-20,E1,Ann Lee,hire,PPO,,,",
+    "5,2025-11-14,2026-01-01,E2,Bo Kim,enroll,PPO,,,",
+    "6,2026-11-02,2027-01-01,E2,Bo Kim,enroll,PPO,,,",
+    "7,2026-12-18,2026-09-15,E2,Bo Kim,terminate,,,,",
+    "8,2026-12-18,2026-11-02,E2,Bo Kim,hire,HMO,,,",
+  ]
+  bill: List<Str> = [
+    "4410,2027-01,E1,,PPO,,2027-01,600",
+    "4410,2027-01,E2,,PPO,,2027-01,600",
+    "4410,2027-01,E2,,HMO,,2027-01,400",
+  ]
+  result = run_on(history, bill, "--csv", rules: with_hmo())
+  expect result.stderr == "billcheck: warning: {renewal_ignored}\n"
+  expect csv.rows(result.stdout, ',')[1..].map(cells => cells.join(",")) == [
+    "recoverable,2027-01,E1,Ann Lee,PPO,none,600.00,0.00,600.00,2027-04-01,"
+      + "invoice 4410, 600.00,not covered until 2027-02-01",
+    "correct,2027-01,E2,Bo Kim,HMO,employee,400.00,400.00,0.00,2027-04-01,"
+      + "invoice 4410, 400.00,covered from 2027-01-01, recorded 2026-12-18",
+    "correct,2027-01,E2,Bo Kim,PPO,employee,600.00,600.00,0.00,2027-04-01,"
+      + "invoice 4410, 600.00,covered from 2027-01-01, recorded 2026-11-02",
+  ]
 }
 
 const bo_enrolled = "2,2025-11-14,2026-01-01,E2,Bo Kim,enroll,PPO,,,"
@@ -456,94 +493,87 @@ fn repeats_warning(invoice: Str, count: Int, place: Str) -> Text {
 }
 
 test "an invoice that was pasted twice is counted, with a warning" with scenarios {
-  with_tool(() => {
-    result = run_on(
-      [ann_enrolled, bo_enrolled],
-      [
-        "4410,2027-01,E1,,PPO,,2027-01,600",
-        "4410,2027-01,E2,,PPO,,2027-01,600",
-        "4410,2027-01,E1,,PPO,,2027-01,$600.00",
-        "4410,2027-01,E2,,PPO,,2027-01,600",
-        "4411,2027-02,E1,,PPO,,2027-02,600",
-        "4411,2027-02,E2,,PPO,,2027-02,600",
-      ],
-    )
-    expect result == CommandResult {
-      stdout: """
-        Bills for 2027-01 to 2027-02, as of 2027-02-10
-        Warning: {repeats_warning("4410", 2, "bill.csv:4")}
+  result = run_on(
+    [ann_enrolled, bo_enrolled],
+    [
+      "4410,2027-01,E1,,PPO,,2027-01,600",
+      "4410,2027-01,E2,,PPO,,2027-01,600",
+      "4410,2027-01,E1,,PPO,,2027-01,$600.00",
+      "4410,2027-01,E2,,PPO,,2027-01,600",
+      "4411,2027-02,E1,,PPO,,2027-02,600",
+      "4411,2027-02,E2,,PPO,,2027-02,600",
+    ],
+  )
+  expect result == CommandResult {
+    stdout: """
+      Bills for 2027-01 to 2027-02, as of 2027-02-10
+      Warning: {repeats_warning("4410", 2, "bills.csv:4")}
 
-        Assigned to a person and month  3,600.00
-        Unidentified                        0.00
-        Total billed                    3,600.00
+      Assigned to a person and month  3,600.00
+      Unidentified                        0.00
+      Total billed                    3,600.00
 
-        Credits about to expire                     0.00
-        Other recoverable credits               1,200.00
-        Credits beyond the lookback limit           0.00
-        Missing from coverage                       0.00
-        Underbilled, or a dependent is missing      0.00
+      Credits about to expire                     0.00
+      Other recoverable credits               1,200.00
+      Credits beyond the lookback limit           0.00
+      Missing from coverage                       0.00
+      Underbilled, or a dependent is missing      0.00
 
-        Other recoverable credits
-        -------------------------
-        Month    Employee    Plan    Billed     Due  Credit  Request by  Days left
-        2027-01  E1 Ann Lee  PPO   1,200.00  600.00  600.00  2027-04-01         50
-                 Proper tier: employee (covered from 2026-01-01, recorded 2025-11-14)
-                 Billed on: invoice 4410, 600.00; invoice 4410, 600.00
-        2027-01  E2 Bo Kim   PPO   1,200.00  600.00  600.00  2027-04-01         50
-                 Proper tier: employee (covered from 2026-01-01, recorded 2025-11-14)
-                 Billed on: invoice 4410, 600.00; invoice 4410, 600.00
+      Other recoverable credits
+      -------------------------
+      Month    Employee    Plan    Billed     Due  Credit  Request by  Days left
+      2027-01  E1 Ann Lee  PPO   1,200.00  600.00  600.00  2027-04-01         50
+               Proper tier: employee (covered from 2026-01-01, recorded 2025-11-14)
+               Billed on: invoice 4410, 600.00; invoice 4410, 600.00
+      2027-01  E2 Bo Kim   PPO   1,200.00  600.00  600.00  2027-04-01         50
+               Proper tier: employee (covered from 2026-01-01, recorded 2025-11-14)
+               Billed on: invoice 4410, 600.00; invoice 4410, 600.00
 
-        """,
-    }
-  })
+      """,
+  }
 }
 
 test "each invoice with a repeated line is warned of once, and last, and no other is" (seed: u32)
     with scenarios {
   set_time_limit(120s)
-  with_tool(() => {
-    var rng = random.new(seed), files = List<List<Text>>(), expected = List<Text>()
-    for (file, invoices) in [("bill.csv", ["8", "9"]), ("also.csv", ["6", "7"])] {
-      (rows, repeats) = worlds.draw_repetitive_bill(edit rng, invoices)
-      for invoice, own in repeats.group_by(at => Text(rows[at].cut(',').0)) {
-        expected.push(repeats_warning(invoice, own.size, "{file}:{own[0] + 2}"))
-      }
-
-      files.push(rows)
+  var rng = random.new(seed), files = List<List<Text>>(), expected = List<Text>()
+  for (file, invoices) in [("bills.csv", ["8", "9"]), ("also.csv", ["6", "7"])] {
+    (rows, repeats) = worlds.draw_repetitive_bill(edit rng, invoices)
+    for invoice, own in repeats.group_by(at => Text(rows[at].cut(',').0)) {
+      expected.push(repeats_warning(invoice, own.size, "{file}:{own[0] + 2}"))
     }
 
-    write_file("also.csv", samples.bill_csv(files[1].map(row => row[..])))
-    (flags, prefix) = each(("", "Warning: "), ("--csv", "billcheck: warning: "))
-    bill = files[0].map(row => row[..])
-    result = run_on([ann_enrolled, ann_renewed, ann_left], bill, "also.csv {flags}")
-    expect result.exit_code == 0
+    files.push(rows)
+  }
 
-    output = if flags.is_empty() { result.stdout } else { result.stderr }
-    warnings = output.lines().filter_map(line => line.strip_prefix(prefix).map(rest => Text(rest)))
-    others = warnings.find(renewal_ignored) else panic("that's the last of the other warnings")
-    expect warnings[others + 1..] == expected
-    expect output.count("repeated lines") == expected.size
-  })
+  also = samples.bill_csv(files[1].map(row => row[..]))
+  (flags, prefix) = each(("", "Warning: "), ("--csv", "billcheck: warning: "))
+  bill = files[0].map(row => row[..])
+  history = [ann_enrolled, ann_renewed, ann_left]
+  result = run_on(history, bill, "also.csv {flags}", rules: with_hmo(), files: [("also.csv", also)])
+  expect result.exit_code == 0
+
+  output = if flags.is_empty() { result.stdout } else { result.stderr }
+  warnings = output.lines().filter_map(line => line.strip_prefix(prefix).map(rest => Text(rest)))
+  others = warnings.find(renewal_ignored) else panic("that's the last of the other warnings")
+  expect warnings[others + 1..] == expected
+  expect output.count("repeated lines") == expected.size
 }
 
 test "a mistyped bill month stops the run" with scenarios {
-  with_tool(() => {
-    bill: List<Str> = ["4410,2027-01,E1,,PPO,,2027-01,600", "4410,2027-10,E2,,PPO,,2027-01,600"]
-    expect run_on([ann_enrolled, bo_enrolled], bill, each("", "--csv")) == refused(
-      "bill.csv: line 3: invoice 4410 has the bill month 2027-10 here, but began with 2027-01. "
-        + "Correct the wrong one, or give each month its own invoice number"
-    )
-  })
+  bill: List<Str> = ["4410,2027-01,E1,,PPO,,2027-01,600", "4410,2027-10,E2,,PPO,,2027-01,600"]
+  expect run_on([ann_enrolled, bo_enrolled], bill, each("", "--csv")) == refused(
+    "bills.csv: line 3: invoice 4410 has the bill month 2027-10 here, but began with 2027-01. "
+      + "Correct the wrong one, or give each month its own invoice number"
+  )
 }
 
 // Checks that the tool refuses these rows, which start on line 4, with this message and no report.
 fn expect_refusal(rows: [Str], message: Str) {
-  with_tool(() => {
-    history: List<Str> = [ann_enrolled, bo_enrolled]
-    bill: List<Str> = ["4410,2027-01,E1,,PPO,,2027-01,1250", "4410,2027-01,E2,,PPO,,2027-01,600"]
-    expect run_on(history + rows, bill, each("", "--csv"))
-      == refused("history.csv: {message}. To correct a row, add one with its id under \"replaces\"")
-  })
+  history: List<Str> = [ann_enrolled, bo_enrolled]
+  bill: List<Str> = ["4410,2027-01,E1,,PPO,,2027-01,1250", "4410,2027-01,E2,,PPO,,2027-01,600"]
+  expect run_on(history + rows, bill, each("", "--csv"), rules: with_hmo())
+    == refused("history.csv: {message}. To correct a row, add one with its id under \"replaces\"")
 }
 
 test "two spouses at once stop the run" with scenarios {
@@ -589,28 +619,26 @@ test "a drop from a plan that the employee never joins stops the run" with scena
 }
 
 test "a new spouse, a birth and a disability that come just in time give a report" with scenarios {
-  with_tool(() => {
-    history: List<Str> = [
-      "9,2025-11-14,2026-01-01,E3,Cy Fox,enroll,PPO,,,",
-      "10,2025-11-14,2026-01-01,E3,Cy Fox,add_spouse,,Sam Fox,,",
-      "11,2026-06-10,2026-06-10,E3,Cy Fox,add_spouse,,Pat Fox,,",
-      "12,2026-06-10,2026-06-10,E3,Cy Fox,drop_dependent,,Sam Fox,,",
-      "13,2026-11-25,2026-11-21,E3,Cy Fox,add_child,,Lou Fox,2026-11-21,",
-      "14,2025-11-14,2026-01-01,E4,Di Roy,enroll,PPO,,,",
-      "15,2025-11-14,2026-01-01,E4,Di Roy,add_child,,Kit Roy,2000-11-09,",
-      "16,2026-10-05,2026-10-05,E4,Di Roy,add_disabled_child,,Kit Roy,2000-11-09,",
-    ]
-    bill: List<Str> = ["4410,2027-01,E3,,PPO,,2027-01,1800", "4410,2027-01,E4,,PPO,,2027-01,1100"]
-    result = run_on(history, bill, "--csv")
-    expect (result.exit_code, result.stderr) == (0, "")
-    expect csv.rows(result.stdout, ',')[1..].map(cells => cells.join(",")) == [
-      "correct,2027-01,E3,Cy Fox,PPO,family,1800.00,1800.00,0.00,2027-04-01,"
-        + "invoice 4410, 1,800.00,Lou Fox covered from 2026-11-21, recorded 2026-11-25",
-      "correct,2027-01,E4,Di Roy,PPO,employee_child,1100.00,1100.00,0.00,2027-04-01,"
-        + "invoice 4410, 1,100.00,covered from 2026-01-01, recorded 2025-11-14; "
-        + "Kit Roy covered from 2026-01-01, recorded 2025-11-14",
-    ]
-  })
+  history: List<Str> = [
+    "9,2025-11-14,2026-01-01,E3,Cy Fox,enroll,PPO,,,",
+    "10,2025-11-14,2026-01-01,E3,Cy Fox,add_spouse,,Sam Fox,,",
+    "11,2026-06-10,2026-06-10,E3,Cy Fox,add_spouse,,Pat Fox,,",
+    "12,2026-06-10,2026-06-10,E3,Cy Fox,drop_dependent,,Sam Fox,,",
+    "13,2026-11-25,2026-11-21,E3,Cy Fox,add_child,,Lou Fox,2026-11-21,",
+    "14,2025-11-14,2026-01-01,E4,Di Roy,enroll,PPO,,,",
+    "15,2025-11-14,2026-01-01,E4,Di Roy,add_child,,Kit Roy,2000-11-09,",
+    "16,2026-10-05,2026-10-05,E4,Di Roy,add_disabled_child,,Kit Roy,2000-11-09,",
+  ]
+  bill: List<Str> = ["4410,2027-01,E3,,PPO,,2027-01,1800", "4410,2027-01,E4,,PPO,,2027-01,1100"]
+  result = run_on(history, bill, "--csv", rules: with_hmo())
+  expect (result.exit_code, result.stderr) == (0, "")
+  expect csv.rows(result.stdout, ',')[1..].map(cells => cells.join(",")) == [
+    "correct,2027-01,E3,Cy Fox,PPO,family,1800.00,1800.00,0.00,2027-04-01,"
+      + "invoice 4410, 1,800.00,Lou Fox covered from 2026-11-21, recorded 2026-11-25",
+    "correct,2027-01,E4,Di Roy,PPO,employee_child,1100.00,1100.00,0.00,2027-04-01,"
+      + "invoice 4410, 1,100.00,covered from 2026-01-01, recorded 2025-11-14; "
+      + "Kit Roy covered from 2026-01-01, recorded 2025-11-14",
+  ]
 }
 
 // Ann left in September 2026. Bo's spouse was dropped in November.
@@ -633,26 +661,10 @@ const autumn_bills: List<Str> = [
   "12,2026-12,E2,,PPO,,2026-12,1250",
 ]
 
-// Writes the files for `run_as_of`, and these requests as asked.csv.
-fn with_requests(history: [Str], bill: [Str], asked: [Str], scene: fn()) {
-  with_tool(() => {
-    write_file("history.csv", samples.history_csv(history))
-    write_file("bills.csv", samples.bill_csv(bill))
-    write_file("asked.csv", samples.requests_csv(asked))
-    scene()
-  })
-}
-
-fn run_as_of(today: Str, flags: Str) -> CommandResult {
-  run_command("--rules rules.json --history history.csv --today {today} {flags} bills.csv")
-}
-
 test "a request for an unknown employee stops the run" with scenarios {
   asked: List<Str> = ["2027-01-06,E1,PPO,2026-11,600,0,", "2027-01-06,E7,PPO,2026-12,600,0,"]
-  with_requests(backdated + [cy_hired], autumn_bills, asked, () => {
-    expect run_as_of("2027-01-06", "--requests asked.csv")
-      == refused("asked.csv: line 3: the history has no employee with the id \"E7\"")
-  })
+  expect run_on(backdated + [cy_hired], autumn_bills, today: "2027-01-06", requests: asked)
+    == refused("asked.csv: line 3: the history has no employee with the id \"E7\"")
 }
 
 test "open requests that are unchecked or ask too much are warned of last, as read" with scenarios {
@@ -665,35 +677,45 @@ test "open requests that are unchecked or ask too much are warned of last, as re
     "2027-01-06,E2,PPO,2026-12,1250,600.01,",
     "2027-01-06,E3,PPO,2026-10,600,0,",  // Nothing was billed or due.
   ]
-  with_requests(backdated + [cy_hired], autumn_bills + [autumn_bills[0]], asked, () => {
-    write_file("again.csv", samples.requests_csv(["2027-01-01,E2,PPO,2026-12,1250,599.99,"]))
-    result = run_as_of("2027-01-06", "--requests asked.csv --requests again.csv --csv")
-    expect result.stderr.replace("billcheck: warning: ", "") == """
-      {repeats_warning("10", 1, "bills.csv:8")}
-      the request at asked.csv:2 says 600.00 was due, but 1,250.00 is. Withdraw it, and close it.
-      the request at asked.csv:3 isn't checked, as the bill for 2026-09 wasn't given.
-      the request at again.csv:2 says 599.99 was due, but 600.00 is. Withdraw it, and close it.
+  again = samples.requests_csv(["2027-01-01,E2,PPO,2026-12,1250,599.99,"])
+  result = run_on(
+    backdated + [cy_hired],
+    autumn_bills + [autumn_bills[0]],
+    "--requests again.csv --csv",
+    today: "2027-01-06",
+    requests: asked,
+    files: [("again.csv", again)],
+  )
+  expect result.stderr.replace("billcheck: warning: ", "") == """
+    {repeats_warning("10", 1, "bills.csv:8")}
+    the request at asked.csv:2 says 600.00 was due, but 1,250.00 is. Withdraw it, and close it.
+    the request at asked.csv:3 isn't checked, as the bill for 2026-09 wasn't given.
+    the request at again.csv:2 says 599.99 was due, but 600.00 is. Withdraw it, and close it.
 
-      """
-  })
+    """
 }
 
-// The rows under a section of the report on Bo's December, whose deadline is 2027-03-01.
-fn december_rows(title: Str, today: Str, flags: Str = "") -> List<Text> {
-  rows_under(title, blocks_of(run_as_of(today, "--requests asked.csv {flags}").stdout))
+// The rows under a section of a report on Bo's December, whose deadline is 2027-03-01.
+fn december_rows(title: Str, result: CommandResult) -> List<Text> {
+  rows_under(title, blocks_of(result.stdout))
     .map(row => Text(row.trim_prefix("2026-12 E2 Bo Kim PPO 1,250.00 600.00 ")))
 }
 
+// Bo's December was requested on 2027-01-06, and hasn't been paid.
+fn unpaid_on(today: Str, flags: Str = "") -> CommandResult {
+  run_on(backdated, autumn_bills[5..], flags, today, requests: [
+    "2027-01-06,E2,PPO,2026-12,1250,600,",
+  ])
+}
+
 test "a request is overdue after 45 days, or as --chase says, and never expires" with scenarios {
-  with_requests(backdated, autumn_bills[5..], ["2027-01-06,E2,PPO,2026-12,1250,600,"], () => {
-    expect december_rows("Requested and waiting", "2027-02-20") == ["650.00 2027-01-06 45"]
-    expect december_rows("Requested and overdue", "2027-02-21") == ["650.00 2027-01-06 46"]
-    expect december_rows("Requested and waiting", "2027-01-06", "--chase 0").size == 1
-    expect december_rows("Requested and overdue", "2027-01-07", "--chase 0").size == 1
-    expect december_rows("Requested and overdue", "2027-03-02") == ["650.00 2027-01-06 55"]
-    expect december_rows("Credits beyond the lookback limit", "2027-03-02") == []
-    expect run_as_of("2027-01-06", "--requests asked.csv --chase -1").exit_code == 2
-  })
+  expect december_rows("Requested and waiting", unpaid_on("2027-02-20")) == ["650.00 2027-01-06 45"]
+  expect december_rows("Requested and overdue", unpaid_on("2027-02-21")) == ["650.00 2027-01-06 46"]
+  expect december_rows("Requested and waiting", unpaid_on("2027-01-06", "--chase 0")).size == 1
+  expect december_rows("Requested and overdue", unpaid_on("2027-01-07", "--chase 0")).size == 1
+  expect december_rows("Requested and overdue", unpaid_on("2027-03-02")) == ["650.00 2027-01-06 55"]
+  expect december_rows("Credits beyond the lookback limit", unpaid_on("2027-03-02")) == []
+  expect unpaid_on("2027-01-06", "--chase -1").exit_code == 2
 }
 
 test "requests overlap, and only those that count for some of the credit date it" with scenarios {
@@ -707,23 +729,23 @@ test "requests overlap, and only those that count for some of the credit date it
     "2027-02-03,E2,PPO,2026-12,1000,850,",
     "2027-03-02,E2,PPO,2026-12,1250,600,",
   ]
-  with_requests(backdated, autumn_bills[5..], asked, () => {
-    expect december_rows("Requested and waiting", "2027-03-02") == ["450.00 2027-02-01 29"]
-    expect december_rows("Credits beyond the lookback limit", "2027-03-02") == ["200.00 2027-03-01"]
-  })
+  result = run_on(backdated, autumn_bills[5..], today: "2027-03-02", requests: asked)
+  expect december_rows("Requested and waiting", result) == ["450.00 2027-02-01 29"]
+  expect december_rows("Credits beyond the lookback limit", result) == ["200.00 2027-03-01"]
 }
 
 test "the totals of requests are shown with --requests, even if there are none" with scenarios {
-  with_requests(backdated, autumn_bills, [], () => {
-    plain = run_as_of("2027-01-06", "--chase 0").stdout
-    expect not plain.contains("Requested")
-    expect blocks_of(run_as_of("2027-01-06", "--requests asked.csv").stdout)[2][1..5] == [
+  plain = run_on(backdated, autumn_bills, "--chase 0", today: "2027-01-06").stdout
+  expect not plain.contains("Requested")
+  expect blocks_of(
+    run_on(backdated, autumn_bills, today: "2027-01-06", requests: []).stdout
+  )[2][1..5]
+    == [
       "Other recoverable credits 1,250.00",
       "Requested and overdue 0.00",
       "Requested and waiting 0.00",
       "Credits beyond the lookback limit 600.00",
     ]
-  })
 }
 
 const autumn_requests: List<Str> = [
@@ -740,8 +762,13 @@ test "requests are followed while they're unpaid, partly paid and paid" with sce
     "13,2027-01,E3,,PPO,,2026-12,600",
     "13,2027-01,E3,,PPO,,2027-01,600",
   ]
-  with_requests(backdated + [cy_hired], autumn_bills + january, autumn_requests, () => {
-    expect run_as_of("2027-02-20", "--requests asked.csv") == CommandResult {
+  expect run_on(
+    backdated + [cy_hired],
+    autumn_bills + january,
+    today: "2027-02-20",
+    requests: autumn_requests,
+  )
+    == CommandResult {
       stdout: """
         Bills for 2026-10 to 2027-01, as of 2027-02-20
 
@@ -787,7 +814,6 @@ test "requests are followed while they're unpaid, partly paid and paid" with sce
 
         """,
     }
-  })
 }
 
 const bo_left = ",2027-02-08,2026-11-30,E2,Bo Kim,terminate,,,,"
@@ -799,12 +825,17 @@ test "a credit that has grown since it was requested has a part left to ask for"
     "14,2027-02,E2,,PPO,,2026-12,-650",
   ]
   asked: List<Str> = ["2027-01-06,E2,PPO,2026-12,1250,600,", "2027-02-03,E2,PPO,2027-01,1250,600,"]
-  with_requests(backdated[2..] + [bo_left], bill, asked, () => {
-    write_file(
-      "again.csv",
-      "sent,employee,plan,coverage_month,billed,due\n2027-01-06,E2,PPO,2027-01,\"$1,250.00\",600\n",
-    )
-    expect run_as_of("2027-02-21", "--requests asked.csv --requests again.csv") == CommandResult {
+  again =
+    "sent,employee,plan,coverage_month,billed,due\n2027-01-06,E2,PPO,2027-01,\"$1,250.00\",600\n"
+  expect run_on(
+    backdated[2..] + [bo_left],
+    bill,
+    "--requests again.csv",
+    today: "2027-02-21",
+    requests: asked,
+    files: [("again.csv", again)],
+  )
+    == CommandResult {
       stdout: """
         Bills for 2026-12 to 2027-02, as of 2027-02-21
 
@@ -846,7 +877,6 @@ test "a credit that has grown since it was requested has a part left to ask for"
 
         """,
     }
-  })
 }
 
 const di_enrolled = ",2025-11-01,2026-01-01,E4,Di Roy,enroll,PPO,,,"
@@ -861,8 +891,14 @@ test "a late or closed request is noted, but doesn't count" with scenarios {
     "2027-01-06,E1,PPO,2026-12,600,0,2027-01-20",
     "2026-12-01,E4,PPO,2026-11,600,0,2026-12-03",
   ]
-  with_requests(backdated[..2] + [di_enrolled], bill.map(row => row[..]), asked, () => {
-    expect run_as_of("2027-02-03", "--requests asked.csv --chase 4") == CommandResult {
+  expect run_on(
+    backdated[..2] + [di_enrolled],
+    bill.map(row => row[..]),
+    "--chase 4",
+    today: "2027-02-03",
+    requests: asked,
+  )
+    == CommandResult {
       stdout: """
         Bills for 2026-10 to 2026-12, as of 2027-02-03
         Warning: the request at asked.csv:2 says 0.00 was due, but 600.00 is. Withdraw it, and close it.
@@ -906,7 +942,6 @@ test "a late or closed request is noted, but doesn't count" with scenarios {
 
         """,
     }
-  })
 }
 
 test "an unchecked month's requests are noted too, and a closed one isn't called late"
@@ -917,15 +952,13 @@ test "an unchecked month's requests are noted too, and a closed one isn't called
     "2027-01-06,E1,PPO,2026-10,600,1,",
     "2026-12-30,E1,PPO,2026-10,600,3,",
   ]
-  with_requests(backdated[..2], bill, asked, () => {
-    lines = run_as_of("2027-01-06", "--requests asked.csv").stdout.lines()
-    expect lines.filter_map(line => line.strip_prefix("         ")) == [
-      "Billed on: invoice 12, 600.00",
-      "Requested: 2026-12-30, 600.00 down to 3.00; 2027-01-06, 600.00 down to 2.00 (closed); "
-        + "2027-01-06, 600.00 down to 1.00 (late)",
-      "Warning: this employee has an unidentified line, which may change this.",
-    ]
-  })
+  lines = run_on(backdated[..2], bill, today: "2027-01-06", requests: asked).stdout.lines()
+  expect lines.filter_map(line => line.strip_prefix("         ")) == [
+    "Billed on: invoice 12, 600.00",
+    "Requested: 2026-12-30, 600.00 down to 3.00; 2027-01-06, 600.00 down to 2.00 (closed); "
+      + "2027-01-06, 600.00 down to 1.00 (late)",
+    "Warning: this employee has an unidentified line, which may change this.",
+  ]
 }
 
 const winter_bills: List<Str> = [
@@ -937,23 +970,22 @@ const winter_bills: List<Str> = [
 test "--csv says how much of each credit is requested" with scenarios {
   bill = winter_bills + ["12,2026-12,E4,,PPO,,2026-12,600"]
   asked = autumn_requests[1..] + ["2027-01-06,E4,PPO,2026-12,600,0,"]
-  with_requests(backdated + [bo_left, di_enrolled], bill, asked, () => {
-    result = run_as_of("2027-03-02", "--requests asked.csv --csv")
-    expect result.exit_code == 0 and result.stderr.contains("Withdraw")
-    expect result.stdout == """
-      status,month,employee,name,plan,proper_tier,billed,due,difference,deadline,source,why,requested
-      requested,2026-12,E1,Ann Lee,PPO,none,600.00,0.00,600.00,2027-03-01,"invoice 12, 600.00","terminated 2026-09-18, recorded 2026-12-15",600.00
-      expired,2026-12,E2,Bo Kim,PPO,none,1250.00,0.00,1250.00,2027-03-01,"invoice 12, 1,250.00","terminated 2026-11-30, recorded 2027-02-08",650.00
-      correct,2026-12,E4,Di Roy,PPO,employee,600.00,600.00,0.00,2027-03-01,"invoice 12, 600.00","covered from 2026-01-01, recorded 2025-11-01",
-      recoverable,2027-01,E1,Ann Lee,PPO,none,600.00,0.00,600.00,2027-04-01,"invoice 13, 600.00","terminated 2026-09-18, recorded 2026-12-15",
-      "missing","2027-01","E4","Di Roy","PPO","employee","0.00","600.00","-600.00","2027-04-01","no invoice","covered from 2026-01-01, recorded 2025-11-01",""
+  result =
+    run_on(backdated + [bo_left, di_enrolled], bill, "--csv", today: "2027-03-02", requests: asked)
+  expect result.exit_code == 0 and result.stderr.contains("Withdraw")
+  expect result.stdout == """
+    status,month,employee,name,plan,proper_tier,billed,due,difference,deadline,source,why,requested
+    requested,2026-12,E1,Ann Lee,PPO,none,600.00,0.00,600.00,2027-03-01,"invoice 12, 600.00","terminated 2026-09-18, recorded 2026-12-15",600.00
+    expired,2026-12,E2,Bo Kim,PPO,none,1250.00,0.00,1250.00,2027-03-01,"invoice 12, 1,250.00","terminated 2026-11-30, recorded 2027-02-08",650.00
+    correct,2026-12,E4,Di Roy,PPO,employee,600.00,600.00,0.00,2027-03-01,"invoice 12, 600.00","covered from 2026-01-01, recorded 2025-11-01",
+    recoverable,2027-01,E1,Ann Lee,PPO,none,600.00,0.00,600.00,2027-04-01,"invoice 13, 600.00","terminated 2026-09-18, recorded 2026-12-15",
+    "missing","2027-01","E4","Di Roy","PPO","employee","0.00","600.00","-600.00","2027-04-01","no invoice","covered from 2026-01-01, recorded 2025-11-01",""
 
-      """
-  })
+    """
 }
 
 test "--csv only has the last column with --requests, and then on every row" with scenarios {
-  with_tool(() => {
+  with_example(() => {
     write_file("asked.csv", samples.requests_csv([]))
     plain = csv.rows(run_command("{inputs} {all_bills} --csv").stdout, ',')
     wider = csv.rows(run_command("{inputs} {all_bills} --csv --requests asked.csv").stdout, ',')
@@ -966,28 +998,32 @@ const ask_header = "sent,employee,name,plan,coverage_month,proper_tier,billed,du
   + "already_requested,credit,deadline,source,why,closed\n"
 
 test "--ask writes the recoverable credits, and giving them back leaves none" with scenarios {
-  with_requests(backdated + [cy_hired], autumn_bills, [], () => {
-    result = run_as_of("2027-01-06", "--ask")
-    expect result == CommandResult {
-      stdout: """
-        sent,employee,name,plan,coverage_month,proper_tier,billed,due,already_requested,credit,deadline,source,why,closed
-        2027-01-06,E1,Ann Lee,PPO,2026-11,none,600.00,0.00,0.00,600.00,2027-01-29,"invoice 11, 600.00","terminated 2026-09-18, recorded 2026-12-15",
-        2027-01-06,E1,Ann Lee,PPO,2026-12,none,600.00,0.00,0.00,600.00,2027-03-01,"invoice 12, 600.00","terminated 2026-09-18, recorded 2026-12-15",
-        2027-01-06,E2,Bo Kim,PPO,2026-12,employee,1250.00,600.00,0.00,650.00,2027-03-01,"invoice 12, 1,250.00","Sam Kim dropped 2026-11-20, recorded 2027-01-04",
+  history = backdated + [cy_hired]
+  result = run_on(history, autumn_bills, "--ask", today: "2027-01-06")
+  expect result == CommandResult {
+    stdout: """
+      sent,employee,name,plan,coverage_month,proper_tier,billed,due,already_requested,credit,deadline,source,why,closed
+      2027-01-06,E1,Ann Lee,PPO,2026-11,none,600.00,0.00,0.00,600.00,2027-01-29,"invoice 11, 600.00","terminated 2026-09-18, recorded 2026-12-15",
+      2027-01-06,E1,Ann Lee,PPO,2026-12,none,600.00,0.00,0.00,600.00,2027-03-01,"invoice 12, 600.00","terminated 2026-09-18, recorded 2026-12-15",
+      2027-01-06,E2,Bo Kim,PPO,2026-12,employee,1250.00,600.00,0.00,650.00,2027-03-01,"invoice 12, 1,250.00","Sam Kim dropped 2026-11-20, recorded 2027-01-04",
 
-        """,
-    }
+      """,
+  }
 
-    write_file("asked.csv", result.stdout)
-    expect run_as_of("2027-01-06", "--requests asked.csv --ask")
-      == CommandResult { stdout: ask_header }
-  })
+  files: List<(Text, Text)> = [("asked.csv", result.stdout)]
+  expect run_on(
+    history,
+    autumn_bills,
+    "--requests asked.csv --ask",
+    today: "2027-01-06",
+    files: files,
+  ) == CommandResult { stdout: ask_header }
 }
 
 test "--ask asks for the rest of a credit, and again after a request is closed" with scenarios {
   asked = autumn_requests[1..] + ["2027-01-06,E1,PPO,2027-01,600,0,2027-02-10"]
-  with_requests(backdated + [bo_left], winter_bills, asked, () => {
-    expect run_as_of("2027-03-01", "--requests asked.csv --ask") == CommandResult {
+  expect run_on(backdated + [bo_left], winter_bills, "--ask", today: "2027-03-01", requests: asked)
+    == CommandResult {
       stdout: """
         sent,employee,name,plan,coverage_month,proper_tier,billed,due,already_requested,credit,deadline,source,why,closed
         2027-03-01,E2,Bo Kim,PPO,2026-12,none,1250.00,0.00,650.00,600.00,2027-03-01,"invoice 12, 1,250.00","terminated 2026-11-30, recorded 2027-02-08",
@@ -995,21 +1031,19 @@ test "--ask asks for the rest of a credit, and again after a request is closed" 
 
         """,
     }
-  })
 }
 
 test "--ask warns on standard error, and can't be used with --csv" with scenarios {
-  with_requests(backdated, autumn_bills + [autumn_bills[0]], [], () => {
-    result = run_as_of("2028-01-01", "--ask")
-    expect result == CommandResult {
-      stdout: ask_header,
-      stderr: "billcheck: warning: {repeats_warning("10", 1, "bills.csv:8")}\n",
-    }
+  bill = autumn_bills + [autumn_bills[0]]
+  result = run_on(backdated, bill, "--ask", today: "2028-01-01")
+  expect result == CommandResult {
+    stdout: ask_header,
+    stderr: "billcheck: warning: {repeats_warning("10", 1, "bills.csv:8")}\n",
+  }
 
-    both = run_as_of("2027-01-06", "--ask --csv")
-    expect (both.exit_code, both.stdout) == (2, "")
-    expect both.stderr.contains("--ask can't be used with --csv")
-  })
+  both = run_on(backdated, bill, "--ask --csv", today: "2027-01-06")
+  expect (both.exit_code, both.stdout) == (2, "")
+  expect both.stderr.contains("--ask can't be used with --csv")
 }
 
 fn quoted(cell: Str) -> Text { "\"{cell.replace("\"", "\"\"")}\"" }
@@ -1022,40 +1056,40 @@ fn ask_twice(ids: [Text], plan: Str, amounts: [Str]) -> (Text, CommandResult) {
     amounts.map(amount => "12,2026-12,{quoted(id)},,{quoted(plan)},,2026-12,{amount}")
   })
 
-  write_file("rules.json", samples.rules_json.replace("\"Dental\"", json.encode(Text(plan))))
-  write_file("history.csv", samples.history_csv(history.map(row => row[..])))
-  write_file("bills.csv", samples.bill_csv(bill.map(row => row[..])))
-  asked = run_as_of("2027-01-06", "--ask").stdout
-  write_file("asked.csv", asked)
-  (asked, run_as_of("2027-01-06", "--requests asked.csv --ask"))
+  var rules = samples.sample_rules()
+  for edit rates in rules.rates {
+    if rates.plan == "Dental" { rates.plan = Text(plan) }
+  }
+
+  (history_rows, bill_rows) = (history.map(row => row[..]), bill.map(row => row[..]))
+  asked = run_on(history_rows, bill_rows, "--ask", "2027-01-06", rules).stdout
+  flags = "--requests asked.csv --ask"
+  (
+    asked,
+    run_on(history_rows, bill_rows, flags, "2027-01-06", rules, files: [("asked.csv", asked)]),
+  )
 }
 
 test "an id or a plan that --ask marks or replaces is read back" (seed: u32) with scenarios {
   set_time_limit(120s)
-  with_tool(() => {
-    var rng = random.new(seed)
-    ids = Set.of(List.filled_by(8, _ => worlds.draw_awkward_name(edit rng))).keys()
-    (asked, again) = ask_twice(ids, worlds.draw_awkward_name(edit rng), ["600"])
-    expect csv.rows(asked, ',').size == 1 + ids.size
-    expect again == CommandResult { stdout: ask_header }
-  })
+  var rng = random.new(seed)
+  ids = Set.of(List.filled_by(8, _ => worlds.draw_awkward_name(edit rng))).keys()
+  (asked, again) = ask_twice(ids, worlds.draw_awkward_name(edit rng), ["600"])
+  expect csv.rows(asked, ',').size == 1 + ids.size
+  expect again == CommandResult { stdout: ask_header }
 }
 
 test "a request for more than any one line can charge is read back" with scenarios {
-  with_tool(() => {
-    (asked, again) = ask_twice(["E1"], "Dental", ["1000000000", "0.01"])
-    expect csv.rows(asked, ',')[1][6] == "1000000000.01"
-    expect again == CommandResult { stdout: ask_header }
-  })
+  (asked, again) = ask_twice(["E1"], "Dental", ["1000000000", "0.01"])
+  expect csv.rows(asked, ',')[1][6] == "1000000000.01"
+  expect again == CommandResult { stdout: ask_header }
 }
 
 test "a request that could be either of two employees' stops the run" with scenarios {
-  with_tool(() => {
-    expect ask_twice(["E\t1", "E\n1"], "Dental", ["600"]).1 == refused(
-      "asked.csv: line 2: \"E\u{fffd}1\" could be any of 2 that differ only in a control character. "
-        + "Rename them"
-    )
-  })
+  expect ask_twice(["E\t1", "E\n1"], "Dental", ["600"]).1 == refused(
+    "asked.csv: line 2: \"E\u{fffd}1\" could be any of 2 that differ only in a control character. "
+      + "Rename them"
+  )
 }
 
 // Draws a world and its requests. The scene gets the arguments that name all of their files.
@@ -1063,7 +1097,7 @@ fn with_drawn_requests(seed: u32, scene: fn(Case, [Plea], Str)) {
   case = worlds.draw(seed)
   var rng = random.new(seed)
   pleas = worlds.draw_pleas(edit rng, case)
-  with_case(case, () => {
+  with_files(case.files, () => {
     write_file("first.csv", worlds.pleas_csv(pleas[..pleas.size / 2]))
     write_file("second.csv", worlds.pleas_csv(pleas[pleas.size / 2..]))
     scene(case, pleas, "{case.arguments} --requests first.csv --requests second.csv")
@@ -1169,12 +1203,13 @@ test "a few drawn worlds have credits that are wholly, partly and not requested"
 
 test "a credit that's paid and then charged again is requested until that's closed" with scenarios {
   again: List<Str> = ["13,2027-01,E2,,PPO,,2026-12,-650", "14,2027-02,E2,,PPO,,2026-12,650"]
-  with_requests(backdated, autumn_bills[5..] + again, autumn_requests[2..], () => {
-    expect december_rows("Requested and waiting", "2027-02-20") == ["650.00 2027-01-06 45"]
+  bill = autumn_bills[5..] + again
+  open = run_on(backdated, bill, today: "2027-02-20", requests: autumn_requests[2..])
+  expect december_rows("Requested and waiting", open) == ["650.00 2027-01-06 45"]
 
-    write_file("asked.csv", samples.requests_csv([autumn_requests[2] + "2027-01-20"]))
-    expect december_rows("Credits about to expire", "2027-02-20") == ["650.00 2027-03-01 9"]
-  })
+  closed =
+    run_on(backdated, bill, today: "2027-02-20", requests: [autumn_requests[2] + "2027-01-20"])
+  expect december_rows("Credits about to expire", closed) == ["650.00 2027-03-01 9"]
 }
 
 test "one credit for two months settles them both" with scenarios {
@@ -1184,39 +1219,37 @@ test "one credit for two months settles them both" with scenarios {
     "12,2026-12,E1,,PPO,,2026-12,600",
     "13,2027-01,E1,,PPO,EE,2026-11 to 2026-12,-1200",
   ]
-  with_requests(backdated[..2], bill, [], () => {
-    expect run_as_of("2027-01-06", "") == CommandResult {
-      stdout: """
-        Bills for 2026-10 to 2027-01, as of 2027-01-06
+  expect run_on(backdated[..2], bill, today: "2027-01-06") == CommandResult {
+    stdout: """
+      Bills for 2026-10 to 2027-01, as of 2027-01-06
 
-        Assigned to a person and month  600.00
-        Unidentified                      0.00
-        Total billed                    600.00
+      Assigned to a person and month  600.00
+      Unidentified                      0.00
+      Total billed                    600.00
 
-        Credits about to expire                   0.00
-        Other recoverable credits                 0.00
-        Credits beyond the lookback limit       600.00
-        Missing from coverage                     0.00
-        Underbilled, or a dependent is missing    0.00
+      Credits about to expire                   0.00
+      Other recoverable credits                 0.00
+      Credits beyond the lookback limit       600.00
+      Missing from coverage                     0.00
+      Underbilled, or a dependent is missing    0.00
 
-        Credits beyond the lookback limit
-        ---------------------------------
-        Month    Employee    Plan  Billed   Due  Credit  Deadline was
-        2026-10  E1 Ann Lee  PPO   600.00  0.00  600.00    2026-12-30
-                 Proper tier: none (terminated 2026-09-18, recorded 2026-12-15)
-                 Billed on: invoice 10, 600.00
+      Credits beyond the lookback limit
+      ---------------------------------
+      Month    Employee    Plan  Billed   Due  Credit  Deadline was
+      2026-10  E1 Ann Lee  PPO   600.00  0.00  600.00    2026-12-30
+               Proper tier: none (terminated 2026-09-18, recorded 2026-12-15)
+               Billed on: invoice 10, 600.00
 
-        Settled by a correction
-        -----------------------
-        Month    Employee    Plan  Billed   Due
-        2026-11  E1 Ann Lee  PPO     0.00  0.00
-                 Billed on: invoice 11, 600.00; invoice 13, -600.00 as EE (share of -1,200.00 for 2026-11 to 2026-12)
-        2026-12  E1 Ann Lee  PPO     0.00  0.00
-                 Billed on: invoice 12, 600.00; invoice 13, -600.00 as EE (share of -1,200.00 for 2026-11 to 2026-12)
+      Settled by a correction
+      -----------------------
+      Month    Employee    Plan  Billed   Due
+      2026-11  E1 Ann Lee  PPO     0.00  0.00
+               Billed on: invoice 11, 600.00; invoice 13, -600.00 as EE (share of -1,200.00 for 2026-11 to 2026-12)
+      2026-12  E1 Ann Lee  PPO     0.00  0.00
+               Billed on: invoice 12, 600.00; invoice 13, -600.00 as EE (share of -1,200.00 for 2026-11 to 2026-12)
 
-        """,
-    }
-  })
+      """,
+  }
 }
 
 const bo_and_cy: List<Str> = [backdated[2], ",2026-09-21,2026-09-21,E3,Cy Fox,hire,PPO,,,"]
@@ -1228,20 +1261,18 @@ test "a charge for three months is shared among them in --csv" with scenarios {
     "13,2027-01,E2,,PPO,,2027-01,600",
     "13,2027-01,E3,,PPO,,2026-11 to 2027-01,\"$1,800.00\"",
   ]
-  with_requests(bo_and_cy, bill, [], () => {
-    expect run_as_of("2027-01-06", "--csv") == CommandResult {
-      stdout: """
-        status,month,employee,name,plan,proper_tier,billed,due,difference,deadline,source,why
-        correct,2026-11,E2,Bo Kim,PPO,employee,600.00,600.00,0.00,2027-01-29,"invoice 11, 600.00","covered from 2026-01-01, recorded 2025-11-01"
-        settled,2026-11,E3,Cy Fox,PPO,employee,600.00,600.00,0.00,2027-01-29,"invoice 13, 600.00 (share of 1,800.00 for 2026-11 to 2027-01)","covered from 2026-11-01, recorded 2026-09-21"
-        correct,2026-12,E2,Bo Kim,PPO,employee,600.00,600.00,0.00,2027-03-01,"invoice 12, 600.00","covered from 2026-01-01, recorded 2025-11-01"
-        settled,2026-12,E3,Cy Fox,PPO,employee,600.00,600.00,0.00,2027-03-01,"invoice 13, 600.00 (share of 1,800.00 for 2026-11 to 2027-01)","covered from 2026-11-01, recorded 2026-09-21"
-        correct,2027-01,E2,Bo Kim,PPO,employee,600.00,600.00,0.00,2027-04-01,"invoice 13, 600.00","covered from 2026-01-01, recorded 2025-11-01"
-        correct,2027-01,E3,Cy Fox,PPO,employee,600.00,600.00,0.00,2027-04-01,"invoice 13, 600.00 (share of 1,800.00 for 2026-11 to 2027-01)","covered from 2026-11-01, recorded 2026-09-21"
+  expect run_on(bo_and_cy, bill, "--csv", today: "2027-01-06") == CommandResult {
+    stdout: """
+      status,month,employee,name,plan,proper_tier,billed,due,difference,deadline,source,why
+      correct,2026-11,E2,Bo Kim,PPO,employee,600.00,600.00,0.00,2027-01-29,"invoice 11, 600.00","covered from 2026-01-01, recorded 2025-11-01"
+      settled,2026-11,E3,Cy Fox,PPO,employee,600.00,600.00,0.00,2027-01-29,"invoice 13, 600.00 (share of 1,800.00 for 2026-11 to 2027-01)","covered from 2026-11-01, recorded 2026-09-21"
+      correct,2026-12,E2,Bo Kim,PPO,employee,600.00,600.00,0.00,2027-03-01,"invoice 12, 600.00","covered from 2026-01-01, recorded 2025-11-01"
+      settled,2026-12,E3,Cy Fox,PPO,employee,600.00,600.00,0.00,2027-03-01,"invoice 13, 600.00 (share of 1,800.00 for 2026-11 to 2027-01)","covered from 2026-11-01, recorded 2026-09-21"
+      correct,2027-01,E2,Bo Kim,PPO,employee,600.00,600.00,0.00,2027-04-01,"invoice 13, 600.00","covered from 2026-01-01, recorded 2025-11-01"
+      correct,2027-01,E3,Cy Fox,PPO,employee,600.00,600.00,0.00,2027-04-01,"invoice 13, 600.00 (share of 1,800.00 for 2026-11 to 2027-01)","covered from 2026-11-01, recorded 2026-09-21"
 
-        """,
-    }
-  })
+      """,
+  }
 }
 
 test "each share has its own month's deadline and requests" with scenarios {
@@ -1251,56 +1282,56 @@ test "each share has its own month's deadline and requests" with scenarios {
     "12,2026-12,E1,,PPO,,2026-12,600",
     "13,2027-01,E1,,PPO,,2026-10 to 2026-12,-750",
   ]
-  with_requests(backdated[..2], bill, ["2026-12-16,E1,PPO,2026-11,600,0,"], () => {
-    expect run_as_of("2027-01-06", "--requests asked.csv") == CommandResult {
-      stdout: """
-        Bills for 2026-10 to 2027-01, as of 2027-01-06
+  asked: List<Str> = ["2026-12-16,E1,PPO,2026-11,600,0,"]
+  expect run_on(backdated[..2], bill, today: "2027-01-06", requests: asked) == CommandResult {
+    stdout: """
+      Bills for 2026-10 to 2027-01, as of 2027-01-06
 
-        Assigned to a person and month  1,050.00
-        Unidentified                        0.00
-        Total billed                    1,050.00
+      Assigned to a person and month  1,050.00
+      Unidentified                        0.00
+      Total billed                    1,050.00
 
-        Credits about to expire                   0.00
-        Other recoverable credits               350.00
-        Requested and overdue                     0.00
-        Requested and waiting                   350.00
-        Credits beyond the lookback limit       350.00
-        Missing from coverage                     0.00
-        Underbilled, or a dependent is missing    0.00
+      Credits about to expire                   0.00
+      Other recoverable credits               350.00
+      Requested and overdue                     0.00
+      Requested and waiting                   350.00
+      Credits beyond the lookback limit       350.00
+      Missing from coverage                     0.00
+      Underbilled, or a dependent is missing    0.00
 
-        Other recoverable credits
-        -------------------------
-        Month    Employee    Plan  Billed   Due  Credit  Request by  Days left
-        2026-12  E1 Ann Lee  PPO   350.00  0.00  350.00  2027-03-01         54
-                 Proper tier: none (terminated 2026-09-18, recorded 2026-12-15)
-                 Billed on: invoice 12, 600.00; invoice 13, -250.00 (share of -750.00 for 2026-10 to 2026-12)
+      Other recoverable credits
+      -------------------------
+      Month    Employee    Plan  Billed   Due  Credit  Request by  Days left
+      2026-12  E1 Ann Lee  PPO   350.00  0.00  350.00  2027-03-01         54
+               Proper tier: none (terminated 2026-09-18, recorded 2026-12-15)
+               Billed on: invoice 12, 600.00; invoice 13, -250.00 (share of -750.00 for 2026-10 to 2026-12)
 
-        Requested and waiting
-        ---------------------
-        Month    Employee    Plan  Billed   Due  Credit        Sent  Days waiting
-        2026-11  E1 Ann Lee  PPO   350.00  0.00  350.00  2026-12-16            21
-                 Proper tier: none (terminated 2026-09-18, recorded 2026-12-15)
-                 Billed on: invoice 11, 600.00; invoice 13, -250.00 (share of -750.00 for 2026-10 to 2026-12)
-                 Requested: 2026-12-16, 600.00 down to 0.00
+      Requested and waiting
+      ---------------------
+      Month    Employee    Plan  Billed   Due  Credit        Sent  Days waiting
+      2026-11  E1 Ann Lee  PPO   350.00  0.00  350.00  2026-12-16            21
+               Proper tier: none (terminated 2026-09-18, recorded 2026-12-15)
+               Billed on: invoice 11, 600.00; invoice 13, -250.00 (share of -750.00 for 2026-10 to 2026-12)
+               Requested: 2026-12-16, 600.00 down to 0.00
 
-        Credits beyond the lookback limit
-        ---------------------------------
-        Month    Employee    Plan  Billed   Due  Credit  Deadline was
-        2026-10  E1 Ann Lee  PPO   350.00  0.00  350.00    2026-12-30
-                 Proper tier: none (terminated 2026-09-18, recorded 2026-12-15)
-                 Billed on: invoice 10, 600.00; invoice 13, -250.00 (share of -750.00 for 2026-10 to 2026-12)
+      Credits beyond the lookback limit
+      ---------------------------------
+      Month    Employee    Plan  Billed   Due  Credit  Deadline was
+      2026-10  E1 Ann Lee  PPO   350.00  0.00  350.00    2026-12-30
+               Proper tier: none (terminated 2026-09-18, recorded 2026-12-15)
+               Billed on: invoice 10, 600.00; invoice 13, -250.00 (share of -750.00 for 2026-10 to 2026-12)
 
-        """,
-    }
+      """,
+  }
 
-    expect run_as_of("2027-01-06", "--requests asked.csv --ask") == CommandResult {
+  expect run_on(backdated[..2], bill, "--ask", today: "2027-01-06", requests: asked)
+    == CommandResult {
       stdout: """
         sent,employee,name,plan,coverage_month,proper_tier,billed,due,already_requested,credit,deadline,source,why,closed
         "2027-01-06","E1","Ann Lee","PPO","2026-12","none","350.00","0.00","0.00","350.00","2027-03-01","invoice 12, 600.00; invoice 13, -250.00 (share of -750.00 for 2026-10 to 2026-12)","terminated 2026-09-18, recorded 2026-12-15",""
 
         """,
     }
-  })
 }
 
 test "a range makes no month judged, and one of one month is just that month" with scenarios {
@@ -1310,38 +1341,36 @@ test "a range makes no month judged, and one of one month is just that month" wi
     "13,2027-01,E1,,PPO,,2026-10 to 2026-11,-1200",
     "13,2027-01,E1,,PPO,,2026-12 to 2026-12,-600",
   ]
-  with_requests(backdated[..2], bill, [], () => {
-    expect run_as_of("2027-01-06", "") == CommandResult {
-      stdout: """
-        Bills for 2026-11 to 2027-01, as of 2027-01-06
+  expect run_on(backdated[..2], bill, today: "2027-01-06") == CommandResult {
+    stdout: """
+      Bills for 2026-11 to 2027-01, as of 2027-01-06
 
-        Assigned to a person and month  -600.00
-        Unidentified                       0.00
-        Total billed                    -600.00
+      Assigned to a person and month  -600.00
+      Unidentified                       0.00
+      Total billed                    -600.00
 
-        Credits about to expire                 0.00
-        Other recoverable credits               0.00
-        Credits beyond the lookback limit       0.00
-        Missing from coverage                   0.00
-        Underbilled, or a dependent is missing  0.00
+      Credits about to expire                 0.00
+      Other recoverable credits               0.00
+      Credits beyond the lookback limit       0.00
+      Missing from coverage                   0.00
+      Underbilled, or a dependent is missing  0.00
 
-        Settled by a correction
-        -----------------------
-        Month    Employee    Plan  Billed   Due
-        2026-11  E1 Ann Lee  PPO     0.00  0.00
-                 Billed on: invoice 11, 600.00; invoice 13, -600.00 (share of -1,200.00 for 2026-10 to 2026-11)
-        2026-12  E1 Ann Lee  PPO     0.00  0.00
-                 Billed on: invoice 12, 600.00; invoice 13, -600.00
+      Settled by a correction
+      -----------------------
+      Month    Employee    Plan  Billed   Due
+      2026-11  E1 Ann Lee  PPO     0.00  0.00
+               Billed on: invoice 11, 600.00; invoice 13, -600.00 (share of -1,200.00 for 2026-10 to 2026-11)
+      2026-12  E1 Ann Lee  PPO     0.00  0.00
+               Billed on: invoice 12, 600.00; invoice 13, -600.00
 
-        Not checked, as the month's bill wasn't given
-        ---------------------------------------------
-        Month    Employee    Plan   Billed    Deadline
-        2026-10  E1 Ann Lee  PPO   -600.00  2026-12-30
-                 Billed on: invoice 13, -600.00 (share of -1,200.00 for 2026-10 to 2026-11)
+      Not checked, as the month's bill wasn't given
+      ---------------------------------------------
+      Month    Employee    Plan   Billed    Deadline
+      2026-10  E1 Ann Lee  PPO   -600.00  2026-12-30
+               Billed on: invoice 13, -600.00 (share of -1,200.00 for 2026-10 to 2026-11)
 
-        """,
-    }
-  })
+      """,
+  }
 }
 
 test "a range that can't be read or identified is one line, with no deadline" with scenarios {
@@ -1353,34 +1382,32 @@ test "a range that can't be read or identified is one line, with no deadline" wi
     "13,2027-01,E9,,PPO,,2026-11 to 2026-12,1200",
     "13,2027-01,E2,,HMO,,2026-11 to 2026-12,80",
   ]
-  with_requests(bo_and_cy[..1], bill, [], () => {
-    expect run_as_of("2027-01-06", "") == CommandResult {
-      stdout: """
-        Bills for 2027-01 to 2027-01, as of 2027-01-06
-        Warning: an unidentified credit may already have settled some of these claims.
+  expect run_on(bo_and_cy[..1], bill, today: "2027-01-06") == CommandResult {
+    stdout: """
+      Bills for 2027-01 to 2027-01, as of 2027-01-06
+      Warning: an unidentified credit may already have settled some of these claims.
 
-        Assigned to a person and month    600.00
-        Unidentified                    1,050.00
-        Total billed                    1,650.00
+      Assigned to a person and month    600.00
+      Unidentified                    1,050.00
+      Total billed                    1,650.00
 
-        Credits about to expire                 0.00
-        Other recoverable credits               0.00
-        Credits beyond the lookback limit       0.00
-        Missing from coverage                   0.00
-        Underbilled, or a dependent is missing  0.00
+      Credits about to expire                 0.00
+      Other recoverable credits               0.00
+      Credits beyond the lookback limit       0.00
+      Missing from coverage                   0.00
+      Underbilled, or a dependent is missing  0.00
 
-        Unidentified
-        ------------
-        Line         Month               Employee  Plan    Amount  Deadline  Why
-        bills.csv:3  2026-12 to 2026-11  E2        PPO     -40.00            no single coverage month
-        bills.csv:4  2026-01 to 2027-01  E2        PPO    -130.00            no single coverage month
-        bills.csv:5  2026-11 - 2026-12   E2        PPO     -60.00            no single coverage month
-        bills.csv:6  2026-11 to 2026-12  E9        PPO   1,200.00            not in the history
-        bills.csv:7  2026-11 to 2026-12  E2        HMO      80.00            the plan isn't in the rules
+      Unidentified
+      ------------
+      Line         Month               Employee  Plan    Amount  Deadline  Why
+      bills.csv:3  2026-12 to 2026-11  E2        PPO     -40.00            no single coverage month
+      bills.csv:4  2026-01 to 2027-01  E2        PPO    -130.00            no single coverage month
+      bills.csv:5  2026-11 - 2026-12   E2        PPO     -60.00            no single coverage month
+      bills.csv:6  2026-11 to 2026-12  E9        PPO   1,200.00            not in the history
+      bills.csv:7  2026-11 to 2026-12  E2        HMO      80.00            the plan isn't in the rules
 
-        """,
-    }
-  })
+      """,
+  }
 }
 
 test "a range may be 12 months long" with scenarios {
@@ -1388,26 +1415,24 @@ test "a range may be 12 months long" with scenarios {
     "12,2026-12,E2,,PPO,,2026-12,600",
     "12,2026-12,E2,,PPO,,2026-01 to 2026-12,120",
   ]
-  with_requests(bo_and_cy[..1], bill, [], () => {
-    expect run_as_of("2027-01-06", "--csv") == CommandResult {
-      stdout: """
-        status,month,employee,name,plan,proper_tier,billed,due,difference,deadline,source,why
-        unchecked,2026-01,E2,Bo Kim,PPO,,10.00,,,2026-04-01,"invoice 12, 10.00 (share of 120.00 for 2026-01 to 2026-12)","covered from 2026-01-01, recorded 2025-11-01"
-        unchecked,2026-02,E2,Bo Kim,PPO,,10.00,,,2026-04-29,"invoice 12, 10.00 (share of 120.00 for 2026-01 to 2026-12)","covered from 2026-01-01, recorded 2025-11-01"
-        unchecked,2026-03,E2,Bo Kim,PPO,,10.00,,,2026-05-30,"invoice 12, 10.00 (share of 120.00 for 2026-01 to 2026-12)","covered from 2026-01-01, recorded 2025-11-01"
-        unchecked,2026-04,E2,Bo Kim,PPO,,10.00,,,2026-06-29,"invoice 12, 10.00 (share of 120.00 for 2026-01 to 2026-12)","covered from 2026-01-01, recorded 2025-11-01"
-        unchecked,2026-05,E2,Bo Kim,PPO,,10.00,,,2026-07-30,"invoice 12, 10.00 (share of 120.00 for 2026-01 to 2026-12)","covered from 2026-01-01, recorded 2025-11-01"
-        unchecked,2026-06,E2,Bo Kim,PPO,,10.00,,,2026-08-29,"invoice 12, 10.00 (share of 120.00 for 2026-01 to 2026-12)","covered from 2026-01-01, recorded 2025-11-01"
-        unchecked,2026-07,E2,Bo Kim,PPO,,10.00,,,2026-09-29,"invoice 12, 10.00 (share of 120.00 for 2026-01 to 2026-12)","covered from 2026-01-01, recorded 2025-11-01"
-        unchecked,2026-08,E2,Bo Kim,PPO,,10.00,,,2026-10-30,"invoice 12, 10.00 (share of 120.00 for 2026-01 to 2026-12)","covered from 2026-01-01, recorded 2025-11-01"
-        unchecked,2026-09,E2,Bo Kim,PPO,,10.00,,,2026-11-29,"invoice 12, 10.00 (share of 120.00 for 2026-01 to 2026-12)","covered from 2026-01-01, recorded 2025-11-01"
-        unchecked,2026-10,E2,Bo Kim,PPO,,10.00,,,2026-12-30,"invoice 12, 10.00 (share of 120.00 for 2026-01 to 2026-12)","covered from 2026-01-01, recorded 2025-11-01"
-        unchecked,2026-11,E2,Bo Kim,PPO,,10.00,,,2027-01-29,"invoice 12, 10.00 (share of 120.00 for 2026-01 to 2026-12)","covered from 2026-01-01, recorded 2025-11-01"
-        "recoverable","2026-12","E2","Bo Kim","PPO","employee","610.00","600.00","10.00","2027-03-01","invoice 12, 600.00; invoice 12, 10.00 (share of 120.00 for 2026-01 to 2026-12)","covered from 2026-01-01, recorded 2025-11-01"
+  expect run_on(bo_and_cy[..1], bill, "--csv", today: "2027-01-06") == CommandResult {
+    stdout: """
+      status,month,employee,name,plan,proper_tier,billed,due,difference,deadline,source,why
+      unchecked,2026-01,E2,Bo Kim,PPO,,10.00,,,2026-04-01,"invoice 12, 10.00 (share of 120.00 for 2026-01 to 2026-12)","covered from 2026-01-01, recorded 2025-11-01"
+      unchecked,2026-02,E2,Bo Kim,PPO,,10.00,,,2026-04-29,"invoice 12, 10.00 (share of 120.00 for 2026-01 to 2026-12)","covered from 2026-01-01, recorded 2025-11-01"
+      unchecked,2026-03,E2,Bo Kim,PPO,,10.00,,,2026-05-30,"invoice 12, 10.00 (share of 120.00 for 2026-01 to 2026-12)","covered from 2026-01-01, recorded 2025-11-01"
+      unchecked,2026-04,E2,Bo Kim,PPO,,10.00,,,2026-06-29,"invoice 12, 10.00 (share of 120.00 for 2026-01 to 2026-12)","covered from 2026-01-01, recorded 2025-11-01"
+      unchecked,2026-05,E2,Bo Kim,PPO,,10.00,,,2026-07-30,"invoice 12, 10.00 (share of 120.00 for 2026-01 to 2026-12)","covered from 2026-01-01, recorded 2025-11-01"
+      unchecked,2026-06,E2,Bo Kim,PPO,,10.00,,,2026-08-29,"invoice 12, 10.00 (share of 120.00 for 2026-01 to 2026-12)","covered from 2026-01-01, recorded 2025-11-01"
+      unchecked,2026-07,E2,Bo Kim,PPO,,10.00,,,2026-09-29,"invoice 12, 10.00 (share of 120.00 for 2026-01 to 2026-12)","covered from 2026-01-01, recorded 2025-11-01"
+      unchecked,2026-08,E2,Bo Kim,PPO,,10.00,,,2026-10-30,"invoice 12, 10.00 (share of 120.00 for 2026-01 to 2026-12)","covered from 2026-01-01, recorded 2025-11-01"
+      unchecked,2026-09,E2,Bo Kim,PPO,,10.00,,,2026-11-29,"invoice 12, 10.00 (share of 120.00 for 2026-01 to 2026-12)","covered from 2026-01-01, recorded 2025-11-01"
+      unchecked,2026-10,E2,Bo Kim,PPO,,10.00,,,2026-12-30,"invoice 12, 10.00 (share of 120.00 for 2026-01 to 2026-12)","covered from 2026-01-01, recorded 2025-11-01"
+      unchecked,2026-11,E2,Bo Kim,PPO,,10.00,,,2027-01-29,"invoice 12, 10.00 (share of 120.00 for 2026-01 to 2026-12)","covered from 2026-01-01, recorded 2025-11-01"
+      "recoverable","2026-12","E2","Bo Kim","PPO","employee","610.00","600.00","10.00","2027-03-01","invoice 12, 600.00; invoice 12, 10.00 (share of 120.00 for 2026-01 to 2026-12)","covered from 2026-01-01, recorded 2025-11-01"
 
-        """,
-    }
-  })
+      """,
+  }
 }
 
 test "a repeated range is one repeat" with scenarios {
@@ -1417,69 +1442,63 @@ test "a repeated range is one repeat" with scenarios {
     "12,2026-12,E3,,PPO,,2026-11 to 2026-12,1200",
     "12,2026-12,E3,,PPO,,2026-11 to 2026-12,1200",
   ]
-  with_requests(bo_and_cy, bill, [], () => {
-    expect run_as_of("2027-01-06", "") == CommandResult {
-      stdout: """
-        Bills for 2026-11 to 2026-12, as of 2027-01-06
-        Warning: invoice 12 has repeated lines (1, starting at bills.csv:5). They're counted, so check that they weren't pasted twice.
+  expect run_on(bo_and_cy, bill, today: "2027-01-06") == CommandResult {
+    stdout: """
+      Bills for 2026-11 to 2026-12, as of 2027-01-06
+      Warning: invoice 12 has repeated lines (1, starting at bills.csv:5). They're counted, so check that they weren't pasted twice.
 
-        Assigned to a person and month  3,600.00
-        Unidentified                        0.00
-        Total billed                    3,600.00
+      Assigned to a person and month  3,600.00
+      Unidentified                        0.00
+      Total billed                    3,600.00
 
-        Credits about to expire                 600.00
-        Other recoverable credits               600.00
-        Credits beyond the lookback limit         0.00
-        Missing from coverage                     0.00
-        Underbilled, or a dependent is missing    0.00
+      Credits about to expire                 600.00
+      Other recoverable credits               600.00
+      Credits beyond the lookback limit         0.00
+      Missing from coverage                     0.00
+      Underbilled, or a dependent is missing    0.00
 
-        Credits about to expire
-        -----------------------
-        Month    Employee   Plan    Billed     Due  Credit  Request by  Days left
-        2026-11  E3 Cy Fox  PPO   1,200.00  600.00  600.00  2027-01-29         23
-                 Proper tier: employee (covered from 2026-11-01, recorded 2026-09-21)
-                 Billed on: invoice 12, 600.00 (share of 1,200.00 for 2026-11 to 2026-12); invoice 12, 600.00 (share of 1,200.00 for 2026-11 to 2026-12)
+      Credits about to expire
+      -----------------------
+      Month    Employee   Plan    Billed     Due  Credit  Request by  Days left
+      2026-11  E3 Cy Fox  PPO   1,200.00  600.00  600.00  2027-01-29         23
+               Proper tier: employee (covered from 2026-11-01, recorded 2026-09-21)
+               Billed on: invoice 12, 600.00 (share of 1,200.00 for 2026-11 to 2026-12); invoice 12, 600.00 (share of 1,200.00 for 2026-11 to 2026-12)
 
-        Other recoverable credits
-        -------------------------
-        Month    Employee   Plan    Billed     Due  Credit  Request by  Days left
-        2026-12  E3 Cy Fox  PPO   1,200.00  600.00  600.00  2027-03-01         54
-                 Proper tier: employee (covered from 2026-11-01, recorded 2026-09-21)
-                 Billed on: invoice 12, 600.00 (share of 1,200.00 for 2026-11 to 2026-12); invoice 12, 600.00 (share of 1,200.00 for 2026-11 to 2026-12)
+      Other recoverable credits
+      -------------------------
+      Month    Employee   Plan    Billed     Due  Credit  Request by  Days left
+      2026-12  E3 Cy Fox  PPO   1,200.00  600.00  600.00  2027-03-01         54
+               Proper tier: employee (covered from 2026-11-01, recorded 2026-09-21)
+               Billed on: invoice 12, 600.00 (share of 1,200.00 for 2026-11 to 2026-12); invoice 12, 600.00 (share of 1,200.00 for 2026-11 to 2026-12)
 
-        """,
-    }
-  })
+      """,
+  }
 }
 
 test "ranges that only overlap, or say one month another way, aren't repeats" with scenarios {
   bill = ["2026-11 to 2026-12,1200", "2026-12,600", "2026-12 to 2026-12,600"].map(
     cells => "12,2026-12,E2,,PPO,,{cells}"
   )
-  with_requests(bo_and_cy[..1], bill.map(row => row[..]), [], () => {
-    result = run_as_of("2027-01-06", "--csv")
-    expect result.stderr == "" and csv.rows(result.stdout, ',')[2][6] == "1800.00"
-  })
+  result = run_on(bo_and_cy[..1], bill.map(row => row[..]), "--csv", today: "2027-01-06")
+  expect result.stderr == "" and csv.rows(result.stdout, ',')[2][6] == "1800.00"
 }
 
 test "a request can't be for a range" with scenarios {
   months = each("2026-11 to 2026-12", "2026-11 to 2026-11")
-  with_requests(backdated, autumn_bills, ["2027-01-06,E1,PPO,{months},600,0,"], () => {
-    expect run_as_of("2027-01-06", "--requests asked.csv")
-      == refused("asked.csv: coverage_month: must be a year and month, such as 2026-01, on line 2")
-  })
+  expect run_on(backdated, autumn_bills, today: "2027-01-06", requests: [
+    "2027-01-06,E1,PPO,{months},600,0,",
+  ]) == refused("asked.csv: coverage_month: must be a year and month, such as 2026-01, on line 2")
 }
 
 test "an unidentified range of one month is listed as that month, with its deadline"
     with scenarios {
   flags = each("", "--csv")
-  with_requests(bo_and_cy[..1], ["12,2026-12,E9,,PPO,,2026-11,600"], [], () => {
-    plain = run_as_of("2027-01-06", flags)
-    expect plain.stdout.contains("2027-01-29")
+  bill: List<Str> = ["12,2026-12,E9,,PPO,,2026-11,600"]
+  plain = run_on(bo_and_cy[..1], bill, flags, today: "2027-01-06")
+  expect plain.stdout.contains("2027-01-29")
 
-    write_file("bills.csv", samples.bill_csv(["12,2026-12,E9,,PPO,,2026-11 to 2026-11,600"]))
-    expect run_as_of("2027-01-06", flags) == plain
-  })
+  as_range: List<Str> = ["12,2026-12,E9,,PPO,,2026-11 to 2026-11,600"]
+  expect run_on(bo_and_cy[..1], as_range, flags, today: "2027-01-06") == plain
 }
 
 test "an end that's moved to before a renewal overrules it" with scenarios {
@@ -1502,39 +1521,37 @@ test "an end that's moved to before a renewal overrules it" with scenarios {
     "3,2027-02,E1,,PPO,,2027-02,600",
     "3,2027-02,E2,,PPO,,2027-02,600",
   ]
-  with_requests(history, bill, [], () => {
-    expect run_as_of("2027-02-10", "") == CommandResult {
-      stdout: """
-        Bills for 2026-12 to 2027-02, as of 2027-02-10
-        Warning: line 4 of the history is ignored for PPO, as line 5 was recorded later and ends that coverage first. If it stands, record it again.
-        Warning: line 9 of the history is ignored for PPO, as line 10 was recorded later and ends that coverage first. If it stands, record it again.
+  expect run_on(history, bill) == CommandResult {
+    stdout: """
+      Bills for 2026-12 to 2027-02, as of 2027-02-10
+      Warning: line 4 of the history is ignored for PPO, as line 5 was recorded later and ends that coverage first. If it stands, record it again.
+      Warning: line 9 of the history is ignored for PPO, as line 10 was recorded later and ends that coverage first. If it stands, record it again.
 
-        Assigned to a person and month  4,900.00
-        Unidentified                        0.00
-        Total billed                    4,900.00
+      Assigned to a person and month  4,900.00
+      Unidentified                        0.00
+      Total billed                    4,900.00
 
-        Credits about to expire                     0.00
-        Other recoverable credits               1,850.00
-        Credits beyond the lookback limit           0.00
-        Missing from coverage                       0.00
-        Underbilled, or a dependent is missing      0.00
+      Credits about to expire                     0.00
+      Other recoverable credits               1,850.00
+      Credits beyond the lookback limit           0.00
+      Missing from coverage                       0.00
+      Underbilled, or a dependent is missing      0.00
 
-        Other recoverable credits
-        -------------------------
-        Month    Employee    Plan    Billed     Due  Credit  Request by  Days left
-        2027-01  E1 Ann Lee  PPO     600.00    0.00  600.00  2027-04-01         50
-                 Proper tier: none (terminated 2026-12-15, recorded 2026-12-16)
-                 Billed on: invoice 2, 600.00
-        2027-01  E2 Bo Kim   PPO   1,250.00  600.00  650.00  2027-04-01         50
-                 Proper tier: employee (Max dropped 2026-12-15, recorded 2026-12-16)
-                 Billed on: invoice 2, 1,250.00
-        2027-02  E1 Ann Lee  PPO     600.00    0.00  600.00  2027-04-29         78
-                 Proper tier: none (terminated 2026-12-15, recorded 2026-12-16)
-                 Billed on: invoice 3, 600.00
+      Other recoverable credits
+      -------------------------
+      Month    Employee    Plan    Billed     Due  Credit  Request by  Days left
+      2027-01  E1 Ann Lee  PPO     600.00    0.00  600.00  2027-04-01         50
+               Proper tier: none (terminated 2026-12-15, recorded 2026-12-16)
+               Billed on: invoice 2, 600.00
+      2027-01  E2 Bo Kim   PPO   1,250.00  600.00  650.00  2027-04-01         50
+               Proper tier: employee (Max dropped 2026-12-15, recorded 2026-12-16)
+               Billed on: invoice 2, 1,250.00
+      2027-02  E1 Ann Lee  PPO     600.00    0.00  600.00  2027-04-29         78
+               Proper tier: none (terminated 2026-12-15, recorded 2026-12-16)
+               Billed on: invoice 3, 600.00
 
-        """,
-    }
-  })
+      """,
+  }
 }
 
 const billed_for_ann: List<Str> = [
@@ -1550,17 +1567,15 @@ test "an end that was already before a renewal keeps the day it was first known"
     "3,2026-12-20,2027-02-01,E1,Ann Lee,enroll,PPO,,,",
     "4,2026-12-28,2026-11-20,E1,Ann Lee,terminate,,,,2",
   ]
-  with_requests(history, billed_for_ann, [], () => {
-    expect run_as_of("2027-02-10", "--csv") == CommandResult {
-      stdout: """
-        status,month,employee,name,plan,proper_tier,billed,due,difference,deadline,source,why
-        recoverable,2026-12,E1,Ann Lee,PPO,none,600.00,0.00,600.00,2027-03-01,"invoice 1, 600.00","terminated 2026-11-20, recorded 2026-12-28"
-        recoverable,2027-01,E1,Ann Lee,PPO,none,600.00,0.00,600.00,2027-04-01,"invoice 2, 600.00","terminated 2026-11-20, recorded 2026-12-28"
-        correct,2027-02,E1,Ann Lee,PPO,employee,600.00,600.00,0.00,2027-04-29,"invoice 3, 600.00","covered from 2027-02-01, recorded 2026-12-20"
+  expect run_on(history, billed_for_ann, "--csv") == CommandResult {
+    stdout: """
+      status,month,employee,name,plan,proper_tier,billed,due,difference,deadline,source,why
+      recoverable,2026-12,E1,Ann Lee,PPO,none,600.00,0.00,600.00,2027-03-01,"invoice 1, 600.00","terminated 2026-11-20, recorded 2026-12-28"
+      recoverable,2027-01,E1,Ann Lee,PPO,none,600.00,0.00,600.00,2027-04-01,"invoice 2, 600.00","terminated 2026-11-20, recorded 2026-12-28"
+      correct,2027-02,E1,Ann Lee,PPO,employee,600.00,600.00,0.00,2027-04-29,"invoice 3, 600.00","covered from 2027-02-01, recorded 2026-12-20"
 
-        """,
-    }
-  })
+      """,
+  }
 }
 
 const billed_for_ann_and_sam: List<Str> = [
@@ -1583,9 +1598,8 @@ test "a plan that nobody is on doesn't let two drops through" with scenarios {
     "3,2026-11-20,2026-11-15,E1,Ann Lee,drop_dependent,PPO,Sam,,",
     "4,2027-01-12,2027-01-10,E1,Ann Lee,drop_dependent,,Sam,,",
   ]
-  with_tool(() => {
-    expect run_on(history, billed_for_ann_and_sam, "--ask") == not_enrolled(5, "Sam", "2027-01-10")
-  })
+  expect run_on(history, billed_for_ann_and_sam, "--ask", rules: with_hmo())
+    == not_enrolled(5, "Sam", "2027-01-10")
 }
 
 test "an ignored renewal doesn't let two ends through" with scenarios {
@@ -1595,9 +1609,7 @@ test "an ignored renewal doesn't let two ends through" with scenarios {
     "3,2026-11-20,2026-11-15,E1,Ann Lee,terminate,,,,",
     "4,2026-12-12,2026-12-10,E1,Ann Lee,terminate,,,,",
   ]
-  with_requests(history, billed_for_ann, [], () => {
-    expect run_as_of("2027-02-10", "--ask") == not_enrolled(5, "E1", "2026-12-10")
-  })
+  expect run_on(history, billed_for_ann, "--ask") == not_enrolled(5, "E1", "2026-12-10")
 }
 
 test "a spouse's ignored renewal doesn't let two drops through" with scenarios {
@@ -1608,9 +1620,7 @@ test "a spouse's ignored renewal doesn't let two drops through" with scenarios {
     "4,2026-11-20,2026-11-15,E1,Ann Lee,drop_dependent,,Sam,,",
     "5,2026-12-12,2026-12-10,E1,Ann Lee,drop_dependent,,Sam,,",
   ]
-  with_requests(history, billed_for_ann_and_sam, [], () => {
-    expect run_as_of("2027-02-10", "") == not_enrolled(6, "Sam", "2026-12-10")
-  })
+  expect run_on(history, billed_for_ann_and_sam) == not_enrolled(6, "Sam", "2026-12-10")
 }
 
 test "a second end stands if it ends another plan, or calls off a return" with scenarios {
@@ -1634,45 +1644,40 @@ test "a second end stands if it ends another plan, or calls off a return" with s
     "3,2027-02,E1,,PPO,,2027-02,600",
     "3,2027-02,E1,,HMO,,2027-02,1000",
   ]
-  with_requests(history, bill, [], () => {
-    hmo = `{ "plan": "HMO", "from": "2026-01", "employee": 500, "employee_spouse": 1000, `
-      + `"employee_children": 900, "family": 1500 }`
-    write_file("rules.json", text_of("rules.json").replace("1800 }", "1800 }, {hmo}"))
-    expect run_as_of("2027-02-10", "") == CommandResult {
-      stdout: """
-        Bills for 2026-12 to 2027-02, as of 2027-02-10
-        Warning: line 9 of the history is ignored for PPO, as line 10 was recorded later and ends that coverage first. If it stands, record it again.
+  expect run_on(history, bill, rules: with_hmo(500)) == CommandResult {
+    stdout: """
+      Bills for 2026-12 to 2027-02, as of 2027-02-10
+      Warning: line 9 of the history is ignored for PPO, as line 10 was recorded later and ends that coverage first. If it stands, record it again.
 
-        Assigned to a person and month  6,050.00
-        Unidentified                        0.00
-        Total billed                    6,050.00
+      Assigned to a person and month  6,050.00
+      Unidentified                        0.00
+      Total billed                    6,050.00
 
-        Credits about to expire                   650.00
-        Other recoverable credits               1,100.00
-        Credits beyond the lookback limit           0.00
-        Missing from coverage                       0.00
-        Underbilled, or a dependent is missing      0.00
+      Credits about to expire                   650.00
+      Other recoverable credits               1,100.00
+      Credits beyond the lookback limit           0.00
+      Missing from coverage                       0.00
+      Underbilled, or a dependent is missing      0.00
 
-        Credits about to expire
-        -----------------------
-        Month    Employee    Plan    Billed     Due  Credit  Request by  Days left
-        2026-12  E1 Ann Lee  PPO   1,250.00  600.00  650.00  2027-03-01         19
-                 Proper tier: employee (Sam dropped 2026-11-15, recorded 2026-11-20)
-                 Billed on: invoice 1, 1,250.00
+      Credits about to expire
+      -----------------------
+      Month    Employee    Plan    Billed     Due  Credit  Request by  Days left
+      2026-12  E1 Ann Lee  PPO   1,250.00  600.00  650.00  2027-03-01         19
+               Proper tier: employee (Sam dropped 2026-11-15, recorded 2026-11-20)
+               Billed on: invoice 1, 1,250.00
 
-        Other recoverable credits
-        -------------------------
-        Month    Employee    Plan    Billed     Due  Credit  Request by  Days left
-        2027-01  E2 Bo Kim   PPO     600.00    0.00  600.00  2027-04-01         50
-                 Proper tier: none (terminated 2026-09-15, recorded 2026-09-20)
-                 Billed on: invoice 2, 600.00
-        2027-02  E1 Ann Lee  HMO   1,000.00  500.00  500.00  2027-04-29         78
-                 Proper tier: employee (Sam dropped 2027-01-10, recorded 2027-01-12)
-                 Billed on: invoice 3, 1,000.00
+      Other recoverable credits
+      -------------------------
+      Month    Employee    Plan    Billed     Due  Credit  Request by  Days left
+      2027-01  E2 Bo Kim   PPO     600.00    0.00  600.00  2027-04-01         50
+               Proper tier: none (terminated 2026-09-15, recorded 2026-09-20)
+               Billed on: invoice 2, 600.00
+      2027-02  E1 Ann Lee  HMO   1,000.00  500.00  500.00  2027-04-29         78
+               Proper tier: employee (Sam dropped 2027-01-10, recorded 2027-01-12)
+               Billed on: invoice 3, 1,000.00
 
-        """,
-    }
-  })
+      """,
+  }
 }
 
 test "a spouse who's new with a rehire waits, and one on file keeps the days left" with scenarios {
@@ -1697,24 +1702,22 @@ test "a spouse who's new with a rehire waits, and one on file keeps the days lef
     "3,2027-02,E2,,PPO,,2027-02,1250",
     "3,2027-02,E3,,PPO,,2027-02,600",
   ]
-  with_requests(history, bill, [], () => {
-    expect run_as_of("2027-02-10", "") == CommandResult {
-      stdout: """
-        Bills for 2026-12 to 2027-02, as of 2027-02-10
+  expect run_on(history, bill) == CommandResult {
+    stdout: """
+      Bills for 2026-12 to 2027-02, as of 2027-02-10
 
-        Assigned to a person and month  6,150.00
-        Unidentified                        0.00
-        Total billed                    6,150.00
+      Assigned to a person and month  6,150.00
+      Unidentified                        0.00
+      Total billed                    6,150.00
 
-        Credits about to expire                 0.00
-        Other recoverable credits               0.00
-        Credits beyond the lookback limit       0.00
-        Missing from coverage                   0.00
-        Underbilled, or a dependent is missing  0.00
+      Credits about to expire                 0.00
+      Other recoverable credits               0.00
+      Credits beyond the lookback limit       0.00
+      Missing from coverage                   0.00
+      Underbilled, or a dependent is missing  0.00
 
-        """,
-    }
-  })
+      """,
+  }
 }
 
 test "a child who's added with a rehire on another plan gets none of the old one" with scenarios {
@@ -1724,10 +1727,10 @@ test "a child who's added with a rehire on another plan gets none of the old one
     "3,2026-12-14,2026-12-14,E1,Ann Lee,hire,HMO,,,",
     "4,2026-12-14,2026-12-14,E1,Ann Lee,add_child,,Kit,2020-01-01,",
   ]
-  with_tool(() => {
-    expect csv.rows(run_on(history, billed_for_ann[..1], "--csv").stdout, ',')[1][..8].join(",")
-      == "correct,2026-12,E1,Ann Lee,PPO,employee,600.00,600.00"
-  })
+  expect csv.rows(
+    run_on(history, billed_for_ann[..1], "--csv", rules: with_hmo()).stdout,
+    ',',
+  )[1][..8].join(",") == "correct,2026-12,E1,Ann Lee,PPO,employee,600.00,600.00"
 }
 
 test "a corrected name isn't printed, even if its correction is above it" with scenarios {
@@ -1736,20 +1739,18 @@ test "a corrected name isn't printed, even if its correction is above it" with s
     "2,2026-11-20,2026-11-15,E1,Bo Kim,terminate,,,,",
     "1,2025-11-14,2026-01-01,E1,Ann Lee,enroll,PPO,,,",
   ]
-  with_requests(history, billed_for_ann, [], () => {
-    expect run_as_of("2027-02-10", "--ask") == CommandResult {
-      stdout: """
-        sent,employee,name,plan,coverage_month,proper_tier,billed,due,already_requested,credit,deadline,source,why,closed
-        2027-02-10,E1,Ann Lee,PPO,2026-12,none,600.00,0.00,0.00,600.00,2027-03-01,"invoice 1, 600.00","terminated 2026-11-15, recorded 2026-11-20",
-        2027-02-10,E1,Ann Lee,PPO,2027-01,none,600.00,0.00,0.00,600.00,2027-04-01,"invoice 2, 600.00","terminated 2026-11-15, recorded 2026-11-20",
-        2027-02-10,E1,Ann Lee,PPO,2027-02,none,600.00,0.00,0.00,600.00,2027-04-29,"invoice 3, 600.00","terminated 2026-11-15, recorded 2026-11-20",
+  expect run_on(history, billed_for_ann, "--ask") == CommandResult {
+    stdout: """
+      sent,employee,name,plan,coverage_month,proper_tier,billed,due,already_requested,credit,deadline,source,why,closed
+      2027-02-10,E1,Ann Lee,PPO,2026-12,none,600.00,0.00,0.00,600.00,2027-03-01,"invoice 1, 600.00","terminated 2026-11-15, recorded 2026-11-20",
+      2027-02-10,E1,Ann Lee,PPO,2027-01,none,600.00,0.00,0.00,600.00,2027-04-01,"invoice 2, 600.00","terminated 2026-11-15, recorded 2026-11-20",
+      2027-02-10,E1,Ann Lee,PPO,2027-02,none,600.00,0.00,0.00,600.00,2027-04-29,"invoice 3, 600.00","terminated 2026-11-15, recorded 2026-11-20",
 
-        """,
-    }
+      """,
+  }
 
-    output = run_as_of("2027-02-10", each("", "--csv")).stdout
-    expect (output.count("Ann Lee"), output.count("Bo Kim")) == (3, 0)
-  })
+  output = run_on(history, billed_for_ann, each("", "--csv")).stdout
+  expect (output.count("Ann Lee"), output.count("Bo Kim")) == (3, 0)
 }
 
 test "the name printed is the latest that isn't corrected, and every one matches a line" (seed: u32)
@@ -1768,8 +1769,7 @@ test "the name printed is the latest that isn't corrected, and every one matches
 
   history = rows.map(row => row.text())
   bill = named.map(row => "1,2026-12,,{row.name},PPO,,2026-12,1") + ["1,2026-12,E1,,PPO,,2026-12,0"]
-  with_requests(history.map(row => row[..]), bill.map(row => row[..]), [], () => {
-    finding = csv.rows(run_as_of("2027-02-10", "--csv").stdout, ',')[1]
-    expect (finding[3], finding[6]) == (latest, dollars(100 * counting.size))
-  })
+  finding =
+    csv.rows(run_on(history.map(row => row[..]), bill.map(row => row[..]), "--csv").stdout, ',')[1]
+  expect (finding[3], finding[6]) == (latest, dollars(100 * counting.size))
 }
