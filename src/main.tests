@@ -1773,3 +1773,225 @@ test "the name printed is the latest that isn't corrected, and every one matches
     csv.rows(run_on(history.map(row => row[..]), bill.map(row => row[..]), "--csv").stdout, ',')[1]
   expect (finding[3], finding[6]) == (latest, dollars(100 * counting.size))
 }
+
+test "with whole months and ends on the day, a child who ages out is charged for that month"
+    with scenarios {
+  var rules = Rules {
+    ..example_rules(),
+    ends: :same_day,
+    partial_months: :whole_month,
+    lookback: :months(2),
+    lookback_from: :month_start,
+  }
+
+  rules.rates[0].employee_child = 900
+  rules.rates.push(Rates {
+    plan: "PPO",
+    from: samples.month("2027-01"),
+    employee: 660,
+    employee_spouse: 1375,
+    employee_child: 990,
+    employee_children: 1210,
+    family: 1980,
+  })
+
+  history: List<Str> = [
+    "1,2025-11-14,2026-01-01,E1,Ann Lee,enroll,PPO,,,",
+    "2,2025-11-14,2026-01-01,E1,Ann Lee,add_child,,Kit,2000-12-10,",
+    "3,2025-11-14,2026-01-01,E1,Ann Lee,add_child,,Lou,2010-03-04,",
+    "4,2025-11-14,2026-01-01,E2,Bo Kim,enroll,PPO,,,",
+    "5,2027-01-20,2026-11-30,E2,Bo Kim,terminate,,,,",
+  ]
+  bill: List<Str> = [
+    "1,2026-12,E1,,PPO,,2026-12,1100",
+    "1,2026-12,E2,,PPO,,2026-12,600",
+    "2,2027-01,E1,,PPO,,2027-01,1210",
+  ]
+  expect run_on(history, bill, "--csv", rules: rules) == CommandResult {
+    stdout: """
+      status,month,employee,name,plan,proper_tier,billed,due,difference,deadline,source,why
+      correct,2026-12,E1,Ann Lee,PPO,employee_children,1100.00,1100.00,0.00,2027-02-01,"invoice 1, 1,100.00",Kit over the age limit from 2026-12-10
+      expired,2026-12,E2,Bo Kim,PPO,none,600.00,0.00,600.00,2027-02-01,"invoice 1, 600.00","terminated 2026-11-30, recorded 2027-01-20"
+      recoverable,2027-01,E1,Ann Lee,PPO,employee_child,1210.00,990.00,220.00,2027-03-01,"invoice 2, 1,210.00",Kit over the age limit from 2026-12-10
+
+      """,
+  }
+}
+
+test "a cutoff day charges in full for the tier that's held on that day" with scenarios {
+  rules = Rules { ..example_rules(), ends: :same_day, partial_months: :cutoff_day(15) }
+  history: List<Str> = [
+    "1,2025-11-14,2026-01-01,E1,Ann Lee,enroll,PPO,,,",
+    "2,2026-12-20,2026-12-14,E1,Ann Lee,terminate,,,,",
+    "3,2025-11-14,2026-01-01,E2,Bo Kim,enroll,PPO,,,",
+    "4,2026-12-20,2026-12-15,E2,Bo Kim,terminate,,,,",
+    "5,2026-12-10,2026-12-16,E3,Cy Fox,enroll,PPO,,,",
+    "6,2026-12-10,2026-12-15,E4,Di Roy,enroll,PPO,,,",
+    "7,2025-11-14,2026-01-01,E5,Ed Poe,enroll,PPO,,,",
+    "8,2026-11-25,2026-11-21,E5,Ed Poe,add_spouse,,Sam,,",
+  ]
+  bill: List<Str> = [
+    "1,2026-12,E1,,PPO,,2026-12,600",
+    "1,2026-12,E2,,PPO,,2026-12,600",
+    "1,2026-12,E5,,PPO,,2026-12,600",
+  ]
+  expect run_on(history, bill, "--soon 18", rules: rules) == CommandResult {
+    stdout: """
+      Bills for 2026-12 to 2026-12, as of 2027-02-10
+
+      Assigned to a person and month  1,800.00
+      Unidentified                        0.00
+      Total billed                    1,800.00
+
+      Credits about to expire                   0.00
+      Other recoverable credits               600.00
+      Credits beyond the lookback limit         0.00
+      Missing from coverage                   600.00
+      Underbilled, or a dependent is missing  650.00
+
+      Other recoverable credits
+      -------------------------
+      Month    Employee    Plan  Billed   Due  Credit  Request by  Days left
+      2026-12  E1 Ann Lee  PPO   600.00  0.00  600.00  2027-03-01         19
+               Proper tier: none (terminated 2026-12-14, recorded 2026-12-20)
+               Billed on: invoice 1, 600.00
+
+      Missing from coverage
+      ---------------------
+      Month    Employee   Plan  Billed     Due  Short by
+      2026-12  E4 Di Roy  PPO     0.00  600.00    600.00
+               Proper tier: employee (covered from 2026-12-15, recorded 2026-12-10)
+               Billed on: no invoice
+
+      Underbilled, or a dependent is missing
+      --------------------------------------
+      Month    Employee   Plan  Billed       Due  Short by
+      2026-12  E5 Ed Poe  PPO   600.00  1,250.00    650.00
+               Proper tier: employee_spouse (Sam covered from 2026-12-01, recorded 2026-11-25)
+               Billed on: invoice 1, 600.00
+
+      """,
+  }
+}
+
+test "a line goes by its id or by a name that still counts, and any other is unidentified"
+    with scenarios {
+  history: List<Str> = [
+    "1,2025-11-14,2026-01-01,E1,Ann Cruz,enroll,PPO,,,",
+    "2,2026-06-01,2026-01-01,E1,Ann Lee,enroll,PPO,,,1",
+    "3,2025-11-14,2026-01-01,E2,Bo Kim,enroll,PPO,,,",
+    "4,2025-11-14,2026-01-01,E3,Bo Kim,enroll,PPO,,,",
+    "5,2026-12-01,2026-12-01,E1,Pat Gray,terminate,,,,",
+    "6,2026-12-02,2026-12-01,E1,,void,,,,5",
+  ]
+  bill: List<Str> = [
+    "1,2026-12,,\"CRUZ, ANN\",PPO,,2026-12,\"$1,250.00\"",
+    "1,2026-12,E2,Ann Lee,PPO,,2026-12,600",
+    "1,2026-12,,Bo Kim,PPO,,2026-12,600",
+    "1,2026-12,,Pat Gray,PPO,,2026-11,(600.00)",
+    "1,2026-12,,,,,,25",
+  ]
+  expect run_on(history, bill, "--csv", requests: ["2027-01-06,E1,PPO,2026-12,1250,1100,"])
+    == CommandResult {
+      stdout: """
+        status,month,employee,name,plan,proper_tier,billed,due,difference,deadline,source,why,requested
+        recoverable,2026-12,E1,Ann Lee,PPO,employee,1250.00,600.00,650.00,2027-03-01,"invoice 1, 1,250.00","covered from 2026-01-01, recorded 2026-06-01",150.00
+        correct,2026-12,E2,Bo Kim,PPO,employee,600.00,600.00,0.00,2027-03-01,"invoice 1, 600.00","covered from 2026-01-01, recorded 2025-11-14",
+        "missing","2026-12","E3","Bo Kim","PPO","employee","0.00","600.00","-600.00","2027-03-01","no invoice","covered from 2026-01-01, recorded 2025-11-14",""
+        unidentified,2026-12,,Bo Kim,PPO,,600.00,,,2027-03-01,bills.csv:4,several employees have this name,
+        "unidentified","2026-11","","Pat Gray","PPO","","-600.00","","","2027-01-29","bills.csv:5","not in the history",""
+        unidentified,,,,,,25.00,,,,bills.csv:6,no employee is named,
+
+        """,
+      stderr: "billcheck: warning: "
+        + "an unidentified credit may already have settled some of these claims.\n",
+    }
+}
+
+test "a rehire holds back a dependent who hasn't started, but not one who's added a day later"
+    with scenarios {
+  history: List<Str> = [
+    "1,2025-11-14,2026-01-01,E1,Ann Lee,enroll,PPO,,,",
+    "2,2026-12-03,2026-12-03,E1,Ann Lee,terminate,,,,",
+    "3,2026-12-14,2026-12-14,E1,Ann Lee,hire,PPO,,,",
+    "4,2026-12-15,2026-12-15,E1,Ann Lee,add_child,,Kit,2020-01-01,",
+    "5,2025-11-14,2026-01-01,E2,Bo Kim,enroll,PPO,,,",
+    "6,2026-12-02,2026-12-02,E2,Bo Kim,add_spouse,,Max,,",
+    "7,2026-12-03,2026-12-03,E2,Bo Kim,terminate,,,,",
+    "8,2026-12-14,2026-12-14,E2,Bo Kim,hire,PPO,,,",
+    "9,2026-12-14,2026-12-14,E2,Bo Kim,add_spouse,,Max,,",
+    "10,2025-11-14,2026-01-01,E3,Cy Fox,enroll,PPO,,,",
+    "11,2026-12-14,2026-12-14,E3,Cy Fox,terminate,,,,",
+    "12,2026-12-14,2026-12-14,E3,Cy Fox,hire,PPO,,,",
+    "13,2026-12-14,2026-12-14,E3,Cy Fox,add_child,,Lou,2020-01-01,",
+  ]
+  bill: List<Str> = [
+    "1,2026-12,E1,,PPO,,2026-12,1100",
+    "1,2026-12,E2,,PPO,,2026-12,1250",
+    "1,2026-12,E3,,PPO,,2026-12,1100",
+  ]
+  expect run_on(history, bill, "--csv") == CommandResult {
+    stdout: """
+      status,month,employee,name,plan,proper_tier,billed,due,difference,deadline,source,why
+      "recoverable","2026-12","E1","Ann Lee","PPO","employee 14/31 + employee_child 17/31","1100.00","874.19","225.81","2027-03-01","invoice 1, 1,100.00","Kit covered from 2026-12-15, recorded 2026-12-15"
+      recoverable,2026-12,E2,Bo Kim,PPO,employee,1250.00,600.00,650.00,2027-03-01,"invoice 1, 1,250.00",Max not covered until 2027-02-01
+      recoverable,2026-12,E3,Cy Fox,PPO,employee,1100.00,600.00,500.00,2027-03-01,"invoice 1, 1,100.00",Lou not covered until 2027-02-01
+
+      """,
+  }
+}
+
+test "voiding a correction doesn't bring back the end that it replaced" with scenarios {
+  history: List<Str> = [
+    "1,2025-11-14,2026-01-01,E1,Ann Lee,enroll,PPO,,,",
+    "2,2026-10-20,2026-10-15,E1,Ann Lee,terminate,,,,",
+    "3,2026-11-20,2026-11-15,E1,Ann Lee,terminate,,,,2",
+    "4,2026-11-21,2026-11-15,E1,,void,,,,3",
+  ]
+  bill: List<Str> = [
+    "1,2026-12,E1,,PPO,,2026-12,600",
+    "3,2027-02,E1,,PPO,,2027-02,600",
+  ]
+  expect run_on(history, bill, "--csv") == CommandResult {
+    stdout: """
+      status,month,employee,name,plan,proper_tier,billed,due,difference,deadline,source,why
+      correct,2026-12,E1,Ann Lee,PPO,employee,600.00,600.00,0.00,2027-03-01,"invoice 1, 600.00","covered from 2026-01-01, recorded 2025-11-14"
+      correct,2027-02,E1,Ann Lee,PPO,employee,600.00,600.00,0.00,2027-04-29,"invoice 3, 600.00","covered from 2026-01-01, recorded 2025-11-14"
+
+      """,
+    stderr: "billcheck: warning: "
+      + "no bill between 2026-12 and 2027-02. Its corrections may settle these claims.\n",
+  }
+}
+
+test "a shared name is refused before an earlier end of someone who isn't enrolled" with scenarios {
+  history: List<Str> = [
+    "1,2025-11-14,2026-01-01,E1,Ann Lee,enroll,PPO,,,",
+    "2,2026-02-01,2026-02-01,E1,Ann Lee,drop_dependent,,Max,,",
+    "3,2026-03-01,2026-03-01,E1,Ann Lee,add_spouse,,Sam,,",
+    "4,2026-04-01,2026-04-01,E1,Ann Lee,add_child,,Sam,2026-04-01,",
+  ]
+  expect run_on(history, billed_for_ann[..1])
+    == refused("history.csv: line 5: E1 has another dependent called Sam")
+}
+
+test "an end of someone who isn't enrolled is refused before an earlier second spouse"
+    with scenarios {
+  history: List<Str> = [
+    "1,2025-11-14,2026-01-01,E1,Ann Lee,enroll,PPO,,,",
+    "2,2026-02-01,2026-02-01,E1,Ann Lee,add_spouse,,Sam,,",
+    "3,2026-03-01,2026-03-01,E1,Ann Lee,add_spouse,,Pat,,",
+    "4,2026-04-01,2026-04-01,E1,Ann Lee,drop_dependent,,Max,,",
+  ]
+  expect run_on(history, billed_for_ann[..1]) == not_enrolled(5, "Max", "2026-04-01")
+}
+
+test "two drops are refused even if no row of the family's names a plan" with scenarios {
+  history: List<Str> = [
+    "1,2025-11-14,2026-01-01,E1,Ann Lee,enroll,PPO,,,",
+    "2,2026-02-01,2026-02-01,E2,Bo Kim,add_spouse,,Max,,",
+    "3,2026-03-01,2026-03-01,E2,Bo Kim,drop_dependent,,Max,,",
+    "4,2026-04-01,2026-04-01,E2,Bo Kim,drop_dependent,,Max,,",
+  ]
+  expect run_on(history, billed_for_ann[..1]) == not_enrolled(5, "Max", "2026-04-01")
+}
