@@ -1,8 +1,8 @@
 // Works out who should have been covered on each day, from the changes that still stand.
 import time { Date, YearMonth }
+import ./contradictions
 import ./history { Change, Employee, Entry }
 import ./rules { Rules }
-import ./sheet { bad_line }
 import ./tier { Tier, tier_for }
 
 pub type Role = employee | spouse | child
@@ -147,23 +147,11 @@ fn by_plan(changes: [Entry], rules: Rules) -> Map<Text, Coverage> {
         if end_lines.size == 1 { used_lines.add(by_line) }
         coverage.overruled.push(Overruled { line: entry.line, plan, by_line })
       } else {
-        coverage.open(entry, changes, rules)
+        coverage.spans.push(coverage.span_from(entry, changes, rules))
       }
     }
 
-    if entry.change.is_end() { continue }
-    refuse_namesake(entry, plans)
-    refuse_if_unborn(entry, plans)
-    if entry.change.kind is :add_child { refuse_if_disabled(entry, plans) }
-  }
-
-  for entry in changes {
-    if entry.change.is_end() and not used_lines.has(entry.line) {
-      fail bad_line(
-        entry.line,
-        "{entry.change.who()} isn't enrolled on {entry.change.effective}. {how_to_correct}",
-      )
-    }
+    if not entry.change.is_end() { contradictions.check_start(entry, plans) }
   }
 
   var joined = Map<Text, Coverage>()
@@ -172,11 +160,7 @@ fn by_plan(changes: [Entry], rules: Rules) -> Map<Text, Coverage> {
     if kind is :hire | :enroll and not joined.has(plan) { joined[plan] = plans[plan] }
   }
 
-  for entry in changes { refuse_stray_drop(entry, plans) }
-  for plan, coverage in joined {
-    if coverage.is_joined() { coverage.refuse_second_spouse(plan) }
-  }
-
+  contradictions.check_finished(changes, joined, used_lines)
   joined
 }
 
@@ -187,8 +171,6 @@ fn plans_named(changes: [Entry], rules: Rules) -> List<Text> {
   plans = rules.plans().keys().filter(plan => named.has(plan))
   if plans.is_empty() { [""] } else { plans }
 }
-
-const how_to_correct = "To correct another row, put its id under \"replaces\""
 
 // A renewal is often on file before anyone knows that the person is leaving. Returns the lines of
 // the ends that were recorded after this enrollment but took effect before it, latest first. A
@@ -221,7 +203,7 @@ fn Coverage.overruling_ends(self, start: Entry, plan: Str, changes: [Entry]) -> 
   lines
 }
 
-fn role_in(change: Change) -> Role {
+pub fn role_in(change: Change) -> Role {
   match change.kind {
     :hire | :enroll => :employee
     :add_spouse => :spouse
@@ -291,7 +273,7 @@ fn Span.had_ended_by(self, hired: Date, before_hire: [Entry]) -> Bool {
     and (@opened_by.effective < hired or before_hire.any(entry => entry.line == @closed_line))
 }
 
-fn Span.is_open_for(self, person: Str) -> Bool { @person == person and @closed_by is none }
+pub fn Span.is_open_for(self, person: Str) -> Bool { @person == person and @closed_by is none }
 
 fn Coverage.is_open(self, change: Change) -> Bool {
   person = change.person()
@@ -299,117 +281,7 @@ fn Coverage.is_open(self, change: Change) -> Bool {
 }
 
 // Whether the employee has a `hire` or an `enroll` on this plan that isn't ignored.
-fn Coverage.is_joined(self) -> Bool { @spans.any(span => span.role is :employee) }
-
-fn Coverage.open(edit self, entry: Entry, changes: [Entry], rules: Rules) {
-  change = entry.change
-  if change.kind is :hire and @is_open(change) {
-    fail bad_line(entry.line, "{change.who()} is already enrolled. {how_to_correct}")
-  }
-
-  @spans.push(@span_from(entry, changes, rules))
-}
-
-// Even on different plans, two dependents with one name would both be ended by one drop.
-fn refuse_namesake(entry: Entry, plans: Map<Text, Coverage>) {
-  change = entry.change
-  person = change.person()
-  for _, coverage in plans {
-    for span in coverage.spans {
-      if not span.is_open_for(person) { continue }
-      if span.role != role_in(change) or births_differ(span.opened_by, change) {
-        fail bad_line(
-          entry.line,
-          "{change.employee} has another dependent called {change.dependent}",
-        )
-      }
-    }
-  }
-}
-
-fn births_differ(a: Change, b: Change) -> Bool {
-  a.born is not none and b.born is not none and a.born != b.born
-}
-
-// The disabled child's span would outlast the new one, so the age limit wouldn't come back.
-fn refuse_if_disabled(entry: Entry, plans: Map<Text, Coverage>) {
-  change = entry.change
-  person = change.person()
-  for plan, coverage in plans {
-    if not (change.applies_to(plan) and coverage.is_joined()) { continue }
-    for span in coverage.spans {
-      if span.is_open_for(person) and span.opened_by.kind is :add_disabled_child {
-        fail contradiction(
-          entry.line,
-          "{change.dependent} is still on {plan} as a disabled child. "
-            + "Use add_disabled_child, or to bring back the age limit, drop them first",
-        )
-      }
-    }
-  }
-}
-
-// `born` may be blank, so this also checks the earlier rows that the entry renews.
-fn refuse_if_unborn(entry: Entry, plans: Map<Text, Coverage>) {
-  born = entry.change.born else return
-  person = entry.change.person()
-  for _, coverage in plans {
-    for span in coverage.spans {
-      added = span.opened_by
-      if span.role is :child and added.effective >= born { break }  // Later spans were added later.
-      if span.role is not :child or not span.is_open_for(person) { continue }
-      if is_ignored(span.line, plans) or is_ignored(entry.line, plans) { continue }
-      fail contradiction(
-        span.line,
-        "{added.dependent} is added on {added.effective}, before their birth on {born}. "
-          + "Correct the date that's wrong",
-      )
-    }
-  }
-}
-
-// Whether a row is ignored for some plan, and stands on none that the employee joins.
-fn is_ignored(line: Int, plans: Map<Text, Coverage>) -> Bool {
-  plans.any((_, coverage) => coverage.overruled.any(overruled => overruled.line == line))
-    and not plans.any((_, coverage) => {
-      coverage.is_joined() and coverage.spans.any(span => span.line == line)
-    })
-}
-
-// A dependent who was added to every plan would stay on the one that was meant.
-fn refuse_stray_drop(entry: Entry, plans: Map<Text, Coverage>) {
-  Change { kind, plan, employee, dependent, .. } = entry.change
-  if kind is :drop_dependent and not plan.is_empty() and not plans[plan].is_joined() {
-    fail contradiction(
-      entry.line,
-      "{dependent} is dropped from {plan}, which {employee} never joins. "
-        + "Name the right plan, or leave it blank for every plan",
-    )
-  }
-}
-
-// A spouse who's renewed under another name would stay covered after being dropped. This looks at
-// the finished spans, as the first one's drop may come later on the day that the second is added.
-fn Coverage.refuse_second_spouse(self, plan: Str) {
-  for at, span in @spans {
-    if span.role is not :spouse { continue }
-    added = span.opened_by
-    for other in @spans[..at] {
-      if other.role is not :spouse or other.person == span.person { continue }
-      if other.closed_by is some(drop) and drop.effective <= added.effective { continue }
-      name = other.opened_by.dependent
-      fail contradiction(
-        span.line,
-        "{added.dependent} is added while {name} is still the spouse on {plan}. "
-          + "Drop {name} by {added.effective}, or if they're one person, use one name",
-      )
-    }
-  }
-}
-
-fn contradiction(line: Int, advice: Str) -> sheet.BadInput {
-  bad_line(line, "{advice}. To correct a row, add one with its id under \"replaces\"")
-}
+pub fn Coverage.is_joined(self) -> Bool { @spans.any(span => span.role is :employee) }
 
 // Returns false if the person had nothing to end.
 fn Coverage.close(edit self, entry: Entry, rules: Rules) -> Bool {

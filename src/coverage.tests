@@ -3,6 +3,7 @@ import ./history
 import ./model { Plan }
 import ./rules { Rates }
 import ./samples { day, history_csv, sample_rules }
+import ./sheet
 import ./worlds
 
 // Each row is "effective,change,plan,dependent,born", and is recorded on the day it takes effect.
