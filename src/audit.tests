@@ -1,6 +1,6 @@
-import ./coverage
 import ./history
 import ./identify
+import ./replay
 import ./samples { bill_lines, day, history_csv, month, sample_rules }
 
 // Ann is on the PPO, at 500 a month, for January alone. Each line is (bill, month, amount), and
@@ -18,7 +18,7 @@ fn findings(lines: [(Str, Str, Int)], today: Str = "2026-04-01") -> List<Text> {
   rows = lines.map(((bill, covered, amount)) => "{bill},{bill},E1,,PPO,,{covered},{amount}")
   postings = identify.postings(bill_lines(rows.map(row => row[..])), employees, rules)
   months = Set.of(["2026-01", "2026-02", "2026-03"].map(text => month(text)))
-  dues = premium.dues(coverage.roster(employees, rules), months, rules)
+  dues = premium.dues(replay.roster(employees, rules), months, rules)
   audit = run(postings, Terms { dues, months, rules, today: day(today) })
   audit.findings.map(f => "{f.key.month} {f.status.name} {f.difference()}").sorted()
 }

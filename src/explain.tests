@@ -1,9 +1,10 @@
 import ./history
+import ./replay
 import ./samples { history_csv, month, sample_rules }
 
 fn cause(rows: [Str], when: Str) -> Text {
   rules = sample_rules()
-  roster = coverage.roster(history.parse(history_csv(rows), rules), rules)
+  roster = replay.roster(history.parse(history_csv(rows), rules), rules)
   latest_change(roster["E1"]["PPO"], month(when))
 }
 

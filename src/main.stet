@@ -6,11 +6,11 @@ import time { Date }
 import zone
 import ./bills { Bills }
 import ./check
-import ./coverage
 import ./explain
 import ./export
 import ./history
 import ./outline { Thresholds }
+import ./replay
 import ./report
 import ./requests { Request }
 import ./rules
@@ -57,7 +57,7 @@ fn local_date() -> Date {
 fn run(options: Options) -> Text {
   plan_rules = read_file(options.rules, text => rules.parse(text))
   employees = read_file(options.history, text => history.parse(text, plan_rules))
-  roster = coverage.roster(employees, plan_rules) catch e { fail in_file(options.history, e) }
+  roster = replay.roster(employees, plan_rules) catch e { fail in_file(options.history, e) }
   var bills = Bills.new()
   for file in options.bills { read_file(file, text => bills.add_file(file.text(), text)) }
 

@@ -4,6 +4,7 @@ import ./model { Plan }
 import ./rules { Rates }
 import ./samples { day, history_csv, sample_rules }
 import ./sheet
+import ./tier { Tier }
 import ./worlds
 
 // Each row is "effective,change,plan,dependent,born", and is recorded on the day it takes effect.
