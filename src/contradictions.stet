@@ -40,24 +40,28 @@ fn contradiction(line: Int, message: Str, ending: Ending?) -> BadInput {
 
 // The hire has opened a span of its own, so any other that's open is an earlier enrollment.
 fn refuse_second_hire(entry: Entry, plans: Map<Text, Coverage>) {
-  change = entry.change
+  change = entry.change()
   if change.kind is not :hire { return }
   person = change.person()
   if plans[change.plan].spans.count(span => span.is_open_for(person)) > 1 {
-    fail contradiction(entry.line, "{change.who()} is already enrolled", :if_meant_as_correction)
+    fail contradiction(
+      entry.row.line,
+      "{change.who()} is already enrolled",
+      :if_meant_as_correction,
+    )
   }
 }
 
 // Even on different plans, two dependents with one name would both be ended by one drop.
 fn refuse_namesake(entry: Entry, plans: Map<Text, Coverage>) {
-  change = entry.change
+  change = entry.change()
   person = change.person()
   for _, coverage in plans {
     for span in coverage.spans {
       if not span.is_open_for(person) { continue }
       if span.role != role_in(change) or births_differ(span.opened_by, change) {
         fail contradiction(
-          entry.line,
+          entry.row.line,
           "{change.employee} has another dependent called {change.dependent}",
           none,
         )
@@ -72,14 +76,14 @@ fn births_differ(a: Change, b: Change) -> Bool {
 
 // `born` may be blank, so this also checks the earlier rows that the entry renews.
 fn refuse_if_unborn(entry: Entry, plans: Map<Text, Coverage>) {
-  born = entry.change.born else return
-  person = entry.change.person()
+  born = entry.change().born else return
+  person = entry.change().person()
   for _, coverage in plans {
     for span in coverage.spans {
       added = span.opened_by
       if span.role is :child and added.effective >= born { break }  // Later spans were added later.
       if span.role is not :child or not span.is_open_for(person) { continue }
-      if is_ignored(span.line, plans) or is_ignored(entry.line, plans) { continue }
+      if is_ignored(span.line, plans) or is_ignored(entry.row.line, plans) { continue }
       fail contradiction(
         span.line,
         "{added.dependent} is added on {added.effective}, before their birth on {born}. "
@@ -100,7 +104,7 @@ fn is_ignored(line: Int, plans: Map<Text, Coverage>) -> Bool {
 
 // The disabled child's span would outlast the new one, so the age limit wouldn't come back.
 fn refuse_if_disabled(entry: Entry, plans: Map<Text, Coverage>) {
-  change = entry.change
+  change = entry.change()
   if change.kind is not :add_child { return }
   person = change.person()
   for plan, coverage in plans {
@@ -108,7 +112,7 @@ fn refuse_if_disabled(entry: Entry, plans: Map<Text, Coverage>) {
     for span in coverage.spans {
       if span.is_open_for(person) and span.opened_by.kind is :add_disabled_child {
         fail contradiction(
-          entry.line,
+          entry.row.line,
           "{change.dependent} is still on {plan} as a disabled child. "
             + "Use add_disabled_child, or to bring back the age limit, drop them first",
           :how_to_correct,
@@ -119,10 +123,10 @@ fn refuse_if_disabled(entry: Entry, plans: Map<Text, Coverage>) {
 }
 
 fn refuse_unused_end(entry: Entry, used_ends: Set<Int>) {
-  change = entry.change
-  if change.is_end() and not used_ends.has(entry.line) {
+  change = entry.change()
+  if change.is_end() and not used_ends.has(entry.row.line) {
     fail contradiction(
-      entry.line,
+      entry.row.line,
       "{change.who()} isn't enrolled on {change.effective}",
       :if_meant_as_correction,
     )
@@ -131,10 +135,10 @@ fn refuse_unused_end(entry: Entry, used_ends: Set<Int>) {
 
 // A dependent who was added to every plan would stay on the one that was meant.
 fn refuse_stray_drop(entry: Entry, plans: Map<Text, Coverage>) {
-  Change { kind, plan, employee, dependent, .. } = entry.change
+  Change { kind, plan, employee, dependent, .. } = entry.change()
   if kind is :drop_dependent and not plan.is_empty() and plans.get(plan)?.is_joined() != true {
     fail contradiction(
-      entry.line,
+      entry.row.line,
       "{dependent} is dropped from {plan}, which {employee} never joins. "
         + "Name the right plan, or leave it blank for every plan",
       :how_to_correct,

@@ -32,23 +32,25 @@ Change is csv.Csv { kind as "change" }
 
 pub type EmployeeId = Text where not it.is_empty(), "can't be blank"
 
+// A row that no other replaces.
 pub data Entry {
-  line: Int,
-  change: Change,
+  row: Row<Change>,
   // The row that this one replaced, then the one that that replaced, and so on.
-  drafts: List<Row<Change>>,
+  replaced: List<Row<Change>>,
 }
+
+pub fn Entry.change(self) -> read Change { @row.cells }
 
 // Since when the history has said that this event comes before a day, on this plan. That's earlier
 // than this row if the rows that it corrects said so too.
 pub fn Entry.known_since(self, plan: Str, before: Date) -> Date {
-  require @change.effective < before
+  require @change().effective < before
 
-  var since = @change.recorded
-  for draft in @drafts {
-    if not (draft.cells.is_same_event(@change) and draft.cells.applies_to(plan)) { break }
-    if draft.cells.effective >= before { break }
-    since = draft.cells.recorded
+  var since = @change().recorded
+  for earlier in @replaced {
+    if not (earlier.cells.is_same_event(@change()) and earlier.cells.applies_to(plan)) { break }
+    if earlier.cells.effective >= before { break }
+    since = earlier.cells.recorded
   }
 
   since
@@ -57,21 +59,22 @@ pub fn Entry.known_since(self, plan: Str, before: Date) -> Date {
 // One day's changes apply in the order that they were recorded, and then in the file's. A
 // correction that leaves the event, its plan and its date alone keeps the old row's turn.
 fn Entry.turn(self) -> (Date, Date, Int) {
-  var recorded = @change.recorded, line = @line
-  for draft in @drafts {
-    is_moved = draft.cells.effective != @change.effective or draft.cells.plan != @change.plan
-    if is_moved or not draft.cells.is_same_event(@change) { break }
-    (recorded, line) = (draft.cells.recorded, draft.line)
+  var recorded = @change().recorded, line = @row.line
+  for earlier in @replaced {
+    is_moved =
+      earlier.cells.effective != @change().effective or earlier.cells.plan != @change().plan
+    if is_moved or not earlier.cells.is_same_event(@change()) { break }
+    (recorded, line) = (earlier.cells.recorded, earlier.line)
   }
 
-  (@change.effective, recorded, line)
+  (@change().effective, recorded, line)
 }
 
-// The drafts that come before the latest row of this entry that gives a name.
-fn Entry.renamed_drafts(self) -> [Row<Change>] {
-  if not @change.name.is_empty() { return @drafts }
-  named_at = @drafts.find_where(draft => not draft.cells.name.is_empty()) else return []
-  @drafts[named_at + 1..]
+// The replaced rows that come before the latest row of this entry that gives a name.
+fn Entry.renamed_rows(self) -> [Row<Change>] {
+  if not @change().name.is_empty() { return @replaced }
+  named_at = @replaced.find_where(earlier => not earlier.cells.name.is_empty()) else return []
+  @replaced[named_at + 1..]
 }
 
 fn Change.is_same_event(self, other: Change) -> Bool {
@@ -111,12 +114,12 @@ pub fn parse(text: Str, rules: Rules) -> Map<Text, Employee> {
   var employees = Map.of(rows, row => (Text(row.cells.employee), Employee {}))
   var voided_lines = Set<Int>(), renamed_lines = Set<Int>()
   for entry in latest_entries(rows) {
-    renamed_lines.extend(entry.renamed_drafts().map(draft => draft.line))
-    if entry.change.kind is :void {
-      voided_lines.add(entry.line)
-      voided_lines.extend(entry.drafts.map(draft => draft.line))
+    renamed_lines.extend(entry.renamed_rows().map(earlier => earlier.line))
+    if entry.change().kind is :void {
+      voided_lines.add(entry.row.line)
+      voided_lines.extend(entry.replaced.map(earlier => earlier.line))
     } else {
-      employees[entry.change.employee].changes.push(entry)
+      employees[entry.change().employee].changes.push(entry)
     }
   }
 
@@ -164,25 +167,27 @@ fn fault_in(change: Change, rules: Rules) -> Text? {
 
 // Returns an entry for each row that no other replaces.
 fn latest_entries(rows: [Row<Change>]) -> List<Entry> {
-  replaced = replaced_rows(rows)
+  replaced_by_id = replaced_rows(rows)
   var entries = List<Entry>(), reached = Set<Text>()
   for row in rows {
-    if replaced.has(row.cells.id) { continue }
+    if replaced_by_id.has(row.cells.id) { continue }
 
     // This can't lead into a circle, since no row is replaced twice.
-    var drafts = List<Row<Change>>(), id = row.cells.replaces[..]
-    while replaced.get(id) is some(draft) {
-      drafts.push(draft)
+    var replaced = List<Row<Change>>(), id = row.cells.replaces[..]
+    while replaced_by_id.get(id) is some(earlier) {
+      replaced.push(earlier)
       reached.add(id)
-      id = draft.cells.replaces
+      id = earlier.cells.replaces
     }
 
-    entries.push(Entry { line: row.line, change: row.cells, drafts })
+    entries.push(Entry { row, replaced })
   }
 
   // Rows that replace each other in a circle would all vanish.
   for row in rows {
-    if replaced.has(row.cells.id) and not reached.has(row.cells.id) { fail nothing_to_replace(row) }
+    if replaced_by_id.has(row.cells.id) and not reached.has(row.cells.id) {
+      fail nothing_to_replace(row)
+    }
   }
 
   entries

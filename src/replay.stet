@@ -24,8 +24,8 @@ fn by_plan(changes: [Entry], rules: Rules) -> Map<Text, Coverage> {
   var family = Family { plans: Map.of(plans_named(changes, rules), plan => (plan, Coverage {})) }
 
   // The employee's changes go first, since a dependent's dates depend on the employee's coverage.
-  for entry in changes.sorted_by(entry => not entry.change.is_about_employee()) {
-    if entry.change.is_end() {
+  for entry in changes.sorted_by(entry => not entry.change().is_about_employee()) {
+    if entry.change().is_end() {
       family.apply_end(entry, rules)
     } else {
       family.apply_start(entry, changes, rules)
@@ -41,12 +41,12 @@ fn by_plan(changes: [Entry], rules: Rules) -> Map<Text, Coverage> {
 // Opens a span on each plan that the entry applies to, unless an end overrules it there.
 fn Family.apply_start(edit self, entry: Entry, changes: [Entry], rules: Rules) {
   for plan, edit coverage in @plans {
-    if not entry.change.applies_to(plan) { continue }
+    if not entry.change().applies_to(plan) { continue }
     end_lines = overruling_ends(coverage, entry, plan, changes)
     if end_lines.first() is some(by_line) {
       // If another end overrules it too, this one wasn't needed to call it off.
       if end_lines.size == 1 { @used_ends.add(by_line) }
-      coverage.overruled.push(Overruled { line: entry.line, plan, by_line })
+      coverage.overruled.push(Overruled { line: entry.row.line, plan, by_line })
     } else {
       coverage.spans.push(span_from(coverage, entry, changes, rules))
     }
@@ -55,8 +55,8 @@ fn Family.apply_start(edit self, entry: Entry, changes: [Entry], rules: Rules) {
 
 fn Family.apply_end(edit self, entry: Entry, rules: Rules) {
   for plan, edit coverage in @plans {
-    if not entry.change.applies_to(plan) { continue }
-    if close(edit coverage, entry, rules) { @used_ends.add(entry.line) }
+    if not entry.change().applies_to(plan) { continue }
+    if close(edit coverage, entry, rules) { @used_ends.add(entry.row.line) }
   }
 }
 
@@ -65,7 +65,7 @@ fn Family.apply_end(edit self, entry: Entry, rules: Rules) {
 fn Family.take_signed_up(edit self, changes: [Entry]) -> Map<Text, Coverage> {
   var signed_up = Map<Text, Coverage>()
   for entry in changes {
-    Change { kind, plan, .. } = entry.change
+    Change { kind, plan, .. } = entry.change()
     if kind is :hire | :enroll and @plans.swap_remove(plan) is some(coverage) {
       signed_up[plan] = coverage
     }
@@ -77,7 +77,7 @@ fn Family.take_signed_up(edit self, changes: [Entry]) -> Map<Text, Coverage> {
 // The plans that a blank `plan` has any bearing on, in the rules' order. If the changes name none,
 // a nameless one stands for every plan, so that they're still checked against each other.
 fn plans_named(changes: [Entry], rules: Rules) -> List<Text> {
-  named = Set.of(changes.map(entry => entry.change.plan))
+  named = Set.of(changes.map(entry => entry.change().plan))
   plans = rules.plans().keys().filter(plan => named.has(plan))
   if plans.is_empty() { [""] } else { plans }
 }
@@ -86,18 +86,18 @@ fn plans_named(changes: [Entry], rules: Rules) -> List<Text> {
 // the ends that were recorded after this enrollment but took effect before it, latest first. A
 // rehire between the two only saves an enrollment that was recorded on or after its date.
 fn overruling_ends(coverage: Coverage, start: Entry, plan: Str, changes: [Entry]) -> List<Int> {
-  if start.change.kind is :hire { return [] }
+  if start.change().kind is :hire { return [] }
 
   // With no rehire, someone who's on the plan again has enrolled since the end, and may renew.
-  person = start.change.person()
+  person = start.change().person()
   var may_renew = coverage.spans.any(span => span.is_open_for(person))
-  if may_renew and start.change.kind is not :enroll { return [] }
+  if may_renew and start.change().kind is not :enroll { return [] }
   var lines = List<Int>()
   for other in reverse changes {
-    change = other.change
-    if change.effective > start.change.effective { continue }
-    if change.kind is :hire and start.change.kind is :enroll {
-      if change.effective <= start.change.recorded { break }
+    change = other.change()
+    if change.effective > start.change().effective { continue }
+    if change.kind is :hire and start.change().kind is :enroll {
+      if change.effective <= start.change().recorded { break }
       may_renew = false
     }
 
@@ -105,9 +105,9 @@ fn overruling_ends(coverage: Coverage, start: Entry, plan: Str, changes: [Entry]
         and change.is_end()
         and change.applies_to(plan)
         and change.person() == person
-        and change.effective < start.change.effective
-        and other.known_since(plan, before: start.change.effective) > start.change.recorded {
-      lines.push(other.line)
+        and change.effective < start.change().effective
+        and other.known_since(plan, before: start.change().effective) > start.change().recorded {
+      lines.push(other.row.line)
     }
   }
 
@@ -115,7 +115,7 @@ fn overruling_ends(coverage: Coverage, start: Entry, plan: Str, changes: [Entry]
 }
 
 fn span_from(coverage: Coverage, entry: Entry, changes: [Entry], rules: Rules) -> Span {
-  Entry { line, change, .. } = entry
+  (line, change) = (entry.row.line, entry.change())
   role = role_in(change)
 
   // Dependents who are signed up along with the employee don't wait any longer than they do.
@@ -149,7 +149,7 @@ fn span_from(coverage: Coverage, entry: Entry, changes: [Entry], rules: Rules) -
 fn first_day_after_rehire(coverage: Coverage, added: Change, changes: [Entry]) -> Date? {
   day = added.effective
   hire_at = changes.find_last_where(
-    entry => entry.change.kind is :hire and entry.change.effective == day
+    entry => entry.change().kind is :hire and entry.change().effective == day
   ) else return day
   var has_days_left = false, new_starts = List<Date>()
   for span in coverage.spans {
@@ -174,12 +174,12 @@ fn had_ended_by(span: Span, hired: Date, before_hire: [Entry]) -> Bool {
   span.closed_by is some(end)
     and end.effective <= hired
     and (span.opened_by.effective < hired
-      or before_hire.any(entry => entry.line == span.closed_line))
+      or before_hire.any(entry => entry.row.line == span.closed_line))
 }
 
 // Returns false if the person had nothing to end.
 fn close(edit coverage: Coverage, entry: Entry, rules: Rules) -> Bool {
-  change = entry.change
+  change = entry.change()
   person = change.person()
 
   // If the family isn't covered on the day, there's no coverage to run on to the month's end.
@@ -194,7 +194,7 @@ fn close(edit coverage: Coverage, entry: Entry, rules: Rules) -> Bool {
     span.ages_out = span.last is some(age_limit) and age_limit < last
     if not span.ages_out { span.last = last }
     span.closed_by = change
-    span.closed_line = entry.line
+    span.closed_line = entry.row.line
     closed_any = true
   }
 
