@@ -59,7 +59,7 @@ fn refuse_namesake(entry: Entry, plans: Map<Text, Coverage>) {
   for _, coverage in plans {
     for span in coverage.spans {
       if not span.is_open_for(person) { continue }
-      if span.role != role_in(change) or births_differ(span.opened_by, change) {
+      if span.role != role_in(change) or births_differ(span.opened_by.change(), change) {
         fail contradiction(
           entry.row.line,
           "{change.employee} has another dependent called {change.dependent}",
@@ -80,12 +80,15 @@ fn refuse_if_unborn(entry: Entry, plans: Map<Text, Coverage>) {
   person = entry.change().person()
   for _, coverage in plans {
     for span in coverage.spans {
-      added = span.opened_by
+      added = span.opened_by.change()
       if span.role is :child and added.effective >= born { break }  // Later spans were added later.
       if span.role is not :child or not span.is_open_for(person) { continue }
-      if is_ignored(span.line, plans) or is_ignored(entry.row.line, plans) { continue }
+      if is_ignored(span.opened_by.row.line, plans) or is_ignored(entry.row.line, plans) {
+        continue
+      }
+
       fail contradiction(
-        span.line,
+        span.opened_by.row.line,
         "{added.dependent} is added on {added.effective}, before their birth on {born}. "
           + "Correct the date that's wrong",
         :how_to_correct,
@@ -98,7 +101,7 @@ fn refuse_if_unborn(entry: Entry, plans: Map<Text, Coverage>) {
 fn is_ignored(line: Int, plans: Map<Text, Coverage>) -> Bool {
   plans.any((_, coverage) => coverage.overruled.any(overruled => overruled.line == line))
     and not plans.any((_, coverage) => {
-      coverage.is_joined() and coverage.spans.any(span => span.line == line)
+      coverage.is_joined() and coverage.spans.any(span => span.opened_by.row.line == line)
     })
 }
 
@@ -110,7 +113,7 @@ fn refuse_if_disabled(entry: Entry, plans: Map<Text, Coverage>) {
   for plan, coverage in plans {
     if not (change.applies_to(plan) and coverage.is_joined()) { continue }
     for span in coverage.spans {
-      if span.is_open_for(person) and span.opened_by.kind is :add_disabled_child {
+      if span.is_open_for(person) and span.opened_by.change().kind is :add_disabled_child {
         fail contradiction(
           entry.row.line,
           "{change.dependent} is still on {plan} as a disabled child. "
@@ -152,13 +155,13 @@ fn refuse_second_spouse(plan: Str, coverage: Coverage) {
   if not coverage.is_joined() { return }
   for at, span in coverage.spans {
     if span.role is not :spouse { continue }
-    added = span.opened_by
+    added = span.opened_by.change()
     for other in coverage.spans[..at] {
       if other.role is not :spouse or other.person == span.person { continue }
-      if other.closed_by is some(drop) and drop.effective <= added.effective { continue }
-      name = other.opened_by.dependent
+      if other.closed_by is some(drop) and drop.change().effective <= added.effective { continue }
+      name = other.opened_by.change().dependent
       fail contradiction(
-        span.line,
+        span.opened_by.row.line,
         "{added.dependent} is added while {name} is still the spouse on {plan}. "
           + "Drop {name} by {added.effective}, or if they're one person, use one name",
         :how_to_correct,

@@ -1,6 +1,6 @@
 // Who should have been covered on each day, and at which tier. src/replay.stet makes the spans.
 import time { Date, YearMonth }
-import ./history { Change }
+import ./history { Change, Entry }
 import ./tier { Tier, tier_for }
 
 pub type Role = employee | spouse | child
@@ -21,10 +21,8 @@ pub data Span {
   first: Date?,  // This is none if the coverage never began.
   last: Date?,
   ages_out: Bool,  // Whether `last` comes from the age limit.
-  line: Int,       // The history's line for `opened_by`.
-  opened_by: Change,
-  closed_by: Change? = none,
-  closed_line: Int? = none,  // The history's line for `closed_by`.
+  opened_by: Entry,
+  closed_by: Entry? = none,
 }
 
 // One employee's family on one plan.

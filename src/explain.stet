@@ -130,7 +130,8 @@ fn latest_change(coverage: Coverage, month: YearMonth) -> Text {
 
 // Leaves out what isn't true of the person, who may have other spans, as after a renewal.
 fn milestones(span: Span, coverage: Coverage) -> List<Milestone> {
-  Span { person, opened_by, .. } = span
+  person = span.person
+  opened_by = span.opened_by.change()
   var found = List<Milestone>()
   if span.first is some(first) and span.covers(first) and coverage.begins_for(person, first) {
     if opened_by.effective < first and is_out_until(first, span, coverage) {
@@ -148,14 +149,15 @@ fn milestones(span: Span, coverage: Coverage) -> List<Milestone> {
 
 // Whether nothing else covers the person while they wait for this span's first day.
 fn is_out_until(first: Date, span: Span, coverage: Coverage) -> Bool {
-  since = span.opened_by.effective
+  since = span.opened_by.change().effective
   not coverage.covers(span.person, since) and not coverage.spans.any(other => {
     other.first is some(day) and since < day < first and coverage.covers(span.person, day)
   })
 }
 
 fn end_of(span: Span) -> Milestone? {
-  if span.closed_by is some(closed) and not span.ages_out {
+  if span.closed_by is some(end) and not span.ages_out {
+    closed = end.change()
     verb = if span.role is :employee { "terminated" } else { "dropped" }
     return Milestone {
       from: if span.first is none { closed.effective } else { try span.last?.plus_days(1) },
@@ -164,7 +166,7 @@ fn end_of(span: Span) -> Milestone? {
   }
 
   from = try span.last?.plus_days(1)
-  Milestone { from, text: "{subject(span.opened_by)}over the age limit from {from}" }
+  Milestone { from, text: "{subject(span.opened_by.change())}over the age limit from {from}" }
 }
 
 fn subject(change: Change) -> Text {

@@ -58,7 +58,7 @@ pub fn Entry.known_since(self, plan: Str, before: Date) -> Date {
 
 // One day's changes apply in the order that they were recorded, and then in the file's. A
 // correction that leaves the event, its plan and its date alone keeps the old row's turn.
-fn Entry.turn(self) -> (Date, Date, Int) {
+pub fn Entry.turn(self) -> (Date, Date, Int) {
   var recorded = @change().recorded, line = @row.line
   for earlier in @replaced {
     is_moved =

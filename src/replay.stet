@@ -3,7 +3,7 @@ import time { Date }
 import ./contradictions
 import ./coverage { Coverage, Overruled, Roster, Span, role_in }
 import ./history { Change, Employee, Entry }
-import ./rules { Rules }
+import ./rules { Rules, StartRule }
 
 // One employee's family, part of the way through their changes.
 type Family {
@@ -40,6 +40,7 @@ fn by_plan(changes: [Entry], rules: Rules) -> Map<Text, Coverage> {
 
 // Opens a span on each plan that the entry applies to, unless an end overrules it there.
 fn Family.apply_start(edit self, entry: Entry, changes: [Entry], rules: Rules) {
+  hire = last_hire_on(entry.change().effective, changes)
   for plan, edit coverage in @plans {
     if not entry.change().applies_to(plan) { continue }
     end_lines = overruling_ends(coverage, entry, plan, changes)
@@ -48,7 +49,7 @@ fn Family.apply_start(edit self, entry: Entry, changes: [Entry], rules: Rules) {
       if end_lines.size == 1 { @used_ends.add(by_line) }
       coverage.overruled.push(Overruled { line: entry.row.line, plan, by_line })
     } else {
-      coverage.spans.push(span_from(coverage, entry, changes, rules))
+      coverage.spans.push(span_from(coverage, entry, hire, rules))
     }
   }
 }
@@ -114,24 +115,19 @@ fn overruling_ends(coverage: Coverage, start: Entry, plan: Str, changes: [Entry]
   lines
 }
 
-fn span_from(coverage: Coverage, entry: Entry, changes: [Entry], rules: Rules) -> Span {
-  (line, change) = (entry.row.line, entry.change())
+fn last_hire_on(day: Date, changes: [Entry]) -> read Entry? {
+  changes.last_where(entry => entry.change().kind is :hire and entry.change().effective == day)
+}
+
+// `hire` is the employee's last one with the same effective date as this start, on any plan.
+fn span_from(coverage: Coverage, start: Entry, hire: read Entry?, rules: Rules) -> Span {
+  change = start.change()
   role = role_in(change)
-
-  // Dependents who are signed up along with the employee don't wait any longer than they do.
-  is_with_employee = coverage.spans.any(
-    span => span.role is :employee and span.opened_by.effective == change.effective
-  )
-
-  var first: Date? = match role {
-    _ if change.kind is :hire => rules.first_day_after_hire(change.effective)
-    :spouse if not is_with_employee => rules.starts.spouse.first_day(change.effective)
-    :child if not is_with_employee => rules.starts.child.first_day(change.effective)
-    else => change.effective
-  }
-
-  if role is not :employee and first == change.effective {
-    first = first_day_after_rehire(coverage, change, changes)
+  first: Date? = match role {
+    :employee if change.kind is :hire => rules.first_day_after_hire(change.effective)
+    :employee => change.effective
+    :spouse => first_day_as_dependent(coverage, change, hire, rules.starts.spouse)
+    :child => first_day_as_dependent(coverage, change, hire, rules.starts.child)
   }
 
   var last: Date? = none
@@ -139,42 +135,58 @@ fn span_from(coverage: Coverage, entry: Entry, changes: [Entry], rules: Rules) -
     last = rules.last_day_as_child(born)
   }
 
-  ages_out = last is not none
-  Span { role, person: change.person(), first, last, ages_out, line, opened_by: change }
+  Span { role, person: change.person(), first, last, ages_out: last is not none, opened_by: start }
 }
 
-// For a dependent who would start on the day that they're added. If that's with a `hire`, and the
-// employee has days left from their old coverage, they wait for the new coverage on this plan,
-// which may never begin. One who's already covered that day has nothing to wait for.
-fn first_day_after_rehire(coverage: Coverage, added: Change, changes: [Entry]) -> Date? {
+// Returns none if the dependent's coverage never begins.
+fn first_day_as_dependent(
+  coverage: Coverage,
+  added: Change,
+  hire: read Entry?,
+  rule: StartRule,
+) -> Date? {
   day = added.effective
-  hire_at = changes.find_last_where(
-    entry => entry.change().kind is :hire and entry.change().effective == day
-  ) else return day
-  var has_days_left = false, new_starts = List<Date>()
-  for span in coverage.spans {
-    if span.role is not :employee { continue }
-    if had_ended_by(span, day, changes[..hire_at]) {
-      if span.covers(day) { has_days_left = true }
-    } else if span.first is some(first) {
-      new_starts.push(first)
-    }
-  }
 
-  if has_days_left and not coverage.covers(added.person(), day) {
-    max(day, try new_starts.min())
+  // Dependents who are signed up along with the employee don't wait any longer than they do.
+  is_with_employee =
+    coverage.spans.any(span => span.role is :employee and span.opened_by.change().effective == day)
+  earliest = if is_with_employee { day } else { try rule.first_day(day) }
+
+  // One who's new with a rehire gets none of the days left from the old job, and waits for the new
+  // coverage on this plan. One who's already covered that day has nothing to wait for.
+  if earliest == day
+      and hire is some(rehire)
+      and has_days_left(coverage, rehire)
+      and not coverage.covers(added.person(), day) {
+    max(day, try first_new_day(coverage, rehire))
   } else {
-    day
+    earliest
   }
+}
+
+// Whether the employee is still covered by their old job on the day of this hire.
+fn has_days_left(coverage: Coverage, hire: Entry) -> Bool {
+  coverage.spans.any(span => {
+    span.role is :employee and had_ended_by(span, hire) and span.covers(hire.change().effective)
+  })
+}
+
+// The employee's first day on this plan, apart from their old job's. There may be none.
+fn first_new_day(coverage: Coverage, hire: Entry) -> Date? {
+  coverage.spans
+    .filter_map(span => {
+      if span.role is :employee and not had_ended_by(span, hire) { span.first } else { none }
+    })
+    .min()
 }
 
 // Whether this is old coverage when the employee is hired. If it was opened and ended on that very
 // day, its end has to come before the hire.
-fn had_ended_by(span: Span, hired: Date, before_hire: [Entry]) -> Bool {
-  span.closed_by is some(end)
-    and end.effective <= hired
-    and (span.opened_by.effective < hired
-      or before_hire.any(entry => entry.row.line == span.closed_line))
+fn had_ended_by(span: Span, hire: Entry) -> Bool {
+  end = span.closed_by else return false
+  hired = hire.change().effective
+  end.change().effective <= hired
+    and (span.opened_by.change().effective < hired or end.turn() < hire.turn())
 }
 
 // Returns false if the person had nothing to end.
@@ -193,8 +205,7 @@ fn close(edit coverage: Coverage, entry: Entry, rules: Rules) -> Bool {
     if span.first is some(first) and change.effective < first { span.first = none }
     span.ages_out = span.last is some(age_limit) and age_limit < last
     if not span.ages_out { span.last = last }
-    span.closed_by = change
-    span.closed_line = entry.row.line
+    span.closed_by = entry
     closed_any = true
   }
 
