@@ -41,6 +41,8 @@ pub data Entry {
 
 pub fn Entry.change(self) -> read Change { @row.cells }
 
+fn Entry.is_void(self) -> Bool { @change().kind is :void }
+
 // Since when the history has said that this event comes before a day, on this plan. That's earlier
 // than this row if the rows that it corrects said so too.
 pub fn Entry.known_since(self, plan: Str, before: Date) -> Date {
@@ -70,11 +72,15 @@ pub fn Entry.turn(self) -> (Date, Date, Int) {
   (@change().effective, recorded, line)
 }
 
-// The replaced rows that come before the latest row of this entry that gives a name.
-fn Entry.renamed_rows(self) -> [Row<Change>] {
-  if not @change().name.is_empty() { return @replaced }
-  named_at = @replaced.find_where(earlier => not earlier.cells.name.is_empty()) else return []
-  @replaced[named_at + 1..]
+// Its own row and those that it replaced, latest first, apart from any with a blank name.
+fn Entry.named_rows(self) -> List<read Row<Change>> {
+  var named = List<read Row<Change>>()
+  if not @row.cells.name.is_empty() { named.push(@row) }
+  for earlier in @replaced {
+    if not earlier.cells.name.is_empty() { named.push(earlier) }
+  }
+
+  named
 }
 
 fn Change.is_same_event(self, other: Change) -> Bool {
@@ -96,47 +102,57 @@ pub fn Change.who(self) -> Str {
 
 pub data Employee {
   // The name to print, which is the most recent one that hasn't been corrected.
-  name: Text = "",
+  name: Text,
   // Each name that they've had.
-  names: List<Text> = [],
+  names: List<Text>,
   // The changes that still stand, in the order that they took effect.
-  changes: List<Entry> = [],
+  changes: List<Entry>,
 }
 
-// Returns the employees by their ids.
+// Returns the employees by their ids, in the order that they were first recorded.
 pub fn parse(text: Str, rules: Rules) -> Map<Text, Employee> {
+  rows = read_rows(text, rules)
+  var entries_by_id = Map.of(rows, row => (Text(row.cells.employee), List<Entry>()))
+  for entry in take latest_entries(rows) { entries_by_id[entry.change().employee].push(entry) }
+
+  var employees = Map<Text, Employee>()
+  for id, entries in take entries_by_id {
+    (name, names) = names_in(entries)
+    employees[id] = Employee { name, names, changes: standing_in_turn(entries) }
+  }
+
+  employees
+}
+
+// Returns the rows in the order that they were recorded, and then in the file's.
+fn read_rows(text: Str, rules: Rules) -> List<Row<Change>> {
   var rows = sheet.rows<Change>(text, ["id", "name", "dependent", "born", "replaces"])
   for row in rows {
     if fault_in(row.cells, rules) is some(fault) { fail bad_line(row.line, fault) }
   }
 
   rows.sort_by(row => row.cells.recorded)
-  var employees = Map.of(rows, row => (Text(row.cells.employee), Employee {}))
-  var voided_lines = Set<Int>(), renamed_lines = Set<Int>()
-  for entry in latest_entries(rows) {
-    renamed_lines.extend(entry.renamed_rows().map(earlier => earlier.line))
-    if entry.change().kind is :void {
-      voided_lines.add(entry.row.line)
-      voided_lines.extend(entry.replaced.map(earlier => earlier.line))
-    } else {
-      employees[entry.change().employee].changes.push(entry)
-    }
-  }
+  rows
+}
 
+fn standing_in_turn(take entries: List<Entry>) -> List<Entry> {
+  entries.retain(entry => not entry.is_void())
+  entries.sort_by(entry => entry.turn())
+  entries
+}
+
+// Returns the name to print for the employee with these entries, and each name that they've had.
+fn names_in(entries: [Entry]) -> (Text, List<Text>) {
   // A voided row may have been someone else's, so its name only counts if there's no other.
-  for id, named in rows
-      .filter(row => not row.cells.name.is_empty())
-      .group_by(row => row.cells.employee) {
-    is_all_voided = named.all(row => voided_lines.has(row.line))
-    for row in named {
-      if voided_lines.has(row.line) and not is_all_voided { continue }
-      employees[id].names.push(row.cells.name)
-      if not renamed_lines.has(row.line) { employees[id].name = row.cells.name }
-    }
+  has_other = entries.any(entry => not entry.is_void() and not entry.named_rows().is_empty())
+  var chains = List<List<read Row<Change>>>()
+  for entry in entries {
+    if not (has_other and entry.is_void()) { chains.push(entry.named_rows()) }
   }
 
-  for _, edit employee in employees { employee.changes.sort_by(entry => entry.turn()) }
-  employees
+  // A correction's name takes the place of those before it, and of the rest, the latest is printed.
+  printed = chains.filter_map(chain => chain.first()).max_by(row => (row.cells.recorded, row.line))
+  (printed?.cells.name else "", chains.flat_map(chain => chain.map(row => row.cells.name)))
 }
 
 fn fault_in(change: Change, rules: Rules) -> Text? {
