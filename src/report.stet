@@ -7,6 +7,7 @@ import ./credit
 import ./explain
 import ./money { show }
 import ./outline { Listing, Section, Thresholds, Totals, days_left, days_waiting }
+import ./sheet { or_blank }
 
 // `has_requests` is whether any file of requests was given, even one with no rows.
 pub fn text(check: Check, thresholds: Thresholds, has_requests: Bool) -> Text {
@@ -122,7 +123,3 @@ fn unidentified_table(check: Check) -> Text {
 }
 
 fn titled(title: Str, body: Str) -> Text { "{title}\n{"-".repeat(title.size)}\n{body}" }
-
-pub fn or_blank<T: Shown>(value: T?) -> Text {
-  if value is some(known) { "{known}" } else { "" }
-}

@@ -49,6 +49,10 @@ pub fn add_row(edit out: csv.Writer, cells: [Text]) {
   out.write_row(cells.map(cell => printf.replace_control_chars(cell)))
 }
 
+pub fn or_blank<T: Shown>(value: T?) -> Text {
+  if value is some(known) { "{known}" } else { "" }
+}
+
 // What a cell says once it has been written and read again.
 pub fn as_written(cell: Str) -> Text {
   var out = writer()
