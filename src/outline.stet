@@ -6,16 +6,18 @@ import ./credit { Requested, cents_requested, cents_unrequested }
 import ./ledger { cents_in }
 import ./money { Usd }
 
-pub table Section | title: Str {
-  expiring        | "Credits about to expire"
-  recoverable     | "Other recoverable credits"
-  overdue         | "Requested and overdue"
-  waiting         | "Requested and waiting"
-  expired         | "Credits beyond the lookback limit"
-  missing         | "Missing from coverage"
-  underbilled     | "Underbilled, or a dependent is missing"
-  settled         | "Settled by a correction"
-  unchecked       | "Not checked, as the month's bill wasn't given"
+// A section of money that's owed, one way or the other, has its total in the report's summary. One
+// that lists errors cites each proper tier, as the evidence.
+pub table Section | title: Str                                      | in_summary: Bool | cites_tier: Bool {
+  expiring        | "Credits about to expire"                       | true             | true
+  recoverable     | "Other recoverable credits"                     | true             | true
+  overdue         | "Requested and overdue"                         | true             | true
+  waiting         | "Requested and waiting"                         | true             | true
+  expired         | "Credits beyond the lookback limit"             | true             | true
+  missing         | "Missing from coverage"                         | true             | true
+  underbilled     | "Underbilled, or a dependent is missing"        | true             | true
+  settled         | "Settled by a correction"                       | false            | false
+  unchecked       | "Not checked, as the month's bill wasn't given" | false            | false
 }
 
 // A credit is about to expire if it has at most `soon` days left, and a request is overdue once it

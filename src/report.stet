@@ -15,7 +15,7 @@ pub fn text(check: Check, thresholds: Thresholds, has_requests: Bool) -> Text {
   for listing in take outline.listings(check, thresholds) {
     Listing { section, findings, total } = listing
     if section is :overdue | :waiting and not has_requests { continue }
-    if section is not :settled | :unchecked { summary.push([section.title, show(total)]) }
+    if section.in_summary { summary.push([section.title, show(total)]) }
     if not findings.is_empty() { details.push(findings_table(section, findings, check)) }
   }
 
@@ -44,12 +44,11 @@ fn totals(check: Check) -> Text {
 }
 
 fn findings_table(section: Section, findings: [Finding], check: Check) -> Text {
-  var rows: List<List<Text>> = [["Month", "Employee", "Plan", "Billed"] + extra_headings(section)]
+  var rows = List<List<Text>>()
   for finding in findings {
-    Finding { key, account, .. } = finding
-    who = "{key.employee} {check.name_of(key.employee)}"
-    cells: List<Text> = ["{key.month}", who, key.plan, show(account.billed)]
-    rows.push(cells + extra_cells(section, finding, check))
+    cells = cells_of(section, finding, check)
+    if rows.is_empty() { rows.push(cells.map(((title, _)) => Text(title))) }
+    rows.push(cells.map(((_, cell)) => cell))
   }
 
   alignments: List<Align> = [:left, :left, :left, :right, :right, :right, :right, :right]
@@ -59,7 +58,7 @@ fn findings_table(section: Section, findings: [Finding], check: Check) -> Text {
   var body = "{lines[0]}\n"
   for at, finding in findings {
     body.add("{lines[at + 1]}\n")
-    if section is not :settled | :unchecked {
+    if section.cites_tier {
       body.add(note("Proper tier: {finding.tiers} ({explain.enrollment(finding, check)})"))
     }
 
@@ -75,33 +74,43 @@ fn findings_table(section: Section, findings: [Finding], check: Check) -> Text {
 
 fn note(text: Str) -> Text { "         {printf.replace_control_chars(text)}\n" }
 
-fn extra_headings(section: Section) -> List<Text> {
-  match section {
-    :expiring | :recoverable => ["Due", "Credit", "Request by", "Days left"]
-    :overdue | :waiting => ["Due", "Credit", "Sent", "Days waiting"]
-    :expired => ["Due", "Credit", "Deadline was"]
-    :missing | :underbilled => ["Due", "Short by"]
-    :settled => ["Due"]
-    :unchecked => ["Deadline"]
-  }
-}
-
-fn extra_cells(section: Section, finding: Finding, check: Check) -> List<Text> {
+// A finding's row in this section, as each cell's heading and its text.
+fn cells_of(section: Section, finding: Finding, check: Check) -> List<(Str, Text)> {
+  Finding { key, account, .. } = finding
   today = check.terms.today
-  due = show(finding.due)
+  due = ("Due", show(finding.due))
   amount = show(outline.amount_under(section, finding, check))
   deadline = or_blank(finding.deadline)
-  match section {
-    :expiring | :recoverable => [due, amount, deadline, or_blank(days_left(finding, today))]
+  var cells: List<(Str, Text)> = [
+    ("Month", "{key.month}"),
+    ("Employee", "{key.employee} {check.name_of(key.employee)}"),
+    ("Plan", key.plan),
+    ("Billed", show(account.billed)),
+  ]
+
+  cells.append(match section {
+    :expiring | :recoverable => [
+      due,
+      ("Credit", amount),
+      ("Request by", deadline),
+      ("Days left", or_blank(days_left(finding, today))),
+    ]
     :overdue | :waiting => {
       part = credit.requested(finding, check) else panic("only a requested credit is listed here")
-      [due, amount, "{part.since}", "{days_waiting(part, today)}"]
+      [
+        due,
+        ("Credit", amount),
+        ("Sent", "{part.since}"),
+        ("Days waiting", "{days_waiting(part, today)}"),
+      ]
     }
-    :expired => [due, amount, deadline]
-    :missing | :underbilled => [due, amount]
+    :expired => [due, ("Credit", amount), ("Deadline was", deadline)]
+    :missing | :underbilled => [due, ("Short by", amount)]
     :settled => [due]
-    :unchecked => [deadline]
-  }
+    :unchecked => [("Deadline", deadline)]
+  })
+
+  cells
 }
 
 fn unidentified_table(check: Check) -> Text {
