@@ -155,13 +155,22 @@ fn listing_of(section: Section, check: Check, thresholds: Thresholds) -> Listing
 
 fn is_under(section: Section, finding: Finding, check: Check, thresholds: Thresholds) -> Bool {
   today = check.terms.today
-  if section is :overdue | :waiting {
-    part = credit.requested(finding, check) else return false
-    return (days_waiting(part, today) > thresholds.chase) == (section is :overdue)
+  match section {
+    :expiring | :recoverable => finding.status is :recoverable
+      and is_expiring(finding, today, thresholds.soon) == (section is :expiring)
+      and not credit.is_wholly_requested(finding, check)
+    :overdue | :waiting => credit.requested(finding, check) is some(part)
+      and (days_waiting(part, today) > thresholds.chase) == (section is :overdue)
+    :expired => finding.status is :expired and not credit.is_wholly_requested(finding, check)
+    :missing => finding.status is :missing
+    :underbilled => finding.status is :underbilled
+    :settled => finding.status is :settled
+    :unchecked => finding.status is :unchecked
   }
+}
 
-  section_of(finding, today, thresholds.soon) == section
-    and not credit.is_wholly_requested(finding, check)
+fn is_expiring(finding: Finding, today: Date, soon: Int) -> Bool {
+  days_left(finding, today) is some(days) and days <= soon
 }
 
 // The amount that's shown for a finding. A partly requested credit has one in each of two sections.
@@ -175,24 +184,6 @@ pub fn amount_under(section: Section, finding: Finding, check: Check) -> Usd {
     :overdue | :waiting => credit.requested(finding, check)?.amount else 0
     :expiring | :recoverable | :expired => credit.unrequested(finding, check)
     :missing | :underbilled | :settled | :unchecked => finding.difference().abs()
-  }
-}
-
-// Where a finding goes, apart from any of it that's requested.
-fn section_of(finding: Finding, today: Date, soon: Int) -> Section? {
-  claim (result is some(:expiring | :recoverable)) == (finding.status is :recoverable)
-  claim (result == :expired) == (finding.status is :expired)
-  claim (result == :missing) == (finding.status is :missing)
-
-  match finding.status {
-    :recoverable if days_left(finding, today) is some(days) and days <= soon => :expiring
-    :recoverable => :recoverable
-    :expired => :expired
-    :missing => :missing
-    :underbilled => :underbilled
-    :settled => :settled
-    :unchecked => :unchecked
-    :correct => none
   }
 }
 
