@@ -15,7 +15,7 @@ pub spec fn cents_of(finding: Finding, check: Check) -> List<Int> {
   range_list(finding.due.units, finding.account.billed.units)
 }
 
-// Whether a request is open, was sent in time, and covers this cent of this finding's month.
+// Whether a request is open, was sent in time, and asks for this cent of this finding's month.
 pub spec fn asks_for(request: Request, cent: Int, finding: Finding, check: Check) -> Bool {
   request.key == finding.key
     and request.is_open
@@ -52,16 +52,16 @@ pub fn requested(finding: Finding, check: Check) -> Requested? {
 
   Finding { key, account, due, .. } = finding
   if account.billed <= due or not check.terms.months.has(key.month) { return none }
-  covering = covering_requests(finding, check)
-  proof counts_alike(finding, check, covering)
-  since = try covering.map(request => request.sent).min()
-  Requested { amount: covered(due, account.billed, covering), since }
+  counting = requests_that_count(finding, check)
+  proof counts_alike(finding, check, counting)
+  since = try counting.map(request => request.sent).min()
+  Requested { amount: requested_between(due, account.billed, counting), since }
 }
 
 // The requests that count for some of a credit, with the lowest `due` first.
-fn covering_requests(finding: Finding, check: Check) -> List<Request> {
+fn requests_that_count(finding: Finding, check: Check) -> List<Request> {
   proved require check.terms.months.has(finding.key.month)
-  claim are_covering(result, finding, check)
+  claim are_those_that_count(result, finding, check)
   claim every i, a in result {
     every j, b in result { j < i or a.due <= b.due }
   }
@@ -86,9 +86,9 @@ fn covering_requests(finding: Finding, check: Check) -> List<Request> {
     .sorted_by(request => request.due.units)
 }
 
-spec fn are_covering(covering: [Request], finding: Finding, check: Check) -> Bool {
-  (every r in covering { check.requests.has(r) and asks_for_some(r, finding, check) })
-    and every r in check.requests { covering.has(r) or not asks_for_some(r, finding, check) }
+spec fn are_those_that_count(counting: [Request], finding: Finding, check: Check) -> Bool {
+  (every r in counting { check.requests.has(r) and asks_for_some(r, finding, check) })
+    and every r in check.requests { counting.has(r) or not asks_for_some(r, finding, check) }
 }
 
 // If a request asks for any cent of a credit, it asks for the lowest one that they share.
@@ -104,17 +104,17 @@ proof fn asks_if_overlaps(request: Request, finding: Finding, check: Check) {
   }
 }
 
-proof fn counts_alike(finding: Finding, check: Check, covering: [Request]) {
-  require check.terms.months.has(finding.key.month), are_covering(covering, finding, check)
+proof fn counts_alike(finding: Finding, check: Check, counting: [Request]) {
+  require check.terms.months.has(finding.key.month), are_those_that_count(counting, finding, check)
   claim cents_requested(finding, check)
-    == count_covered(finding.due.units, finding.account.billed.units, covering)
-  claim (cents_requested(finding, check) == 0) == covering.is_empty()
+    == count_requested(finding.due.units, finding.account.billed.units, counting)
+  claim (cents_requested(finding, check) == 0) == counting.is_empty()
 
   prove every cent in cents_of(finding, check) {
-    is_requested(cent, finding, check) == is_covered(cent, covering)
+    is_requested(cent, finding, check) == is_in_a_request(cent, counting)
   }
 
-  prove if not covering.is_empty() { asks_for_some(covering[0], finding, check) }
+  prove if not counting.is_empty() { asks_for_some(counting[0], finding, check) }
 }
 
 // What's left of a credit, which is recoverable or expired.
@@ -166,24 +166,24 @@ pub proof fn asking_leaves_nothing(before: Check, after: Check) {
     // A credit with a cent left was asked for.
     prove if cents_unrequested(f, before) > 0 { left_to_ask(before).has(f) }
 
-    // That request covers all of it.
+    // That request asks for all of it.
     prove every cent in cents_of(f, after) { is_requested(cent, f, after) }
   }
 }
 
-// How much between `low` and `high` is covered by any of these requests, whose lowest `due` is
-// first. A cent that several of them cover counts once.
-fn covered(low: Usd, high: Usd, requests: [Request]) -> Usd {
+// How much between `low` and `high` is asked for by any of these requests, whose lowest `due` is
+// first. A cent that several of them ask for counts once.
+fn requested_between(low: Usd, high: Usd, requests: [Request]) -> Usd {
   proved require low <= high
   proved require every i, a in requests {
     every j, b in requests { j < i or a.due <= b.due }
   }
 
-  claim result.units == count_covered(low.units, high.units, requests)
+  claim result.units == count_requested(low.units, high.units, requests)
 
   var total: Usd = 0, reached = low
   for at, request in requests {
-    invariant total.units == count_covered(low.units, reached.units, requests)
+    invariant total.units == count_requested(low.units, reached.units, requests)
     invariant every done in requests[..at] { min(done.billed, high) <= max(done.due, reached) }
 
     from = max(request.due, reached)
@@ -200,18 +200,18 @@ fn covered(low: Usd, high: Usd, requests: [Request]) -> Usd {
   total
 }
 
-spec fn is_covered(cent: Int, requests: [Request]) -> Bool {
+spec fn is_in_a_request(cent: Int, requests: [Request]) -> Bool {
   any request in requests { request.due.units <= cent < request.billed.units }
 }
 
-spec fn count_covered(low: Int, high: Int, requests: [Request]) -> Int {
-  range_list(low, high).count(cent => is_covered(cent, requests))
+spec fn count_requested(low: Int, high: Int, requests: [Request]) -> Int {
+  range_list(low, high).count(cent => is_in_a_request(cent, requests))
 }
 
-// A run of cents that are all covered adds its length, and one that's all uncovered adds nothing.
+// A run of cents that are all requested adds its length, and one with none requested adds nothing.
 proof fn count_run(low: Int, from: Int, to: Int, requests: [Request], is_in: Bool) {
   require low <= from <= to
-  require every cent in from..to { is_covered(cent, requests) == is_in }
-  claim count_covered(low, to, requests)
-    == count_covered(low, from, requests) + if is_in { to - from } else { 0 }
+  require every cent in from..to { is_in_a_request(cent, requests) == is_in }
+  claim count_requested(low, to, requests)
+    == count_requested(low, from, requests) + if is_in { to - from } else { 0 }
 }

@@ -410,14 +410,14 @@ pub fn Verdict.pending(self, pleas: [Plea]) -> Pending {
   counting = pleas.filter(p => p.account == @account and not p.is_closed and p.sent <= @deadline)
   if not @is_credit() or counting.is_empty() { return pending }
   for cent in @due + 1..=@billed {
-    var is_covered = false
+    var is_requested = false
     for plea in counting {
       if cent <= plea.due or cent > plea.billed { continue }
-      is_covered = true
+      is_requested = true
       pending.since = min(pending.since else plea.sent, plea.sent)
     }
 
-    if is_covered { pending.cents += 1 }
+    if is_requested { pending.cents += 1 }
   }
 
   pending
