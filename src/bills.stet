@@ -8,7 +8,7 @@ import ./sheet { BadInput }
 // that can't be identified still has to be counted.
 pub data Line {
   file: Text,
-  number: Int,
+  line_number: Int,
   invoice: Text,
   bill_month: YearMonth,
   employee: Text,
@@ -19,7 +19,7 @@ pub data Line {
   amount: Amount,
 }
 
-pub fn Line.place(self) -> Text { "{@file}:{@number}" }
+pub fn Line.place(self) -> Text { "{@file}:{@line_number}" }
 
 pub type Bills { pub readonly lines: List<Line> = [], files_by_invoice: Map<Text, Text> = Map() }
   claim has_one_month_each(@lines)
@@ -58,7 +58,10 @@ pub fn Bills.add_file(edit self, file: Str, text: Str) {
   lines = read_lines(file, text)
   for line in lines {
     if @files_by_invoice.get(line.invoice) is some(earlier) {
-      fail sheet.bad_line(line.number, "invoice {line.invoice} was already read from {earlier}")
+      fail sheet.bad_line(
+        line.line_number,
+        "invoice {line.invoice} was already read from {earlier}",
+      )
     }
   }
 
@@ -81,7 +84,7 @@ fn refuse_second_month(lines: [Line]) {
     first = months.get_or_insert(line.invoice, line.bill_month)
     if line.bill_month != first {
       fail sheet.bad_line(
-        line.number,
+        line.line_number,
         "invoice {line.invoice} has the bill month {line.bill_month} here, but began with {first}. "
           + "Correct the wrong one, or give each month its own invoice number",
       )
@@ -143,7 +146,7 @@ fn read_lines(file: Str, text: Str) -> List<Line> {
     Cells { invoice, bill_month, employee, name, plan, tier, coverage_month, amount } = row.cells
     lines.push(Line {
       file,
-      number: row.line,
+      line_number: row.line_number,
       invoice,
       bill_month,
       employee,
@@ -152,7 +155,7 @@ fn read_lines(file: Str, text: Str) -> List<Line> {
       tier,
       coverage_month,
       amount: money.parse(amount) else fail sheet.bad_line(
-        row.line,
+        row.line_number,
         "the amount \"{amount}\" isn't dollars and cents, of at most a billion dollars",
       ),
     })

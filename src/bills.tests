@@ -14,7 +14,7 @@ test "a spreadsheet's export is read, whatever the order and case of its columns
       + "\"($1,200.00)\",7, 2026-03 , E1 ,PPO,2026-01,retro term\r\n",
   )
   [line] = bills.lines else panic("there's one line")
-  expect (line.number, line.employee, line.coverage_month) == (3, "E1", "2026-01")
+  expect (line.line_number, line.employee, line.coverage_month) == (3, "E1", "2026-01")
   expect line.amount == -1200
 }
 

@@ -201,5 +201,5 @@ pub fn Check.overruled(self) -> List<Overruled> {
     for _, coverage in plans { found.extend(coverage.overruled) }
   }
 
-  found.keys().sorted_by(overruled => overruled.line)
+  found.keys().sorted_by(overruled => overruled.line_number)
 }

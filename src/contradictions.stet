@@ -30,11 +30,11 @@ table Ending             | text: Str {
   how_to_correct         | "To correct a row, add one with its id under \"replaces\""
 }
 
-fn contradiction(line: Int, message: Str, ending: Ending?) -> BadInput {
+fn contradiction(line_number: Int, message: Str, ending: Ending?) -> BadInput {
   if ending is some(advice) {
-    bad_line(line, "{message}. {advice.text}")
+    bad_line(line_number, "{message}. {advice.text}")
   } else {
-    bad_line(line, message)
+    bad_line(line_number, message)
   }
 }
 
@@ -45,7 +45,7 @@ fn refuse_second_hire(entry: Entry, plans: Map<Text, Coverage>) {
   person = change.person()
   if plans[change.plan].spans.count(span => span.is_open_for(person)) > 1 {
     fail contradiction(
-      entry.row.line,
+      entry.row.line_number,
       "{change.who()} is already enrolled",
       :if_meant_as_correction,
     )
@@ -61,7 +61,7 @@ fn refuse_namesake(entry: Entry, plans: Map<Text, Coverage>) {
       if not span.is_open_for(person) { continue }
       if span.role != role_in(change) or births_differ(span.opened_by.change(), change) {
         fail contradiction(
-          entry.row.line,
+          entry.row.line_number,
           "{change.employee} has another dependent called {change.dependent}",
           none,
         )
@@ -83,12 +83,13 @@ fn refuse_if_unborn(entry: Entry, plans: Map<Text, Coverage>) {
       added = span.opened_by.change()
       if span.role is :child and added.effective >= born { break }  // Later spans were added later.
       if span.role is not :child or not span.is_open_for(person) { continue }
-      if is_ignored(span.opened_by.row.line, plans) or is_ignored(entry.row.line, plans) {
+      if is_ignored(span.opened_by.row.line_number, plans)
+          or is_ignored(entry.row.line_number, plans) {
         continue
       }
 
       fail contradiction(
-        span.opened_by.row.line,
+        span.opened_by.row.line_number,
         "{added.dependent} is added on {added.effective}, before their birth on {born}. "
           + "Correct the date that's wrong",
         :how_to_correct,
@@ -98,10 +99,13 @@ fn refuse_if_unborn(entry: Entry, plans: Map<Text, Coverage>) {
 }
 
 // Whether a row is ignored for some plan, and stands on none that the employee joins.
-fn is_ignored(line: Int, plans: Map<Text, Coverage>) -> Bool {
-  plans.any((_, coverage) => coverage.overruled.any(overruled => overruled.line == line))
+fn is_ignored(line_number: Int, plans: Map<Text, Coverage>) -> Bool {
+  plans.any(
+    (_, coverage) => coverage.overruled.any(overruled => overruled.line_number == line_number)
+  )
     and not plans.any((_, coverage) => {
-      coverage.is_joined() and coverage.spans.any(span => span.opened_by.row.line == line)
+      coverage.is_joined()
+        and coverage.spans.any(span => span.opened_by.row.line_number == line_number)
     })
 }
 
@@ -115,7 +119,7 @@ fn refuse_if_disabled(entry: Entry, plans: Map<Text, Coverage>) {
     for span in coverage.spans {
       if span.is_open_for(person) and span.opened_by.change().kind is :add_disabled_child {
         fail contradiction(
-          entry.row.line,
+          entry.row.line_number,
           "{change.dependent} is still on {plan} as a disabled child. "
             + "Use add_disabled_child, or to bring back the age limit, drop them first",
           :how_to_correct,
@@ -127,9 +131,9 @@ fn refuse_if_disabled(entry: Entry, plans: Map<Text, Coverage>) {
 
 fn refuse_unused_end(entry: Entry, used_ends: Set<Int>) {
   change = entry.change()
-  if change.is_end() and not used_ends.has(entry.row.line) {
+  if change.is_end() and not used_ends.has(entry.row.line_number) {
     fail contradiction(
-      entry.row.line,
+      entry.row.line_number,
       "{change.who()} isn't enrolled on {change.effective}",
       :if_meant_as_correction,
     )
@@ -141,7 +145,7 @@ fn refuse_stray_drop(entry: Entry, plans: Map<Text, Coverage>) {
   Change { kind, plan, employee, dependent, .. } = entry.change()
   if kind is :drop_dependent and not plan.is_empty() and plans.get(plan)?.is_joined() != true {
     fail contradiction(
-      entry.row.line,
+      entry.row.line_number,
       "{dependent} is dropped from {plan}, which {employee} never joins. "
         + "Name the right plan, or leave it blank for every plan",
       :how_to_correct,
@@ -161,7 +165,7 @@ fn refuse_second_spouse(plan: Str, coverage: Coverage) {
       if other.closed_by is some(drop) and drop.change().effective <= added.effective { continue }
       name = other.opened_by.change().dependent
       fail contradiction(
-        span.opened_by.row.line,
+        span.opened_by.row.line_number,
         "{added.dependent} is added while {name} is still the spouse on {plan}. "
           + "Drop {name} by {added.effective}, or if they're one person, use one name",
         :how_to_correct,

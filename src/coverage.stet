@@ -29,7 +29,7 @@ pub data Span {
 pub data Coverage { spans: List<Span> = [], overruled: List<Overruled> = [] }
 
 // The history's lines for an enrollment that was ignored for a plan, and the end that overruled it.
-pub data Overruled { line: Int, plan: Text, by_line: Int }
+pub data Overruled { line_number: Int, plan: Text, by_line_number: Int }
 
 pub fn Span.covers(self, day: Date) -> Bool {
   // Both the first day and the last are covered.

@@ -31,8 +31,8 @@ pub fn warnings(check: Check) -> List<Text> {
 
   for overruled in check.overruled() {
     found.push(
-      "line {overruled.line} of the history is ignored for {overruled.plan}, "
-        + "as line {overruled.by_line} was recorded later and ends that coverage first. "
+      "line {overruled.line_number} of the history is ignored for {overruled.plan}, "
+        + "as line {overruled.by_line_number} was recorded later and ends that coverage first. "
         + "If it stands, record it again."
     )
   }

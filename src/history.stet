@@ -61,15 +61,15 @@ pub fn Entry.known_since(self, plan: Str, before: Date) -> Date {
 // One day's changes apply in the order that they were recorded, and then in the file's. A
 // correction that leaves the event, its plan and its date alone keeps the old row's turn.
 pub fn Entry.turn(self) -> (Date, Date, Int) {
-  var recorded = @change().recorded, line = @row.line
+  var recorded = @change().recorded, line_number = @row.line_number
   for earlier in @replaced {
     is_moved =
       earlier.cells.effective != @change().effective or earlier.cells.plan != @change().plan
     if is_moved or not earlier.cells.is_same_event(@change()) { break }
-    (recorded, line) = (earlier.cells.recorded, earlier.line)
+    (recorded, line_number) = (earlier.cells.recorded, earlier.line_number)
   }
 
-  (@change().effective, recorded, line)
+  (@change().effective, recorded, line_number)
 }
 
 // Its own row and those that it replaced, latest first, apart from any with a blank name.
@@ -128,7 +128,7 @@ pub fn parse(text: Str, rules: Rules) -> Map<Text, Employee> {
 fn read_rows(text: Str, rules: Rules) -> List<Row<Change>> {
   var rows = sheet.rows<Change>(text, ["id", "name", "dependent", "born", "replaces"])
   for row in rows {
-    if fault_in(row.cells, rules) is some(fault) { fail bad_line(row.line, fault) }
+    if fault_in(row.cells, rules) is some(fault) { fail bad_line(row.line_number, fault) }
   }
 
   rows.sort_by(row => row.cells.recorded)
@@ -151,7 +151,8 @@ fn names_in(entries: [Entry]) -> (Text, List<Text>) {
   }
 
   // A correction's name takes the place of those before it, and of the rest, the latest is printed.
-  printed = chains.filter_map(chain => chain.first()).max_by(row => (row.cells.recorded, row.line))
+  printed =
+    chains.filter_map(chain => chain.first()).max_by(row => (row.cells.recorded, row.line_number))
   (printed?.cells.name else "", chains.flat_map(chain => chain.map(row => row.cells.name)))
 }
 
@@ -214,7 +215,7 @@ fn replaced_rows(rows: [Row<Change>]) -> Map<Text, Row<Change>> {
   var places = Map<Text, Int>(), replaced = Map<Text, Row<Change>>()
   for at, row in rows {
     id = row.cells.id
-    if places.has(id) { fail bad_line(row.line, "the id {id} is used twice") }
+    if places.has(id) { fail bad_line(row.line_number, "the id {id} is used twice") }
     if not id.is_empty() { places[id] = at }
   }
 
@@ -225,7 +226,7 @@ fn replaced_rows(rows: [Row<Change>]) -> Map<Text, Row<Change>> {
     earlier = rows[at].cells
     if earlier.employee != employee or earlier.recorded > recorded { fail nothing_to_replace(row) }
     if replaced.has(replaces) {
-      fail bad_line(row.line, "change {replaces} has already been replaced")
+      fail bad_line(row.line_number, "change {replaces} has already been replaced")
     }
 
     replaced[replaces] = rows[at]
@@ -235,5 +236,8 @@ fn replaced_rows(rows: [Row<Change>]) -> Map<Text, Row<Change>> {
 }
 
 fn nothing_to_replace(row: Row<Change>) -> sheet.BadInput {
-  bad_line(row.line, "{row.cells.employee} has no earlier change with the id {row.cells.replaces}")
+  bad_line(
+    row.line_number,
+    "{row.cells.employee} has no earlier change with the id {row.cells.replaces}",
+  )
 }

@@ -2,7 +2,7 @@ import ./samples { history_csv, sample_rules }
 
 // The lines of E1's changes that still stand, in order.
 fn standing(rows: [Str]) -> List<Int> {
-  parse(history_csv(rows), sample_rules())["E1"].changes.map(entry => entry.row.line)
+  parse(history_csv(rows), sample_rules())["E1"].changes.map(entry => entry.row.line_number)
 }
 
 fn refusal(rows: [Str]) -> Text {

@@ -1584,9 +1584,9 @@ const billed_for_ann_and_sam: List<Str> = [
   "3,2027-02,E1,,PPO,,2027-02,1250",
 ]
 
-fn not_enrolled(line: Int, who: Str, date: Str) -> CommandResult {
+fn not_enrolled(line_number: Int, who: Str, date: Str) -> CommandResult {
   refused(
-    "history.csv: line {line}: {who} isn't enrolled on {date}. "
+    "history.csv: line {line_number}: {who} isn't enrolled on {date}. "
       + "To correct another row, put its id under \"replaces\""
   )
 }

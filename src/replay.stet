@@ -44,10 +44,14 @@ fn Family.apply_start(edit self, entry: Entry, changes: [Entry], rules: Rules) {
   for plan, edit coverage in @plans {
     if not entry.change().applies_to(plan) { continue }
     end_lines = overruling_ends(coverage, entry, plan, changes)
-    if end_lines.first() is some(by_line) {
+    if end_lines.first() is some(by_line_number) {
       // If another end overrules it too, this one wasn't needed to call it off.
-      if end_lines.size == 1 { @used_ends.add(by_line) }
-      coverage.overruled.push(Overruled { line: entry.row.line, plan, by_line })
+      if end_lines.size == 1 { @used_ends.add(by_line_number) }
+      coverage.overruled.push(Overruled {
+        line_number: entry.row.line_number,
+        plan,
+        by_line_number,
+      })
     } else {
       coverage.spans.push(span_from(coverage, entry, hire, rules))
     }
@@ -57,7 +61,7 @@ fn Family.apply_start(edit self, entry: Entry, changes: [Entry], rules: Rules) {
 fn Family.apply_end(edit self, entry: Entry, rules: Rules) {
   for plan, edit coverage in @plans {
     if not entry.change().applies_to(plan) { continue }
-    if close(edit coverage, entry, rules) { @used_ends.add(entry.row.line) }
+    if close(edit coverage, entry, rules) { @used_ends.add(entry.row.line_number) }
   }
 }
 
@@ -108,7 +112,7 @@ fn overruling_ends(coverage: Coverage, start: Entry, plan: Str, changes: [Entry]
         and change.person() == person
         and change.effective < start.change().effective
         and other.known_since(plan, before: start.change().effective) > start.change().recorded {
-      lines.push(other.row.line)
+      lines.push(other.row.line_number)
     }
   }
 

@@ -114,7 +114,7 @@ const left_late = ",2026-02-10,2025-09-30,E1,,terminate,,,,"
 test "a backdated termination overrules a renewal that was already on file" {
   ppo = ppo_after([joined, renewed, left_late])
   expect ppo.on("2026-01-01") == "none"
-  expect ppo.overruled == [Overruled { line: 3, plan: "PPO", by_line: 4 }]
+  expect ppo.overruled == [Overruled { line_number: 3, plan: "PPO", by_line_number: 4 }]
   expect ppo_after([renewed, left_late]).on("2026-01-01") == "none"
 }
 
@@ -249,7 +249,7 @@ test "someone who leaves and is rehired is covered as if their old renewal had n
     + "E1,,hire,{each("PPO", "Dental")},,,"
   expect ppo_tiers([joined, renewed, left, rehired]) == ppo_tiers([joined, left, rehired])
   expect ppo_after([joined, renewed, left, rehired]).overruled
-    == [Overruled { line: 3, plan: "PPO", by_line: 4 }]
+    == [Overruled { line_number: 3, plan: "PPO", by_line_number: 4 }]
 }
 
 test "a renewal is left alone if the person has enrolled again, and wasn't rehired" {

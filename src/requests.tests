@@ -22,7 +22,7 @@ test "requests are read like any other CSV, and `closed` is optional" {
   expect read_text(text) == [
     Request {
       file: "asked.csv",
-      number: 3,
+      line_number: 3,
       key: Key { employee: "E1", plan: "Dental", month: month("2026-02") },
       sent: day("2026-04-01"),
       billed: 1250,

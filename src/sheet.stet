@@ -5,10 +5,10 @@ import printf
 // What's wrong with an input file. The message doesn't name the file.
 pub data BadInput { message: Text }
 
-pub data Row<T> { line: Int, cells: T }
+pub data Row<T> { line_number: Int, cells: T }
 
-pub fn bad_line(line: Int, message: Str) -> BadInput {
-  BadInput { message: "line {line}: {message}" }
+pub fn bad_line(line_number: Int, message: Str) -> BadInput {
+  BadInput { message: "line {line_number}: {message}" }
 }
 
 // Columns are found by name, in any order and case. Those in `optional` may be left out.
@@ -35,7 +35,7 @@ fn decode<T: csv.Csv + Owned>(text: Str, optional: [Str]) -> List<Row<T>> {
   var found = List<Row<T>>()
   while reader.next() {
     if reader.row.all(cell => cell.is_blank()) { continue }
-    found.push(Row { line: reader.line, cells: reader.decode<T>(options) })
+    found.push(Row { line_number: reader.line, cells: reader.decode<T>(options) })
   }
 
   found
