@@ -3,7 +3,7 @@ import time { Date, YearMonth }
 import ./ledger { Account, Key, Posting, cents_billed, cents_in }
 import ./money { Usd }
 import ./premium { Due }
-import ./rules { Rules }
+import ./rules { Rules, is_past }
 
 pub type Status =
   | recoverable  // Overbilled, and there's still time to ask for the credit.
@@ -120,5 +120,3 @@ fn judge(key: Key, account: Account, postings: [Posting], terms: Terms) -> Findi
 
   Finding { key, account, due: due.amount, tiers: due.tiers, deadline, status }
 }
-
-fn is_past(deadline: Date?, today: Date) -> Bool { deadline is some(last) and last < today }

@@ -4,7 +4,7 @@ import time { Date, YearMonth }
 import ./history { Employee }
 import ./ledger { Key }
 import ./money { Usd }
-import ./rules { Rules }
+import ./rules { Rules, is_past }
 import ./sheet { Row, bad_line }
 
 // Asks for a month's charge to come down from `billed` to `due`.
@@ -24,7 +24,7 @@ pub fn Request.place(self) -> Text { "{@file}:{@line_number}" }
 pub fn Request.is_late(self, rules: Rules) -> Bool {
   claim result == not rules.is_in_time(@key.month, @sent)
 
-  rules.deadline(@key.month) is some(last) and last < @sent
+  is_past(rules.deadline(@key.month), @sent)
 }
 
 data Cells {

@@ -162,6 +162,9 @@ pub fn Rules.deadline(self, month: YearMonth) -> Date? {
   }
 }
 
+// Whether this day misses a deadline. The deadline's own day is in time.
+pub fn is_past(deadline: Date?, day: Date) -> Bool { deadline is some(last) and last < day }
+
 fn MonthEdge.of(self, month: YearMonth) -> Date {
   match self {
     :month_start => month.first_day()
