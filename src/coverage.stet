@@ -21,8 +21,9 @@ pub data Span {
   first: Date?,  // This is none if the coverage never began.
   last: Date?,
   ages_out: Bool,  // Whether `last` comes from the age limit.
-  opened_by: Entry,
-  closed_by: Entry? = none,
+  // One entry may open or close many spans, which share it.
+  opened_by: Frozen<Entry>,
+  closed_by: Frozen<Entry>? = none,
 }
 
 // One employee's family on one plan.

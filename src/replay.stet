@@ -24,7 +24,9 @@ fn by_plan(changes: [Entry], rules: Rules) -> Map<Text, Coverage> {
   var family = Family { plans: Map.of(plans_named(changes, rules), plan => (plan, Coverage {})) }
 
   // The employee's changes go first, since a dependent's dates depend on the employee's coverage.
-  for entry in changes.sorted_by(entry => not entry.change().is_about_employee()) {
+  in_order = changes.sorted_by(entry => not entry.change().is_about_employee())
+  for unshared in take in_order {
+    entry = Frozen.of(unshared)
     if entry.change().is_end() {
       family.apply_end(entry, rules)
     } else {
@@ -39,7 +41,7 @@ fn by_plan(changes: [Entry], rules: Rules) -> Map<Text, Coverage> {
 }
 
 // Opens a span on each plan that the entry applies to, unless an end overrules it there.
-fn Family.apply_start(edit self, entry: Entry, changes: [Entry], rules: Rules) {
+fn Family.apply_start(edit self, entry: Frozen<Entry>, changes: [Entry], rules: Rules) {
   hire = last_hire_on(entry.change().effective, changes)
   for plan, edit coverage in @plans {
     if not entry.change().applies_to(plan) { continue }
@@ -58,7 +60,7 @@ fn Family.apply_start(edit self, entry: Entry, changes: [Entry], rules: Rules) {
   }
 }
 
-fn Family.apply_end(edit self, entry: Entry, rules: Rules) {
+fn Family.apply_end(edit self, entry: Frozen<Entry>, rules: Rules) {
   for plan, edit coverage in @plans {
     if not entry.change().applies_to(plan) { continue }
     if close(edit coverage, entry, rules) { @used_ends.add(entry.row.line_number) }
@@ -124,7 +126,7 @@ fn last_hire_on(day: Date, changes: [Entry]) -> read Entry? {
 }
 
 // `hire` is the employee's last one with the same effective date as this start, on any plan.
-fn span_from(coverage: Coverage, start: Entry, hire: read Entry?, rules: Rules) -> Span {
+fn span_from(coverage: Coverage, start: Frozen<Entry>, hire: read Entry?, rules: Rules) -> Span {
   change = start.change()
   role = role_in(change)
   first: Date? = match role {
@@ -194,7 +196,7 @@ fn had_ended_by(span: Span, hire: Entry) -> Bool {
 }
 
 // Returns false if the person had nothing to end.
-fn close(edit coverage: Coverage, entry: Entry, rules: Rules) -> Bool {
+fn close(edit coverage: Coverage, entry: Frozen<Entry>, rules: Rules) -> Bool {
   change = entry.change()
   person = change.person()
 
