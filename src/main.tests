@@ -4,7 +4,7 @@ import json
 import random
 import server/scenarios { CommandResult, run_command, start_command, write_file }
 import ./audit
-import ./model { Account, Member, Plea, Verdict, after }
+import ./model { Account, Member, Pending, Plea, Verdict, after }
 import ./money { Usd }
 import ./rules { Rates, Rules }
 import ./samples
@@ -229,50 +229,119 @@ test "a few drawn worlds have every status, and each awkward kind of history and
   })
 }
 
-// The report's blocks, each as its lines, with one space between words. Notes are left out.
-fn blocks_of(report: Str) -> List<List<Text>> {
-  report.split_text("\n\n").map(block => {
+// A printed report's lines, with one space between words. Notes are left out.
+data Report { totals: List<Text>, summary: List<Text>, sections: List<PrintedSection> }
+
+// `rows` are those below its title, its underline and its headings.
+data PrintedSection { title: Text, rows: List<Text> }
+
+fn read_report(output: Str) -> Report {
+  blocks = output.split_text("\n\n").map(block => {
     block.lines()
       .filter(line => not line.starts_with(" "))
       .map(line => line.words().list().join(" "))
   })
+
+  [_opening, totals, summary, ..] = blocks else panic("a report begins with these")
+  sections = blocks[3..].map(block => PrintedSection { title: block[0], rows: copy block[3..] })
+  Report { totals, summary, sections }
 }
 
-// The rows below a section's title, its underline and its headings.
-fn rows_under(title: Str, blocks: [List<Text>]) -> List<Text> {
-  blocks.filter(block => block[0] == title).flat_map(block => copy block[3..])
+fn Report.rows_under(self, title: Str) -> List<Text> {
+  @sections.filter(section => section.title == title).flat_map(section => section.rows)
 }
 
 fn word_at(row: Str, at: Int) -> Str { row.words().get(at) else panic("the row is too short") }
 
-// The first five have totals.
-const titles: List<Text> = [
-  "Credits about to expire",
-  "Other recoverable credits",
-  "Credits beyond the lookback limit",
-  "Missing from coverage",
-  "Underbilled, or a dependent is missing",
-  "Settled by a correction",
-  "Not checked, as the month's bill wasn't given",
-]
+// The report's sections of findings, in order. This is kept apart from the program's own list.
+table Heading | title: Str {
+  expiring    | "Credits about to expire"
+  recoverable | "Other recoverable credits"
+  overdue     | "Requested and overdue"
+  waiting     | "Requested and waiting"
+  expired     | "Credits beyond the lookback limit"
+  missing     | "Missing from coverage"
+  underbilled | "Underbilled, or a dependent is missing"
+  settled     | "Settled by a correction"
+  unchecked   | "Not checked, as the month's bill wasn't given"
+}
 
-// Returns the title that a verdict belongs under, and its row.
-fn report_row(verdict: Verdict, today: Date, soon: Int) -> (Text, Text)? {
+fn Heading.is_of_requests(self) -> Bool { self is :overdue | :waiting }
+
+fn Heading.is_of_credits(self) -> Bool {
+  @is_of_requests() or self is :expiring | :recoverable | :expired
+}
+
+fn Heading.has_total(self) -> Bool { @is_of_credits() or self is :missing | :underbilled }
+
+// The sum of the credits or shortfalls that are printed under a heading.
+fn printed_sum(report: Report, heading: Heading) -> Int {
+  report.rows_under(heading.title).sum(row => {
+    [_month, _id, _first_name, _last_name, _plan, _billed, _due, amount, ..] =
+      row.words().list() else panic("the row is too short")
+    cents_of(amount)
+  })
+}
+
+// The requests that were given, and the days after which one is overdue.
+data Asked { pleas: List<Plea>, chase: Int }
+
+// Returns a verdict's rows, each with its heading. A partly requested credit has two.
+fn report_rows(verdict: Verdict, case: Case, asked: Asked?) -> List<(Heading, Text)> {
   Verdict { account, status, billed, due, deadline, .. } = verdict
-  days_left = time.days_between(today, deadline)
-  amounts = "{shown(due)} {shown((billed - due).abs())}"
-  (section, cells): (Int, Text) = match status[..] {
-    "recoverable" => (if days_left <= soon { 0 } else { 1 }, "{amounts} {deadline} {days_left}")
-    "expired" => (2, "{amounts} {deadline}")
-    "missing" => (3, amounts)
-    "underbilled" => (4, amounts)
-    "settled" => (5, shown(due))
-    "unchecked" => (6, "{deadline}")
-    else => return none
+  today = case.world.today
+  who = "{account.worker.id} {account.worker.full_name} {account.plan.title}"
+  start = "2026-0{account.month} {who} {shown(billed)}"
+  var rows = List<(Heading, Text)>(), rest = (billed - due).abs()
+  if asked is some(Asked { pleas, chase })
+      and verdict.pending(pleas) is Pending { cents, since: some(since) } {
+    days = time.days_between(since, today)
+    heading: Heading = if days > chase { :overdue } else { :waiting }
+    rows.push((heading, "{start} {shown(due)} {shown(cents)} {since} {days}"))
+    rest -= cents
+    if rest == 0 { return rows }
   }
 
-  who = "{account.worker.id} {account.worker.full_name} {account.plan.title}"
-  (titles[section], "2026-0{account.month} {who} {shown(billed)} {cells}")
+  days_left = time.days_between(today, deadline)
+  amounts = "{start} {shown(due)} {shown(rest)}"
+  match status[..] {
+    "recoverable" if days_left <= case.soon =>
+      rows.push((:expiring, "{amounts} {deadline} {days_left}"))
+    "recoverable" => rows.push((:recoverable, "{amounts} {deadline} {days_left}"))
+    "expired" => rows.push((:expired, "{amounts} {deadline}"))
+    "missing" => rows.push((:missing, amounts))
+    "underbilled" => rows.push((:underbilled, amounts))
+    "settled" => rows.push((:settled, "{start} {shown(due)}"))
+    "unchecked" => rows.push((:unchecked, "{start} {deadline}"))
+    else => {}
+  }
+
+  rows
+}
+
+// Checks that each section has the model's rows, that the summary has their sums, and that the
+// credits come to what was overbilled.
+fn expect_sections(report: Report, case: Case, asked: Asked?) {
+  verdicts = case.world.verdicts(case.story)
+  expected = verdicts.flat_map(verdict => report_rows(verdict, case, asked))
+  headings = Heading.all.filter(heading => asked is not none or not heading.is_of_requests())
+  for heading in headings {
+    expect report.rows_under(heading.title)
+      == expected.filter(((under, _)) => under == heading).map(((_, row)) => row)
+  }
+
+  expect report.sections.all(section => {
+    section.title == "Unidentified" or headings.any(heading => heading.title == section.title)
+  })
+
+  expect report.summary == headings
+    .filter(heading => heading.has_total())
+    .map(heading => { "{heading.title} {shown(printed_sum(report, heading))}" })
+
+  expect headings
+      .filter(heading => heading.is_of_credits())
+      .sum(heading => printed_sum(report, heading))
+    == verdicts.filter(v => v.is_credit()).sum(v => v.billed - v.due)
 }
 
 fn shown(cents: Int) -> Text { dollars(cents).with_commas() }
@@ -286,26 +355,17 @@ test "the printed report lists each month once, and its totals are its sections'
     expect result.exit_code == 0
     expect lines_warned_of(result.stdout) == Set.of(case.ignored_lines)
 
-    blocks = blocks_of(result.stdout)
-    expected = case.world.verdicts(case.story)
-      .filter_map(verdict => report_row(verdict, case.world.today, case.soon))
-    for title in titles {
-      expect rows_under(title, blocks) == expected.filter(row => row.0 == title).map(row => row.1)
-    }
-
-    expect blocks[3..].all(block => titles.has(block[0]) or block[0] == "Unidentified")
-    expect blocks[2] == titles[..5].map(title => {
-      "{title} {shown(rows_under(title, blocks).sum(row => cents_of(word_at(row, 7))))}"
-    })
+    report = read_report(result.stdout)
+    expect_sections(report, case, none)
 
     // Cells may be blank here, but only the place and the amount have a dot.
-    unidentified = rows_under("Unidentified", blocks)
+    unidentified = report.rows_under("Unidentified")
       .map(row => cents_of(row.words().filter(word => word.contains("."))[1]))
     charges = case.world.charges
     expect unidentified.sorted()
       == charges.filter(charge => charge.account is none).map(charge => charge.cents).sorted()
     total = charges.sum(charge => charge.cents)
-    expect blocks[1] == [
+    expect report.totals == [
       "Assigned to a person and month {shown(total - unidentified.sum())}",
       "Unidentified {shown(unidentified.sum())}",
       "Total billed {shown(total)}",
@@ -319,8 +379,8 @@ test "a credit whose deadline is after the year 9999 is recoverable, and never a
     with scenarios {
   with_example(() => {
     write_file("rules.json", text_of("rules.json").replace(`"days": 60`, `"days": 9999999`))
-    blocks = blocks_of(run_command("{inputs} bill-2026-10.csv --soon 99999999").stdout)
-    expect rows_under("Other recoverable credits", blocks)
+    report = read_report(run_command("{inputs} bill-2026-10.csv --soon 99999999").stdout)
+    expect report.rows_under("Other recoverable credits")
       == ["2026-10 E1 Ann Lee PPO 600.00 0.00 600.00", "2026-10 E4 Di Roy PPO 600.00 0.00 600.00"]
   })
 }
@@ -328,8 +388,8 @@ test "a credit whose deadline is after the year 9999 is recoverable, and never a
 test "a name with a line break in it doesn't push a credit out of its section" with scenarios {
   with_example(() => {
     write_file("history.csv", text_of("history.csv").replace("Ann Lee", "\"Ann\nLee\""))
-    blocks = blocks_of(run_command("{inputs} bill-2026-10.csv").stdout)
-    expect rows_under("Credits beyond the lookback limit", blocks).map(row => word_at(row, 1))
+    report = read_report(run_command("{inputs} bill-2026-10.csv").stdout)
+    expect report.rows_under("Credits beyond the lookback limit").map(row => word_at(row, 1))
       == ["E1", "E4"]
   })
 }
@@ -340,8 +400,8 @@ test "a row that was filed under the wrong employee and voided leaves no trace" 
     voided = ",2026-12-21,2026-12-01,E3,,void,,,,12\n"
     write_file("history.csv", text_of("history.csv") + misfiled + voided)
     write_file("bill-2026-12.csv", text_of("bill-2026-12.csv").replace("E9", ""))
-    blocks = blocks_of(run_command("{inputs} {all_bills}").stdout)
-    expect rows_under("Other recoverable credits", blocks)
+    report = read_report(run_command("{inputs} {all_bills}").stdout)
+    expect report.rows_under("Other recoverable credits")
       == ["2026-12 E3 Cy Fox PPO 1,100.00 600.00 500.00 2027-03-01 54"]
   })
 }
@@ -697,7 +757,8 @@ test "open requests that are unchecked or ask too much are warned of last, as re
 
 // The rows under a section of a report on Bo's December, whose deadline is 2027-03-01.
 fn december_rows(title: Str, result: CommandResult) -> List<Text> {
-  rows_under(title, blocks_of(result.stdout))
+  read_report(result.stdout)
+    .rows_under(title)
     .map(row => Text(row.trim_prefix("2026-12 E2 Bo Kim PPO 1,250.00 600.00 ")))
 }
 
@@ -737,9 +798,9 @@ test "requests overlap, and only those that count for some of the credit date it
 test "the totals of requests are shown with --requests, even if there are none" with scenarios {
   plain = run_on(backdated, autumn_bills, "--chase 0", today: "2027-01-06").stdout
   expect not plain.contains("Requested")
-  expect blocks_of(
+  expect read_report(
     run_on(backdated, autumn_bills, today: "2027-01-06", requests: []).stdout
-  )[2][1..5]
+  ).summary[1..5]
     == [
       "Other recoverable credits 1,250.00",
       "Requested and overdue 0.00",
@@ -1126,39 +1187,11 @@ test "the report has each overbilled cent once, where the model puts it" (seed: 
     with scenarios {
   set_time_limit(120s)
   with_drawn_requests(seed, (case, pleas, arguments) => {
-    today = case.world.today
-    verdicts = case.world.verdicts(case.story)
-
     // Some request has often waited just this long, or a day more.
-    waits = pleas.map(plea => time.days_between(plea.sent, today))
+    waits = pleas.map(plea => time.days_between(plea.sent, case.world.today))
     chase = max((waits.first() else 0) - Int(seed % 2), 0)
-    var expected = List<(Text, Text)>()
-    for verdict in verdicts {
-      (title, row) = report_row(verdict, today, case.soon) else continue
-      pending = verdict.pending(pleas)
-      var cells = row.words().map(word => Text(word))
-      if pending.since is some(since) {
-        days = time.days_between(since, today)
-        heading = if days > chase { "Requested and overdue" } else { "Requested and waiting" }
-        expected.push((heading, "{cells[..7].join(" ")} {shown(pending.cents)} {since} {days}"))
-        rest = verdict.billed - verdict.due - pending.cents
-        if rest == 0 { continue }
-        cells[7] = shown(rest)
-      }
-
-      expected.push((title, cells.join(" ")))
-    }
-
-    blocks = blocks_of(run_command("{arguments} --soon {case.soon} --chase {chase}").stdout)
-    all_titles = titles[..2] + ["Requested and overdue", "Requested and waiting"] + titles[2..]
-    for title in all_titles {
-      expect rows_under(title, blocks) == expected.filter(row => row.0 == title).map(row => row.1)
-    }
-
-    sums =
-      all_titles[..7].map(title => rows_under(title, blocks).sum(row => cents_of(word_at(row, 7))))
-    expect blocks[2] == List.filled_by(7, at => "{all_titles[at]} {shown(sums[at])}")
-    expect sums[..5].sum() == verdicts.filter(v => v.is_credit()).sum(v => v.billed - v.due)
+    result = run_command("{arguments} --soon {case.soon} --chase {chase}")
+    expect_sections(read_report(result.stdout), case, Asked { pleas, chase })
   })
 }
 
