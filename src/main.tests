@@ -9,24 +9,31 @@ import ./money { Usd }
 import ./rules { Rates, Rules }
 import ./samples
 import ./worlds { Case, dollars }
+import ./end_to_end/printed {
+  Report, ask_header, cents_of, read_report, renewal_ignored, repeats_warning, shown, word_at,
+}
+import ./end_to_end/rows {
+  ann_enrolled, ann_left, ann_renewed, autumn_bills, autumn_requests, backdated, billed_for_ann,
+  bo_enrolled, bo_left, cy_hired, di_enrolled, winter_bills,
+}
 
 const example: [(Str, [u8])] = embed "../example/"
 const example_rules_json: Str = embed "../example/rules.json"
-const inputs = "--rules rules.json --history history.csv --today 2027-01-06"
-const all_bills = "bill-2026-10.csv bill-2026-11.csv bill-2026-12.csv"
+pub const inputs = "--rules rules.json --history history.csv --today 2027-01-06"
+pub const all_bills = "bill-2026-10.csv bill-2026-11.csv bill-2026-12.csv"
 
-fn with_example(scene: fn()) {
+pub fn with_example(scene: fn()) {
   scenarios.run(main, autostart: false, () => {
     for (name, contents) in example { write_file(name, contents) }
     scene()
   })
 }
 
-fn text_of(name: Str) -> Text {
+pub fn text_of(name: Str) -> Text {
   scenarios.read_file(name) else panic("the example has this file")
 }
 
-fn refused(message: Str) -> CommandResult {
+pub fn refused(message: Str) -> CommandResult {
   CommandResult { exit_code: 2, stderr: "billcheck: {message}\n" }
 }
 
@@ -40,15 +47,6 @@ test "--soon says which credits are about to expire" with scenarios {
   with_example(() => {
     expect run_command("{inputs} {all_bills} --soon 23").stdout.contains("about to expire\n---")
     expect not run_command("{inputs} {all_bills} --soon 22").stdout.contains("about to expire\n---")
-  })
-}
-
-test "a bill that's left out is pointed out" with scenarios {
-  with_example(() => {
-    expect run_command("{inputs} bill-2026-10.csv bill-2026-12.csv").stdout
-      .contains("Warning: no bill between 2026-10 and 2026-12.")
-    expect run_command("{inputs} bill-2026-11.csv").stdout
-      .contains("2026-10  E4 Di Roy  PPO   -600.00  2026-12-30\n")
   })
 }
 
@@ -66,13 +64,6 @@ test "bad input is refused, with the file's name" with scenarios {
     write_file("history.csv", text_of("history.csv").replace(",,,,9", ",,,,"))
     expect run_command("{inputs} {all_bills}").stderr
       .starts_with("billcheck: history.csv: line 10: E1 isn't enrolled on 2026-11-30.")
-  })
-}
-
-test "a claim is flagged if an unidentified line may have settled it" with scenarios {
-  with_example(() => {
-    write_file("bill-2026-12.csv", text_of("bill-2026-12.csv") + "4412,2026-12,E1,,PPO,,,-1200\n")
-    expect run_command("{inputs} {all_bills}").stdout.count("has an unidentified line") == 2
   })
 }
 
@@ -120,15 +111,11 @@ test "a reader that goes away ends the tool with 141" with scenarios {
   })
 }
 
-fn with_files(files: [(Text, Text)], scene: fn()) {
+pub fn with_files(files: [(Text, Text)], scene: fn()) {
   scenarios.run(main, autostart: false, () => {
     for (name, contents) in files { write_file(name, contents) }
     scene()
   })
-}
-
-fn cents_of(amount: Str) -> Int {
-  (Usd.read(amount.replace(",", "")) else panic("an amount")).units
 }
 
 // A verdict's cells, as far as the deadline.
@@ -229,30 +216,6 @@ test "a few drawn worlds have every status, and each awkward kind of history and
   })
 }
 
-// A printed report's lines, with one space between words. Notes are left out.
-data Report { totals: List<Text>, summary: List<Text>, sections: List<PrintedSection> }
-
-// `rows` are those below its title, its underline and its headings.
-data PrintedSection { title: Text, rows: List<Text> }
-
-fn read_report(output: Str) -> Report {
-  blocks = output.split_text("\n\n").map(block => {
-    block.lines()
-      .filter(line => not line.starts_with(" "))
-      .map(line => line.words().list().join(" "))
-  })
-
-  [_opening, totals, summary, ..] = blocks else panic("a report begins with these")
-  sections = blocks[3..].map(block => PrintedSection { title: block[0], rows: copy block[3..] })
-  Report { totals, summary, sections }
-}
-
-fn Report.rows_under(self, title: Str) -> List<Text> {
-  @sections.filter(section => section.title == title).flat_map(section => section.rows)
-}
-
-fn word_at(row: Str, at: Int) -> Str { row.words().get(at) else panic("the row is too short") }
-
 // The report's sections of findings, in order. This is kept apart from the program's own list.
 table Heading | title: Str {
   expiring    | "Credits about to expire"
@@ -344,8 +307,6 @@ fn expect_sections(report: Report, case: Case, asked: Asked?) {
     == verdicts.filter(v => v.is_credit()).sum(v => v.billed - v.due)
 }
 
-fn shown(cents: Int) -> Text { dollars(cents).with_commas() }
-
 test "the printed report lists each month once, and its totals are its sections' sums" (seed: u32)
     with scenarios {
   set_time_limit(120s)
@@ -423,12 +384,12 @@ test "a warning says which plan a renewal is ignored for" with scenarios {
     .starts_with("Warning: line 5 of the history is ignored for Dental, as line 6")
 }
 
-fn example_rules() -> Rules {
+pub fn example_rules() -> Rules {
   rules.parse(example_rules_json) catch e { panic("{e.message}") }
 }
 
 // The example's rules with a second plan, which costs this much for an employee alone.
-fn with_hmo(rate: Usd = 400) -> Rules {
+pub fn with_hmo(rate: Usd = 400) -> Rules {
   var rules = example_rules()
   rules.rates.push(Rates {
     ..rules.rates[0],
@@ -444,7 +405,7 @@ fn with_hmo(rate: Usd = 400) -> Rules {
 
 // Runs the tool once, with these rows as history.csv and bills.csv. Any `requests` are given to it
 // as asked.csv, and `flags` may name the other `files`.
-fn run_on(
+pub fn run_on(
   history: [Str],
   bill: [Str],
   flags: Str = "",
@@ -469,13 +430,6 @@ fn run_on(
 
   result
 }
-
-const ann_enrolled = "1,2025-11-14,2026-01-01,E1,Ann Lee,enroll,PPO,,,"
-const ann_renewed = "2,2026-10-01,2027-01-01,E1,Ann Lee,enroll,PPO,,,"
-const ann_left = "3,2026-10-20,2026-10-15,E1,Ann Lee,terminate,,,,"
-
-const renewal_ignored = "line 3 of the history is ignored for PPO, as line 4 was recorded later "
-  + "and ends that coverage first. If it stands, record it again."
 
 test "a rehire on another plan doesn't revive a renewal from before" with scenarios {
   rehired = "4,2026-12-20,2026-12-20,E1,Ann Lee,hire,HMO,,,"
@@ -543,89 +497,6 @@ test "a rehire only skips the wait by a renewal recorded since the hire" with sc
     "correct,2027-01,E2,Bo Kim,PPO,employee,600.00,600.00,0.00,2027-04-01,"
       + "invoice 4410, 600.00,covered from 2027-01-01, recorded 2026-11-02",
   ]
-}
-
-const bo_enrolled = "2,2025-11-14,2026-01-01,E2,Bo Kim,enroll,PPO,,,"
-
-fn repeats_warning(invoice: Str, count: Int, place: Str) -> Text {
-  "invoice {invoice} has repeated lines ({count}, starting at {place}). "
-    + "They're counted, so check that they weren't pasted twice."
-}
-
-test "an invoice that was pasted twice is counted, with a warning" with scenarios {
-  result = run_on(
-    [ann_enrolled, bo_enrolled],
-    [
-      "4410,2027-01,E1,,PPO,,2027-01,600",
-      "4410,2027-01,E2,,PPO,,2027-01,600",
-      "4410,2027-01,E1,,PPO,,2027-01,$600.00",
-      "4410,2027-01,E2,,PPO,,2027-01,600",
-      "4411,2027-02,E1,,PPO,,2027-02,600",
-      "4411,2027-02,E2,,PPO,,2027-02,600",
-    ],
-  )
-  expect result == CommandResult {
-    stdout: """
-      Bills for 2027-01 to 2027-02, as of 2027-02-10
-      Warning: {repeats_warning("4410", 2, "bills.csv:4")}
-
-      Assigned to a person and month  3,600.00
-      Unidentified                        0.00
-      Total billed                    3,600.00
-
-      Credits about to expire                     0.00
-      Other recoverable credits               1,200.00
-      Credits beyond the lookback limit           0.00
-      Missing from coverage                       0.00
-      Underbilled, or a dependent is missing      0.00
-
-      Other recoverable credits
-      -------------------------
-      Month    Employee    Plan    Billed     Due  Credit  Request by  Days left
-      2027-01  E1 Ann Lee  PPO   1,200.00  600.00  600.00  2027-04-01         50
-               Proper tier: employee (covered from 2026-01-01, recorded 2025-11-14)
-               Billed on: invoice 4410, 600.00; invoice 4410, 600.00
-      2027-01  E2 Bo Kim   PPO   1,200.00  600.00  600.00  2027-04-01         50
-               Proper tier: employee (covered from 2026-01-01, recorded 2025-11-14)
-               Billed on: invoice 4410, 600.00; invoice 4410, 600.00
-
-      """,
-  }
-}
-
-test "each invoice with a repeated line is warned of once, and last, and no other is" (seed: u32)
-    with scenarios {
-  set_time_limit(120s)
-  var rng = random.new(seed), files = List<List<Text>>(), expected = List<Text>()
-  for (file, invoices) in [("bills.csv", ["8", "9"]), ("also.csv", ["6", "7"])] {
-    (rows, repeats) = worlds.draw_repetitive_bill(edit rng, invoices)
-    for invoice, own in repeats.group_by(at => Text(rows[at].cut(',').0)) {
-      expected.push(repeats_warning(invoice, own.size, "{file}:{own[0] + 2}"))
-    }
-
-    files.push(rows)
-  }
-
-  also = samples.bill_csv(files[1].map(row => row[..]))
-  (flags, prefix) = each(("", "Warning: "), ("--csv", "billcheck: warning: "))
-  bill = files[0].map(row => row[..])
-  history = [ann_enrolled, ann_renewed, ann_left]
-  result = run_on(history, bill, "also.csv {flags}", rules: with_hmo(), files: [("also.csv", also)])
-  expect result.exit_code == 0
-
-  output = if flags.is_empty() { result.stdout } else { result.stderr }
-  warnings = output.lines().filter_map(line => line.strip_prefix(prefix).map(rest => Text(rest)))
-  others = warnings.find(renewal_ignored) else panic("that's the last of the other warnings")
-  expect warnings[others + 1..] == expected
-  expect output.count("repeated lines") == expected.size
-}
-
-test "a mistyped bill month stops the run" with scenarios {
-  bill: List<Str> = ["4410,2027-01,E1,,PPO,,2027-01,600", "4410,2027-10,E2,,PPO,,2027-01,600"]
-  expect run_on([ann_enrolled, bo_enrolled], bill, each("", "--csv")) == refused(
-    "bills.csv: line 3: invoice 4410 has the bill month 2027-10 here, but began with 2027-01. "
-      + "Correct the wrong one, or give each month its own invoice number"
-  )
 }
 
 // Checks that the tool refuses these rows, which start on line 4, with this message and no report.
@@ -700,26 +571,6 @@ test "a new spouse, a birth and a disability that come just in time give a repor
       + "Kit Roy covered from 2026-01-01, recorded 2025-11-14",
   ]
 }
-
-// Ann left in September 2026. Bo's spouse was dropped in November.
-const backdated: List<Str> = [
-  ",2025-11-01,2026-01-01,E1,Ann Lee,enroll,PPO,,,",
-  ",2026-12-15,2026-09-18,E1,Ann Lee,terminate,,,,",
-  ",2025-11-01,2026-01-01,E2,Bo Kim,enroll,PPO,,,",
-  ",2025-11-01,2026-01-01,E2,Bo Kim,add_spouse,,Sam Kim,,",
-  ",2027-01-04,2026-11-20,E2,Bo Kim,drop_dependent,,Sam Kim,,",
-]
-
-const cy_hired = ",2026-10-19,2026-10-19,E3,Cy Fox,hire,PPO,,,"
-
-const autumn_bills: List<Str> = [
-  "10,2026-10,E1,,PPO,,2026-10,600",
-  "10,2026-10,E2,,PPO,,2026-10,1250",
-  "11,2026-11,E1,,PPO,,2026-11,600",
-  "11,2026-11,E2,,PPO,,2026-11,1250",
-  "12,2026-12,E1,,PPO,,2026-12,600",
-  "12,2026-12,E2,,PPO,,2026-12,1250",
-]
 
 test "a request for an unknown employee stops the run" with scenarios {
   asked: List<Str> = ["2027-01-06,E1,PPO,2026-11,600,0,", "2027-01-06,E7,PPO,2026-12,600,0,"]
@@ -809,12 +660,6 @@ test "the totals of requests are shown with --requests, even if there are none" 
     ]
 }
 
-const autumn_requests: List<Str> = [
-  "2027-01-06,E1,PPO,2026-11,600,0,",
-  "2027-01-06,E1,PPO,2026-12,600,0,",
-  "2027-01-06,E2,PPO,2026-12,1250,600,",
-]
-
 test "requests are followed while they're unpaid, partly paid and paid" with scenarios {
   january: List<Str> = [
     "13,2027-01,E2,,PPO,,2027-01,600",
@@ -877,8 +722,6 @@ test "requests are followed while they're unpaid, partly paid and paid" with sce
     }
 }
 
-const bo_left = ",2027-02-08,2026-11-30,E2,Bo Kim,terminate,,,,"
-
 test "a credit that has grown since it was requested has a part left to ask for" with scenarios {
   bill: List<Str> = [
     "12,2026-12,E2,,PPO,,2026-12,1250",
@@ -939,8 +782,6 @@ test "a credit that has grown since it was requested has a part left to ask for"
         """,
     }
 }
-
-const di_enrolled = ",2025-11-01,2026-01-01,E4,Di Roy,enroll,PPO,,,"
 
 test "a late or closed request is noted, but doesn't count" with scenarios {
   bill = autumn_bills.map(row => row.replace("E2", "E4").replace("1250", "600"))
@@ -1022,12 +863,6 @@ test "an unchecked month's requests are noted too, and a closed one isn't called
   ]
 }
 
-const winter_bills: List<Str> = [
-  "12,2026-12,E1,,PPO,,2026-12,600",
-  "12,2026-12,E2,,PPO,,2026-12,1250",
-  "13,2027-01,E1,,PPO,,2027-01,600",
-]
-
 test "--csv says how much of each credit is requested" with scenarios {
   bill = winter_bills + ["12,2026-12,E4,,PPO,,2026-12,600"]
   asked = autumn_requests[1..] + ["2027-01-06,E4,PPO,2026-12,600,0,"]
@@ -1054,9 +889,6 @@ test "--csv only has the last column with --requests, and then on every row" wit
     expect wider[1..] == plain[1..].map(row => row + [""])
   })
 }
-
-const ask_header = "sent,employee,name,plan,coverage_month,proper_tier,billed,due,"
-  + "already_requested,credit,deadline,source,why,closed\n"
 
 test "--ask writes the recoverable credits, and giving them back leaves none" with scenarios {
   history = backdated + [cy_hired]
@@ -1245,295 +1077,6 @@ test "a credit that's paid and then charged again is requested until that's clos
   expect december_rows("Credits about to expire", closed) == ["650.00 2027-03-01 9"]
 }
 
-test "one credit for two months settles them both" with scenarios {
-  bill: List<Str> = [
-    "10,2026-10,E1,,PPO,,2026-10,600",
-    "11,2026-11,E1,,PPO,,2026-11,600",
-    "12,2026-12,E1,,PPO,,2026-12,600",
-    "13,2027-01,E1,,PPO,EE,2026-11 to 2026-12,-1200",
-  ]
-  expect run_on(backdated[..2], bill, today: "2027-01-06") == CommandResult {
-    stdout: """
-      Bills for 2026-10 to 2027-01, as of 2027-01-06
-
-      Assigned to a person and month  600.00
-      Unidentified                      0.00
-      Total billed                    600.00
-
-      Credits about to expire                   0.00
-      Other recoverable credits                 0.00
-      Credits beyond the lookback limit       600.00
-      Missing from coverage                     0.00
-      Underbilled, or a dependent is missing    0.00
-
-      Credits beyond the lookback limit
-      ---------------------------------
-      Month    Employee    Plan  Billed   Due  Credit  Deadline was
-      2026-10  E1 Ann Lee  PPO   600.00  0.00  600.00    2026-12-30
-               Proper tier: none (terminated 2026-09-18, recorded 2026-12-15)
-               Billed on: invoice 10, 600.00
-
-      Settled by a correction
-      -----------------------
-      Month    Employee    Plan  Billed   Due
-      2026-11  E1 Ann Lee  PPO     0.00  0.00
-               Billed on: invoice 11, 600.00; invoice 13, -600.00 as EE (share of -1,200.00 for 2026-11 to 2026-12)
-      2026-12  E1 Ann Lee  PPO     0.00  0.00
-               Billed on: invoice 12, 600.00; invoice 13, -600.00 as EE (share of -1,200.00 for 2026-11 to 2026-12)
-
-      """,
-  }
-}
-
-const bo_and_cy: List<Str> = [backdated[2], ",2026-09-21,2026-09-21,E3,Cy Fox,hire,PPO,,,"]
-
-test "a charge for three months is shared among them in --csv" with scenarios {
-  bill: List<Str> = [
-    "11,2026-11,E2,,PPO,,2026-11,600",
-    "12,2026-12,E2,,PPO,,2026-12,600",
-    "13,2027-01,E2,,PPO,,2027-01,600",
-    "13,2027-01,E3,,PPO,,2026-11 to 2027-01,\"$1,800.00\"",
-  ]
-  expect run_on(bo_and_cy, bill, "--csv", today: "2027-01-06") == CommandResult {
-    stdout: """
-      status,month,employee,name,plan,proper_tier,billed,due,difference,deadline,source,why
-      correct,2026-11,E2,Bo Kim,PPO,employee,600.00,600.00,0.00,2027-01-29,"invoice 11, 600.00","covered from 2026-01-01, recorded 2025-11-01"
-      settled,2026-11,E3,Cy Fox,PPO,employee,600.00,600.00,0.00,2027-01-29,"invoice 13, 600.00 (share of 1,800.00 for 2026-11 to 2027-01)","covered from 2026-11-01, recorded 2026-09-21"
-      correct,2026-12,E2,Bo Kim,PPO,employee,600.00,600.00,0.00,2027-03-01,"invoice 12, 600.00","covered from 2026-01-01, recorded 2025-11-01"
-      settled,2026-12,E3,Cy Fox,PPO,employee,600.00,600.00,0.00,2027-03-01,"invoice 13, 600.00 (share of 1,800.00 for 2026-11 to 2027-01)","covered from 2026-11-01, recorded 2026-09-21"
-      correct,2027-01,E2,Bo Kim,PPO,employee,600.00,600.00,0.00,2027-04-01,"invoice 13, 600.00","covered from 2026-01-01, recorded 2025-11-01"
-      correct,2027-01,E3,Cy Fox,PPO,employee,600.00,600.00,0.00,2027-04-01,"invoice 13, 600.00 (share of 1,800.00 for 2026-11 to 2027-01)","covered from 2026-11-01, recorded 2026-09-21"
-
-      """,
-  }
-}
-
-test "each share has its own month's deadline and requests" with scenarios {
-  bill: List<Str> = [
-    "10,2026-10,E1,,PPO,,2026-10,600",
-    "11,2026-11,E1,,PPO,,2026-11,600",
-    "12,2026-12,E1,,PPO,,2026-12,600",
-    "13,2027-01,E1,,PPO,,2026-10 to 2026-12,-750",
-  ]
-  asked: List<Str> = ["2026-12-16,E1,PPO,2026-11,600,0,"]
-  expect run_on(backdated[..2], bill, today: "2027-01-06", requests: asked) == CommandResult {
-    stdout: """
-      Bills for 2026-10 to 2027-01, as of 2027-01-06
-
-      Assigned to a person and month  1,050.00
-      Unidentified                        0.00
-      Total billed                    1,050.00
-
-      Credits about to expire                   0.00
-      Other recoverable credits               350.00
-      Requested and overdue                     0.00
-      Requested and waiting                   350.00
-      Credits beyond the lookback limit       350.00
-      Missing from coverage                     0.00
-      Underbilled, or a dependent is missing    0.00
-
-      Other recoverable credits
-      -------------------------
-      Month    Employee    Plan  Billed   Due  Credit  Request by  Days left
-      2026-12  E1 Ann Lee  PPO   350.00  0.00  350.00  2027-03-01         54
-               Proper tier: none (terminated 2026-09-18, recorded 2026-12-15)
-               Billed on: invoice 12, 600.00; invoice 13, -250.00 (share of -750.00 for 2026-10 to 2026-12)
-
-      Requested and waiting
-      ---------------------
-      Month    Employee    Plan  Billed   Due  Credit        Sent  Days waiting
-      2026-11  E1 Ann Lee  PPO   350.00  0.00  350.00  2026-12-16            21
-               Proper tier: none (terminated 2026-09-18, recorded 2026-12-15)
-               Billed on: invoice 11, 600.00; invoice 13, -250.00 (share of -750.00 for 2026-10 to 2026-12)
-               Requested: 2026-12-16, 600.00 down to 0.00
-
-      Credits beyond the lookback limit
-      ---------------------------------
-      Month    Employee    Plan  Billed   Due  Credit  Deadline was
-      2026-10  E1 Ann Lee  PPO   350.00  0.00  350.00    2026-12-30
-               Proper tier: none (terminated 2026-09-18, recorded 2026-12-15)
-               Billed on: invoice 10, 600.00; invoice 13, -250.00 (share of -750.00 for 2026-10 to 2026-12)
-
-      """,
-  }
-
-  expect run_on(backdated[..2], bill, "--ask", today: "2027-01-06", requests: asked)
-    == CommandResult {
-      stdout: """
-        sent,employee,name,plan,coverage_month,proper_tier,billed,due,already_requested,credit,deadline,source,why,closed
-        "2027-01-06","E1","Ann Lee","PPO","2026-12","none","350.00","0.00","0.00","350.00","2027-03-01","invoice 12, 600.00; invoice 13, -250.00 (share of -750.00 for 2026-10 to 2026-12)","terminated 2026-09-18, recorded 2026-12-15",""
-
-        """,
-    }
-}
-
-test "a range makes no month judged, and one of one month is just that month" with scenarios {
-  bill: List<Str> = [
-    "11,2026-11,E1,,PPO,,2026-11,600",
-    "12,2026-12,E1,,PPO,,2026-12,600",
-    "13,2027-01,E1,,PPO,,2026-10 to 2026-11,-1200",
-    "13,2027-01,E1,,PPO,,2026-12 to 2026-12,-600",
-  ]
-  expect run_on(backdated[..2], bill, today: "2027-01-06") == CommandResult {
-    stdout: """
-      Bills for 2026-11 to 2027-01, as of 2027-01-06
-
-      Assigned to a person and month  -600.00
-      Unidentified                       0.00
-      Total billed                    -600.00
-
-      Credits about to expire                 0.00
-      Other recoverable credits               0.00
-      Credits beyond the lookback limit       0.00
-      Missing from coverage                   0.00
-      Underbilled, or a dependent is missing  0.00
-
-      Settled by a correction
-      -----------------------
-      Month    Employee    Plan  Billed   Due
-      2026-11  E1 Ann Lee  PPO     0.00  0.00
-               Billed on: invoice 11, 600.00; invoice 13, -600.00 (share of -1,200.00 for 2026-10 to 2026-11)
-      2026-12  E1 Ann Lee  PPO     0.00  0.00
-               Billed on: invoice 12, 600.00; invoice 13, -600.00
-
-      Not checked, as the month's bill wasn't given
-      ---------------------------------------------
-      Month    Employee    Plan   Billed    Deadline
-      2026-10  E1 Ann Lee  PPO   -600.00  2026-12-30
-               Billed on: invoice 13, -600.00 (share of -1,200.00 for 2026-10 to 2026-11)
-
-      """,
-  }
-}
-
-test "a range that can't be read or identified is one line, with no deadline" with scenarios {
-  bill: List<Str> = [
-    "13,2027-01,E2,,PPO,,2027-01,600",
-    "13,2027-01,E2,,PPO,,2026-12 to 2026-11,-40",
-    "13,2027-01,E2,,PPO,,2026-01 to 2027-01,-130",
-    "13,2027-01,E2,,PPO,,2026-11 - 2026-12,-60",
-    "13,2027-01,E9,,PPO,,2026-11 to 2026-12,1200",
-    "13,2027-01,E2,,HMO,,2026-11 to 2026-12,80",
-  ]
-  expect run_on(bo_and_cy[..1], bill, today: "2027-01-06") == CommandResult {
-    stdout: """
-      Bills for 2027-01 to 2027-01, as of 2027-01-06
-      Warning: an unidentified credit may already have settled some of these claims.
-
-      Assigned to a person and month    600.00
-      Unidentified                    1,050.00
-      Total billed                    1,650.00
-
-      Credits about to expire                 0.00
-      Other recoverable credits               0.00
-      Credits beyond the lookback limit       0.00
-      Missing from coverage                   0.00
-      Underbilled, or a dependent is missing  0.00
-
-      Unidentified
-      ------------
-      Line         Month               Employee  Plan    Amount  Deadline  Why
-      bills.csv:3  2026-12 to 2026-11  E2        PPO     -40.00            no single coverage month
-      bills.csv:4  2026-01 to 2027-01  E2        PPO    -130.00            no single coverage month
-      bills.csv:5  2026-11 - 2026-12   E2        PPO     -60.00            no single coverage month
-      bills.csv:6  2026-11 to 2026-12  E9        PPO   1,200.00            not in the history
-      bills.csv:7  2026-11 to 2026-12  E2        HMO      80.00            the plan isn't in the rules
-
-      """,
-  }
-}
-
-test "a range may be 12 months long" with scenarios {
-  bill: List<Str> = [
-    "12,2026-12,E2,,PPO,,2026-12,600",
-    "12,2026-12,E2,,PPO,,2026-01 to 2026-12,120",
-  ]
-  expect run_on(bo_and_cy[..1], bill, "--csv", today: "2027-01-06") == CommandResult {
-    stdout: """
-      status,month,employee,name,plan,proper_tier,billed,due,difference,deadline,source,why
-      unchecked,2026-01,E2,Bo Kim,PPO,,10.00,,,2026-04-01,"invoice 12, 10.00 (share of 120.00 for 2026-01 to 2026-12)","covered from 2026-01-01, recorded 2025-11-01"
-      unchecked,2026-02,E2,Bo Kim,PPO,,10.00,,,2026-04-29,"invoice 12, 10.00 (share of 120.00 for 2026-01 to 2026-12)","covered from 2026-01-01, recorded 2025-11-01"
-      unchecked,2026-03,E2,Bo Kim,PPO,,10.00,,,2026-05-30,"invoice 12, 10.00 (share of 120.00 for 2026-01 to 2026-12)","covered from 2026-01-01, recorded 2025-11-01"
-      unchecked,2026-04,E2,Bo Kim,PPO,,10.00,,,2026-06-29,"invoice 12, 10.00 (share of 120.00 for 2026-01 to 2026-12)","covered from 2026-01-01, recorded 2025-11-01"
-      unchecked,2026-05,E2,Bo Kim,PPO,,10.00,,,2026-07-30,"invoice 12, 10.00 (share of 120.00 for 2026-01 to 2026-12)","covered from 2026-01-01, recorded 2025-11-01"
-      unchecked,2026-06,E2,Bo Kim,PPO,,10.00,,,2026-08-29,"invoice 12, 10.00 (share of 120.00 for 2026-01 to 2026-12)","covered from 2026-01-01, recorded 2025-11-01"
-      unchecked,2026-07,E2,Bo Kim,PPO,,10.00,,,2026-09-29,"invoice 12, 10.00 (share of 120.00 for 2026-01 to 2026-12)","covered from 2026-01-01, recorded 2025-11-01"
-      unchecked,2026-08,E2,Bo Kim,PPO,,10.00,,,2026-10-30,"invoice 12, 10.00 (share of 120.00 for 2026-01 to 2026-12)","covered from 2026-01-01, recorded 2025-11-01"
-      unchecked,2026-09,E2,Bo Kim,PPO,,10.00,,,2026-11-29,"invoice 12, 10.00 (share of 120.00 for 2026-01 to 2026-12)","covered from 2026-01-01, recorded 2025-11-01"
-      unchecked,2026-10,E2,Bo Kim,PPO,,10.00,,,2026-12-30,"invoice 12, 10.00 (share of 120.00 for 2026-01 to 2026-12)","covered from 2026-01-01, recorded 2025-11-01"
-      unchecked,2026-11,E2,Bo Kim,PPO,,10.00,,,2027-01-29,"invoice 12, 10.00 (share of 120.00 for 2026-01 to 2026-12)","covered from 2026-01-01, recorded 2025-11-01"
-      "recoverable","2026-12","E2","Bo Kim","PPO","employee","610.00","600.00","10.00","2027-03-01","invoice 12, 600.00; invoice 12, 10.00 (share of 120.00 for 2026-01 to 2026-12)","covered from 2026-01-01, recorded 2025-11-01"
-
-      """,
-  }
-}
-
-test "a repeated range is one repeat" with scenarios {
-  bill: List<Str> = [
-    "11,2026-11,E2,,PPO,,2026-11,600",
-    "12,2026-12,E2,,PPO,,2026-12,600",
-    "12,2026-12,E3,,PPO,,2026-11 to 2026-12,1200",
-    "12,2026-12,E3,,PPO,,2026-11 to 2026-12,1200",
-  ]
-  expect run_on(bo_and_cy, bill, today: "2027-01-06") == CommandResult {
-    stdout: """
-      Bills for 2026-11 to 2026-12, as of 2027-01-06
-      Warning: invoice 12 has repeated lines (1, starting at bills.csv:5). They're counted, so check that they weren't pasted twice.
-
-      Assigned to a person and month  3,600.00
-      Unidentified                        0.00
-      Total billed                    3,600.00
-
-      Credits about to expire                 600.00
-      Other recoverable credits               600.00
-      Credits beyond the lookback limit         0.00
-      Missing from coverage                     0.00
-      Underbilled, or a dependent is missing    0.00
-
-      Credits about to expire
-      -----------------------
-      Month    Employee   Plan    Billed     Due  Credit  Request by  Days left
-      2026-11  E3 Cy Fox  PPO   1,200.00  600.00  600.00  2027-01-29         23
-               Proper tier: employee (covered from 2026-11-01, recorded 2026-09-21)
-               Billed on: invoice 12, 600.00 (share of 1,200.00 for 2026-11 to 2026-12); invoice 12, 600.00 (share of 1,200.00 for 2026-11 to 2026-12)
-
-      Other recoverable credits
-      -------------------------
-      Month    Employee   Plan    Billed     Due  Credit  Request by  Days left
-      2026-12  E3 Cy Fox  PPO   1,200.00  600.00  600.00  2027-03-01         54
-               Proper tier: employee (covered from 2026-11-01, recorded 2026-09-21)
-               Billed on: invoice 12, 600.00 (share of 1,200.00 for 2026-11 to 2026-12); invoice 12, 600.00 (share of 1,200.00 for 2026-11 to 2026-12)
-
-      """,
-  }
-}
-
-test "ranges that only overlap, or say one month another way, aren't repeats" with scenarios {
-  bill = ["2026-11 to 2026-12,1200", "2026-12,600", "2026-12 to 2026-12,600"].map(
-    cells => "12,2026-12,E2,,PPO,,{cells}"
-  )
-  result = run_on(bo_and_cy[..1], bill.map(row => row[..]), "--csv", today: "2027-01-06")
-  expect result.stderr == "" and csv.rows(result.stdout, ',')[2][6] == "1800.00"
-}
-
-test "a request can't be for a range" with scenarios {
-  months = each("2026-11 to 2026-12", "2026-11 to 2026-11")
-  expect run_on(backdated, autumn_bills, today: "2027-01-06", requests: [
-    "2027-01-06,E1,PPO,{months},600,0,",
-  ]) == refused("asked.csv: coverage_month: must be a year and month, such as 2026-01, on line 2")
-}
-
-test "an unidentified range of one month is listed as that month, with its deadline"
-    with scenarios {
-  flags = each("", "--csv")
-  bill: List<Str> = ["12,2026-12,E9,,PPO,,2026-11,600"]
-  plain = run_on(bo_and_cy[..1], bill, flags, today: "2027-01-06")
-  expect plain.stdout.contains("2027-01-29")
-
-  as_range: List<Str> = ["12,2026-12,E9,,PPO,,2026-11 to 2026-11,600"]
-  expect run_on(bo_and_cy[..1], as_range, flags, today: "2027-01-06") == plain
-}
-
 test "an end that's moved to before a renewal overrules it" with scenarios {
   history: List<Str> = [
     "1,2025-11-14,2026-01-01,E1,Ann Lee,enroll,PPO,,,",
@@ -1586,12 +1129,6 @@ test "an end that's moved to before a renewal overrules it" with scenarios {
       """,
   }
 }
-
-const billed_for_ann: List<Str> = [
-  "1,2026-12,E1,,PPO,,2026-12,600",
-  "2,2027-01,E1,,PPO,,2027-01,600",
-  "3,2027-02,E1,,PPO,,2027-02,600",
-]
 
 test "an end that was already before a renewal keeps the day it was first known" with scenarios {
   history: List<Str> = [
@@ -1905,40 +1442,6 @@ test "a cutoff day charges in full for the tier that's held on that day" with sc
 
       """,
   }
-}
-
-test "a line goes by its id or by a name that still counts, and any other is unidentified"
-    with scenarios {
-  history: List<Str> = [
-    "1,2025-11-14,2026-01-01,E1,Ann Cruz,enroll,PPO,,,",
-    "2,2026-06-01,2026-01-01,E1,Ann Lee,enroll,PPO,,,1",
-    "3,2025-11-14,2026-01-01,E2,Bo Kim,enroll,PPO,,,",
-    "4,2025-11-14,2026-01-01,E3,Bo Kim,enroll,PPO,,,",
-    "5,2026-12-01,2026-12-01,E1,Pat Gray,terminate,,,,",
-    "6,2026-12-02,2026-12-01,E1,,void,,,,5",
-  ]
-  bill: List<Str> = [
-    "1,2026-12,,\"CRUZ, ANN\",PPO,,2026-12,\"$1,250.00\"",
-    "1,2026-12,E2,Ann Lee,PPO,,2026-12,600",
-    "1,2026-12,,Bo Kim,PPO,,2026-12,600",
-    "1,2026-12,,Pat Gray,PPO,,2026-11,(600.00)",
-    "1,2026-12,,,,,,25",
-  ]
-  expect run_on(history, bill, "--csv", requests: ["2027-01-06,E1,PPO,2026-12,1250,1100,"])
-    == CommandResult {
-      stdout: """
-        status,month,employee,name,plan,proper_tier,billed,due,difference,deadline,source,why,requested
-        recoverable,2026-12,E1,Ann Lee,PPO,employee,1250.00,600.00,650.00,2027-03-01,"invoice 1, 1,250.00","covered from 2026-01-01, recorded 2026-06-01",150.00
-        correct,2026-12,E2,Bo Kim,PPO,employee,600.00,600.00,0.00,2027-03-01,"invoice 1, 600.00","covered from 2026-01-01, recorded 2025-11-14",
-        "missing","2026-12","E3","Bo Kim","PPO","employee","0.00","600.00","-600.00","2027-03-01","no invoice","covered from 2026-01-01, recorded 2025-11-14",""
-        unidentified,2026-12,,Bo Kim,PPO,,600.00,,,2027-03-01,bills.csv:4,several employees have this name,
-        "unidentified","2026-11","","Pat Gray","PPO","","-600.00","","","2027-01-29","bills.csv:5","not in the history",""
-        unidentified,,,,,,25.00,,,,bills.csv:6,no employee is named,
-
-        """,
-      stderr: "billcheck: warning: "
-        + "an unidentified credit may already have settled some of these claims.\n",
-    }
 }
 
 test "a rehire holds back a dependent who hasn't started, but not one who's added a day later"
