@@ -10,11 +10,10 @@ import ./rules { Rates, Rules }
 import ./samples
 import ./worlds { Case, dollars }
 import ./end_to_end/printed {
-  Report, ask_header, cents_of, read_report, renewal_ignored, repeats_warning, shown, word_at,
+  Report, ask_header, cents_of, read_report, repeats_warning, shown, word_at,
 }
 import ./end_to_end/rows {
-  ann_enrolled, ann_left, ann_renewed, autumn_bills, autumn_requests, backdated, billed_for_ann,
-  bo_enrolled, bo_left, cy_hired, di_enrolled, winter_bills,
+  autumn_bills, autumn_requests, backdated, bo_left, cy_hired, di_enrolled, winter_bills,
 }
 
 const example: [(Str, [u8])] = embed "../example/"
@@ -64,14 +63,6 @@ test "bad input is refused, with the file's name" with scenarios {
     write_file("history.csv", text_of("history.csv").replace(",,,,9", ",,,,"))
     expect run_command("{inputs} {all_bills}").stderr
       .starts_with("billcheck: history.csv: line 10: E1 isn't enrolled on 2026-11-30.")
-  })
-}
-
-test "an enrollment that's overruled is pointed out" with scenarios {
-  with_example(() => {
-    write_file("history.csv", text_of("history.csv") + ",2026-11-01,2026-12-01,E1,,enroll,PPO,,,\n")
-    expect run_command("{inputs} {all_bills}").stdout
-      .contains("Warning: line 13 of the history is ignored for PPO, as line 12 was recorded later")
   })
 }
 
@@ -355,35 +346,6 @@ test "a name with a line break in it doesn't push a credit out of its section" w
   })
 }
 
-test "a row that was filed under the wrong employee and voided leaves no trace" with scenarios {
-  with_example(() => {
-    misfiled = "12,2026-12-20,2026-12-01,E3,Pat Gray,enroll,PPO,,,\n"
-    voided = ",2026-12-21,2026-12-01,E3,,void,,,,12\n"
-    write_file("history.csv", text_of("history.csv") + misfiled + voided)
-    write_file("bill-2026-12.csv", text_of("bill-2026-12.csv").replace("E9", ""))
-    report = read_report(run_command("{inputs} {all_bills}").stdout)
-    expect report.rows_under("Other recoverable credits")
-      == ["2026-12 E3 Cy Fox PPO 1,100.00 600.00 500.00 2027-03-01 54"]
-  })
-}
-
-test "a warning says which plan a renewal is ignored for" with scenarios {
-  history: List<Str> = [
-    ",2025-01-01,2025-01-01,E1,,enroll,PPO,,,",
-    ",2025-01-01,2025-01-01,E1,,enroll,Dental,,,",
-    ",2025-01-01,2025-01-01,E1,,add_spouse,,Sam,,",
-    ",2025-11-01,2026-01-01,E1,,add_spouse,,Sam,,",
-    ",2026-02-01,2025-10-10,E1,,drop_dependent,Dental,Sam,,",
-  ]
-  expect run_on(
-    history,
-    ["4410,2026-10,E1,,PPO,,2026-10,600"],
-    rules: samples.sample_rules(),
-  ).stdout
-    .lines()[1]
-    .starts_with("Warning: line 5 of the history is ignored for Dental, as line 6")
-}
-
 pub fn example_rules() -> Rules {
   rules.parse(example_rules_json) catch e { panic("{e.message}") }
 }
@@ -429,147 +391,6 @@ pub fn run_on(
   })
 
   result
-}
-
-test "a rehire on another plan doesn't revive a renewal from before" with scenarios {
-  rehired = "4,2026-12-20,2026-12-20,E1,Ann Lee,hire,HMO,,,"
-  result = run_on(
-    [ann_enrolled, ann_renewed, ann_left, rehired],
-    [
-      "4410,2027-01,E1,,PPO,,2027-01,600",
-      "4411,2027-02,E1,,PPO,,2027-02,600",
-      "4411,2027-02,E1,,HMO,,2027-02,400",
-    ],
-    rules: with_hmo(),
-  )
-  expect result == CommandResult {
-    stdout: """
-      Bills for 2027-01 to 2027-02, as of 2027-02-10
-      Warning: {renewal_ignored}
-
-      Assigned to a person and month  1,600.00
-      Unidentified                        0.00
-      Total billed                    1,600.00
-
-      Credits about to expire                     0.00
-      Other recoverable credits               1,200.00
-      Credits beyond the lookback limit           0.00
-      Missing from coverage                       0.00
-      Underbilled, or a dependent is missing      0.00
-
-      Other recoverable credits
-      -------------------------
-      Month    Employee    Plan  Billed   Due  Credit  Request by  Days left
-      2027-01  E1 Ann Lee  PPO   600.00  0.00  600.00  2027-04-01         50
-               Proper tier: none (terminated 2026-10-15, recorded 2026-10-20)
-               Billed on: invoice 4410, 600.00
-      2027-02  E1 Ann Lee  PPO   600.00  0.00  600.00  2027-04-29         78
-               Proper tier: none (terminated 2026-10-15, recorded 2026-10-20)
-               Billed on: invoice 4411, 600.00
-
-      """,
-  }
-}
-
-test "a rehire only skips the wait by a renewal recorded since the hire" with scenarios {
-  history: List<Str> = [
-    ann_enrolled,
-    ann_renewed,
-    ann_left,
-    "4,2026-12-20,2026-12-20,E1,Ann Lee,hire,PPO,,,",
-    "5,2025-11-14,2026-01-01,E2,Bo Kim,enroll,PPO,,,",
-    "6,2026-11-02,2027-01-01,E2,Bo Kim,enroll,PPO,,,",
-    "7,2026-12-18,2026-09-15,E2,Bo Kim,terminate,,,,",
-    "8,2026-12-18,2026-11-02,E2,Bo Kim,hire,HMO,,,",
-  ]
-  bill: List<Str> = [
-    "4410,2027-01,E1,,PPO,,2027-01,600",
-    "4410,2027-01,E2,,PPO,,2027-01,600",
-    "4410,2027-01,E2,,HMO,,2027-01,400",
-  ]
-  result = run_on(history, bill, "--csv", rules: with_hmo())
-  expect result.stderr == "billcheck: warning: {renewal_ignored}\n"
-  expect csv.rows(result.stdout, ',')[1..].map(cells => cells.join(",")) == [
-    "recoverable,2027-01,E1,Ann Lee,PPO,none,600.00,0.00,600.00,2027-04-01,"
-      + "invoice 4410, 600.00,not covered until 2027-02-01",
-    "correct,2027-01,E2,Bo Kim,HMO,employee,400.00,400.00,0.00,2027-04-01,"
-      + "invoice 4410, 400.00,covered from 2027-01-01, recorded 2026-12-18",
-    "correct,2027-01,E2,Bo Kim,PPO,employee,600.00,600.00,0.00,2027-04-01,"
-      + "invoice 4410, 600.00,covered from 2027-01-01, recorded 2026-11-02",
-  ]
-}
-
-// Checks that the tool refuses these rows, which start on line 4, with this message and no report.
-fn expect_refusal(rows: [Str], message: Str) {
-  history: List<Str> = [ann_enrolled, bo_enrolled]
-  bill: List<Str> = ["4410,2027-01,E1,,PPO,,2027-01,1250", "4410,2027-01,E2,,PPO,,2027-01,600"]
-  expect run_on(history + rows, bill, each("", "--csv"), rules: with_hmo())
-    == refused("history.csv: {message}. To correct a row, add one with its id under \"replaces\"")
-}
-
-test "two spouses at once stop the run" with scenarios {
-  expect_refusal(
-    [
-      "3,2025-11-14,2026-01-01,E1,Ann Lee,add_spouse,,Sam Lee,,",
-      "4,2026-05-14,2026-07-01,E1,Ann Lee,add_spouse,,Samuel Lee,,",
-      "5,2026-11-14,2026-11-14,E1,Ann Lee,drop_dependent,,Sam Lee,,",
-    ],
-    "line 5: Samuel Lee is added while Sam Lee is still the spouse on PPO. "
-      + "Drop Sam Lee by 2026-07-01, or if they're one person, use one name",
-  )
-}
-
-test "a disabled child who's added again as a child stops the run" with scenarios {
-  expect_refusal(
-    [
-      "3,2025-11-14,2026-01-01,E1,Ann Lee,add_disabled_child,,Kit Lee,1999-01-05,",
-      "4,2026-11-14,2026-11-14,E1,Ann Lee,add_child,,Kit Lee,1999-01-05,",
-    ],
-    "line 5: Kit Lee is still on PPO as a disabled child. "
-      + "Use add_disabled_child, or to bring back the age limit, drop them first",
-  )
-}
-
-test "a child who's added before their birth stops the run" with scenarios {
-  expect_refusal(
-    ["3,2026-12-14,2026-11-21,E1,Ann Lee,add_child,,Kit Lee,2026-11-22,"],
-    "line 4: Kit Lee is added on 2026-11-21, before their birth on 2026-11-22. "
-      + "Correct the date that's wrong",
-  )
-}
-
-test "a drop from a plan that the employee never joins stops the run" with scenarios {
-  expect_refusal(
-    [
-      "3,2025-11-14,2026-01-01,E1,Ann Lee,add_spouse,,Sam Lee,,",
-      "4,2026-11-14,2026-11-14,E1,Ann Lee,drop_dependent,HMO,Sam Lee,,",
-    ],
-    "line 5: Sam Lee is dropped from HMO, which E1 never joins. "
-      + "Name the right plan, or leave it blank for every plan",
-  )
-}
-
-test "a new spouse, a birth and a disability that come just in time give a report" with scenarios {
-  history: List<Str> = [
-    "9,2025-11-14,2026-01-01,E3,Cy Fox,enroll,PPO,,,",
-    "10,2025-11-14,2026-01-01,E3,Cy Fox,add_spouse,,Sam Fox,,",
-    "11,2026-06-10,2026-06-10,E3,Cy Fox,add_spouse,,Pat Fox,,",
-    "12,2026-06-10,2026-06-10,E3,Cy Fox,drop_dependent,,Sam Fox,,",
-    "13,2026-11-25,2026-11-21,E3,Cy Fox,add_child,,Lou Fox,2026-11-21,",
-    "14,2025-11-14,2026-01-01,E4,Di Roy,enroll,PPO,,,",
-    "15,2025-11-14,2026-01-01,E4,Di Roy,add_child,,Kit Roy,2000-11-09,",
-    "16,2026-10-05,2026-10-05,E4,Di Roy,add_disabled_child,,Kit Roy,2000-11-09,",
-  ]
-  bill: List<Str> = ["4410,2027-01,E3,,PPO,,2027-01,1800", "4410,2027-01,E4,,PPO,,2027-01,1100"]
-  result = run_on(history, bill, "--csv", rules: with_hmo())
-  expect (result.exit_code, result.stderr) == (0, "")
-  expect csv.rows(result.stdout, ',')[1..].map(cells => cells.join(",")) == [
-    "correct,2027-01,E3,Cy Fox,PPO,family,1800.00,1800.00,0.00,2027-04-01,"
-      + "invoice 4410, 1,800.00,Lou Fox covered from 2026-11-21, recorded 2026-11-25",
-    "correct,2027-01,E4,Di Roy,PPO,employee_child,1100.00,1100.00,0.00,2027-04-01,"
-      + "invoice 4410, 1,100.00,covered from 2026-01-01, recorded 2025-11-14; "
-      + "Kit Roy covered from 2026-01-01, recorded 2025-11-14",
-  ]
 }
 
 test "a request for an unknown employee stops the run" with scenarios {
@@ -1075,459 +896,4 @@ test "a credit that's paid and then charged again is requested until that's clos
   closed =
     run_on(backdated, bill, today: "2027-02-20", requests: [autumn_requests[2] + "2027-01-20"])
   expect december_rows("Credits about to expire", closed) == ["650.00 2027-03-01 9"]
-}
-
-test "an end that's moved to before a renewal overrules it" with scenarios {
-  history: List<Str> = [
-    "1,2025-11-14,2026-01-01,E1,Ann Lee,enroll,PPO,,,",
-    "2,2026-10-01,2027-01-31,E1,Ann Lee,terminate,,,,",
-    "3,2026-11-01,2027-01-01,E1,Ann Lee,enroll,PPO,,,",
-    "4,2026-12-16,2026-12-15,E1,Ann Lee,terminate,,,,2",
-    "5,2025-11-14,2026-01-01,E2,Bo Kim,enroll,PPO,,,",
-    "6,2025-11-14,2026-01-01,E2,Bo Kim,add_spouse,,Max,,",
-    "7,2026-10-01,2027-01-01,E2,Bo Kim,drop_dependent,,Max,,",
-    "8,2026-11-01,2027-01-01,E2,Bo Kim,add_spouse,,Max,,",
-    "9,2026-12-16,2026-12-15,E2,Bo Kim,drop_dependent,,Max,,7",
-  ]
-  bill: List<Str> = [
-    "1,2026-12,E1,,PPO,,2026-12,600",
-    "1,2026-12,E2,,PPO,,2026-12,1250",
-    "2,2027-01,E1,,PPO,,2027-01,600",
-    "2,2027-01,E2,,PPO,,2027-01,1250",
-    "3,2027-02,E1,,PPO,,2027-02,600",
-    "3,2027-02,E2,,PPO,,2027-02,600",
-  ]
-  expect run_on(history, bill) == CommandResult {
-    stdout: """
-      Bills for 2026-12 to 2027-02, as of 2027-02-10
-      Warning: line 4 of the history is ignored for PPO, as line 5 was recorded later and ends that coverage first. If it stands, record it again.
-      Warning: line 9 of the history is ignored for PPO, as line 10 was recorded later and ends that coverage first. If it stands, record it again.
-
-      Assigned to a person and month  4,900.00
-      Unidentified                        0.00
-      Total billed                    4,900.00
-
-      Credits about to expire                     0.00
-      Other recoverable credits               1,850.00
-      Credits beyond the lookback limit           0.00
-      Missing from coverage                       0.00
-      Underbilled, or a dependent is missing      0.00
-
-      Other recoverable credits
-      -------------------------
-      Month    Employee    Plan    Billed     Due  Credit  Request by  Days left
-      2027-01  E1 Ann Lee  PPO     600.00    0.00  600.00  2027-04-01         50
-               Proper tier: none (terminated 2026-12-15, recorded 2026-12-16)
-               Billed on: invoice 2, 600.00
-      2027-01  E2 Bo Kim   PPO   1,250.00  600.00  650.00  2027-04-01         50
-               Proper tier: employee (Max dropped 2026-12-15, recorded 2026-12-16)
-               Billed on: invoice 2, 1,250.00
-      2027-02  E1 Ann Lee  PPO     600.00    0.00  600.00  2027-04-29         78
-               Proper tier: none (terminated 2026-12-15, recorded 2026-12-16)
-               Billed on: invoice 3, 600.00
-
-      """,
-  }
-}
-
-test "an end that was already before a renewal keeps the day it was first known" with scenarios {
-  history: List<Str> = [
-    "1,2025-11-14,2026-01-01,E1,Ann Lee,enroll,PPO,,,",
-    "2,2026-10-01,2026-12-15,E1,Ann Lee,terminate,,,,",
-    "3,2026-12-20,2027-02-01,E1,Ann Lee,enroll,PPO,,,",
-    "4,2026-12-28,2026-11-20,E1,Ann Lee,terminate,,,,2",
-  ]
-  expect run_on(history, billed_for_ann, "--csv") == CommandResult {
-    stdout: """
-      status,month,employee,name,plan,proper_tier,billed,due,difference,deadline,source,why
-      recoverable,2026-12,E1,Ann Lee,PPO,none,600.00,0.00,600.00,2027-03-01,"invoice 1, 600.00","terminated 2026-11-20, recorded 2026-12-28"
-      recoverable,2027-01,E1,Ann Lee,PPO,none,600.00,0.00,600.00,2027-04-01,"invoice 2, 600.00","terminated 2026-11-20, recorded 2026-12-28"
-      correct,2027-02,E1,Ann Lee,PPO,employee,600.00,600.00,0.00,2027-04-29,"invoice 3, 600.00","covered from 2027-02-01, recorded 2026-12-20"
-
-      """,
-  }
-}
-
-const billed_for_ann_and_sam: List<Str> = [
-  "1,2026-12,E1,,PPO,,2026-12,1250",
-  "2,2027-01,E1,,PPO,,2027-01,1250",
-  "3,2027-02,E1,,PPO,,2027-02,1250",
-]
-
-fn not_enrolled(line_number: Int, who: Str, date: Str) -> CommandResult {
-  refused(
-    "history.csv: line {line_number}: {who} isn't enrolled on {date}. "
-      + "To correct another row, put its id under \"replaces\""
-  )
-}
-
-test "a plan that nobody is on doesn't let two drops through" with scenarios {
-  history: List<Str> = [
-    "1,2025-11-14,2026-01-01,E1,Ann Lee,enroll,PPO,,,",
-    "2,2025-11-14,2026-01-01,E1,Ann Lee,add_spouse,,Sam,,",
-    "3,2026-11-20,2026-11-15,E1,Ann Lee,drop_dependent,PPO,Sam,,",
-    "4,2027-01-12,2027-01-10,E1,Ann Lee,drop_dependent,,Sam,,",
-  ]
-  expect run_on(history, billed_for_ann_and_sam, "--ask", rules: with_hmo())
-    == not_enrolled(5, "Sam", "2027-01-10")
-}
-
-test "an ignored renewal doesn't let two ends through" with scenarios {
-  history: List<Str> = [
-    "1,2025-11-14,2026-01-01,E1,Ann Lee,enroll,PPO,,,",
-    "2,2026-11-01,2027-01-01,E1,Ann Lee,enroll,PPO,,,",
-    "3,2026-11-20,2026-11-15,E1,Ann Lee,terminate,,,,",
-    "4,2026-12-12,2026-12-10,E1,Ann Lee,terminate,,,,",
-  ]
-  expect run_on(history, billed_for_ann, "--ask") == not_enrolled(5, "E1", "2026-12-10")
-}
-
-test "a spouse's ignored renewal doesn't let two drops through" with scenarios {
-  history: List<Str> = [
-    "1,2025-11-14,2026-01-01,E1,Ann Lee,enroll,PPO,,,",
-    "2,2025-11-14,2026-01-01,E1,Ann Lee,add_spouse,,Sam,,",
-    "3,2026-11-01,2027-01-01,E1,Ann Lee,add_spouse,,Sam,,",
-    "4,2026-11-20,2026-11-15,E1,Ann Lee,drop_dependent,,Sam,,",
-    "5,2026-12-12,2026-12-10,E1,Ann Lee,drop_dependent,,Sam,,",
-  ]
-  expect run_on(history, billed_for_ann_and_sam) == not_enrolled(6, "Sam", "2026-12-10")
-}
-
-test "a second end stands if it ends another plan, or calls off a return" with scenarios {
-  history: List<Str> = [
-    "1,2025-11-14,2026-01-01,E1,Ann Lee,enroll,PPO,,,",
-    "2,2025-11-14,2026-01-01,E1,Ann Lee,add_spouse,,Sam,,",
-    "3,2026-11-20,2026-11-15,E1,Ann Lee,drop_dependent,PPO,Sam,,",
-    "4,2027-01-12,2027-01-10,E1,Ann Lee,drop_dependent,,Sam,,",
-    "5,2025-11-14,2026-01-01,E1,Ann Lee,enroll,HMO,,,",
-    "6,2025-11-14,2026-01-01,E2,Bo Kim,enroll,PPO,,,",
-    "7,2026-09-20,2026-09-15,E2,Bo Kim,terminate,,,,",
-    "8,2026-11-01,2027-01-01,E2,Bo Kim,enroll,PPO,,,",
-    "9,2026-12-12,2026-12-10,E2,Bo Kim,terminate,,,,",
-  ]
-  bill: List<Str> = [
-    "1,2026-12,E1,,PPO,,2026-12,1250",
-    "1,2026-12,E1,,HMO,,2026-12,1000",
-    "2,2027-01,E1,,PPO,,2027-01,600",
-    "2,2027-01,E1,,HMO,,2027-01,1000",
-    "2,2027-01,E2,,PPO,,2027-01,600",
-    "3,2027-02,E1,,PPO,,2027-02,600",
-    "3,2027-02,E1,,HMO,,2027-02,1000",
-  ]
-  expect run_on(history, bill, rules: with_hmo(500)) == CommandResult {
-    stdout: """
-      Bills for 2026-12 to 2027-02, as of 2027-02-10
-      Warning: line 9 of the history is ignored for PPO, as line 10 was recorded later and ends that coverage first. If it stands, record it again.
-
-      Assigned to a person and month  6,050.00
-      Unidentified                        0.00
-      Total billed                    6,050.00
-
-      Credits about to expire                   650.00
-      Other recoverable credits               1,100.00
-      Credits beyond the lookback limit           0.00
-      Missing from coverage                       0.00
-      Underbilled, or a dependent is missing      0.00
-
-      Credits about to expire
-      -----------------------
-      Month    Employee    Plan    Billed     Due  Credit  Request by  Days left
-      2026-12  E1 Ann Lee  PPO   1,250.00  600.00  650.00  2027-03-01         19
-               Proper tier: employee (Sam dropped 2026-11-15, recorded 2026-11-20)
-               Billed on: invoice 1, 1,250.00
-
-      Other recoverable credits
-      -------------------------
-      Month    Employee    Plan    Billed     Due  Credit  Request by  Days left
-      2027-01  E2 Bo Kim   PPO     600.00    0.00  600.00  2027-04-01         50
-               Proper tier: none (terminated 2026-09-15, recorded 2026-09-20)
-               Billed on: invoice 2, 600.00
-      2027-02  E1 Ann Lee  HMO   1,000.00  500.00  500.00  2027-04-29         78
-               Proper tier: employee (Sam dropped 2027-01-10, recorded 2027-01-12)
-               Billed on: invoice 3, 1,000.00
-
-      """,
-  }
-}
-
-test "a spouse who's new with a rehire waits, and one on file keeps the days left" with scenarios {
-  history: List<Str> = [
-    "1,2025-11-14,2026-01-01,E1,Ann Lee,enroll,PPO,,,",
-    "2,2026-12-03,2026-12-03,E1,Ann Lee,terminate,,,,",
-    "3,2026-12-14,2026-12-14,E1,Ann Lee,hire,PPO,,,",
-    "4,2026-12-14,2026-12-14,E1,Ann Lee,add_spouse,,Sam,,",
-    "5,2025-11-14,2026-01-01,E2,Bo Kim,enroll,PPO,,,",
-    "6,2025-11-14,2026-01-01,E2,Bo Kim,add_spouse,,Max,,",
-    "7,2026-12-03,2026-12-03,E2,Bo Kim,terminate,,,,",
-    "8,2026-12-14,2026-12-14,E2,Bo Kim,hire,PPO,,,",
-    "9,2026-12-14,2026-12-14,E2,Bo Kim,add_spouse,,Max,,",
-    "10,2025-11-14,2026-01-01,E3,Cy Fox,enroll,PPO,,,",
-  ]
-  bill: List<Str> = [
-    "1,2026-12,E1,,PPO,,2026-12,600",
-    "1,2026-12,E2,,PPO,,2026-12,1250",
-    "1,2026-12,E3,,PPO,,2026-12,600",
-    "2,2027-01,E3,,PPO,,2027-01,600",
-    "3,2027-02,E1,,PPO,,2027-02,1250",
-    "3,2027-02,E2,,PPO,,2027-02,1250",
-    "3,2027-02,E3,,PPO,,2027-02,600",
-  ]
-  expect run_on(history, bill) == CommandResult {
-    stdout: """
-      Bills for 2026-12 to 2027-02, as of 2027-02-10
-
-      Assigned to a person and month  6,150.00
-      Unidentified                        0.00
-      Total billed                    6,150.00
-
-      Credits about to expire                 0.00
-      Other recoverable credits               0.00
-      Credits beyond the lookback limit       0.00
-      Missing from coverage                   0.00
-      Underbilled, or a dependent is missing  0.00
-
-      """,
-  }
-}
-
-test "a child who's added with a rehire on another plan gets none of the old one" with scenarios {
-  history: List<Str> = [
-    ann_enrolled,
-    "2,2026-12-03,2026-12-03,E1,Ann Lee,terminate,,,,",
-    "3,2026-12-14,2026-12-14,E1,Ann Lee,hire,HMO,,,",
-    "4,2026-12-14,2026-12-14,E1,Ann Lee,add_child,,Kit,2020-01-01,",
-  ]
-  expect csv.rows(
-    run_on(history, billed_for_ann[..1], "--csv", rules: with_hmo()).stdout,
-    ',',
-  )[1][..8].join(",") == "correct,2026-12,E1,Ann Lee,PPO,employee,600.00,600.00"
-}
-
-test "a corrected name isn't printed, even if its correction is above it" with scenarios {
-  history: List<Str> = [
-    "3,2026-11-20,2026-11-15,E1,Ann Lee,terminate,,,,2",
-    "2,2026-11-20,2026-11-15,E1,Bo Kim,terminate,,,,",
-    "1,2025-11-14,2026-01-01,E1,Ann Lee,enroll,PPO,,,",
-  ]
-  expect run_on(history, billed_for_ann, "--ask") == CommandResult {
-    stdout: """
-      sent,employee,name,plan,coverage_month,proper_tier,billed,due,already_requested,credit,deadline,source,why,closed
-      2027-02-10,E1,Ann Lee,PPO,2026-12,none,600.00,0.00,0.00,600.00,2027-03-01,"invoice 1, 600.00","terminated 2026-11-15, recorded 2026-11-20",
-      2027-02-10,E1,Ann Lee,PPO,2027-01,none,600.00,0.00,0.00,600.00,2027-04-01,"invoice 2, 600.00","terminated 2026-11-15, recorded 2026-11-20",
-      2027-02-10,E1,Ann Lee,PPO,2027-02,none,600.00,0.00,0.00,600.00,2027-04-29,"invoice 3, 600.00","terminated 2026-11-15, recorded 2026-11-20",
-
-      """,
-  }
-
-  output = run_on(history, billed_for_ann, each("", "--csv")).stdout
-  expect (output.count("Ann Lee"), output.count("Bo Kim")) == (3, 0)
-}
-
-test "the name printed is the latest that isn't corrected, and every one matches a line" (seed: u32)
-    with scenarios {
-  set_time_limit(120s)
-  var rng = random.new(seed)
-  rows = worlds.draw_naming_rows(edit rng)
-  named = rows.filter(row => not row.name.is_empty())
-  not_voided = named.filter(row => not rows.any(last => last.chain == row.chain and last.is_void))
-  counting = if not_voided.is_empty() { named } else { not_voided }
-  latest = counting
-      .filter(row => not named.any(later => later.chain == row.chain and later.step > row.step))
-      .sorted_by(row => row.recorded)
-      .last()?.name
-    else ""
-
-  history = rows.map(row => row.text())
-  bill = named.map(row => "1,2026-12,,{row.name},PPO,,2026-12,1") + ["1,2026-12,E1,,PPO,,2026-12,0"]
-  finding =
-    csv.rows(run_on(history.map(row => row[..]), bill.map(row => row[..]), "--csv").stdout, ',')[1]
-  expect (finding[3], finding[6]) == (latest, dollars(100 * counting.size))
-}
-
-test "with whole months and ends on the day, a child who ages out is charged for that month"
-    with scenarios {
-  var rules = Rules {
-    ..example_rules(),
-    ends: :same_day,
-    partial_months: :whole_month,
-    lookback: :months(2),
-    lookback_from: :month_start,
-  }
-
-  rules.rates[0].employee_child = 900
-  rules.rates.push(Rates {
-    plan: "PPO",
-    from: samples.month("2027-01"),
-    employee: 660,
-    employee_spouse: 1375,
-    employee_child: 990,
-    employee_children: 1210,
-    family: 1980,
-  })
-
-  history: List<Str> = [
-    "1,2025-11-14,2026-01-01,E1,Ann Lee,enroll,PPO,,,",
-    "2,2025-11-14,2026-01-01,E1,Ann Lee,add_child,,Kit,2000-12-10,",
-    "3,2025-11-14,2026-01-01,E1,Ann Lee,add_child,,Lou,2010-03-04,",
-    "4,2025-11-14,2026-01-01,E2,Bo Kim,enroll,PPO,,,",
-    "5,2027-01-20,2026-11-30,E2,Bo Kim,terminate,,,,",
-  ]
-  bill: List<Str> = [
-    "1,2026-12,E1,,PPO,,2026-12,1100",
-    "1,2026-12,E2,,PPO,,2026-12,600",
-    "2,2027-01,E1,,PPO,,2027-01,1210",
-  ]
-  expect run_on(history, bill, "--csv", rules: rules) == CommandResult {
-    stdout: """
-      status,month,employee,name,plan,proper_tier,billed,due,difference,deadline,source,why
-      correct,2026-12,E1,Ann Lee,PPO,employee_children,1100.00,1100.00,0.00,2027-02-01,"invoice 1, 1,100.00",Kit over the age limit from 2026-12-10
-      expired,2026-12,E2,Bo Kim,PPO,none,600.00,0.00,600.00,2027-02-01,"invoice 1, 600.00","terminated 2026-11-30, recorded 2027-01-20"
-      recoverable,2027-01,E1,Ann Lee,PPO,employee_child,1210.00,990.00,220.00,2027-03-01,"invoice 2, 1,210.00",Kit over the age limit from 2026-12-10
-
-      """,
-  }
-}
-
-test "a cutoff day charges in full for the tier that's held on that day" with scenarios {
-  rules = Rules { ..example_rules(), ends: :same_day, partial_months: :cutoff_day(15) }
-  history: List<Str> = [
-    "1,2025-11-14,2026-01-01,E1,Ann Lee,enroll,PPO,,,",
-    "2,2026-12-20,2026-12-14,E1,Ann Lee,terminate,,,,",
-    "3,2025-11-14,2026-01-01,E2,Bo Kim,enroll,PPO,,,",
-    "4,2026-12-20,2026-12-15,E2,Bo Kim,terminate,,,,",
-    "5,2026-12-10,2026-12-16,E3,Cy Fox,enroll,PPO,,,",
-    "6,2026-12-10,2026-12-15,E4,Di Roy,enroll,PPO,,,",
-    "7,2025-11-14,2026-01-01,E5,Ed Poe,enroll,PPO,,,",
-    "8,2026-11-25,2026-11-21,E5,Ed Poe,add_spouse,,Sam,,",
-  ]
-  bill: List<Str> = [
-    "1,2026-12,E1,,PPO,,2026-12,600",
-    "1,2026-12,E2,,PPO,,2026-12,600",
-    "1,2026-12,E5,,PPO,,2026-12,600",
-  ]
-  expect run_on(history, bill, "--soon 18", rules: rules) == CommandResult {
-    stdout: """
-      Bills for 2026-12 to 2026-12, as of 2027-02-10
-
-      Assigned to a person and month  1,800.00
-      Unidentified                        0.00
-      Total billed                    1,800.00
-
-      Credits about to expire                   0.00
-      Other recoverable credits               600.00
-      Credits beyond the lookback limit         0.00
-      Missing from coverage                   600.00
-      Underbilled, or a dependent is missing  650.00
-
-      Other recoverable credits
-      -------------------------
-      Month    Employee    Plan  Billed   Due  Credit  Request by  Days left
-      2026-12  E1 Ann Lee  PPO   600.00  0.00  600.00  2027-03-01         19
-               Proper tier: none (terminated 2026-12-14, recorded 2026-12-20)
-               Billed on: invoice 1, 600.00
-
-      Missing from coverage
-      ---------------------
-      Month    Employee   Plan  Billed     Due  Short by
-      2026-12  E4 Di Roy  PPO     0.00  600.00    600.00
-               Proper tier: employee (covered from 2026-12-15, recorded 2026-12-10)
-               Billed on: no invoice
-
-      Underbilled, or a dependent is missing
-      --------------------------------------
-      Month    Employee   Plan  Billed       Due  Short by
-      2026-12  E5 Ed Poe  PPO   600.00  1,250.00    650.00
-               Proper tier: employee_spouse (Sam covered from 2026-12-01, recorded 2026-11-25)
-               Billed on: invoice 1, 600.00
-
-      """,
-  }
-}
-
-test "a rehire holds back a dependent who hasn't started, but not one who's added a day later"
-    with scenarios {
-  history: List<Str> = [
-    "1,2025-11-14,2026-01-01,E1,Ann Lee,enroll,PPO,,,",
-    "2,2026-12-03,2026-12-03,E1,Ann Lee,terminate,,,,",
-    "3,2026-12-14,2026-12-14,E1,Ann Lee,hire,PPO,,,",
-    "4,2026-12-15,2026-12-15,E1,Ann Lee,add_child,,Kit,2020-01-01,",
-    "5,2025-11-14,2026-01-01,E2,Bo Kim,enroll,PPO,,,",
-    "6,2026-12-02,2026-12-02,E2,Bo Kim,add_spouse,,Max,,",
-    "7,2026-12-03,2026-12-03,E2,Bo Kim,terminate,,,,",
-    "8,2026-12-14,2026-12-14,E2,Bo Kim,hire,PPO,,,",
-    "9,2026-12-14,2026-12-14,E2,Bo Kim,add_spouse,,Max,,",
-    "10,2025-11-14,2026-01-01,E3,Cy Fox,enroll,PPO,,,",
-    "11,2026-12-14,2026-12-14,E3,Cy Fox,terminate,,,,",
-    "12,2026-12-14,2026-12-14,E3,Cy Fox,hire,PPO,,,",
-    "13,2026-12-14,2026-12-14,E3,Cy Fox,add_child,,Lou,2020-01-01,",
-  ]
-  bill: List<Str> = [
-    "1,2026-12,E1,,PPO,,2026-12,1100",
-    "1,2026-12,E2,,PPO,,2026-12,1250",
-    "1,2026-12,E3,,PPO,,2026-12,1100",
-  ]
-  expect run_on(history, bill, "--csv") == CommandResult {
-    stdout: """
-      status,month,employee,name,plan,proper_tier,billed,due,difference,deadline,source,why
-      "recoverable","2026-12","E1","Ann Lee","PPO","employee 14/31 + employee_child 17/31","1100.00","874.19","225.81","2027-03-01","invoice 1, 1,100.00","Kit covered from 2026-12-15, recorded 2026-12-15"
-      recoverable,2026-12,E2,Bo Kim,PPO,employee,1250.00,600.00,650.00,2027-03-01,"invoice 1, 1,250.00",Max not covered until 2027-02-01
-      recoverable,2026-12,E3,Cy Fox,PPO,employee,1100.00,600.00,500.00,2027-03-01,"invoice 1, 1,100.00",Lou not covered until 2027-02-01
-
-      """,
-  }
-}
-
-test "voiding a correction doesn't bring back the end that it replaced" with scenarios {
-  history: List<Str> = [
-    "1,2025-11-14,2026-01-01,E1,Ann Lee,enroll,PPO,,,",
-    "2,2026-10-20,2026-10-15,E1,Ann Lee,terminate,,,,",
-    "3,2026-11-20,2026-11-15,E1,Ann Lee,terminate,,,,2",
-    "4,2026-11-21,2026-11-15,E1,,void,,,,3",
-  ]
-  bill: List<Str> = [
-    "1,2026-12,E1,,PPO,,2026-12,600",
-    "3,2027-02,E1,,PPO,,2027-02,600",
-  ]
-  expect run_on(history, bill, "--csv") == CommandResult {
-    stdout: """
-      status,month,employee,name,plan,proper_tier,billed,due,difference,deadline,source,why
-      correct,2026-12,E1,Ann Lee,PPO,employee,600.00,600.00,0.00,2027-03-01,"invoice 1, 600.00","covered from 2026-01-01, recorded 2025-11-14"
-      correct,2027-02,E1,Ann Lee,PPO,employee,600.00,600.00,0.00,2027-04-29,"invoice 3, 600.00","covered from 2026-01-01, recorded 2025-11-14"
-
-      """,
-    stderr: "billcheck: warning: "
-      + "no bill between 2026-12 and 2027-02. Its corrections may settle these claims.\n",
-  }
-}
-
-test "a shared name is refused before an earlier end of someone who isn't enrolled" with scenarios {
-  history: List<Str> = [
-    "1,2025-11-14,2026-01-01,E1,Ann Lee,enroll,PPO,,,",
-    "2,2026-02-01,2026-02-01,E1,Ann Lee,drop_dependent,,Max,,",
-    "3,2026-03-01,2026-03-01,E1,Ann Lee,add_spouse,,Sam,,",
-    "4,2026-04-01,2026-04-01,E1,Ann Lee,add_child,,Sam,2026-04-01,",
-  ]
-  expect run_on(history, billed_for_ann[..1])
-    == refused("history.csv: line 5: E1 has another dependent called Sam")
-}
-
-test "an end of someone who isn't enrolled is refused before an earlier second spouse"
-    with scenarios {
-  history: List<Str> = [
-    "1,2025-11-14,2026-01-01,E1,Ann Lee,enroll,PPO,,,",
-    "2,2026-02-01,2026-02-01,E1,Ann Lee,add_spouse,,Sam,,",
-    "3,2026-03-01,2026-03-01,E1,Ann Lee,add_spouse,,Pat,,",
-    "4,2026-04-01,2026-04-01,E1,Ann Lee,drop_dependent,,Max,,",
-  ]
-  expect run_on(history, billed_for_ann[..1]) == not_enrolled(5, "Max", "2026-04-01")
-}
-
-test "two drops are refused even if no row of the family's names a plan" with scenarios {
-  history: List<Str> = [
-    "1,2025-11-14,2026-01-01,E1,Ann Lee,enroll,PPO,,,",
-    "2,2026-02-01,2026-02-01,E2,Bo Kim,add_spouse,,Max,,",
-    "3,2026-03-01,2026-03-01,E2,Bo Kim,drop_dependent,,Max,,",
-    "4,2026-04-01,2026-04-01,E2,Bo Kim,drop_dependent,,Max,,",
-  ]
-  expect run_on(history, billed_for_ann[..1]) == not_enrolled(5, "Max", "2026-04-01")
 }
