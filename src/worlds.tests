@@ -81,7 +81,7 @@ pub fn draw_damaged_history(edit rng: Rng) -> (Text, Bool) {
 
 // Returns a few rows about one family, which may well contradict each other. They name no plans but
 // these, and some correct or void the row before.
-pub fn draw_short_history(edit rng: Rng, plans: [Plan]) -> Text {
+pub fn draw_short_history(edit rng: Rng, plans: [Plan]) -> List<Text> {
   dates = List.filled_by(4, _ => after(day("2025-12-01"), rng.below(240)))
   members = [Member.employee, pick(edit rng, Member.all), pick(edit rng, Member.all)]
   var rows = List<Text>()
@@ -101,17 +101,25 @@ pub fn draw_short_history(edit rng: Rng, plans: [Plan]) -> Text {
   }
 
   // The baby gets the spouse's name, so that two dependents can share one.
-  history_csv(rows.map(row => row[..])).replace("baby", "spouse").replace("BABY", "SPOUSE")
+  rows.map(row => row.replace("baby", "spouse").replace("BABY", "SPOUSE"))
 }
 
-// Returns some rules, the rows for a job that ends in March, and those from a rehire on. They add
-// a dependent called New with the rehire, and may be followed by other changes that month.
-pub fn draw_rehire(edit rng: Rng) -> (Rules, List<Text>, List<Text>) {
+// The rows for a job that ends in March, and those from a rehire on. They add a dependent called
+// New with the rehire, and may be followed by other changes that month.
+pub data Rehire {
+  rules: Rules,
+  old_job: List<Text>,
+  new_job: List<Text>,
+  is_renewed_that_day: Bool,  // Whether the old job's PPO was renewed for the day of the rehire.
+}
+
+pub fn draw_rehire(edit rng: Rng) -> Rehire {
   rules = draw_rules(edit rng)
   dates = List.filled_by(5, _ => after(day("2026-03-01"), 4 * rng.below(8))).sorted()
   plans: List<Str> = ["PPO", "Dental"]
   var old_job = plans.map(plan => ",2026-01-01,2026-01-01,E1,,enroll,{plan},,,")
-  if rng.below(2) == 0 { old_job.push(",2026-01-01,{dates[0]},E1,,enroll,PPO,,,") }
+  is_renewed = rng.below(2) == 0
+  if is_renewed { old_job.push(",2026-01-01,{dates[0]},E1,,enroll,PPO,,,") }
   old_job.push(",{dates[0]},{dates[0]},E1,,terminate,,,,")
 
   add = pick(edit rng, ["add_spouse", "add_child", "add_disabled_child"])
@@ -128,7 +136,8 @@ pub fn draw_rehire(edit rng: Rng) -> (Rules, List<Text>, List<Text>) {
   ]
   rng.shuffle(edit later)
   for at in 0..rng.below(4) { changes.push((dates[2 + at], later[at])) }
-  (rules, old_job, changes.map(((date, cells)) => ",{date},{date},E1,,{cells},"))
+  new_job = changes.map(((date, cells)) => ",{date},{date},E1,,{cells},")
+  Rehire { rules, old_job, new_job, is_renewed_that_day: is_renewed and dates[0] == dates[1] }
 }
 
 // A row about E1 that's recorded on this day of January 2026. Each row of a chain corrects the one
