@@ -1,10 +1,10 @@
-import random
+import random { Rng }
 import ./history
-import ./model { Plan }
+import ./model { Event, Member, Plan, after }
 import ./replay { enrolled, joined, left_late, plans_after, roster, roster_after }
 import ./rules { Rates, Rules }
-import ./samples { day, history_csv, sample_rules }
-import ./worlds
+import ./samples { day, history_csv, pick, sample_rules }
+import ./worlds { cells_of, draw_event, draw_events }
 
 fn refusal(rows: [Str], rules: Rules = sample_rules()) -> Text {
   _ = roster_after(rows, rules) catch e { return e.message }
@@ -27,6 +27,27 @@ test "a history that contradicts itself is refused" {
   ]) == "line 3: E1 has another dependent called Sam"
 }
 
+// Returns a history with one change lost, repeated or added, and whether the model then refuses it.
+fn draw_damaged_history(edit rng: Rng) -> (Text, Bool) {
+  var events = draw_events(edit rng)
+  if not events.is_empty() {
+    at = rng.below(events.size)
+    match rng.below(4) {
+      0 => _ = events.remove(at)
+      1 => events.push(events[at])
+      else => {
+        Event { worker, member, .. } = events[at]
+        who = pick(edit rng, [member, pick(edit rng, Member.all)])
+        events.push(draw_event(edit rng, worker, who, events.map(event => event.effective)))
+      }
+    }
+  }
+
+  for edit event in events { event.first_known = event.recorded }
+  rows = events.map(event => ",{cells_of(edit rng, event)},")
+  (history_csv(rows.map(row => row[..])), model.story_of(events) is none)
+}
+
 test "a history is refused just if the model finds a contradiction" (seed: u32) {
   set_time_limit(120s)
   rules = sample_rules()
@@ -34,7 +55,7 @@ test "a history is refused just if the model finds a contradiction" (seed: u32) 
 
   // Some kinds of contradiction are rare, so each run tries several histories.
   for _ in 0..5 {
-    (text, is_contradictory) = worlds.draw_damaged_history(edit rng)
+    (text, is_contradictory) = draw_damaged_history(edit rng)
     employees = history.parse(text, rules)
     if is_contradictory {
       expect roster(employees, rules) fails sheet.BadInput { .. }
@@ -50,12 +71,37 @@ fn rules_with(plans: [Str]) -> Rules {
   Rules { ..rules, rates: plans.map(plan => Rates { ..rules.rates[0], plan }) }
 }
 
+// Returns a few rows about one family, which may well contradict each other. They name no plans but
+// these, and some correct or void the row before.
+fn draw_short_history(edit rng: Rng, plans: [Plan]) -> List<Text> {
+  dates = List.filled_by(4, _ => after(day("2025-12-01"), rng.below(240)))
+  members = [Member.employee, pick(edit rng, Member.all), pick(edit rng, Member.all)]
+  var rows = List<Text>()
+  for at in 0..1 + rng.below(4) {
+    var event = draw_event(edit rng, :ann, pick(edit rng, members), dates)
+    if event.plan is not none { event.plan = rng.choice(plans) else continue }
+    rows.push("{at},{cells_of(edit rng, event)},")
+
+    event.recorded = max(event.recorded, pick(edit rng, dates))
+    match rng.below(5) {
+      0 => rows.push(",{event.recorded},{event.effective},E1,,void,,,,{at}")
+      1 | 2 if event.member is not :employee => {
+        rows.push(",{cells_of(edit rng, Event { ..event, plan: none })},{at}")
+      }
+      else => {}
+    }
+  }
+
+  // The baby gets the spouse's name, so that two dependents can share one.
+  rows.map(row => row.replace("baby", "spouse").replace("BABY", "SPOUSE"))
+}
+
 test "adding a plan that no row names changes nobody's coverage, and no refusal" (seed: u32) {
   set_time_limit(120s)
   var rng = random.new(seed)
   for _ in 0..50 {
     plans = Plan.all[..rng.below(3)]
-    drawn = worlds.draw_short_history(edit rng, plans)
+    drawn = draw_short_history(edit rng, plans)
     rows = drawn.map(row => row[..])
     titles = plans.map(plan => plan.title)
     var more = copy titles
@@ -81,7 +127,7 @@ test "a plan that's only named by a replaced or voided row doesn't let two drops
 }
 
 // It's recorded and takes effect early in these months. PLAN becomes the PPO, or a blank.
-fn drawn_row(edit rng: random.Rng, recorded: Str, effective: Str, change: Str) -> Text {
+fn drawn_row(edit rng: Rng, recorded: Str, effective: Str, change: Str) -> Text {
   cells = change.replace("PLAN", if rng.below(2) == 0 { "PPO" } else { "" })
   ",{recorded}-0{1 + rng.below(3)},{effective}-0{1 + rng.below(3)},E1,,{cells},,"
 }

@@ -1,8 +1,9 @@
-import random
+import random { Rng }
 import ./history
-import ./samples { day, history_csv, sample_rules }
+import ./model { after }
+import ./samples { day, history_csv, pick, sample_rules }
 import ./tier { Tier }
-import ./worlds { Rehire }
+import ./worlds { draw_rules }
 
 pub fn roster_after(rows: [Str], rules: Rules = sample_rules()) -> Roster {
   roster(history.parse(history_csv(rows), rules), rules)
@@ -249,6 +250,42 @@ test "someone who leaves and is rehired is covered as if their old renewal had n
     == [Overruled { line_number: 3, plan: "PPO", by_line_number: 4 }]
 }
 
+// The rows for a job that ends in March, and those from a rehire on. They add a dependent called
+// New with the rehire, and may be followed by other changes that month.
+data Rehire {
+  rules: Rules,
+  old_job: List<Text>,
+  new_job: List<Text>,
+  is_renewed_that_day: Bool,  // Whether the old job's PPO was renewed for the day of the rehire.
+}
+
+fn draw_rehire(edit rng: Rng) -> Rehire {
+  rules = draw_rules(edit rng)
+  dates = List.filled_by(5, _ => after(day("2026-03-01"), 4 * rng.below(8))).sorted()
+  plans: List<Str> = ["PPO", "Dental"]
+  var old_job = plans.map(plan => ",2026-01-01,2026-01-01,E1,,enroll,{plan},,,")
+  is_renewed = rng.below(2) == 0
+  if is_renewed { old_job.push(",2026-01-01,{dates[0]},E1,,enroll,PPO,,,") }
+  old_job.push(",{dates[0]},{dates[0]},E1,,terminate,,,,")
+
+  add = pick(edit rng, ["add_spouse", "add_child", "add_disabled_child"])
+  plan = pick(edit rng, plans)
+  var changes: List<(Date, Text)> = [
+    (dates[1], "hire,{plan},,"),
+    (dates[1], "{add},{pick(edit rng, ["", "PPO", "Dental"])},New,2020-01-01"),
+  ]
+  rng.shuffle(edit changes)
+  var later: List<Text> = [
+    "enroll,{pick(edit rng, plans)},,",
+    "terminate,,,",
+    "drop_dependent,,New,",
+  ]
+  rng.shuffle(edit later)
+  for at in 0..rng.below(4) { changes.push((dates[2 + at], later[at])) }
+  new_job = changes.map(((date, cells)) => ",{date},{date},E1,,{cells},")
+  Rehire { rules, old_job, new_job, is_renewed_that_day: is_renewed and dates[0] == dates[1] }
+}
+
 // The days from March to June on which this plan covers New.
 fn days_of_new(coverage: read Coverage?) -> List<Date> {
   day("2026-03-01").through(day("2026-06-30")).filter(date => coverage?.covers("new", date) == true)
@@ -258,7 +295,7 @@ test "a dependent who's new with a rehire is covered as if there had been no old
   set_time_limit(120s)
   var rng = random.new(seed)
   for _ in 0..5 {
-    Rehire { rules, old_job, new_job, is_renewed_that_day } = worlds.draw_rehire(edit rng)
+    Rehire { rules, old_job, new_job, is_renewed_that_day } = draw_rehire(edit rng)
     both_jobs = old_job + new_job
     rehired = plans_after(both_jobs.map(row => row[..]), rules)
     for plan in ["PPO", "Dental"] {

@@ -1,4 +1,5 @@
 // Inputs that several modules' tests share.
+import random { Rng }
 import time { Date, YearMonth }
 import ./bills { Bills, Line }
 import ./period { Period }
@@ -50,4 +51,8 @@ pub fn bill_lines(rows: [Str]) -> List<Line> {
   var bills = Bills.new()
   bills.add_file("bill.csv", bill_csv(rows))
   bills.lines
+}
+
+pub fn pick<T: Copy>(edit rng: Rng, choices: [T]) -> T {
+  rng.choice(choices) else panic("there's a choice")
 }

@@ -1,4 +1,5 @@
-// Draws a world for the model, and writes it up as a careless employer and insurer would.
+// Draws a world for the model, and the requests that are sent in it, and writes them up as a
+// careless employer and insurer would.
 import json
 import random { Rng }
 import time { Date }
@@ -7,7 +8,7 @@ import ./model {
 }
 import ./money { Usd }
 import ./rules { EndRule, MonthEdge, PartialMonths, Rules, StartRule, Starts }
-import ./samples { bill_csv, day, history_csv, requests_csv, sample_rules }
+import ./samples { bill_csv, day, history_csv, pick, requests_csv, sample_rules }
 
 pub data Case {
   world: World,
@@ -58,121 +59,7 @@ pub fn draw(seed: u32) -> Case {
   Case { world, story, files, arguments, soon, ignored_lines }
 }
 
-// Returns a history with one change lost, repeated or added, and whether the model then refuses it.
-pub fn draw_damaged_history(edit rng: Rng) -> (Text, Bool) {
-  var events = draw_events(edit rng)
-  if not events.is_empty() {
-    at = rng.below(events.size)
-    match rng.below(4) {
-      0 => _ = events.remove(at)
-      1 => events.push(events[at])
-      else => {
-        Event { worker, member, .. } = events[at]
-        who = pick(edit rng, [member, pick(edit rng, Member.all)])
-        events.push(draw_event(edit rng, worker, who, events.map(event => event.effective)))
-      }
-    }
-  }
-
-  for edit event in events { event.first_known = event.recorded }
-  rows = events.map(event => ",{cells_of(edit rng, event)},")
-  (history_csv(rows.map(row => row[..])), model.story_of(events) is none)
-}
-
-// Returns a few rows about one family, which may well contradict each other. They name no plans but
-// these, and some correct or void the row before.
-pub fn draw_short_history(edit rng: Rng, plans: [Plan]) -> List<Text> {
-  dates = List.filled_by(4, _ => after(day("2025-12-01"), rng.below(240)))
-  members = [Member.employee, pick(edit rng, Member.all), pick(edit rng, Member.all)]
-  var rows = List<Text>()
-  for at in 0..1 + rng.below(4) {
-    var event = draw_event(edit rng, :ann, pick(edit rng, members), dates)
-    if event.plan is not none { event.plan = rng.choice(plans) else continue }
-    rows.push("{at},{cells_of(edit rng, event)},")
-
-    event.recorded = max(event.recorded, pick(edit rng, dates))
-    match rng.below(5) {
-      0 => rows.push(",{event.recorded},{event.effective},E1,,void,,,,{at}")
-      1 | 2 if event.member is not :employee => {
-        rows.push(",{cells_of(edit rng, Event { ..event, plan: none })},{at}")
-      }
-      else => {}
-    }
-  }
-
-  // The baby gets the spouse's name, so that two dependents can share one.
-  rows.map(row => row.replace("baby", "spouse").replace("BABY", "SPOUSE"))
-}
-
-// The rows for a job that ends in March, and those from a rehire on. They add a dependent called
-// New with the rehire, and may be followed by other changes that month.
-pub data Rehire {
-  rules: Rules,
-  old_job: List<Text>,
-  new_job: List<Text>,
-  is_renewed_that_day: Bool,  // Whether the old job's PPO was renewed for the day of the rehire.
-}
-
-pub fn draw_rehire(edit rng: Rng) -> Rehire {
-  rules = draw_rules(edit rng)
-  dates = List.filled_by(5, _ => after(day("2026-03-01"), 4 * rng.below(8))).sorted()
-  plans: List<Str> = ["PPO", "Dental"]
-  var old_job = plans.map(plan => ",2026-01-01,2026-01-01,E1,,enroll,{plan},,,")
-  is_renewed = rng.below(2) == 0
-  if is_renewed { old_job.push(",2026-01-01,{dates[0]},E1,,enroll,PPO,,,") }
-  old_job.push(",{dates[0]},{dates[0]},E1,,terminate,,,,")
-
-  add = pick(edit rng, ["add_spouse", "add_child", "add_disabled_child"])
-  plan = pick(edit rng, plans)
-  var changes: List<(Date, Text)> = [
-    (dates[1], "hire,{plan},,"),
-    (dates[1], "{add},{pick(edit rng, ["", "PPO", "Dental"])},New,2020-01-01"),
-  ]
-  rng.shuffle(edit changes)
-  var later: List<Text> = [
-    "enroll,{pick(edit rng, plans)},,",
-    "terminate,,,",
-    "drop_dependent,,New,",
-  ]
-  rng.shuffle(edit later)
-  for at in 0..rng.below(4) { changes.push((dates[2 + at], later[at])) }
-  new_job = changes.map(((date, cells)) => ",{date},{date},E1,,{cells},")
-  Rehire { rules, old_job, new_job, is_renewed_that_day: is_renewed and dates[0] == dates[1] }
-}
-
-// A row about E1 that's recorded on this day of January 2026. Each row of a chain corrects the one
-// before it, and only the last may be a void.
-pub data NamingRow { chain: Int, step: Int, recorded: Int, name: Text, is_void: Bool }
-
-// No two rows give the same name, and some give none. They're in any order.
-pub fn draw_naming_rows(edit rng: Rng) -> List<NamingRow> {
-  var rows = List<NamingRow>()
-  for chain in 0..1 + rng.below(3) {
-    var recorded = 1 + rng.below(2)
-    last = rng.below(4)
-    for step in 0..=last {
-      recorded += pick(edit rng, [0, 0, 1])
-      name: Text = if rng.below(3) == 0 { "" } else { "Name{chain}{step}" }
-      is_void = 0 < step and step == last and rng.below(3) == 0
-      rows.push(NamingRow { chain, step, recorded, name, is_void })
-    }
-  }
-
-  rng.shuffle(edit rows)
-  rows
-}
-
-pub fn NamingRow.text(self) -> Text {
-  change = if @is_void { "void" } else { "enroll" }
-  replaces: Text = if @step == 0 { "" } else { "{@chain}.{@step - 1}" }
-  "{@chain}.{@step},2026-01-0{@recorded},2026-01-01,E1,{@name},{change},PPO,,,{replaces}"
-}
-
-fn pick<T: Copy>(edit rng: Rng, choices: [T]) -> T {
-  rng.choice(choices) else panic("there's a choice")
-}
-
-fn draw_rules(edit rng: Rng) -> Rules {
+pub fn draw_rules(edit rng: Rng) -> Rules {
   [hire, spouse, child] =
     List.filled_by(3, _ => pick(edit rng, StartRule.all)) else panic("there are three")
   partial: [PartialMonths; 3] = [
@@ -191,7 +78,7 @@ fn draw_rules(edit rng: Rng) -> Rules {
   }
 }
 
-fn draw_events(edit rng: Rng) -> List<Event> {
+pub fn draw_events(edit rng: Rng) -> List<Event> {
   // With few dates, changes often take effect or are recorded on the same day.
   var dates = List.filled_by(2 + rng.below(10), _ => after(day("2025-12-01"), rng.below(240)))
   dates.extend([dates[0].with_day(1), dates[1].with_day(31)])
@@ -209,7 +96,7 @@ fn draw_events(edit rng: Rng) -> List<Event> {
   events
 }
 
-fn draw_event(edit rng: Rng, worker: Worker, member: Member, dates: [Date]) -> Event {
+pub fn draw_event(edit rng: Rng, worker: Worker, member: Member, dates: [Date]) -> Event {
   other: Act = match member {
     :employee => :hire
     :teen => :join_disabled
@@ -279,7 +166,7 @@ fn naming_rows(edit rng: Rng, worker: Worker) -> List<Text> {
   ]
 }
 
-fn cells_of(edit rng: Rng, event: Event) -> Text {
+pub fn cells_of(edit rng: Rng, event: Event) -> Text {
   name = spelling_of(edit rng, "{event.member.name} Doe")
   plan = event.plan?.title else ""
   change: Text = match (event.member, event.act) {
@@ -390,43 +277,6 @@ fn spelling_of(edit rng: Rng, name: Str) -> Text {
   gap = pick(edit rng, [" ", "  ", "\u{a0}"])
   cell = pick(edit rng, ["{first}{gap}{last}", "\"{last},{gap}{first}\""])
   if rng.below(2) == 0 { cell.upper_ascii() } else { cell }
-}
-
-// The choices for a line's employee, name, plan, tier, coverage month and amount.
-const near_misses: List<List<Text>> = [
-  ["E1", "e1", ""],
-  ["", "Ann Lee", "ann lee", "\"LEE, ANN\""],
-  ["PPO", "ppo", "HMO"],
-  ["", "EE", "ee"],
-  ["2027-01", "2026-12", "", "soon", "2026-12 to 2027-01", "2027-01 to 2027-01"],
-  ["600", "-600", "600.01", "0"],
-]
-
-// Returns a bill's rows, and the position of each that says the same as an earlier one. Each row
-// copies another's cells, on any of these invoices, and half the time one cell is drawn again.
-pub fn draw_repetitive_bill(edit rng: Rng, invoices: [Str]) -> (List<Text>, List<Int>) {
-  var drawn: List<List<Text>> = [near_misses.map(choices => pick(edit rng, choices))]
-  var meanings = List<Text>(), rows = List<Text>(), repeats = List<Int>()
-  for at in 0..1 + rng.below(12) {
-    var cells = pick(edit rng, drawn)
-    column = rng.below(2 * cells.size)
-    if column < cells.size { cells[column] = pick(edit rng, near_misses[column]) }
-    drawn.push(cells)
-
-    meaning = "{pick(edit rng, invoices)},2027-01,{cells.join(",")}"
-    if meanings.has(meaning) { repeats.push(at) }
-    meanings.push(meaning)
-    respelled = meaning.replace(",600", ",$600").replace("-600", "(600.00)")
-    rows.push(if rng.below(2) == 0 { meaning } else { respelled })
-  }
-
-  (rows, repeats)
-}
-
-// Returns an id or a plan that a spreadsheet might run, or that can't be printed as it is.
-pub fn draw_awkward_name(edit rng: Rng) -> Text {
-  pieces: List<Str> = ["=", "@", "+", "-", "'", "'", "\"", ",", ";", "1", "a b", "\u{1b}", "\u{a0}"]
-  List.filled_by(1 + rng.below(3), _ => pick(edit rng, pieces)).join("")
 }
 
 // Most requests are for credits, and are sent on or just after the deadline. Their amounts are

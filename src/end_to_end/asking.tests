@@ -1,10 +1,9 @@
 // Writing requests with --ask, and reading them back.
 import csv
-import random
+import random { Rng }
 import server/scenarios { CommandResult }
 import ../main { refused, run_on }
-import ../samples
-import ../worlds
+import ../samples { pick }
 import ./printed { ask_header, repeats_warning }
 import ./rows { autumn_bills, autumn_requests, backdated, bo_left, cy_hired, winter_bills }
 
@@ -81,11 +80,17 @@ fn ask_twice(ids: [Text], plan: Str, amounts: [Str]) -> (Text, CommandResult) {
   )
 }
 
+// Returns an id or a plan that a spreadsheet might run, or that can't be printed as it is.
+fn draw_awkward_name(edit rng: Rng) -> Text {
+  pieces: List<Str> = ["=", "@", "+", "-", "'", "'", "\"", ",", ";", "1", "a b", "\u{1b}", "\u{a0}"]
+  List.filled_by(1 + rng.below(3), _ => pick(edit rng, pieces)).join("")
+}
+
 test "an id or a plan that --ask marks or replaces is read back" (seed: u32) with scenarios {
   set_time_limit(120s)
   var rng = random.new(seed)
-  ids = Set.of(List.filled_by(8, _ => worlds.draw_awkward_name(edit rng))).keys()
-  (asked, again) = ask_twice(ids, worlds.draw_awkward_name(edit rng), ["600"])
+  ids = Set.of(List.filled_by(8, _ => draw_awkward_name(edit rng))).keys()
+  (asked, again) = ask_twice(ids, draw_awkward_name(edit rng), ["600"])
   expect csv.rows(asked, ',').size == 1 + ids.size
   expect again == CommandResult { stdout: ask_header }
 }

@@ -1,9 +1,8 @@
 // Bills whose lines are repeated, mistyped or hard to identify.
-import random
+import random { Rng }
 import server/scenarios { CommandResult, run_command, write_file }
 import ../main { all_bills, inputs, refused, run_on, text_of, with_example, with_hmo }
-import ../samples
-import ../worlds
+import ../samples { pick }
 import ./printed { renewal_ignored, repeats_warning }
 import ./rows { ann_enrolled, ann_left, ann_renewed, bo_enrolled }
 
@@ -65,12 +64,43 @@ test "an invoice that was pasted twice is counted, with a warning" with scenario
   }
 }
 
+// The choices for a line's employee, name, plan, tier, coverage month and amount.
+const near_misses: List<List<Text>> = [
+  ["E1", "e1", ""],
+  ["", "Ann Lee", "ann lee", "\"LEE, ANN\""],
+  ["PPO", "ppo", "HMO"],
+  ["", "EE", "ee"],
+  ["2027-01", "2026-12", "", "soon", "2026-12 to 2027-01", "2027-01 to 2027-01"],
+  ["600", "-600", "600.01", "0"],
+]
+
+// Returns a bill's rows, and the position of each that says the same as an earlier one. Each row
+// copies another's cells, on any of these invoices, and half the time one cell is drawn again.
+fn draw_repetitive_bill(edit rng: Rng, invoices: [Str]) -> (List<Text>, List<Int>) {
+  var drawn: List<List<Text>> = [near_misses.map(choices => pick(edit rng, choices))]
+  var meanings = List<Text>(), rows = List<Text>(), repeats = List<Int>()
+  for at in 0..1 + rng.below(12) {
+    var cells = pick(edit rng, drawn)
+    column = rng.below(2 * cells.size)
+    if column < cells.size { cells[column] = pick(edit rng, near_misses[column]) }
+    drawn.push(cells)
+
+    meaning = "{pick(edit rng, invoices)},2027-01,{cells.join(",")}"
+    if meanings.has(meaning) { repeats.push(at) }
+    meanings.push(meaning)
+    respelled = meaning.replace(",600", ",$600").replace("-600", "(600.00)")
+    rows.push(if rng.below(2) == 0 { meaning } else { respelled })
+  }
+
+  (rows, repeats)
+}
+
 test "each invoice with a repeated line is warned of once, and last, and no other is" (seed: u32)
     with scenarios {
   set_time_limit(120s)
   var rng = random.new(seed), files = List<List<Text>>(), expected = List<Text>()
   for (file, invoices) in [("bills.csv", ["8", "9"]), ("also.csv", ["6", "7"])] {
-    (rows, repeats) = worlds.draw_repetitive_bill(edit rng, invoices)
+    (rows, repeats) = draw_repetitive_bill(edit rng, invoices)
     for invoice, own in repeats.group_by(at => Text(rows[at].cut(',').0)) {
       expected.push(repeats_warning(invoice, own.size, "{file}:{own[0] + 2}"))
     }

@@ -1,8 +1,9 @@
 // Which of an employee's names is printed, and which a bill's line can match.
 import csv
-import random
+import random { Rng }
 import server/scenarios { CommandResult, run_command, write_file }
 import ../main { all_bills, inputs, run_on, text_of, with_example }
+import ../samples { pick }
 import ../worlds { dollars }
 import ./printed { read_report }
 import ./rows { billed_for_ann }
@@ -39,11 +40,39 @@ test "a corrected name isn't printed, even if its correction is above it" with s
   expect (output.count("Ann Lee"), output.count("Bo Kim")) == (3, 0)
 }
 
+// A row about E1 that's recorded on this day of January 2026. Each row of a chain corrects the one
+// before it, and only the last may be a void.
+data NamingRow { chain: Int, step: Int, recorded: Int, name: Text, is_void: Bool }
+
+// No two rows give the same name, and some give none. They're in any order.
+fn draw_naming_rows(edit rng: Rng) -> List<NamingRow> {
+  var rows = List<NamingRow>()
+  for chain in 0..1 + rng.below(3) {
+    var recorded = 1 + rng.below(2)
+    last = rng.below(4)
+    for step in 0..=last {
+      recorded += pick(edit rng, [0, 0, 1])
+      name: Text = if rng.below(3) == 0 { "" } else { "Name{chain}{step}" }
+      is_void = 0 < step and step == last and rng.below(3) == 0
+      rows.push(NamingRow { chain, step, recorded, name, is_void })
+    }
+  }
+
+  rng.shuffle(edit rows)
+  rows
+}
+
+fn NamingRow.text(self) -> Text {
+  change = if @is_void { "void" } else { "enroll" }
+  replaces: Text = if @step == 0 { "" } else { "{@chain}.{@step - 1}" }
+  "{@chain}.{@step},2026-01-0{@recorded},2026-01-01,E1,{@name},{change},PPO,,,{replaces}"
+}
+
 test "the name printed is the latest that isn't corrected, and every one matches a line" (seed: u32)
     with scenarios {
   set_time_limit(120s)
   var rng = random.new(seed)
-  rows = worlds.draw_naming_rows(edit rng)
+  rows = draw_naming_rows(edit rng)
   named = rows.filter(row => not row.name.is_empty())
   not_voided = named.filter(row => not rows.any(last => last.chain == row.chain and last.is_void))
   counting = if not_voided.is_empty() { named } else { not_voided }
