@@ -40,9 +40,6 @@ such request covers is requested, even after the deadline. The rest is recoverab
 So requests overlap, and never add up. Say you asked for 1,250 down to 600, and were paid. If nothing
 turns out to be due, the remaining 600 isn't requested.
 
-There's one limit to know of: a credit that's paid and then charged again shows as still requested.
-Close the old request, and it can be asked for again until its deadline.
-
 With `--requests`:
 - The report has two more sections, "Requested and overdue" and "Requested and waiting". The wait is
   from the earliest request that counts for some of the credit. A partly requested credit is in two
@@ -67,8 +64,6 @@ No two may have the same heading. Dates look like 2026-10-31, and months like 20
 | `amount` | Such as `600`, `$1,250.00`, `-600.00` or `(600.00)`. A credit is negative. |
 | `name`, `tier` | Optional. The tier is only quoted in the report, as amounts are what's compared. |
 
-Leave out totals, payments and balances brought forward, or they'll be listed as unidentified.
-
 A range is written just like `2026-11 to 2026-12`. It includes both, and may be 1 to 12 months long.
 Any other is unidentified. The amount is shared equally, and the earliest months get any odd cents:
 100.00 for three months is 33.34, 33.33 and 33.33. Each share counts as a line of its own would, and
@@ -76,12 +71,8 @@ is listed with the whole line:
 
     Billed on: invoice 11, 600.00; invoice 13, -600.00 as EE (share of -1,200.00 for 2026-11 to 2026-12)
 
-There's one limit to know of: months whose amounts really differ still need a line each, as after a
-change of rates or tier, or a partial month. As one range, some would look overbilled and others
-underbilled.
-
 An invoice has one bill month, and the run stops at the first line that differs from its invoice's
-first. An invoice that really bills two months needs a different number for each.
+first.
 
 A line is a repeat if an earlier line of its invoice has the same amount, and the same employee,
 name, plan, tier and coverage month as written. It may be a real double charge, so it's counted.
@@ -126,13 +117,6 @@ rehire in between only saves an `enroll` that was recorded on or after the hire'
 A correction that moves an end to before a renewal, from on or after it, counts as a new end for that
 renewal.
 
-There are four limits to know of:
-- A dependent who's added a day or more after a rehire may get the days left from the old coverage.
-- A renewal that's recorded once an earlier leaving date is on file stands, so don't renew someone
-  who has given notice.
-- Correcting an ignored renewal, even its spelling, makes it stand, as it has been recorded again.
-- `enroll` doesn't end another plan, so a change of plan also needs a `terminate` for the old one.
-
 A history that contradicts itself stops the run, which names the row. That includes these, for which
 rows that are replaced, voided or ignored don't count:
 - An end for someone who isn't enrolled, unless it's the only end that overrules some `enroll` or
@@ -157,6 +141,57 @@ See [example/rules.json](example/rules.json). Only `child_age_limit` and `employ
 | `lookback` | `{"days": 60}` or `{"months": 2}`: how long a credit can be requested for. |
 | `lookback_from` | `month_start` or `month_end`, of the coverage month. |
 | `rates` | For each `plan`, and `from` each month, the premiums for `employee`, `employee_spouse`, `employee_children` and `family`. Add `employee_child` if one child costs less than several. |
+
+## Limits
+Most of these can hide a credit or invent one, and give no warning.
+
+**Bills**
+- An invoice that's reissued under a new number counts twice. Give only the new one.
+- Totals, payments and balances brought forward are listed as unidentified. Leave them out.
+- An invoice with only a fee makes its month judged, so everyone is missing from it. Give it along
+  with that month's real bill.
+- Only an invoice's one `bill_month` is judged, so nothing is claimed for the rest of a quarterly
+  bill. Split it into an invoice for each month, each with its own number.
+- A range is shared equally, so if its months really differ, even by a cent, some look overbilled.
+  Give each month a line after a change of rates or tier, or a partial month.
+- A line with one employee's id and another's name goes to the id. Check the ids if one person is
+  billed twice and another is missing.
+- With a spare column at the end, an unquoted `1,250.00` is read as 1.00, and ditto marks (`"`) on
+  two lines join them. Quote such amounts, write names out, and check the total against the invoices.
+
+**History**
+- A renewal stands if it's recorded on or after the day that an earlier leaving date was. Don't renew
+  someone who has given notice, or else void the renewal.
+- Correcting an ignored renewal, even its spelling, makes it stand. Leave it alone, or void it.
+- Voiding a correction or a `void` doesn't bring back the row that it replaced. Enter that row again.
+- `enroll` doesn't end another plan, so both are due. Add a `terminate` for the old plan.
+- A drop that names a plan leaves the dependent on any other that they were added to, even one that
+  the employee joins later. Leave `plan` blank when they leave the family.
+- A dependent who's added under a mistyped employee id, or to a plan that the employee never joins,
+  isn't covered. Before you claim for a dependent, check their row.
+- A child who's renewed under another spelling is a second child, and stays covered when the first is
+  dropped. Use one spelling.
+- A dependent who's added a day or more after a rehire may get the days left from the old coverage.
+  If they came with the rehire, give them its effective date.
+- A voided row with a mistyped id still makes an employee of that name, so bill lines with only the
+  name are unidentified. Delete both the row and its `void`, or put the id on those lines.
+- Two different `born` dates on an employee's own rows can stop the run, with a misleading message
+  about "another dependent called". Leave `born` blank on those rows.
+- A misspelled optional heading is ignored, so under `replace`, a correction is read as a new row.
+  Check the headings.
+- If `--history` is given twice, only the last file is read. Keep the history in one file.
+
+**Rules**
+- Rates go on until later ones begin, so an increase that's left out looks like a credit. Add each
+  new year's rates before you check its bills.
+
+**Requests**
+- A credit that's paid and then charged again shows as still requested. Close the old request, and it
+  can be asked for again until its deadline.
+- If you asked for a credit in two parts, closing the first leaves it requested, as the second row's
+  `billed` and `due` span both. Change that row's `billed` or `due` to span only its own part.
+- If standard error can't be written, `--ask` and `--csv` lose their warnings and still exit with 0.
+  Read the warnings in the report before you send a request.
 
 ## What's proved, and what's only tested
 A finding is the result for one employee, plan and month. The rules below are proved for any input,
