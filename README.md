@@ -1,16 +1,22 @@
 # Benefits Bill Check
 
-`billcheck` compares an insurer's monthly bills with an employer's enrollment history. It works out
-each employee's proper tier and premium, nets every correction against the month it concerns, and
-lists overbilling with the deadline for each credit, people missing from coverage, and whatever it
-couldn't identify. It also writes your credit requests, and follows them until they're paid.
+An insurer's monthly bill often charges for people who have left, and corrects earlier months. This
+command, which calls itself `billcheck`, checks those bills against an employer's enrollment history.
+It works out each employee's proper tier and premium, and nets every correction against the month it
+concerns. Then it lists overbilling with the deadline for each credit, people missing from coverage,
+and whatever it couldn't identify. It also writes your credit requests, and follows them until
+they're paid.
+
+## Checking the bills
+It needs the insurer's rules, your enrollment history and the bills, which are described under
+[The files](#the-files). These commands build it as `tmp/main`, and run it on the example:
 
     stet build
     cd example
     ../tmp/main --rules rules.json --history history.csv --today 2027-01-06 bill-*.csv
 
 That prints [example/report.txt](example/report.txt). Give it all of one insurer's bills, up to the
-latest, since any of them may hold a correction.
+latest, since any of them may hold a correction. Read the [limits](#limits) before you claim a credit.
 
 - `--today DATE` counts deadlines from that day, and not from the local date.
 - `--soon DAYS` says how near a deadline is "about to expire". It's 30 by default.
@@ -25,8 +31,13 @@ It exits with 0 if it made a report, whatever that found, 2 for bad input, and 3
 A closed pipe, as with `| head`, ends it quietly with 141.
 
 ## Asking for credits
-    billcheck --rules rules.json --history history.csv --ask bill-*.csv > asked-01.csv
-    billcheck --rules rules.json --history history.csv --requests asked-01.csv bill-*.csv
+In the same folder, the first of these commands writes the requests to send, and the second follows
+them up:
+
+    ../tmp/main --rules rules.json --history history.csv --today 2027-01-06 \
+      --ask bill-*.csv > ../tmp/asked-01.csv
+    ../tmp/main --rules rules.json --history history.csv --today 2027-01-20 \
+      --requests ../tmp/asked-01.csv bill-*.csv
 
 `--ask` has a row for each month's credit that's still recoverable and not wholly requested. `sent`
 is today, and `credit` is the part that isn't requested yet. Send the file, keep it, and give it to
@@ -40,7 +51,7 @@ such request covers is requested, even after the deadline. The rest is recoverab
 So requests overlap, and never add up. Say you asked for 1,250 down to 600, and were paid. If nothing
 turns out to be due, the remaining 600 isn't requested.
 
-With `--requests`:
+Giving `--requests` changes the output in these ways:
 - The report has two more sections, "Requested and overdue" and "Requested and waiting". The wait is
   from the earliest request that counts for some of the credit. A partly requested credit is in two
   sections, each with its own part.
@@ -205,7 +216,7 @@ with three gaps that they share:
   a credit that came back on an unidentified line, or in a range of unequal months, may be claimed
   again.
 
-Proved of the bills:
+These are proved of the bills:
 - Every cent on the bills is in exactly one finding, or is unidentified.
 - A coverage month is read if it's one month, or a range of 1 to 12 that's written as above. Nothing
   else is.
@@ -221,7 +232,7 @@ Proved of the bills:
 - Every line that repeats another of the same invoice is found, and no other line is taken for a
   repeat. Warning of them is only tested.
 
-Proved of what's due:
+These are proved of what's due:
 - A month is judged if some line has it as its `bill_month`, and not otherwise. Each employee and
   plan with a day of coverage in such a month has a finding. If there are no rates for it, the run
   stops.
@@ -233,7 +244,7 @@ Proved of what's due:
 - If a premium was due for a month that's judged, and nothing is left charged for it, it's listed as
   missing.
 
-Proved of credits and requests:
+These are proved of credits and requests:
 - A credit is exactly what was billed less what was due, and is never more than was billed. A month
   whose corrections bring it to what was due isn't claimed.
 - A finding's deadline is the last day that the lookback allows for its coverage month. What isn't
@@ -250,7 +261,7 @@ Proved of credits and requests:
 - Each section's total is the sum of the amounts in it. What's assigned and what's unidentified add
   up to the total billed.
 
-Only tested:
+These are only tested:
 - Reading the files and the options, and passing them to the check. That includes refusing an
   invoice that's in two files.
 - Turning the history into each person's first and last days: corrections and voids, the order of
@@ -261,27 +272,19 @@ Only tested:
 - Printing the report and the CSVs, with their names, tiers, notes and warnings, and an unidentified
   line's reason and deadline.
 
-These have example tests. The whole command is also run on generated files, with three employees,
-two plans and up to seven months of bills with ranges, and compared with a separate day-by-day model.
-That checks each finding's row in the CSV and in the printed report, its invoices and shares in the
-CSV, the unidentified amounts, that the report's totals are the sums of its printed rows, and that
-the CSV's `billed` column adds up to the bills' total. It also checks that a finding's note is true
-of who's covered, and that a history with a change lost, repeated or added is refused whenever the
-model finds a contradiction, and not otherwise. Generated bills whose lines repeat, or nearly do,
-check the warnings about them. Which change a note picks, and the tier that's quoted with an
-invoice, only have example tests.
+Each of those has example tests. The whole command is also run on generated histories, bills and
+requests, and compared with a separate day-by-day model. Which change a note picks, the tier that's
+quoted with an invoice, and the notes and warnings about requests only have the examples. That no
+total overflows is checked at run time.
 
-Other generated histories check that an unused plan changes no coverage and no refusal, that an
-ignored renewal doesn't let a second end through, that a dependent who's new with a rehire gets none
-of the old coverage, and which of an employee's names is printed.
-
-Generated requests are compared with a model that looks at each cent, in the report, `--csv` and
-`--ask`, whose output is then given back. That round trip is also tried on ids and plans that look
-like formulas or have control characters. The notes and warnings about requests only have example
-tests.
-
-Half a million bill lines take about 2 seconds and 700 MB, or 5 seconds with `--csv`. With a
+## Speed
+Half a million bill lines take about 3 seconds and 700 MB, or 5 seconds with `--csv`. With a
 request for every line, they take about 7 seconds and 1.1 GB. If every line is for 12 months, they
 take about 9 seconds and 1.3 GB.
 
-Checked at run time: totals never overflow silently.
+## Working on it
+`stet prove --thorough` proves the claims, and `stet test --thorough --scripts` runs the tests.
+[NOTES.md](NOTES.md) has the rules that must always hold, and the finer ones that aren't given here.
+
+Start reading at `run` in src/main.stet. A module's tests are beside it, the whole command's are in
+src/end_to_end/ with a file for each subject, and the model is src/model.tests.
