@@ -68,8 +68,8 @@ There are none.
   `enroll` or `add_` just as it does a renewal, with the same warning, so every month is claimed.
   A row stands if it was recorded once the end was first known, for that person and plan. For that,
   an end that a correction moves to before the row counts from the correction's day, and one that
-  was already before it keeps the day that it was first known. With no `hire` after the end, a
-  renewal also stands if the person is already back on that plan.
+  was already before it keeps the day that it was first known. With no `hire` between the two,
+  a renewal also stands if the person is already back on that plan.
 - **Rehires.** A rehire on any plan can save an `enroll`, but it never saves the renewal of a
   dependent who was dropped. Dependents stay on file until they're dropped, so they come back with
   a rehire. One who's added with a `hire` gets none of the days left from coverage that had ended by

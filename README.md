@@ -171,8 +171,8 @@ Most of these can hide a credit or invent one, and give no warning.
   two lines join them. Quote such amounts, write names out, and check the total against the invoices.
 
 **History**
-- A renewal stands if it's recorded on or after the day that an earlier leaving date was. Don't renew
-  someone who has given notice, or else void the renewal.
+- A renewal that's recorded once an earlier leaving date is on file, even on the same day, stands.
+  Don't renew someone who has given notice, or else void the renewal.
 - Correcting an ignored renewal, even its spelling, makes it stand. Leave it alone, or void it.
 - Voiding a correction or a `void` doesn't bring back the row that it replaced. Enter that row again.
 - `enroll` doesn't end another plan, so both are due. Add a `terminate` for the old plan.
